@@ -1,0 +1,149 @@
+// Land is only ever moved by turning it about the center of the globe. That's why it keeps its size
+// and shape, and why the poles are no different from anywhere else.
+import ./vector { Vector }
+
+// A quaternion. One of any other length than 1 would stretch what it turns, so each is scaled back
+// as it's made, and rounding can't build up however many are combined.
+pub type Rotation {
+  pub readonly w: F64,
+  pub readonly x: F64,
+  pub readonly y: F64,
+  pub readonly z: F64,
+}
+  claim (@w * @w + @x * @x + @y * @y + @z * @z - 1.0).abs() <= 1e-14
+  claim @w.abs() <= 1.01 and @x.abs() <= 1.01 and @y.abs() <= 1.01 and @z.abs() <= 1.01
+
+pub fn Rotation.identity() -> Rotation { Rotation { w: 1.0, x: 0.0, y: 0.0, z: 0.0 } }
+
+// Returns none if the parts are too small or too large to be scaled safely.
+pub fn Rotation.from_parts(w: F64, x: F64, y: F64, z: F64) -> Rotation? {
+  if not (w.abs() <= 8.0 and x.abs() <= 8.0 and y.abs() <= 8.0 and z.abs() <= 8.0) { return none }
+  length = (w * w + x * x + y * y + z * z).sqrt()
+  if length < 0.1 { return none }
+  Rotation { w: w / length, x: x / length, y: y / length, z: z / length }
+}
+
+fn normalized(w: F64, x: F64, y: F64, z: F64) -> Rotation {
+  Rotation.from_parts(w, x, y, z) else panic("these parts are nowhere near a rotation's")
+}
+
+// Turns counterclockwise, for someone who looks down on the place `axis`.
+pub fn Rotation.about(axis: Vector, angle: F64) -> Rotation {
+  part = axis.unit() * (angle / 2.0).sin()
+  normalized((angle / 2.0).cos(), part.x, part.y, part.z)
+}
+
+// The shortest way from one place to another.
+pub fn Rotation.between(from: Vector, to: Vector) -> Rotation {
+  axis = from.cross(to)
+
+  // Between opposite places, every way is as short as any other.
+  Rotation.about(if axis.length() > 1e-9 { axis } else { from.tangent() }, from.angle_to(to))
+}
+
+// Where a rotation takes the three axes.
+data Axes { x: Vector, y: Vector, z: Vector }
+
+fn Rotation.axes(self) -> Axes {
+  claim is_square(result)
+
+  // One formula serves for all three, if x, y and z take turns at coming first.
+  x = first_axis(@w, @x, @y, @z)
+  y = first_axis(@w, @y, @z, @x)
+  z = first_axis(@w, @z, @x, @y)
+  proof first_axis_is_square(@w, @x, @y, @z)
+  proof first_axis_is_square(@w, @y, @z, @x)
+  proof first_axis_is_square(@w, @z, @x, @y)
+  Axes { x, y: Vector { x: y.z, y: y.x, z: y.y }, z: Vector { x: z.y, y: z.z, z: z.x } }
+}
+
+fn first_axis(w: F64, x: F64, y: F64, z: F64) -> Vector {
+  Vector { x: w * w + x * x - y * y - z * z, y: 2.0 * (x * y + w * z), z: 2.0 * (x * z - w * y) }
+}
+
+fn Axes.locate(self, point: Vector) -> Vector {
+  Vector {
+    x: @x.x * point.x + @y.x * point.y + @z.x * point.z,
+    y: @x.y * point.x + @y.y * point.y + @z.y * point.z,
+    z: @x.z * point.x + @y.z * point.y + @z.z * point.z,
+  }
+}
+
+pub fn Rotation.apply(self, point: Vector) -> Vector { @axes().locate(point) }
+
+// This rotation, followed by `next`.
+pub fn Rotation.then(self, next: Rotation) -> Rotation {
+  normalized(
+    next.w * @w - next.x * @x - next.y * @y - next.z * @z,
+    next.w * @x + next.x * @w + next.y * @z - next.z * @y,
+    next.w * @y - next.x * @z + next.y * @w + next.z * @x,
+    next.w * @z + next.x * @y - next.y * @x + next.z * @w,
+  )
+}
+
+pub fn Rotation.inverse(self) -> Rotation { normalized(@w, -@x, -@y, -@z) }
+
+fn Rotation.dot(self, other: Rotation) -> F64 {
+  @w * other.w + @x * other.x + @y * other.y + @z * other.z
+}
+
+// The size of the turn that leads from this to `other`.
+pub fn Rotation.angle_to(self, other: Rotation) -> F64 {
+  step = @inverse().then(other)
+  2.0 * Vector { x: step.x, y: step.y, z: step.z }.length().atan2(step.w.abs())
+}
+
+// Goes part of the way to `other`, for a `share` from 0 to 1.
+pub fn Rotation.toward(self, other: Rotation, share: F64) -> Rotation {
+  // A quaternion and its negative are the same rotation, and the nearer is the short way round.
+  (keep, add) = (1.0 - share, if @dot(other) < 0.0 { -share } else { share })
+  normalized(
+    @w * keep + other.w * add,
+    @x * keep + other.x * add,
+    @y * keep + other.y * add,
+    @z * keep + other.z * add,
+  )
+}
+
+spec fn is_in_reach(point: Vector) -> Bool {
+  point.x.abs() <= 1.01 and point.y.abs() <= 1.01 and point.z.abs() <= 1.01
+}
+
+// The axes have length 1, and are at right angles.
+spec fn is_square(axes: Axes) -> Bool {
+  (x, y, z) = (axes.x, axes.y, axes.z)
+  is_in_reach(x)
+    and is_in_reach(y)
+    and is_in_reach(z)
+    and (x.dot(x) - 1.0).abs() <= 1e-12
+    and x.dot(y).abs() <= 1e-12
+    and (y.dot(y) - 1.0).abs() <= 1e-12
+    and y.dot(z).abs() <= 1e-12
+    and (z.dot(z) - 1.0).abs() <= 1e-12
+    and z.dot(x).abs() <= 1e-12
+}
+
+proof fn first_axis_is_square(w: F64, x: F64, y: F64, z: F64) {
+  require w.abs() <= 1.01, x.abs() <= 1.01, y.abs() <= 1.01, z.abs() <= 1.01
+  require (w * w + x * x + y * y + z * z - 1.0).abs() <= 1e-13
+
+  spec first = first_axis(w, x, y, z)
+  spec next = first_axis(w, y, z, x)
+  claim (first.dot(first) - 1.0).abs() <= 5e-13
+  claim (first.x * next.z + first.y * next.x + first.z * next.y).abs() <= 5e-13
+  claim is_in_reach(first)
+}
+
+proof fn square_axes_keep_angles(axes: Axes, a: Vector, b: Vector) {
+  require is_square(axes), is_in_reach(a), is_in_reach(b)
+  claim (axes.locate(a).dot(axes.locate(b)) - a.dot(b)).abs() <= 1e-10
+}
+
+// The dot product of two places is the cosine of the distance between them. So no rotation changes
+// any distance on the globe, or lifts a place off it.
+pub proof fn keeps_size_and_shape(rotation: Rotation, a: Vector, b: Vector) {
+  require is_in_reach(a), is_in_reach(b)
+  claim (rotation.apply(a).dot(rotation.apply(b)) - a.dot(b)).abs() <= 1e-10
+
+  square_axes_keep_angles(rotation.axes(), a, b)
+}
