@@ -1,0 +1,135 @@
+// Where the fragments are, and which of them are locked together.
+import ../sphere/rotation { Rotation }
+import ./seam { Seam }
+
+// A fragment has one group's number, and no pose but its group's. So it can't be in two groups, or
+// be left behind by its own. A group that has been absorbed leaves an unused pose.
+pub type Board { pub readonly group_of: List<Size>, pub readonly poses: List<Rotation> }
+  claim every group in @group_of { group < @poses.size }
+
+// Each fragment starts in a group of its own.
+pub fn Board.new(take poses: List<Rotation>) -> Board {
+  claim result.size() == poses.size
+  claim every fragment in 0..result.size() { result.group_of[fragment] == fragment }
+
+  Board { group_of: List.filled_by(poses.size, fragment => fragment), poses }
+}
+
+pub fn Board.size(self) -> Size { @group_of.size }
+
+pub fn Board.pose(self, fragment: Size) -> Rotation {
+  require fragment < @size()
+
+  @poses[@group_of[fragment]]
+}
+
+pub fn Board.are_joined(self, first: Size, second: Size) -> Bool {
+  first < @size() and second < @size() and @group_of[first] == @group_of[second]
+}
+
+pub fn Board.is_whole(self) -> Bool {
+  claim result == every a in 0..@size() {
+    every b in 0..@size() { @are_joined(a, b) }
+  }
+
+  @group_of.all(group => group == @group_of[0])
+}
+
+fn Board.members(self, group: Size) -> List<Size> {
+  claim every fragment in 0..@size() { result.has(fragment) == (@group_of[fragment] == group) }
+
+  var found = List<Size>()
+  for fragment, its_group in @group_of {
+    if its_group == group { found.push(fragment) }
+  }
+
+  found
+}
+
+// The fragment, and all that are locked to it.
+pub fn Board.group_with(self, fragment: Size) -> List<Size> { @members(@group_of[fragment]) }
+
+pub fn Board.groups(self) -> List<List<Size>> {
+  claim every fragment in 0..@size() { result.count(group => group.has(fragment)) == 1 }
+  claim every group in result { not group.is_empty() }
+
+  var found = List<List<Size>>()
+  for group in 0..@poses.size {
+    invariant every fragment in 0..@size() {
+      found.count(listed => listed.has(fragment))
+        == (if @group_of[fragment] < group { 1 } else { 0 })
+    }
+
+    members = @members(group)
+    if not members.is_empty() { found.push(members) }
+  }
+
+  found
+}
+
+// Gives a new pose to the fragment's whole group, and to nothing else.
+pub fn Board.place(edit self, fragment: Size, pose: Rotation) {
+  require fragment < @size()
+  claim @group_of == old @group_of
+  claim every other in 0..@size() {
+    identical(
+      @pose(other),
+      if @are_joined(fragment, other) { pose } else { (old self).pose(other) },
+    )
+  }
+
+  @poses[@group_of[fragment]] = pose
+}
+
+// Whether the seam lies between the fragment's group and another, and its two sides fit.
+pub fn Board.can_lock(self, fragment: Size, seam: Seam) -> Bool {
+  seam.first < @size()
+    and seam.second < @size()
+    and @are_joined(fragment, seam.first) != @are_joined(fragment, seam.second)
+    and seam.fits(@pose(seam.first), @pose(seam.second))
+}
+
+// Locks the fragment's group to one neighbor that it fits, and returns false if there's none. It's
+// the fragment's group that shifts to close the gap.
+pub fn Board.lock(edit self, fragment: Size, seams: [Seam]) -> Bool {
+  require fragment < @size()
+  claim @size() == old @size()
+  claim result == seams.any(seam => (old self).can_lock(fragment, seam))
+  claim if not result { identical(self, old self) }
+  claim if result {
+    any seam in seams {
+      (old self).can_lock(fragment, seam) and closes(old self, self, seam)
+    }
+  }
+
+  // No work is lost: nothing comes apart, and no land moves that the player wasn't holding.
+  claim every a in 0..@size() {
+    every b in 0..@size() {
+      if (old self).are_joined(a, b) { @are_joined(a, b) }
+    }
+  }
+
+  claim every other in 0..@size() {
+    (old self).are_joined(fragment, other) or identical(@pose(other), (old self).pose(other))
+  }
+
+  seam = seams.first_where(seam => @can_lock(fragment, seam)) else return false
+  neighbor = if @are_joined(fragment, seam.first) { seam.second } else { seam.first }
+  (from, to) = (@group_of[fragment], @group_of[neighbor])
+  @group_of = @group_of.map(group => if group == from { to } else { group })
+  true
+}
+
+// The groups on the two sides of the seam have become one, and the others are as they were.
+spec fn closes(before: Board, after: Board, seam: Seam) -> Bool {
+  every a in 0..before.size() {
+    every b in 0..before.size() {
+      after.are_joined(a, b)
+        == (before.are_joined(a, b) or (is_beside(before, a, seam) and is_beside(before, b, seam)))
+    }
+  }
+}
+
+spec fn is_beside(board: Board, fragment: Size, seam: Seam) -> Bool {
+  board.are_joined(fragment, seam.first) or board.are_joined(fragment, seam.second)
+}
