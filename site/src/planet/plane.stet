@@ -1,0 +1,20 @@
+// The ancient landmass is designed on a flat sheet, and then wrapped onto the globe.
+import random { Rng }
+
+pub data Point { x: F64 = 0.0, y: F64 = 0.0 }
+pub Point is vector
+
+pub fn Point.heading(angle: F64) -> Point { Point { x: angle.cos(), y: angle.sin() } }
+pub fn Point.dot(self, other: Point) -> F64 { @x * other.x + @y * other.y }
+pub fn Point.length(self) -> F64 { @dot(self).sqrt() }
+pub fn Point.unit(self) -> Point { self / max(@length(), 1e-12) }
+pub fn Point.turned_left(self) -> Point { Point { x: -@y, y: @x } }
+pub fn Point.toward(self, other: Point, share: F64) -> Point { self + (other - self) * share }
+
+// Points at most `step` apart, from `from` up to but not including `to`.
+pub fn steps(from: Point, to: Point, step: F64) -> List<Point> {
+  count = ((to - from).length() / step).ceil().to_int_clamped(1)
+  List.filled_by(count, i => from.toward(to, F64(i) / F64(count)))
+}
+
+pub fn uniform(edit rng: Rng, low: F64, high: F64) -> F64 { low + (high - low) * rng.float() }
