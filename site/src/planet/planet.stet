@@ -1,11 +1,13 @@
 // Invents a planet. The same recipe always gives the same one.
-import random
+import random { Rng }
 import ../rules/seam { Seam }
 import ../sphere/vector { Vector }
 import ./coast { CoastPoint }
+import ./drift { Drift }
 import ./mosaic
 import ./names
 import ./warp { Warp }
+import ../sphere/rotation { Rotation }
 
 pub table Level | fragment_count: Size | title: Str {
   gentle        | 5                    | "Gentle"
@@ -26,10 +28,17 @@ pub data Planet {
   landmass_name: Text,
   fragments: List<Fragment>,
   seams: List<Seam>,
+  drifts: List<Drift>,
 }
 
 pub fn Planet.new(recipe: Recipe) -> Planet {
   var rng = random.stream(recipe.number, Int(recipe.level))
+  loop {
+    if attempt(edit rng, recipe) is some(planet) and planet.is_scattered() { return planet }
+  }
+}
+
+fn attempt(edit rng: Rng, recipe: Recipe) -> Planet? {
   cells = mosaic.cells(edit rng, recipe.level.fragment_count)
   edges = mosaic.shared_edges(cells)
   warp = Warp(edit rng)
@@ -47,5 +56,16 @@ pub fn Planet.new(recipe: Recipe) -> Planet {
     middle: warp.place(edge.middle()),
   })
 
-  Planet { recipe, landmass_name, fragments, seams }
+  drifts = try drift.plan(edit rng, fragments)
+  Planet { recipe, landmass_name, fragments, seams, drifts }
+}
+
+// Each fragment's pose, where `time` runs from 0 at the breakup to 1 today.
+pub fn Planet.poses_at(self, time: F64) -> List<Rotation> {
+  @drifts.map(journey => journey.pose(time))
+}
+
+fn Planet.is_scattered(self) -> Bool {
+  today = @poses_at(1.0)
+  not @seams.any(seam => seam.fits(today[seam.first], today[seam.second]))
 }
