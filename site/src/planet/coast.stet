@@ -4,7 +4,7 @@ import ../sphere/vector { Vector }
 import ./mosaic { Cell }
 import ./warp { Noise, Warp }
 
-const step = 0.01
+const step = 0.008
 
 // The sea takes at least the first of these shares of a cell's width, and up to the second in a
 // bay.

@@ -84,5 +84,5 @@ fn is_clear(fragments: [Fragment], drifts: [Drift], own: Size, time: F64) -> Boo
 
 // A sample of the coast is enough to tell whether two fragments are close.
 fn landmarks(fragment: Fragment, pose: Rotation) -> List<Vector> {
-  List.filled_by(fragment.coast.size / 6, i => pose.apply(fragment.coast[i * 6].worn))
+  List.filled_by(fragment.coast.size / 8, i => pose.apply(fragment.coast[i * 8].worn))
 }

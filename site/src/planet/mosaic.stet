@@ -3,9 +3,9 @@ import math { pi, tau }
 import random { Rng }
 import ./plane { Point, uniform }
 
-// The oval covers a little over a fifth of a globe whose radius is 1.
-const half_width = 1.04
-const half_height = 0.84
+// The oval covers a quarter of a globe whose radius is 1.
+const half_width = 1.12
+const half_height = 0.9
 const oval_corners = 16
 
 // `neighbor` is the cell across the edge that starts at this corner, or none for the open sea.

@@ -69,3 +69,7 @@ fn Planet.is_scattered(self) -> Bool {
   today = @poses_at(1.0)
   not @seams.any(seam => seam.fits(today[seam.first], today[seam.second]))
 }
+
+pub fn Planet.centers_at(self, time: F64) -> List<Vector> {
+  List.filled_by(@fragments.size, i => @drifts[i].pose(time).apply(@fragments[i].center))
+}

@@ -38,14 +38,14 @@ pub fn Noise.at(self, point: Point) -> F64 {
 // Crumples the sheet, and wraps it onto the globe.
 pub type Warp { waves: List<Wave> }
 
-pub fn Warp.new(edit rng: Rng) -> Warp { Warp { waves: spectrum(edit rng, 22, 0.04, 2.0) } }
+pub fn Warp.new(edit rng: Rng) -> Warp { Warp { waves: spectrum(edit rng, 22, 0.035, 1.7) } }
 
 // Each wave slides the sheet along its own crests. That can't fold it or change any area, so cells
 // that fitted on the sheet still fit on the globe.
 pub fn Warp.place(self, point: Point) -> Vector {
   var bent = point
   for wave in @waves {
-    bent += wave.heading.turned_left() * (wave.at(bent) * wave.length * 0.048)
+    bent += wave.heading.turned_left() * (wave.at(bent) * min(wave.length * 0.068, 0.06))
   }
 
   wrap(bent)

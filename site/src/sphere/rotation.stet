@@ -105,6 +105,11 @@ pub fn Rotation.toward(self, other: Rotation, share: F64) -> Rotation {
   )
 }
 
+// One step of an animation that slows down as it arrives, and ends exactly at its goal.
+pub fn Rotation.eased_toward(self, goal: Rotation, step: F64) -> Rotation {
+  if @angle_to(goal) < 0.002 { goal } else { @toward(goal, 1.0 - (-step).exp()) }
+}
+
 spec fn is_in_reach(point: Vector) -> Bool {
   point.x.abs() <= 1.01 and point.y.abs() <= 1.01 and point.z.abs() <= 1.01
 }

@@ -1,0 +1,66 @@
+// How the player is looking at the globe.
+import math
+import ./lens { Lens }
+import ./rotation { Rotation }
+import ./vector { Vector, right, up }
+
+const least_zoom = 0.8
+const most_zoom = 3.0
+
+// What the globe does when it's left alone. A coasting speed is in pixels a second.
+pub type Course = still | coasting(across: F64, down: F64) | gliding(to: Rotation)
+
+pub data Camera {
+  width: F64 = 1.0,
+  height: F64 = 1.0,
+  zoom: F64 = 1.0,
+  turn: Rotation = Rotation.identity(),
+  course: Course = :still,
+}
+
+pub fn Camera.lens(self) -> Lens {
+  radius = max(min(@width * 0.47, @height * 0.43), 1.0) * @zoom
+  Lens { x: @width / 2.0, y: @height * 0.48, radius, turn: @turn }
+}
+
+pub fn Camera.zoom_by(edit self, scale: F64) {
+  @zoom = (@zoom * scale).clamp(least_zoom, most_zoom)
+}
+
+// Rolls the globe like a ball under a hand that moves by this many pixels.
+pub fn Camera.roll(edit self, across: F64, down: F64) {
+  @turn =
+    @turn.then(Rotation.about(Vector { x: down, y: across }, across.hypot(down) / @lens().radius))
+}
+
+pub fn Camera.advance(edit self, seconds: F64) {
+  match @course {
+    :still => {}
+    :coasting(across, down) => {
+      @roll(across * seconds, down * seconds)
+      kept = (-4.0 * seconds).exp()
+      @course = if across.hypot(down) < 8.0 {
+        :still
+      } else {
+        :coasting(across * kept, down * kept)
+      }
+    }
+    :gliding(to) => {
+      @turn = @turn.eased_toward(to, 6.0 * seconds)
+      if @turn == to { @course = :still }
+    }
+  }
+}
+
+// The view, with north at the top, that shows as many of these places as it can.
+pub fn best_view(places: [Vector]) -> Rotation {
+  views = [0.3, -0.3].flat_map(tilt => {
+    List.filled_by(
+      24,
+      i => Rotation.about(up, F64(i * 15).to_radians()).then(Rotation.about(right, tilt)),
+    )
+  })
+
+  views.max_by(turn => math.sum_of(places, place => turn.apply(place).z.clamp(0.3, 0.7)))
+    else Rotation.identity()
+}

@@ -1,0 +1,4 @@
+// Holds the puzzle that's being played.
+import ../planet/planet { Planet, Recipe }
+
+pub var world = Planet(Recipe { number: 1, level: :classic })

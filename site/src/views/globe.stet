@@ -1,0 +1,59 @@
+// The canvas, and the loop that keeps it up to date.
+import browser
+import ../paint/scene { Scene, paint }
+import ../state/hand
+import ../state/puzzle
+import ../state/viewpoint
+
+// Finer screens than this cost more to fill than they gain in sharpness.
+const finest_pixel_ratio = 2.0
+
+pub view Globe() {
+  <canvas
+    id="globe"
+    role="img"
+    aria-label="The globe"
+    on.pointerdown={hand.press(event)}
+    on.pointermove={hand.move(event)}
+    on.pointerup={hand.lift(event)}
+    on.pointercancel={hand.cancel(event)}
+    on.wheel.prevent={hand.wheel(event)}
+    on.mount={await animate(element)}
+  ></canvas>
+}
+
+fn animate(canvas: HTMLCanvasElement) {
+  var drawn: Scene? = none
+  var last_frame = await Window.next_frame()
+  loop {
+    viewpoint.resize(F64(canvas.client_width), F64(canvas.client_height))
+    next = current_scene()
+    if drawn != next { draw(canvas, next) }
+    drawn = next
+
+    // A hidden tab gets no frames, so a long gap counts as a short one.
+    now = await Window.next_frame()
+    advance(min(now - last_frame, 250.0) / 1000.0)
+    last_frame = now
+  }
+}
+
+fn advance(seconds: F64) { viewpoint.advance(seconds) }
+
+fn current_scene() -> Scene {
+  Scene { camera: viewpoint.camera, poses: puzzle.world.poses_at(1.0) }
+}
+
+fn draw(canvas: HTMLCanvasElement, shown: Scene) {
+  pen = canvas.get_context("2d") else return
+  ratio = min(window.device_pixel_ratio, finest_pixel_ratio)
+  width = (shown.camera.width * ratio).to_int_clamped(1)
+  height = (shown.camera.height * ratio).to_int_clamped(1)
+  if canvas.width != width or canvas.height != height {
+    canvas.width = width
+    canvas.height = height
+  }
+
+  pen.set_transform(ratio, 0, 0, ratio, 0, 0)
+  paint(pen, puzzle.world, shown)
+}
