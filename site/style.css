@@ -43,3 +43,16 @@
   line-height: 1.05;
   pointer-events: none;
 }
+
+.coach {
+  position: absolute;
+  inset: auto 1rem 1rem;
+  width: fit-content;
+  margin: 0 auto;
+  padding: 0.4rem 1rem;
+  border-radius: 1.1rem;
+  background: rgb(7 13 26 / 0.72);
+  text-align: center;
+  text-wrap: balance;
+  pointer-events: none;
+}

@@ -1,4 +1,4 @@
-// Draws one fragment. The lens carries its pose, and `shore` is the path of its coast.
+// Draws the continents.
 import browser
 import ../planet/planet { Fragment }
 import ../sphere/lens { Lens }
@@ -6,17 +6,31 @@ import ./paths { Pen, fill, serif, stroke }
 
 const lowland = "#c5cc98"
 
-pub fn shallows(pen: Pen, lens: Lens, shore: Path2D) {
-  stroke(pen, shore, "rgb(110 205 215 / 0.16)", lens.radius * 0.07)
-  stroke(pen, shore, "rgb(150 225 220 / 0.28)", lens.radius * 0.026)
+// A fragment in this frame. Its lens carries its pose, and `shore` is the path of its coast.
+pub data Piece { fragment: read Fragment, lens: Lens, shore: Path2D }
+
+pub table Rim | color: Str | width: F64 {
+  plain       | "#24382f"  | 2.4
+  selected    | "#fffaf0"  | 4.5
+  fitting     | "#ffc53d"  | 9.0
 }
 
-pub fn ground(pen: Pen, shore: Path2D) {
-  fill(pen, shore, lowland)
-  stroke(pen, shore, "#2f4038", 1.2)
+// Each layer is finished for the whole group before the next, so that no coast shows along a seam.
+pub fn group(pen: Pen, pieces: [Piece], rim: Rim) {
+  for piece in pieces { shallows(pen, piece) }
+  for piece in pieces { stroke(pen, piece.shore, rim.color, rim.width) }
+  for piece in pieces { ground(pen, piece) }
+  for piece in pieces { label(pen, piece.lens, piece.fragment) }
 }
 
-pub fn label(pen: Pen, lens: Lens, fragment: Fragment) {
+fn shallows(pen: Pen, piece: Piece) {
+  stroke(pen, piece.shore, "rgb(110 205 215 / 0.14)", piece.lens.radius * 0.07)
+  stroke(pen, piece.shore, "rgb(150 225 220 / 0.26)", piece.lens.radius * 0.03)
+}
+
+fn ground(pen: Pen, piece: Piece) { fill(pen, piece.shore, lowland) }
+
+fn label(pen: Pen, lens: Lens, fragment: Fragment) {
   spot = lens.spot(fragment.center)
   if spot.depth < 0.3 { return }
   pen.save()

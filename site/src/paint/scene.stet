@@ -4,12 +4,20 @@ import ../planet/planet { Planet }
 import ../sphere/camera { Camera }
 import ../sphere/lens { Lens }
 import ../sphere/rotation { Rotation }
+import ../sphere/vector { Vector }
 import ./backdrop
-import ./land
+import ./land { Piece, Rim }
 import ./paths { Pen, disc }
 
 // All that a frame shows, apart from the planet. One that's the same as the last needn't be drawn.
-pub data Scene { camera: Camera, poses: List<Rotation> }
+pub data Scene {
+  camera: Camera,
+  poses: List<Rotation>,
+  shores: List<List<Vector>>,
+  layers: List<List<Size>>,
+  selected: Size? = none,
+  would_lock: Bool = false,
+}
 
 pub fn paint(pen: Pen, planet: Planet, scene: Scene) {
   lens = scene.camera.lens()
@@ -23,19 +31,24 @@ pub fn paint(pen: Pen, planet: Planet, scene: Scene) {
   pen.clip(disc(lens.x, lens.y, lens.radius), :nonzero)
   backdrop.ocean(pen, lens)
   backdrop.graticule(pen, lens)
-  continents(pen, lens, planet, scene)
+  for group in scene.layers {
+    land.group(pen, pieces(lens, planet, scene, group), scene.rim_of(group))
+  }
+
   backdrop.light(pen, lens)
   pen.restore()
 }
 
-fn continents(pen: Pen, globe: Lens, planet: Planet, scene: Scene) {
-  for i, fragment in planet.fragments {
+fn Scene.rim_of(self, group: [Size]) -> Rim {
+  if not group.any(member => member == @selected) { return :plain }
+  if @would_lock { :fitting } else { :selected }
+}
+
+// Those members of a group that are at least partly in view.
+fn pieces(globe: Lens, planet: Planet, scene: Scene, group: [Size]) -> List<Piece> {
+  group.filter_map(i => {
     lens = globe.carrying(scene.poses[i])
-    coast = fragment.worn_coast()
-    if coast.all(place => lens.spot(place).depth < 0.0) { continue }
-    shore = paths.shape(lens, coast)
-    land.shallows(pen, lens, shore)
-    land.ground(pen, shore)
-    land.label(pen, lens, fragment)
-  }
+    if scene.shores[i].all(place => lens.spot(place).depth < 0.0) { return none }
+    some(Piece { fragment: planet.fragments[i], lens, shore: paths.shape(lens, scene.shores[i]) })
+  })
 }

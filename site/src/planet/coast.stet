@@ -37,3 +37,22 @@ fn blunted(reaches: [F64], at: Size) -> F64 {
 
   min(reaches[at], sum / 17.0)
 }
+
+// The coast with its lost land put back wherever it faces one of the `joined` fragments.
+pub fn mended(coast: [CoastPoint], joined: [Size]) -> List<Vector> {
+  var shares =
+    coast.map(point => if joined.any(other => point.neighbor == other) { 1.0 } else { 0.0 })
+
+  // The new land tapers off past the ends of a seam. Two laps carry that over the start of the
+  // list.
+  count = shares.size
+  for i in 0..2 * count {
+    shares[(i + 1) % count] = max(shares[(i + 1) % count], shares[i % count] - 0.1)
+  }
+
+  for i in reverse 0..2 * count {
+    shares[i % count] = max(shares[i % count], shares[(i + 1) % count] - 0.1)
+  }
+
+  List.filled_by(count, i => coast[i].worn.toward(coast[i].ancient, shares[i]))
+}

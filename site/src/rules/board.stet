@@ -23,6 +23,8 @@ pub fn Board.pose(self, fragment: Size) -> Rotation {
   @poses[@group_of[fragment]]
 }
 
+pub fn Board.all_poses(self) -> List<Rotation> { @group_of.map(group => @poses[group]) }
+
 pub fn Board.are_joined(self, first: Size, second: Size) -> Bool {
   first < @size() and second < @size() and @group_of[first] == @group_of[second]
 }

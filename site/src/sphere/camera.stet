@@ -33,6 +33,18 @@ pub fn Camera.roll(edit self, across: F64, down: F64) {
     @turn.then(Rotation.about(Vector { x: down, y: across }, across.hypot(down) / @lens().radius))
 }
 
+// How fast to roll, in pixels a second, to show what lies beyond a pointer at the edge of the
+// globe, or of the canvas if that's nearer. It's none for a pointer that's well inside.
+pub fn Camera.pull_at(self, x: F64, y: F64) -> (F64, F64)? {
+  lens = @lens()
+  across = (lens.x - x) / min(lens.radius, lens.x * 0.92)
+  down = (lens.y - y) / min(lens.radius, lens.y * 0.92)
+  reach = across.hypot(down)
+  if not (reach > 0.95) { return none }
+  speed = min((reach - 0.95) * 12.0, 1.6) * lens.radius / @zoom
+  (across / reach * speed, down / reach * speed)
+}
+
 pub fn Camera.advance(edit self, seconds: F64) {
   match @course {
     :still => {}

@@ -54,3 +54,8 @@ pub fn Vector.toward(self, other: Vector, share: F64) -> Vector {
 pub fn Vector.tangent(self) -> Vector {
   (if @y.abs() < 0.9 { up } else { right }).cross(self).unit()
 }
+
+// One step of an animation that slows down as it arrives, and ends exactly at its goal.
+pub fn Vector.eased_toward(self, goal: Vector, step: F64) -> Vector {
+  if (goal - self).length() < 0.001 { goal } else { @toward(goal, 1.0 - (-step).exp()) }
+}

@@ -2,7 +2,7 @@
 import ../sphere/camera { Camera, Course, best_view }
 import ./puzzle
 
-pub var camera = Camera { turn: best_view(puzzle.world.centers_at(1.0)) }
+pub var camera = Camera { turn: best_view(puzzle.game.planet.centers_at(1.0)) }
 
 pub fn resize(width: F64, height: F64) { @camera = Camera { ..@camera, width, height } }
 pub fn zoom_by(scale: F64) { @camera.zoom_by(scale) }

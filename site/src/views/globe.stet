@@ -1,6 +1,7 @@
 // The canvas, and the loop that keeps it up to date.
 import browser
 import ../paint/scene { Scene, paint }
+import ../state/easing
 import ../state/hand
 import ../state/puzzle
 import ../state/viewpoint
@@ -16,7 +17,7 @@ pub view Globe() {
     on.pointerdown={hand.press(event)}
     on.pointermove={hand.move(event)}
     on.pointerup={hand.lift(event)}
-    on.pointercancel={hand.cancel(event)}
+    on.pointercancel={hand.cancel()}
     on.wheel.prevent={hand.wheel(event)}
     on.mount={await animate(element)}
   ></canvas>
@@ -38,10 +39,21 @@ fn animate(canvas: HTMLCanvasElement) {
   }
 }
 
-fn advance(seconds: F64) { viewpoint.advance(seconds) }
+fn advance(seconds: F64) {
+  viewpoint.advance(seconds)
+  hand.advance(seconds)
+  easing.advance(seconds)
+}
 
 fn current_scene() -> Scene {
-  Scene { camera: viewpoint.camera, poses: puzzle.world.poses_at(1.0) }
+  Scene {
+    camera: viewpoint.camera,
+    poses: easing.poses,
+    shores: easing.shores,
+    layers: puzzle.game.layers(puzzle.selected),
+    selected: puzzle.selected,
+    would_lock: hand.held is some(held) and puzzle.game.would_lock(held),
+  }
 }
 
 fn draw(canvas: HTMLCanvasElement, shown: Scene) {
@@ -55,5 +67,5 @@ fn draw(canvas: HTMLCanvasElement, shown: Scene) {
   }
 
   pen.set_transform(ratio, 0, 0, ratio, 0, 0)
-  paint(pen, puzzle.world, shown)
+  paint(pen, puzzle.game.planet, shown)
 }

@@ -1,0 +1,95 @@
+// Plays the page as a person would. It finds where to point from its own copy of the planet.
+import test_tabs { BrowserTab, TestColor, css, open_tab, wait }
+import ./planet/planet { Planet, Recipe }
+import ./rules/seam { Seam }
+import ./sphere/camera { Camera, best_view }
+import ./sphere/lens { Lens }
+import ./sphere/rotation { Rotation }
+import ./sphere/vector { Vector }
+
+pub data Player { tab: BrowserTab, planet: Planet, lens: Lens, poses: List<Rotation> }
+
+pub fn globe() -> Text { css("#globe") }
+
+pub fn start() -> Player {
+  tab = open_tab("/")
+  tab.set_frame_rate(10)
+  wait(200ms)
+  world = Planet(Recipe { number: 1, level: :classic })
+  box = tab.bounding_box(globe())
+  lens =
+    Camera { width: box.width, height: box.height, turn: best_view(world.centers_at(1.0)) }.lens()
+  Player { tab, lens, poses: world.poses_at(1.0), planet: world }
+}
+
+pub fn Player.name(self, fragment: Size) -> Text { @planet.fragments[fragment].name }
+
+pub fn Player.center(self, fragment: Size) -> Vector {
+  @poses[fragment].apply(@planet.fragments[fragment].center)
+}
+
+pub fn Player.depth(self, fragment: Size) -> F64 { @lens.spot(@center(fragment)).depth }
+pub fn Player.coaching(self) -> Text { @tab.texts(css(".coach")).join("") }
+
+// The seam whose two fragments are both best in view.
+pub fn Player.nearest_seam(self) -> Seam {
+  @planet.seams.max_by(seam => min(@depth(seam.first), @depth(seam.second))) else panic("no seams")
+}
+
+// The place in view that's farthest from any fragment.
+pub fn Player.open_sea(self) -> Vector {
+  places = List.filled_by(49, i => {
+    @lens.place_at(
+      @lens.x + F64(i % 7 - 3) * @lens.radius * 0.2,
+      @lens.y + F64(i / 7 - 3) * @lens.radius * 0.2,
+    )
+  })
+
+  centers = List.filled_by(@poses.size, i => @center(i))
+  places.min_by(place => centers.map(center => center.dot(place)).max() else 0.0)
+    else panic("no places")
+}
+
+pub fn Player.point_at(self, place: Vector) {
+  spot = @lens.spot(place)
+  expect spot.depth > 0.0
+  @tab.point_at(globe(), spot.x, spot.y)
+}
+
+pub fn Player.press_at(self, place: Vector) {
+  @point_at(place)
+  @tab.pointer_down()
+}
+
+// Carries a fragment by its center, and doesn't let go.
+pub fn Player.carry(edit self, fragment: Size, to: Vector) {
+  from = @center(fragment)
+  @press_at(from)
+  @point_at(to)
+  @poses[fragment] = @poses[fragment].then(Rotation.between(from, to))
+}
+
+pub fn Player.color_at(self, place: Vector) -> TestColor {
+  spot = @lens.spot(place)
+  expect spot.depth > 0.0
+  @tab.color_at(globe(), spot.x, spot.y)
+}
+
+pub fn Player.sees_land(self, place: Vector) -> Bool {
+  color = @color_at(place)
+  color.b < color.r + 30
+}
+
+// Whether the fragment is drawn where the player believes it is, with sea just off its coast.
+pub fn Player.sees_island(self, fragment: Size) -> Bool {
+  (center, coast) = (@center(fragment), @planet.fragments[fragment].coast)
+  capes = List
+    .filled_by(12, i => @poses[fragment].apply(coast[i * coast.size / 12].worn))
+    .filter(cape => @lens.spot(cape).depth > 0.3)
+  matches = capes.count(
+    cape => @sees_land(center.toward(cape, 0.85)) and not @sees_land(center.toward(cape, 1.15))
+  )
+
+  // A line from the center can cross a crooked coast twice, so a few capes may not match.
+  capes.size >= 6 and matches * 3 >= capes.size * 2
+}

@@ -1,0 +1,53 @@
+// One attempt at one planet.
+import ../planet/coast
+import ../planet/planet { Planet }
+import ../sphere/outline
+import ../sphere/rotation { Rotation }
+import ../sphere/vector { Vector }
+import ./board { Board }
+
+// `shores` has each fragment's outline, with the lost land put back along its locked seams.
+pub type Game {
+  pub readonly planet: Planet,
+  pub readonly board: Board,
+  pub readonly shores: List<List<Vector>>,
+}
+
+pub fn Game.new(take planet: Planet) -> Game {
+  board = Board(planet.poses_at(1.0))
+  Game { shores: mended_shores(planet, board), planet, board }
+}
+
+fn mended_shores(planet: Planet, board: Board) -> List<List<Vector>> {
+  List.filled_by(board.size(), i => coast.mended(planet.fragments[i].coast, board.group_with(i)))
+}
+
+pub fn Game.joins_made(self) -> Int { @board.size() - @board.groups().size }
+pub fn Game.joins_needed(self) -> Int { @board.size() - 1 }
+
+// The groups from the bottom up. Smaller ones lie on larger ones, so that none can be buried.
+pub fn Game.layers(self, selected: Size?) -> List<List<Size>> {
+  @board.groups().sorted_by(group => (-group.size, group.any(member => member == selected)))
+}
+
+// The topmost fragment that has land at this place.
+pub fn Game.fragment_at(self, place: Vector, selected: Size?) -> Size? {
+  @layers(selected).flat_map(group => group).last_where(fragment => {
+    outline.encloses(@shores[fragment], @board.pose(fragment).inverse().apply(place))
+  })
+}
+
+pub fn Game.place(edit self, fragment: Size, pose: Rotation) { @board.place(fragment, pose) }
+
+// Locks the fragment's group to every neighbor that it fits, and returns the fragments that it
+// gained.
+pub fn Game.settle(edit self, fragment: Size) -> List<Size> {
+  before = @board.group_with(fragment)
+  while @board.lock(fragment, @planet.seams) { @shores = mended_shores(@planet, @board) }
+
+  @board.group_with(fragment).filter(member => not before.has(member))
+}
+
+pub fn Game.would_lock(self, fragment: Size) -> Bool {
+  @planet.seams.any(seam => @board.can_lock(fragment, seam))
+}

@@ -1,0 +1,43 @@
+import random
+import ../planet/planet { Recipe }
+import ../sphere/samples { Turn }
+
+fn sample() -> Game { Game(Planet(Recipe { number: 1, level: :classic })) }
+
+test "any planet can be assembled anywhere, in any order" (recipe: Recipe, site: Turn, order: u8) {
+  var game = Game(Planet(recipe)), rng = random.new(order)
+  var fragments = List.filled_by(game.board.size(), i => i)
+  rng.shuffle(edit fragments)
+  for fragment in fragments {
+    game.place(fragment, site.rotation())
+    _ = game.settle(fragment)
+  }
+
+  expect game.board.is_whole() and game.joins_made() == recipe.level.fragment_count - 1
+}
+
+test "a locked seam gets its lost land back" {
+  var game = sample()
+  seam = game.planet.seams[0]
+  pose = game.board.pose(seam.second)
+  facing = game.planet.fragments[seam.second].coast.filter(point => point.neighbor == seam.first)
+  point = facing[facing.size / 2]
+  strait = pose.apply(point.worn.toward(point.ancient, 0.5))
+
+  game.place(seam.first, pose)
+  expect game.would_lock(seam.first) and game.fragment_at(strait, none) is none
+  expect game.settle(seam.first) == [seam.second]
+  expect game.fragment_at(strait, none) == seam.second
+}
+
+test "a fragment can still be picked up when a larger group is put over it" {
+  var game = sample()
+  seam = game.planet.seams[0]
+  game.place(seam.first, game.board.pose(seam.second))
+  _ = game.settle(seam.first)
+
+  loose = if seam.second == 7 { 6 } else { 7 }
+  at = game.planet.centers_at(1.0)[loose]
+  game.place(seam.first, Rotation.between(game.planet.fragments[seam.first].center, at))
+  expect game.fragment_at(at, seam.first) == loose
+}

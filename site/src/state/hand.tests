@@ -1,0 +1,53 @@
+import test_tabs { wait }
+import ../player { globe, start }
+import ../sphere/vector { up }
+
+with test_tabs
+
+test "a fragment follows the pointer, and stays where it's dropped" {
+  var player = start()
+  fragment = player.nearest_seam().first
+  (home, sea) = (player.center(fragment), player.open_sea())
+  expect player.sees_island(fragment) and not player.sees_land(sea)
+  player.carry(fragment, sea)
+  player.tab.pointer_up()
+  player.point_at(home)
+  wait(500ms)
+  expect player.sees_island(fragment) and not player.sees_land(home)
+}
+
+test "dragging the ocean rolls the globe, and the land goes with it" {
+  var player = start()
+  sea = player.lens.spot(player.open_sea())
+  player.press_at(player.open_sea())
+  player.tab.point_at(globe(), sea.x + player.lens.radius * 0.25, sea.y)
+  wait(500ms)
+  player.tab.pointer_up()
+  expect not player.sees_island(player.nearest_seam().first)
+  player.lens.turn = player.lens.turn.then(Rotation.about(up, 0.25))
+  expect player.sees_island(player.nearest_seam().first)
+}
+
+test "an interrupted touch puts the fragment back" {
+  player = start()
+  fragment = player.nearest_seam().first
+  (from, to) = (player.lens.spot(player.center(fragment)), player.lens.spot(player.open_sea()))
+  player.tab.finger_down(globe(), from.x, from.y)
+  player.tab.finger_move(globe(), to.x, to.y)
+  wait(200ms)
+  expect player.sees_land(player.open_sea())
+  player.tab.cancel_touch()
+  wait(1s)
+  expect player.sees_island(fragment) and not player.sees_land(player.open_sea())
+}
+
+test "land that's held past the edge rolls the globe" {
+  player = start()
+  seam = player.nearest_seam()
+  player.press_at(player.center(seam.first))
+  wait(500ms)
+  expect player.sees_island(seam.second)
+  player.tab.point_at(globe(), player.lens.x + player.lens.radius * 1.2, player.lens.y)
+  wait(500ms)
+  expect not player.sees_island(seam.second)
+}
