@@ -29,7 +29,12 @@
   width: 100%;
   height: 100%;
   touch-action: none;
+  cursor: grab;
 }
+
+#globe.over-land { cursor: move }
+#globe.over-knob { cursor: pointer }
+#globe.holding { cursor: grabbing }
 
 .stage h1 {
   position: absolute;

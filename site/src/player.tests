@@ -1,8 +1,9 @@
 // Plays the page as a person would. It finds where to point from its own copy of the planet.
 import test_tabs { BrowserTab, TestColor, css, open_tab, wait }
-import ./planet/planet { Planet, Recipe }
+import ./planet/planet { Fragment, Planet, Recipe }
 import ./rules/seam { Seam }
 import ./sphere/camera { Camera, best_view }
+import ./sphere/dial { Dial }
 import ./sphere/lens { Lens }
 import ./sphere/rotation { Rotation }
 import ./sphere/vector { Vector }
@@ -69,6 +70,30 @@ pub fn Player.carry(edit self, fragment: Size, to: Vector) {
   @poses[fragment] = @poses[fragment].then(Rotation.between(from, to))
 }
 
+// Drags a knob of a loose fragment that's selected, and doesn't let go.
+pub fn Player.spin(edit self, fragment: Size, angle: F64) {
+  handles = Dial.around(@planet.fragments[fragment].worn_coast())
+  pose = @poses[fragment]
+  spun = Rotation.about(handles.center, angle).then(pose)
+  knob = handles.ring(3)
+      .max_by(at => min(@lens.carrying(pose).spot(at).depth, @lens.carrying(spun).spot(at).depth))
+    else panic("no knobs")
+  @press_at(pose.apply(knob))
+  @point_at(spun.apply(knob))
+  @poses[fragment] = spun
+}
+
+// Carries a fragment to a pose, turning it with the wheel on the way, and doesn't let go.
+pub fn Player.bring(edit self, fragment: Size, goal: Rotation) {
+  Fragment { center, coast, .. } = @planet.fragments[fragment]
+  (to, cape) = (goal.apply(center), coast[0].worn)
+  @carry(fragment, to)
+  angle = to.turn_between(@poses[fragment].apply(cape), goal.apply(cape))
+  @tab.scroll_by(globe(), 0.0, -angle / 0.0015)
+  @point_at(to)
+  @poses[fragment] = goal
+}
+
 pub fn Player.color_at(self, place: Vector) -> TestColor {
   spot = @lens.spot(place)
   expect spot.depth > 0.0
@@ -77,7 +102,7 @@ pub fn Player.color_at(self, place: Vector) -> TestColor {
 
 pub fn Player.sees_land(self, place: Vector) -> Bool {
   color = @color_at(place)
-  color.b < color.r + 30
+  color.b < color.r + 45
 }
 
 // Whether the fragment is drawn where the player believes it is, with sea just off its coast.

@@ -1,13 +1,15 @@
 // Draws the continents.
 import browser
+import ../planet/clue { Clue }
 import ../planet/planet { Fragment }
 import ../sphere/lens { Lens }
+import ./clues
 import ./paths { Pen, fill, serif, stroke }
 
 const lowland = "#c5cc98"
 
 // A fragment in this frame. Its lens carries its pose, and `shore` is the path of its coast.
-pub data Piece { fragment: read Fragment, lens: Lens, shore: Path2D }
+pub data Piece { fragment: read Fragment, clues: List<Clue>, lens: Lens, shore: Path2D }
 
 pub table Rim | color: Str | width: F64 {
   plain       | "#24382f"  | 2.4
@@ -28,7 +30,14 @@ fn shallows(pen: Pen, piece: Piece) {
   stroke(pen, piece.shore, "rgb(150 225 220 / 0.26)", piece.lens.radius * 0.03)
 }
 
-fn ground(pen: Pen, piece: Piece) { fill(pen, piece.shore, lowland) }
+fn ground(pen: Pen, piece: Piece) {
+  fill(pen, piece.shore, lowland)
+  pen.save()
+  pen.clip(piece.shore, :nonzero)
+  for clue in piece.clues { clues.bed(pen, piece.lens, clue) }
+  for clue in piece.clues { clues.marks(pen, piece.lens, clue) }
+  pen.restore()
+}
 
 fn label(pen: Pen, lens: Lens, fragment: Fragment) {
   spot = lens.spot(fragment.center)

@@ -34,7 +34,7 @@ pub fn long_lines(lens: Lens, lines: [List<Vector>]) -> Path2D {
     var was_near = false
     for place in places {
       spot = lens.spot(place)
-      is_near = spot.depth > -0.2
+      is_near = spot.depth >= 0.0
       if is_near and was_near { path.line_to(spot.x, spot.y) }
       if is_near and not was_near { path.move_to(spot.x, spot.y) }
       was_near = is_near

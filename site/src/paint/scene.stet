@@ -2,11 +2,13 @@
 import browser
 import ../planet/planet { Planet }
 import ../sphere/camera { Camera }
+import ../sphere/dial { Dial }
 import ../sphere/lens { Lens }
 import ../sphere/rotation { Rotation }
 import ../sphere/vector { Vector }
 import ./backdrop
 import ./land { Piece, Rim }
+import ./overlays
 import ./paths { Pen, disc }
 
 // All that a frame shows, apart from the planet. One that's the same as the last needn't be drawn.
@@ -17,6 +19,7 @@ pub data Scene {
   layers: List<List<Size>>,
   selected: Size? = none,
   would_lock: Bool = false,
+  dial: Dial? = none,
 }
 
 pub fn paint(pen: Pen, planet: Planet, scene: Scene) {
@@ -37,6 +40,10 @@ pub fn paint(pen: Pen, planet: Planet, scene: Scene) {
 
   backdrop.light(pen, lens)
   pen.restore()
+
+  if (scene.selected, scene.dial) is (some(selected), some(handles)) {
+    overlays.spin_handles(pen, lens.carrying(scene.poses[selected]), handles)
+  }
 }
 
 fn Scene.rim_of(self, group: [Size]) -> Rim {
@@ -49,6 +56,11 @@ fn pieces(globe: Lens, planet: Planet, scene: Scene, group: [Size]) -> List<Piec
   group.filter_map(i => {
     lens = globe.carrying(scene.poses[i])
     if scene.shores[i].all(place => lens.spot(place).depth < 0.0) { return none }
-    some(Piece { fragment: planet.fragments[i], lens, shore: paths.shape(lens, scene.shores[i]) })
+    some(Piece {
+      fragment: planet.fragments[i],
+      clues: planet.clues_on(i),
+      lens,
+      shore: paths.shape(lens, scene.shores[i]),
+    })
   })
 }

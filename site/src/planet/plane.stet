@@ -18,3 +18,27 @@ pub fn steps(from: Point, to: Point, step: F64) -> List<Point> {
 }
 
 pub fn uniform(edit rng: Rng, low: F64, high: F64) -> F64 { low + (high - low) * rng.float() }
+
+// A smooth curve that cuts the corners of a path, as points that are about `spacing` apart.
+pub fn curve(path: [Point], spacing: F64) -> List<Point> {
+  var smooth: List<Point> = path
+  for _ in 0..3 { smooth = cut_corners(smooth) }
+
+  var points: List<Point> = [path[0]]
+  for i in 1..smooth.size {
+    for point in steps(smooth[i - 1], smooth[i], spacing / 10.0) {
+      if (point - points[points.size - 1]).length() >= spacing { points.push(point) }
+    }
+  }
+
+  points
+}
+
+fn cut_corners(path: [Point]) -> List<Point> {
+  var cut: List<Point> = [path[0]]
+  for i in 1..path.size {
+    cut.extend([path[i - 1].toward(path[i], 0.25), path[i - 1].toward(path[i], 0.75)])
+  }
+
+  cut + [path[path.size - 1]]
+}

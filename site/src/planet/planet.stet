@@ -2,10 +2,12 @@
 import random { Rng }
 import ../rules/seam { Seam }
 import ../sphere/vector { Vector }
+import ./clue { Clue }
 import ./coast { CoastPoint }
 import ./drift { Drift }
-import ./mosaic
+import ./mosaic { Cell }
 import ./names
+import ./routes
 import ./warp { Warp }
 import ../sphere/rotation { Rotation }
 
@@ -29,8 +31,10 @@ pub data Planet {
   fragments: List<Fragment>,
   seams: List<Seam>,
   drifts: List<Drift>,
+  clues: List<Clue>,
 }
 
+// A few attempts would make an unfair puzzle, and are thrown away.
 pub fn Planet.new(recipe: Recipe) -> Planet {
   var rng = random.stream(recipe.number, Int(recipe.level))
   loop {
@@ -42,22 +46,29 @@ fn attempt(edit rng: Rng, recipe: Recipe) -> Planet? {
   cells = mosaic.cells(edit rng, recipe.level.fragment_count)
   edges = mosaic.shared_edges(cells)
   warp = Warp(edit rng)
-  titles = names.for_fragments(edit rng, cells.size)
-  landmass_name = names.for_landmass(edit rng)
-  fragments = List.filled_by(cells.size, i => Fragment {
-    name: titles[i],
-    center: warp.place(cells[i].center),
-    coast: coast.wear(edit rng, cells[i], warp),
-  })
-
+  fragments = break_up(edit rng, cells, warp)
   seams = edges.map(edge => Seam {
     first: edge.first,
     second: edge.second,
     middle: warp.place(edge.middle()),
   })
 
+  var clues = List<Clue>()
+  for route in try routes.plan(edit rng, cells, edges) {
+    clues.push(try clue.lay(edit rng, route, cells, warp, fragments))
+  }
+
   drifts = try drift.plan(edit rng, fragments)
-  Planet { recipe, landmass_name, fragments, seams, drifts }
+  Planet { recipe, landmass_name: names.for_landmass(edit rng), fragments, seams, drifts, clues }
+}
+
+fn break_up(edit rng: Rng, cells: [Cell], warp: Warp) -> List<Fragment> {
+  titles = names.for_fragments(edit rng, cells.size)
+  List.filled_by(cells.size, i => Fragment {
+    name: titles[i],
+    center: warp.place(cells[i].center),
+    coast: coast.wear(edit rng, cells[i], warp),
+  })
 }
 
 // Each fragment's pose, where `time` runs from 0 at the breakup to 1 today.
@@ -72,4 +83,8 @@ fn Planet.is_scattered(self) -> Bool {
 
 pub fn Planet.centers_at(self, time: F64) -> List<Vector> {
   List.filled_by(@fragments.size, i => @drifts[i].pose(time).apply(@fragments[i].center))
+}
+
+pub fn Planet.clues_on(self, fragment: Size) -> List<Clue> {
+  @clues.filter(clue => clue.found_on.has(fragment))
 }

@@ -35,24 +35,26 @@ pub fn Noise.at(self, point: Point) -> F64 {
   0.5 + 0.5 * (2.5 * sum / total).tanh()
 }
 
-// Crumples the sheet, and wraps it onto the globe.
+// Crumples the sheet.
 pub type Warp { waves: List<Wave> }
 
-pub fn Warp.new(edit rng: Rng) -> Warp { Warp { waves: spectrum(edit rng, 22, 0.035, 1.7) } }
+pub fn Warp.new(edit rng: Rng) -> Warp { Warp { waves: spectrum(edit rng, 18, 0.04, 1.7) } }
 
 // Each wave slides the sheet along its own crests. That can't fold it or change any area, so cells
-// that fitted on the sheet still fit on the globe.
-pub fn Warp.place(self, point: Point) -> Vector {
+// that fitted before still fit.
+pub fn Warp.bend(self, point: Point) -> Point {
   var bent = point
   for wave in @waves {
-    bent += wave.heading.turned_left() * (wave.at(bent) * min(wave.length * 0.068, 0.06))
+    bent += wave.heading.turned_left() * (wave.at(bent) * min(wave.length * 0.056, 0.07))
   }
 
-  wrap(bent)
+  bent
 }
 
-// This is the inverse of Lambert's equal-area projection.
-fn wrap(point: Point) -> Vector {
+pub fn Warp.place(self, point: Point) -> Vector { wrap(@bend(point)) }
+
+// Puts a point of the sheet on the globe, by the inverse of Lambert's equal-area projection.
+pub fn wrap(point: Point) -> Vector {
   square = point.dot(point)
   scale = (1.0 - square / 4.0).sqrt()
   Vector { x: point.x * scale, y: point.y * scale, z: 1.0 - square / 2.0 }

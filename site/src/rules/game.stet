@@ -1,6 +1,7 @@
 // One attempt at one planet.
 import ../planet/coast
 import ../planet/planet { Planet }
+import ../sphere/dial { Dial }
 import ../sphere/outline
 import ../sphere/rotation { Rotation }
 import ../sphere/vector { Vector }
@@ -35,6 +36,15 @@ pub fn Game.fragment_at(self, place: Vector, selected: Size?) -> Size? {
   @layers(selected).flat_map(group => group).last_where(fragment => {
     outline.encloses(@shores[fragment], @board.pose(fragment).inverse().apply(place))
   })
+}
+
+// The dial of the fragment's group, at its place on the ancient landmass.
+pub fn Game.dial(self, fragment: Size) -> Dial {
+  Dial.around(@board.group_with(fragment).flat_map(member => @shores[member]))
+}
+
+pub fn Game.middle_of_group(self, fragment: Size) -> Vector {
+  @board.pose(fragment).apply(@dial(fragment).center)
 }
 
 pub fn Game.place(edit self, fragment: Size, pose: Rotation) { @board.place(fragment, pose) }

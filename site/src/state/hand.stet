@@ -1,14 +1,19 @@
-// Works out what the pointers on the globe are doing. A press on land takes hold of it, and a press
-// anywhere else rolls the globe.
+// Works out what the pointers on the globe are doing. A press on land or on a knob takes hold of
+// it, and a press anywhere else rolls the globe.
 import extra/gestures
 import ../sphere/rotation { Rotation }
 import ../sphere/vector { Vector }
 import ./puzzle
 import ./viewpoint
 
+const spin_per_wheel_pixel = 0.0015
+
+pub type Handle = land | knob
+
 // `anchor` is the ancient place that stays under the pointer, and `before` the pose to go back to
 // if the move is interrupted.
 data Grip {
+  handle: Handle,
   fragment: Size,
   pointer: PointerEvent,
   anchor: Vector,
@@ -17,16 +22,24 @@ data Grip {
 }
 
 var grip: Grip? = none
+var twist_bearing: F64? = none
 var pointers = gestures.Pointers.new()
 var flick = gestures.Flick.new()
 
+pub var hovered: Handle? = none
 pub live held = @grip?.fragment
 
 fn place_under(event: PointerEvent) -> Vector { viewpoint.camera.lens().place_at(event.x, event.y) }
 
-fn fragment_under(event: PointerEvent) -> Size? {
-  if viewpoint.camera.lens().reach(event.x, event.y) > 1.0 { return none }
-  puzzle.game.fragment_at(place_under(event), puzzle.selected)
+fn handle_under(event: PointerEvent) -> (Handle, Size)? {
+  (game, lens) = (puzzle.game, viewpoint.camera.lens())
+  if puzzle.selected is some(selected) {
+    carried = lens.carrying(game.board.pose(selected))
+    if game.dial(selected).has_knob_at(carried, event.x, event.y) { return (:knob, selected) }
+  }
+
+  if lens.reach(event.x, event.y) > 1.0 { return none }
+  (:land, try game.fragment_at(place_under(event), puzzle.selected))
 }
 
 pub fn press(event: PointerEvent) {
@@ -34,13 +47,15 @@ pub fn press(event: PointerEvent) {
   @pointers.press(event)
   @flick = gestures.Flick.new()
   viewpoint.set_course(:still)
-  if @pointers.count() == 1 { take_hold(event) }
+  @twist_bearing = none
+  if @grip is some(grip) { twist(grip, event) } else if @pointers.count() == 1 { take_hold(event) }
 }
 
 fn take_hold(event: PointerEvent) {
-  fragment = fragment_under(event) else return
+  (handle, fragment) = handle_under(event) else return
   before = puzzle.game.board.pose(fragment)
   @grip = Grip {
+    handle,
     fragment,
     pointer: event,
     anchor: before.inverse().apply(place_under(event)),
@@ -51,25 +66,45 @@ fn take_hold(event: PointerEvent) {
 }
 
 pub fn move(event: PointerEvent) {
+  if @pointers.count() == 0 { @hovered = handle_under(event).map(found => found.0) }
   motion = @pointers.move(event) else return
-  if @grip is some(grip) {
-    if grip.pointer.id == event.id { @grip = Grip { ..grip, pointer: event, has_moved: true } }
-    follow_pointer()
-  } else {
-    @flick.add(motion, event.time_stamp)
-    viewpoint.roll(motion.dx, motion.dy)
-    viewpoint.zoom_by(motion.scale)
+  match @grip {
+    some(grip) if grip.pointer.id == event.id => @grip = Grip {
+      ..grip,
+      pointer: event,
+      has_moved: true,
+    }
+    some(grip) => twist(grip, event)
+    none => {
+      @flick.add(motion, event.time_stamp)
+      viewpoint.roll(motion.dx, motion.dy)
+      viewpoint.zoom_by(motion.scale)
+    }
   }
+
+  follow_pointer()
 }
 
 fn follow_pointer() {
-  Grip { fragment, pointer, anchor, .. } = @grip else return
-  from = puzzle.game.board.pose(fragment).apply(anchor)
-  puzzle.shift(fragment, Rotation.between(from, place_under(pointer)))
+  Grip { handle, fragment, pointer, anchor, .. } = @grip else return
+  (from, to) = (puzzle.game.board.pose(fragment).apply(anchor), place_under(pointer))
+  match handle {
+    :land => puzzle.shift(fragment, Rotation.between(from, to))
+    :knob => puzzle.spin(fragment, puzzle.game.middle_of_group(fragment).turn_between(from, to))
+  }
+}
+
+// A second finger swings the land about the first.
+fn twist(grip: Grip, finger: PointerEvent) {
+  if @pointers.count() != 2 { return }
+  bearing = (grip.pointer.y - finger.y).atan2(finger.x - grip.pointer.x)
+  swing(grip, bearing - (@twist_bearing else bearing))
+  @twist_bearing = bearing
 }
 
 pub fn lift(event: PointerEvent) {
   is_tap = @pointers.lift(event)
+  @twist_bearing = none
   if @grip is some(grip) {
     if grip.pointer.id != event.id { return }
     let_go()
@@ -102,14 +137,25 @@ task cancel_on_leaving {
 }
 
 pub fn wheel(event: PointerEvent) {
-  viewpoint.zoom_by(gestures.wheel(event, always_zooms: true).scale)
+  if @grip is some(grip) {
+    swing(grip, -event.dy * spin_per_wheel_pixel)
+  } else {
+    viewpoint.zoom_by(gestures.wheel(event, always_zooms: true).scale)
+  }
+}
+
+// Turns land that's being carried about the place by which it's held.
+fn swing(grip: Grip, angle: F64) {
+  if grip.handle == :land {
+    puzzle.shift(grip.fragment, Rotation.about(place_under(grip.pointer), angle))
+  }
 }
 
 // Land that's held at the edge rolls the globe under itself, so it can be carried to the far side.
 pub fn advance(seconds: F64) {
-  Grip { pointer, has_moved, .. } = @grip else return
+  Grip { handle, pointer, has_moved, .. } = @grip else return
   (across, down) = viewpoint.camera.pull_at(pointer.x, pointer.y) else return
-  if not has_moved { return }
+  if handle != :land or not has_moved { return }
   viewpoint.roll(across * seconds, down * seconds)
   follow_pointer()
 }

@@ -1,5 +1,6 @@
 import test_tabs { wait }
 import ../player { globe, start }
+import ../rules/seam { Seam }
 import ../sphere/vector { up }
 
 with test_tabs
@@ -50,4 +51,49 @@ test "land that's held past the edge rolls the globe" {
   player.tab.point_at(globe(), player.lens.x + player.lens.radius * 1.2, player.lens.y)
   wait(500ms)
   expect not player.sees_island(seam.second)
+}
+
+test "a knob spins the selected fragment where it is" {
+  var player = start()
+  fragment = player.nearest_seam().first
+  player.press_at(player.center(fragment))
+  player.tab.pointer_up()
+  unspun = copy player
+  player.spin(fragment, 1.2)
+  player.tab.pointer_up()
+  wait(500ms)
+  expect player.sees_island(fragment) and not unspun.sees_island(fragment)
+}
+
+test "a second finger twists the land that the first is holding" {
+  var player = start()
+  fragment = player.nearest_seam().first
+  at = player.lens.spot(player.center(fragment))
+  player.tab.finger_down(globe(), at.x, at.y)
+  player.tab.finger_down(globe(), at.x + 60.0, at.y, finger: 2)
+  player.tab.finger_move(globe(), at.x, at.y - 60.0, finger: 2)
+  player.tab.finger_up()
+  player.tab.finger_move(globe(), at.x - 80.0, at.y, finger: 2)
+  player.tab.finger_up(finger: 2)
+  wait(500ms)
+  expect not player.sees_island(fragment)
+  player.poses[fragment] =
+    player.poses[fragment].then(Rotation.about(player.center(fragment), 1.571))
+  expect player.sees_island(fragment)
+}
+
+test "a neighbor locks only once it's turned the right way and let go" {
+  var player = start()
+  Seam { first, second, middle } = player.nearest_seam()
+  locked = "{player.name(first)} is now locked to {player.name(second)}."
+  player.bring(first, Rotation.about(middle, 0.5).then(player.poses[second]))
+  player.tab.pointer_up()
+  expect player.coaching() != locked
+
+  player.bring(first, Rotation.about(middle, 0.1).then(player.poses[second]))
+  expect player.coaching() != locked
+  player.tab.pointer_up()
+  expect player.coaching() == locked
+  wait(2s)
+  expect player.sees_land(player.poses[second].apply(middle))
 }

@@ -22,6 +22,11 @@ pub fn select(fragment: Size?) {
 pub fn place(fragment: Size, pose: Rotation) { @game.place(fragment, pose) }
 pub fn shift(fragment: Size, by: Rotation) { place(fragment, @game.board.pose(fragment).then(by)) }
 
+// Turns the fragment's group counterclockwise about its own middle.
+pub fn spin(fragment: Size, angle: F64) {
+  shift(fragment, Rotation.about(@game.middle_of_group(fragment), angle))
+}
+
 // Ends a move.
 pub fn settle(fragment: Size) {
   gained = @game.settle(fragment)

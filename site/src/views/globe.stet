@@ -12,6 +12,9 @@ const finest_pixel_ratio = 2.0
 pub view Globe() {
   <canvas
     id="globe"
+    class.over-land={hand.hovered == :land}
+    class.over-knob={hand.hovered == :knob}
+    class.holding={hand.held is not none}
     role="img"
     aria-label="The globe"
     on.pointerdown={hand.press(event)}
@@ -53,6 +56,7 @@ fn current_scene() -> Scene {
     layers: puzzle.game.layers(puzzle.selected),
     selected: puzzle.selected,
     would_lock: hand.held is some(held) and puzzle.game.would_lock(held),
+    dial: puzzle.selected.map(fragment => puzzle.game.dial(fragment)),
   }
 }
 

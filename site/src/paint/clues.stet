@@ -1,0 +1,55 @@
+// Draws belts and fossil beds. Each is drawn whole, by a pen that's clipped to one fragment.
+import browser
+import ../planet/clue { Clue, Mark }
+import ../planet/evidence { Evidence }
+import ../sphere/lens { Lens }
+import ./paths { Pen, fill, stroke }
+
+pub fn bed(pen: Pen, lens: Lens, clue: Clue) {
+  area = paths.shape(lens, clue.outline)
+  color = clue.evidence.color
+  match clue.evidence.kind {
+    :mountains => fill(pen, area, "{color}90")
+    :rock => fill(pen, area, color)
+    :fossil => {
+      fill(pen, area, color)
+      stroke(pen, area, "{clue.evidence.ink}b0", 1.1, dashes: [2.0, 3.0])
+    }
+  }
+}
+
+pub fn marks(pen: Pen, lens: Lens, clue: Clue) {
+  // Nearer peaks stand in front of farther ones.
+  for mark in clue.marks.sorted_by(mark => lens.spot(mark.at).y) {
+    if lens.spot(mark.at).depth < 0.05 { continue }
+    pen.save()
+    lay_on_ground(pen, lens, mark)
+    if clue.evidence.kind == :mountains {
+      peak(pen, clue.evidence)
+    } else {
+      stroke(pen, Path2D(evidence.mark(clue.evidence)), clue.evidence.ink, 1.6)
+    }
+
+    pen.restore()
+  }
+}
+
+// Fits the square from -10 to 10 to a mark. It stays upright, and is foreshortened toward the
+// horizon.
+fn lay_on_ground(pen: Pen, lens: Lens, mark: Mark) {
+  spot = lens.spot(mark.at)
+  outward = (spot.y - lens.y).atan2(spot.x - lens.x)
+  scale = mark.size * lens.radius / 10.0
+  pen.translate(spot.x, spot.y)
+  pen.rotate(outward)
+  pen.scale(scale * spot.depth, scale)
+  pen.rotate(-outward)
+}
+
+fn peak(pen: Pen, range: Evidence) {
+  fill(pen, Path2D("M-10 6 0-10 10 6Q0 9-10 6"), range.color)
+  fill(pen, Path2D("M-10 6 0-10-1-2 2 2 0 7.5Z"), "rgb(255 250 235 / 0.45)")
+  fill(pen, Path2D("M10 6 0-10-1-2 2 2 0 7.5Z"), "{range.ink}60")
+  if range == :slate { fill(pen, Path2D("M0-10 4-3 1-4-1-1-2-4-4-3Z"), "#fff") }
+  stroke(pen, Path2D("M-10 6 0-10 10 6"), range.ink, 1.2)
+}
