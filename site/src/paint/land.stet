@@ -6,14 +6,16 @@ import ../sphere/lens { Lens }
 import ./clues
 import ./paths { Pen, fill, serif, stroke }
 
-const lowland = "#c5cc98"
+const regained_land = "#d9cfa4"
+const lowland = "#adbf88"
+const upland_colors: List<Text> = ["#bdc792", "#ccce9d", "#dad5aa"]
 
 // A fragment in this frame. Its lens carries its pose, and `shore` is the path of its coast.
 pub data Piece { fragment: read Fragment, clues: List<Clue>, lens: Lens, shore: Path2D }
 
 pub table Rim | color: Str | width: F64 {
-  plain       | "#24382f"  | 2.4
-  selected    | "#fffaf0"  | 4.5
+  plain       | "#24382f"  | 3.0
+  selected    | "#fffaf0"  | 5.0
   fitting     | "#ffc53d"  | 9.0
 }
 
@@ -31,11 +33,26 @@ fn shallows(pen: Pen, piece: Piece) {
 }
 
 fn ground(pen: Pen, piece: Piece) {
-  fill(pen, piece.shore, lowland)
+  fill(pen, piece.shore, regained_land)
+  stroke(pen, piece.shore, regained_land, 0.8)  // This covers the hairline between two pieces.
+  scenery(pen, piece.lens, piece.fragment)
   pen.save()
   pen.clip(piece.shore, :nonzero)
   for clue in piece.clues { clues.bed(pen, piece.lens, clue) }
   for clue in piece.clues { clues.marks(pen, piece.lens, clue) }
+  pen.restore()
+}
+
+fn scenery(pen: Pen, lens: Lens, fragment: Fragment) {
+  today = paths.shape(lens, fragment.worn_coast())
+  fill(pen, today, lowland)
+  pen.save()
+  pen.clip(today, :nonzero)
+  for i, contour in fragment.terrain.uplands {
+    fill(pen, paths.shape(lens, contour), upland_colors[i])
+  }
+
+  for river in fragment.terrain.rivers { stroke(pen, paths.line(lens, river), "#4f93a8b0", 1.1) }
   pen.restore()
 }
 

@@ -82,8 +82,8 @@ fn ribs(spine: [Point], width: F64, swell: Noise) -> List<Rib> {
 
 // High peaks run along the middle, with foothills on each side by turns.
 fn peaks(edit rng: Rng, slices: [Rib]) -> List<Mark> {
-  List.filled_by(slices.size, i => {
-    Rib { middle, side } = slices[i]
+  List.filled_by(slices.size * 3 / 4, i => {
+    Rib { middle, side } = slices[i * 4 / 3]
     offset = [0.0, 0.6, 0.0, -0.6][i % 4]
     size =
       (0.018 + side.length() * 0.36) * (1.0 - offset.abs() * 0.5) * uniform(edit rng, 0.8, 1.15)

@@ -9,7 +9,7 @@ const step = 0.008
 // The sea takes at least the first of these shares of a cell's width, and up to the second in a
 // bay.
 const least_wear = 0.018
-const deepest_bay = 0.15
+const deepest_bay = 0.18
 
 // `neighbor` is the fragment that once lay on the other side.
 pub data CoastPoint { ancient: Vector, worn: Vector, neighbor: Size? }
@@ -21,7 +21,7 @@ pub fn wear(edit rng: Rng, cell: Cell, warp: Warp) -> List<CoastPoint> {
   reaches = border.map(corner => (corner.at - cell.center).length())
   List.filled_by(border.size, i => {
     corner = border[i]
-    loss = cell.width * (least_wear + deepest_bay * bays.at(corner.at).powi(4))
+    loss = cell.width * (least_wear + deepest_bay * bays.at(corner.at).powi(3))
     kept = max((blunted(reaches, i) - loss) / reaches[i], 0.5)
 
     // Wearing straight toward the center keeps the coast from ever crossing itself.

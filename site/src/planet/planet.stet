@@ -8,6 +8,7 @@ import ./drift { Drift }
 import ./mosaic { Cell }
 import ./names
 import ./routes
+import ./terrain { Terrain }
 import ./warp { Warp }
 import ../sphere/rotation { Rotation }
 
@@ -21,7 +22,7 @@ pub type PlanetNumber = Int where 1 <= it <= 9999, "Choose a number from 1 to 99
 pub data Recipe { number: PlanetNumber, level: Level }
 
 // A fragment's places are all given as they lay in the ancient landmass.
-pub data Fragment { name: Text, center: Vector, coast: List<CoastPoint> }
+pub data Fragment { name: Text, center: Vector, coast: List<CoastPoint>, terrain: Terrain }
 
 pub fn Fragment.worn_coast(self) -> List<Vector> { @coast.map(point => point.worn) }
 
@@ -68,6 +69,7 @@ fn break_up(edit rng: Rng, cells: [Cell], warp: Warp) -> List<Fragment> {
     name: titles[i],
     center: warp.place(cells[i].center),
     coast: coast.wear(edit rng, cells[i], warp),
+    terrain: Terrain(edit rng, cells[i], warp),
   })
 }
 
