@@ -6,10 +6,15 @@
   --font-heading: "Iowan Old Style", "Palatino Linotype", Palatino, Georgia, "Liberation Serif", serif;
   --night: #070d1a;
   --starlight: #f3ead3;
+  --paper: #f5eedb;
+  --ink: #2e2a20;
+  --faded-ink: #6b614a;
+  --rule: #ddd1b1;
 }
 
 .game {
   display: grid;
+  grid-template-columns: 1fr 21.25rem;
   height: 100dvh;
 }
 
@@ -49,15 +54,130 @@
   pointer-events: none;
 }
 
-.coach {
+.zoom {
   position: absolute;
-  inset: auto 1rem 1rem;
-  width: fit-content;
+  top: 0;
+  right: 0.25rem;
+  width: 10rem;
+  height: 3.75rem;
+}
+
+.controls {
+  position: absolute;
+  inset: auto 0.75rem 0.75rem;
+  display: flex;
+  align-items: center;
+  gap: 0.75rem;
+  max-width: 37rem;
+  min-height: 3.5rem;
   margin: 0 auto;
-  padding: 0.4rem 1rem;
-  border-radius: 1.1rem;
-  background: rgb(7 13 26 / 0.72);
+  padding: 0.3rem 0.55rem;
+  border: 1px solid rgb(255 255 255 / 0.1);
+  border-radius: 1.75rem;
+  background: rgb(10 20 38 / 0.85);
+}
+
+.controls button {
+  flex: none;
+  width: 2.5rem;
+  height: 2.5rem;
+  border: 0;
+  border-radius: 50%;
+  color: var(--night);
+  background: var(--starlight);
+  touch-action: manipulation;
+}
+
+.controls button:disabled { opacity: 0.2 }
+
+.coach {
+  flex: 1;
+  margin: 0;
+  line-height: 1.35;
   text-align: center;
   text-wrap: balance;
-  pointer-events: none;
+}
+
+/* The field notebook. */
+
+.notebook {
+  display: flex;
+  flex-direction: column;
+  min-height: 0;
+  color: var(--ink);
+  background: var(--paper);
+}
+
+.notebook > header {
+  display: grid;
+  grid-template-columns: 1fr auto;
+  align-items: baseline;
+  gap: 0.6rem;
+  padding: 1.25rem 1.25rem 0.25rem;
+}
+
+.notebook h2 { margin: 0; font: 600 1.5rem var(--font-heading); letter-spacing: 0 }
+.notebook h2 small, .tally { margin: 0; color: var(--faded-ink); font: 0.875rem var(--font-sans) }
+.notebook progress { grid-column: 1 / -1; width: 100%; background: var(--rule) }
+.notebook ul { margin: 0; padding: 0; list-style: none; outline: none }
+
+.pages {
+  position: relative;
+  flex: 1;
+  padding: 0 1.25rem 1rem;
+  overflow-y: auto;
+}
+
+.pages h3 {
+  margin: 1.25rem 0 0.5rem;
+  color: var(--faded-ink);
+  font: 600 0.7rem var(--font-sans);
+  letter-spacing: 0.14em;
+  text-transform: uppercase;
+}
+
+.landmasses li { border-top: 1px solid var(--rule) }
+
+.landmasses button {
+  display: flex;
+  flex-wrap: wrap;
+  align-items: center;
+  gap: 0.2rem;
+  width: calc(100% + 1rem);
+  margin: 0 -0.5rem;
+  padding: 0.35rem 0.5rem;
+  border-radius: 0.4rem;
+  text-align: start;
+}
+
+.landmasses button span { margin-inline-end: auto; font: italic 1.1rem/1.5 var(--font-heading) }
+.landmasses button:hover { background: #ebe1c6 }
+.landmasses button[aria-pressed="true"] { color: var(--starlight); background: #1b4560 }
+
+.legend {
+  display: grid;
+  grid-template-columns: 1fr 1fr;
+  gap: 0.4rem 0.5rem;
+  font-size: 0.8rem;
+  line-height: 1.1;
+}
+
+.legend li { display: flex; align-items: center; gap: 0.35rem }
+.legend .matched { color: #36683f }
+
+.specimen {
+  display: block;
+  width: 1.65rem;
+  max-width: none;
+  border-radius: 50%;
+  box-shadow: 0 0 0 1px rgb(46 42 32 / 0.25);
+}
+
+.specimen path { fill: none; stroke-width: 1.6; stroke-linejoin: round }
+
+/* On a tall screen, the notebook goes below the globe. */
+@media (max-aspect-ratio: 1), (max-width: 40rem) {
+  .game { grid-template: min(80svh, 100vw + 11rem) auto / minmax(0, 1fr); height: auto; min-height: 100dvh }
+  .stage h1 { top: 1.2rem; left: 1rem; width: auto; font-size: 1.25rem }
+  .coach { font-size: 0.8rem }
 }

@@ -1,15 +1,19 @@
 // A jigsaw on a globe: put a planet's continents back into the landmass that they broke from.
-import ./state/puzzle
-import ./views/globe { Globe }
+import widgets/shortcuts
+import widgets/tooltips
+import ./state/commands
+import ./views/notebook { Notebook }
+import ./views/stage { Stage }
+
+var keys = shortcuts.Listener()
 
 view Page() {
-  <main class="game">
-    <section class="stage dark">
-      <Globe/>
-      <h1>"Put the Continents Back"</h1>
-      <p class="coach" role="status">
-        {puzzle.news else "Drag a continent to slide it. Drag the ocean to roll the globe."}
-      </p>
-    </section>
+  <main
+    class="game"
+    on.keydown={if @keys.press(event, commands.all) is some(chosen) { commands.run(chosen) }}
+  >
+    <Stage/>
+    <Notebook/>
+    <tooltips.Tooltips/>
   </main>
 }

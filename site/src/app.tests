@@ -1,8 +1,20 @@
-import test_tabs { css, open_tab, wait }
+import test_tabs { css, wait }
+import ./player { globe, start }
 
-test "the globe is drawn in the middle of the sky" with test_tabs {
-  tab = open_tab("/")
-  wait(100ms)
-  expect tab.color_at(css("#globe"), 640.0, 400.0).a == 255
-  expect tab.color_at(css("#globe"), 100.0, 400.0).a == 0
+with test_tabs
+
+test "the globe is drawn in the middle of the sky" {
+  tab = start().tab
+  expect tab.color_at(globe(), 470.0, 400.0).a == 255
+  expect tab.color_at(globe(), 40.0, 400.0).a == 0
+}
+
+test "the page fits a phone, and the globe is drawn again to suit" {
+  tab = start().tab
+  tab.resize(360, 700)
+  wait(200ms)
+  expect not tab.overflows_horizontally(css("html"))
+  box = tab.bounding_box(globe())
+  expect box.width == 360.0 and not box.overlaps(tab.bounding_box(css(".notebook")))
+  for x in [20.0, 340.0] { expect tab.color_at(globe(), x, box.height / 2.0).a == 255 }
 }

@@ -6,7 +6,7 @@ import ./sphere/camera { Camera, best_view }
 import ./sphere/dial { Dial }
 import ./sphere/lens { Lens }
 import ./sphere/rotation { Rotation }
-import ./sphere/vector { Vector }
+import ./sphere/vector { Vector, front }
 
 pub data Player { tab: BrowserTab, planet: Planet, lens: Lens, poses: List<Rotation> }
 
@@ -27,6 +27,21 @@ pub fn Player.name(self, fragment: Size) -> Text { @planet.fragments[fragment].n
 
 pub fn Player.center(self, fragment: Size) -> Vector {
   @poses[fragment].apply(@planet.fragments[fragment].center)
+}
+
+pub fn Player.find(self, name: Str) -> Size {
+  @planet.fragments.find_where(fragment => fragment.name == name)
+    else panic("no fragment has that name")
+}
+
+// The place about which a loose fragment spins.
+pub fn Player.middle(self, fragment: Size) -> Vector {
+  @poses[fragment].apply(Dial.around(@planet.fragments[fragment].worn_coast()).center)
+}
+
+// Notes that the page has rolled the globe round to a loose fragment.
+pub fn Player.face(edit self, fragment: Size) {
+  @lens.turn = @lens.turn.then(Rotation.between(@lens.turn.apply(@middle(fragment)), front))
 }
 
 pub fn Player.depth(self, fragment: Size) -> F64 { @lens.spot(@center(fragment)).depth }

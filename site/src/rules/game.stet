@@ -1,5 +1,7 @@
 // One attempt at one planet.
+import ../planet/clue { Clue }
 import ../planet/coast
+import ../planet/evidence { Evidence }
 import ../planet/planet { Planet }
 import ../sphere/dial { Dial }
 import ../sphere/outline
@@ -60,4 +62,21 @@ pub fn Game.settle(edit self, fragment: Size) -> List<Size> {
 
 pub fn Game.would_lock(self, fragment: Size) -> Bool {
   @planet.seams.any(seam => @board.can_lock(fragment, seam))
+}
+
+pub fn Game.is_matched(self, clue: Clue) -> Bool {
+  clue.found_on.all(fragment => @board.are_joined(fragment, clue.found_on[0]))
+}
+
+// The evidence on a group that also lies somewhere else.
+pub fn Game.unmatched_on(self, group: [Size]) -> List<Evidence> {
+  @planet.clues
+    .filter(clue => not @is_matched(clue) and group.any(member => clue.found_on.has(member)))
+    .map(clue => clue.evidence)
+}
+
+// A member of the next group after the fragment's, in the order of their first members.
+pub fn Game.group_after(self, fragment: Size?) -> Size {
+  current = @board.group_with(fragment else return 0)[0]
+  @board.groups().map(group => group[0]).filter(first => first > current).min() else 0
 }

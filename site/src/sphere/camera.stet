@@ -2,10 +2,10 @@
 import math
 import ./lens { Lens }
 import ./rotation { Rotation }
-import ./vector { Vector, right, up }
+import ./vector { Vector, front, right, up }
 
-const least_zoom = 0.8
-const most_zoom = 3.0
+pub const least_zoom = 1.0
+pub const most_zoom = 3.0
 
 // What the globe does when it's left alone. A coasting speed is in pixels a second.
 pub type Course = still | coasting(across: F64, down: F64) | gliding(to: Rotation)
@@ -19,8 +19,8 @@ pub data Camera {
 }
 
 pub fn Camera.lens(self) -> Lens {
-  radius = max(min(@width * 0.47, @height * 0.43), 1.0) * @zoom
-  Lens { x: @width / 2.0, y: @height * 0.48, radius, turn: @turn }
+  radius = max(min(@width * 0.47, @height * 0.42), 1.0) * @zoom
+  Lens { x: @width / 2.0, y: @height * 0.47, radius, turn: @turn }
 }
 
 pub fn Camera.zoom_by(edit self, scale: F64) {
@@ -31,6 +31,15 @@ pub fn Camera.zoom_by(edit self, scale: F64) {
 pub fn Camera.roll(edit self, across: F64, down: F64) {
   @turn =
     @turn.then(Rotation.about(Vector { x: down, y: across }, across.hypot(down) / @lens().radius))
+}
+
+// The turn that it will have once any glide is over.
+pub fn Camera.final_turn(self) -> Rotation {
+  if @course is :gliding(to) { to } else { @turn }
+}
+
+pub fn Camera.look_at(edit self, place: Vector) {
+  @course = :gliding(@turn.then(Rotation.between(@turn.apply(place), front)))
 }
 
 // How fast to roll, in pixels a second, to show what lies beyond a pointer at the edge of the

@@ -28,6 +28,7 @@ var flick = gestures.Flick.new()
 
 pub var hovered: Handle? = none
 pub live held = @grip?.fragment
+pub live would_lock = @held is some(fragment) and puzzle.game.would_lock(fragment)
 
 fn place_under(event: PointerEvent) -> Vector { viewpoint.camera.lens().place_at(event.x, event.y) }
 
@@ -98,7 +99,7 @@ fn follow_pointer() {
 fn twist(grip: Grip, finger: PointerEvent) {
   if @pointers.count() != 2 { return }
   bearing = (grip.pointer.y - finger.y).atan2(finger.x - grip.pointer.x)
-  swing(grip, bearing - (@twist_bearing else bearing))
+  swing(bearing - (@twist_bearing else bearing))
   @twist_bearing = bearing
 }
 
@@ -137,17 +138,18 @@ task cancel_on_leaving {
 }
 
 pub fn wheel(event: PointerEvent) {
-  if @grip is some(grip) {
-    swing(grip, -event.dy * spin_per_wheel_pixel)
+  if @grip is not none {
+    swing(-event.dy * spin_per_wheel_pixel)
   } else {
     viewpoint.zoom_by(gestures.wheel(event, always_zooms: true).scale)
   }
 }
 
 // Turns land that's being carried about the place by which it's held.
-fn swing(grip: Grip, angle: F64) {
-  if grip.handle == :land {
-    puzzle.shift(grip.fragment, Rotation.about(place_under(grip.pointer), angle))
+pub fn swing(angle: F64) {
+  Grip { handle, fragment, pointer, .. } = @grip else return
+  if handle == :land {
+    puzzle.shift(fragment, Rotation.about(place_under(pointer), angle))
   }
 }
 

@@ -1,5 +1,6 @@
 // Holds the camera.
 import ../sphere/camera { Camera, Course, best_view }
+import ../sphere/vector { Vector }
 import ./puzzle
 
 pub var camera = Camera { turn: best_view(puzzle.game.planet.centers_at(1.0)) }
@@ -7,6 +8,7 @@ pub var camera = Camera { turn: best_view(puzzle.game.planet.centers_at(1.0)) }
 pub fn resize(width: F64, height: F64) { @camera = Camera { ..@camera, width, height } }
 pub fn zoom_by(scale: F64) { @camera.zoom_by(scale) }
 pub fn roll(across: F64, down: F64) { @camera.roll(across, down) }
+pub fn look_at(place: Vector) { @camera.look_at(place) }
 pub fn set_course(course: Course) { @camera.course = course }
 
 pub fn advance(seconds: F64) {

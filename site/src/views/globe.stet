@@ -55,7 +55,7 @@ fn current_scene() -> Scene {
     shores: easing.shores,
     layers: puzzle.game.layers(puzzle.selected),
     selected: puzzle.selected,
-    would_lock: hand.held is some(held) and puzzle.game.would_lock(held),
+    would_lock: hand.would_lock,
     dial: puzzle.selected.map(fragment => puzzle.game.dial(fragment)),
   }
 }

@@ -1,0 +1,80 @@
+// What the keys and the buttons do.
+import widgets/shortcuts { Command }
+import ../sphere/rotation { Rotation }
+import ../sphere/vector { Vector }
+import ./hand
+import ./puzzle
+import ./viewpoint
+
+// Both steps are well within what a join forgives, so the keys can't jump past a fit.
+const slide_step = 0.05
+const spin_step = 0.13
+const roll_step = 0.2
+
+pub type Action =
+  | next
+  | left
+  | right
+  | up
+  | down
+  | spin_left
+  | spin_right
+  | zoom_in
+  | zoom_out
+  | let_go
+
+pub const all: List<Command<Action>> = [
+  Command { id: :next, label: "Select the next landmass", keys: "n" },
+  Command { id: :left, label: "Slide it left, or roll the globe", keys: "left" },
+  Command { id: :right, label: "Slide or roll right", keys: "right" },
+  Command { id: :up, label: "Slide or roll up", keys: "up" },
+  Command { id: :down, label: "Slide or roll down", keys: "down" },
+  Command { id: :spin_left, label: "Spin it counterclockwise", keys: "q" },
+  Command { id: :spin_right, label: "Spin it clockwise", keys: "e" },
+  Command { id: :let_go, label: "Let go of it", keys: "escape" },
+  Command { id: :zoom_in, label: "Zoom in", keys: "plus" },
+  Command { id: :zoom_out, label: "Zoom out", keys: "-" },
+]
+
+pub fn run(chosen: Action) {
+  match chosen {
+    :next => visit(puzzle.game.group_after(puzzle.selected))
+    :left => push(-1.0, 0.0)
+    :right => push(1.0, 0.0)
+    :up => push(0.0, -1.0)
+    :down => push(0.0, 1.0)
+    :spin_left => spin(spin_step)
+    :spin_right => spin(-spin_step)
+    :zoom_in => viewpoint.zoom_by(1.25)
+    :zoom_out => viewpoint.zoom_by(0.8)
+    :let_go => {
+      hand.cancel()
+      puzzle.select(none)
+    }
+  }
+}
+
+// Selects a fragment's group, and rolls the globe round to it.
+pub fn visit(fragment: Size) {
+  hand.cancel()
+  puzzle.select(fragment)
+  viewpoint.look_at(puzzle.game.middle_of_group(fragment))
+}
+
+fn push(across: F64, down: F64) {
+  if hand.held is not none { return }
+  (turn, axis) = (viewpoint.camera.final_turn(), Vector { x: down, y: across })
+  fragment = puzzle.selected
+    else return viewpoint.set_course(:gliding(turn.then(Rotation.about(axis, roll_step))))
+  puzzle.shift(fragment, Rotation.about(turn.inverse().apply(axis), slide_step))
+  middle = puzzle.game.middle_of_group(fragment)
+  if turn.apply(middle).z < 0.7 { viewpoint.look_at(middle) }
+  puzzle.settle(fragment)
+}
+
+fn spin(angle: F64) {
+  if hand.held is not none { return hand.swing(angle) }
+  fragment = puzzle.selected else return
+  puzzle.spin(fragment, angle)
+  puzzle.settle(fragment)
+}

@@ -1,0 +1,59 @@
+import test_tabs { wait }
+import ../player { start }
+import ../rules/seam { Seam }
+import ../sphere/vector { right, up }
+
+with test_tabs
+
+test "the keys select a landmass, spin it and slide it" {
+  var player = start()
+  player.tab.press("n")
+  player.face(0)
+  for key in ["q", "q", "q", "q", "e", "right", "right", "right", "up", "up"] {
+    player.tab.press(key)
+  }
+
+  wait(2s)
+  screen = player.lens.turn.inverse()
+  player.poses[0] = player.poses[0]
+    .then(Rotation.about(player.middle(0), 0.39))
+    .then(Rotation.about(screen.apply(up), 0.15))
+    .then(Rotation.about(screen.apply(right), -0.1))
+  expect player.sees_island(0)
+}
+
+test "with nothing selected, the arrows roll the globe and nothing can be spun" {
+  var player = start()
+  expect player.tab.is_disabled("Spin clockwise")
+  for key in ["e", "e", "e", "left"] { player.tab.press(key) }
+  wait(1s)
+  player.lens.turn = player.lens.turn.then(Rotation.about(up, -0.2))
+  expect player.sees_island(player.nearest_seam().first)
+}
+
+test "the spin buttons can finish a join" {
+  var player = start()
+  Seam { first, second, .. } = player.nearest_seam()
+  player.bring(
+    first,
+    Rotation.about(player.planet.fragments[first].center, 0.45).then(player.poses[second]),
+  )
+  player.tab.pointer_up()
+  player.tab.click("Spin counterclockwise")
+  expect player.tab.is_visible("0 of 7 joins")
+  for _ in 0..4 { player.tab.click("Spin clockwise") }
+  expect player.tab.is_visible("1 of 7 joins")
+}
+
+test "Escape during a drag puts the land back, and letting go then locks nothing" {
+  var player = start()
+  Seam { first, second, .. } = player.nearest_seam()
+  home = player.poses[first]
+  player.bring(first, player.poses[second])
+  expect player.coaching() == "That fits. Let go to lock it."
+  player.tab.press("escape")
+  player.tab.pointer_up()
+  wait(1s)
+  player.poses[first] = home
+  expect player.sees_island(first) and player.tab.is_visible("0 of 7 joins")
+}

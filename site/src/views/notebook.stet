@@ -1,0 +1,76 @@
+// The field notebook, which lists the landmasses and the evidence that's still to be matched.
+import icons { Icon }
+import ../planet/evidence { Evidence }
+import ../state/commands
+import ../state/puzzle
+
+pub view Notebook() {
+  game = puzzle.game
+  recipe = game.planet.recipe
+
+  <aside class="notebook light" aria-label="Field notebook">
+    <header>
+      <h2>"Planet {recipe.number} " <small>{recipe.level.title}</small></h2>
+      <p class="tally">"{game.joins_made()} of {game.joins_needed()} joins"</p>
+      <progress
+        aria-label="Joins made"
+        value={game.joins_made()}
+        max={game.joins_needed()}
+      ></progress>
+    </header>
+    <div class="pages">
+      <Landmasses/>
+      <Legend/>
+    </div>
+  </aside>
+}
+
+view Landmasses() {
+  live groups = puzzle.game.board.groups().sorted()
+
+  <h3>"Landmasses"</h3>
+  <ul class="landmasses" tabindex="-1">
+    for group in @groups key group[0] {
+      <li>
+        <button
+          class="plain"
+          aria-pressed={group.any(member => member == puzzle.selected)}
+          on.click={commands.visit(group[0])}
+        >
+          <span>{puzzle.names(group)}</span>
+          for kind in puzzle.game.unmatched_on(group) key kind.name { <Specimen of={kind}/> }
+        </button>
+      </li>
+    }
+  </ul>
+}
+
+view Legend() {
+  <h3>"Evidence"</h3>
+  <ul class="legend">
+    for clue in puzzle.game.planet.clues key clue.evidence.name {
+      is_matched = puzzle.game.is_matched(clue)
+      <li class.matched={is_matched}>
+        <span aria-hidden="true"><Specimen of={clue.evidence}/></span>
+        <span class="title">{clue.evidence.title}</span>
+        if is_matched {
+          <Icon name={icons.check}/>
+          <span class="sr-only">"matched"</span>
+        }
+      </li>
+    }
+  </ul>
+}
+
+view Specimen(of: Evidence) {
+  <svg
+    class="specimen"
+    viewBox="-14 -14 28 28"
+    role="img"
+    aria-label={of.title}
+    data-tip={of.title}
+  >
+    <circle r="14" fill={of.color}/>
+    <path d={evidence.mark(of)} stroke={of.ink}/>
+  </svg>
+}

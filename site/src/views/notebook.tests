@@ -1,0 +1,45 @@
+import test_tabs { css, wait }
+import ../player { start }
+import ../sphere/outline
+
+with test_tabs
+
+test "the notebook follows a join" {
+  var player = start()
+  tab = player.tab
+  expect tab.texts(css(".tally")) == ["0 of 7 joins"]
+  expect tab.texts(css(".landmasses li")) == player.planet.fragments.map(fragment => fragment.name)
+  expect tab.texts(css("li:has([aria-label=Trilobites]) > button")) == ["Umbica", "Soland"]
+  expect tab.count(css(".matched")) == 0
+
+  player.bring(player.find("Umbica"), player.poses[player.find("Soland")])
+  tab.pointer_up()
+  expect tab.texts(css(".tally")) == ["1 of 7 joins"]
+  expect tab.count(css(".landmasses li")) == 7
+  expect tab.texts(css("li:has([aria-label='Seed ferns']) > button"))
+    == ["Umbica and Soland", "Fennia"]
+  expect tab.count(css(".landmasses [aria-label=Trilobites]")) == 0
+  expect tab.texts(css(".matched .title")) == ["Trilobites"]
+}
+
+test "the trilobite bed is drawn in purple on both fragments that the notebook names" {
+  player = start()
+  bed = player.planet.clues.first_where(clue => clue.evidence == :trilobite) else panic("no bed")
+  for fragment in [player.find("Umbica"), player.find("Soland")] {
+    center = player.planet.fragments[fragment].center
+    tip = bed.outline.max_by(place => place.dot(center)) else panic("no outline")
+    color =
+      player.color_at(player.poses[fragment].apply(tip.toward(outline.middle(bed.outline), 0.06)))
+    expect color.b > color.r > color.g
+  }
+}
+
+test "a landmass on the far side is brought round by its name" {
+  var player = start()
+  fragment = List.filled_by(8, i => Size(i)).min_by(i => player.depth(i)) else panic("no fragments")
+  player.tab.click(css(".landmasses button", text: player.name(fragment)))
+  wait(2s)
+  expect player.tab.texts(css("[aria-pressed=true] span")) == [player.name(fragment)]
+  player.face(fragment)
+  expect player.sees_island(fragment)
+}

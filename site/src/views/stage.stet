@@ -1,0 +1,66 @@
+// The globe, and the words and controls that float over it.
+import icons { Icon }
+import extra/zoomable/buttons
+import ../sphere/camera { least_zoom, most_zoom }
+import ../state/commands
+import ../state/hand
+import ../state/puzzle
+import ../state/viewpoint
+import ./globe { Globe }
+
+pub view Stage() {
+  live zoom = viewpoint.camera.zoom
+
+  <section class="stage dark">
+    <Globe/>
+    <h1>"Put the Continents Back"</h1>
+    <div class="zoom">
+      <buttons.Buttons
+        can_zoom_in={@zoom < most_zoom}
+        can_zoom_out={@zoom > least_zoom}
+        on.zoom={viewpoint.zoom_by(value.sqrt())}
+      />
+    </div>
+    <Coach/>
+  </section>
+}
+
+view Coach() {
+  <footer class="controls">
+    <button
+      class="icon"
+      aria-label="Spin counterclockwise"
+      data-tip="Spin counterclockwise"
+      data-tip-keys="Q"
+      disabled={puzzle.selected is none}
+      on.click={commands.run(:spin_left)}
+    >
+      <Icon name={icons.rotate_ccw}/>
+    </button>
+    <p class="coach" role="status">{advice()}</p>
+    <button
+      class="icon"
+      aria-label="Spin clockwise"
+      data-tip="Spin clockwise"
+      data-tip-keys="E"
+      disabled={puzzle.selected is none}
+      on.click={commands.run(:spin_right)}
+    >
+      <Icon name={icons.rotate_cw}/>
+    </button>
+  </footer>
+}
+
+fn advice() -> Text {
+  if hand.would_lock { return "That fits. Let go to lock it." }
+  if puzzle.news is some(news) { return news }
+  if hand.held is not none {
+    return "Line up the evidence across the water. Carry land to the edge to reach the far side."
+  }
+
+  if puzzle.selected is not none {
+    return "Drag it to slide it, or drag a knob on its ring to spin it."
+  }
+
+  "This was all one land. Drag continents together where their fossils and rocks match. Drag the ocean to roll the globe."
+}
