@@ -98,6 +98,18 @@
   text-wrap: balance;
 }
 
+.timeline {
+  display: flex;
+  flex: 1;
+  flex-wrap: wrap;
+  align-items: baseline;
+  justify-content: space-between;
+  padding-inline-end: 1rem;
+}
+
+.timeline input { width: 100%; min-height: 0; height: 1.25rem; margin: 0 }
+.date { font: italic 1.15rem var(--font-heading) }
+
 /* The field notebook. */
 
 .notebook {
@@ -154,6 +166,9 @@
 .landmasses button:hover { background: #ebe1c6 }
 .landmasses button[aria-pressed="true"] { color: var(--starlight); background: #1b4560 }
 
+.landmass-name { margin: 0; font: italic 2.6rem/1.1 var(--font-heading) }
+.verdict { margin: 0.6rem 0 0 }
+
 .legend {
   display: grid;
   grid-template-columns: 1fr 1fr;
@@ -179,5 +194,6 @@
 @media (max-aspect-ratio: 1), (max-width: 40rem) {
   .game { grid-template: min(80svh, 100vw + 11rem) auto / minmax(0, 1fr); height: auto; min-height: 100dvh }
   .stage h1 { top: 1.2rem; left: 1rem; width: auto; font-size: 1.25rem }
-  .coach { font-size: 0.8rem }
+  .coach, .timeline { font-size: 0.8rem }
+  .timeline { display: grid; justify-content: stretch }
 }

@@ -44,6 +44,12 @@ pub fn Player.face(edit self, fragment: Size) {
   @lens.turn = @lens.turn.then(Rotation.between(@lens.turn.apply(@middle(fragment)), front))
 }
 
+pub fn Player.visit(edit self, fragment: Size) {
+  @tab.click(css(".landmasses button", text: @name(fragment)))
+  wait(2s)
+  @face(fragment)
+}
+
 pub fn Player.depth(self, fragment: Size) -> F64 { @lens.spot(@center(fragment)).depth }
 pub fn Player.coaching(self) -> Text { @tab.texts(css(".coach")).join("") }
 

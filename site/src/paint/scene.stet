@@ -7,6 +7,7 @@ import ../sphere/lens { Lens }
 import ../sphere/rotation { Rotation }
 import ../sphere/vector { Vector }
 import ./backdrop
+import ./breakup
 import ./land { Piece, Rim }
 import ./overlays
 import ./paths { Pen, disc }
@@ -17,9 +18,11 @@ pub data Scene {
   poses: List<Rotation>,
   shores: List<List<Vector>>,
   layers: List<List<Size>>,
-  selected: Size? = none,
-  would_lock: Bool = false,
-  dial: Dial? = none,
+  selected: Size?,
+  would_lock: Bool,
+  dial: Dial?,
+  grid: Rotation,
+  film_time: F64?,
 }
 
 pub fn paint(pen: Pen, planet: Planet, scene: Scene) {
@@ -33,7 +36,12 @@ pub fn paint(pen: Pen, planet: Planet, scene: Scene) {
   pen.save()
   pen.clip(disc(lens.x, lens.y, lens.radius), :nonzero)
   backdrop.ocean(pen, lens)
-  backdrop.graticule(pen, lens)
+  backdrop.graticule(pen, lens.carrying(scene.grid))
+  if scene.film_time is some(time) {
+    breakup.tracks(pen, lens, planet, time)
+    breakup.rifts(pen, lens, planet, time)
+  }
+
   for group in scene.layers {
     land.group(pen, pieces(lens, planet, scene, group), scene.rim_of(group))
   }

@@ -83,6 +83,10 @@ fn Planet.is_scattered(self) -> Bool {
   not @seams.any(seam => seam.fits(today[seam.first], today[seam.second]))
 }
 
+pub fn Planet.shores_at(self, time: F64) -> List<List<Vector>> {
+  @fragments.map(fragment => fragment.coast.map(point => point.ancient.toward(point.worn, time)))
+}
+
 pub fn Planet.centers_at(self, time: F64) -> List<Vector> {
   List.filled_by(@fragments.size, i => @drifts[i].pose(time).apply(@fragments[i].center))
 }

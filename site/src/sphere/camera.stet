@@ -7,6 +7,8 @@ import ./vector { Vector, front, right, up }
 pub const least_zoom = 1.0
 pub const most_zoom = 3.0
 
+pub const glide_rate = 4.5
+
 // What the globe does when it's left alone. A coasting speed is in pixels a second.
 pub type Course = still | coasting(across: F64, down: F64) | gliding(to: Rotation)
 
@@ -67,7 +69,7 @@ pub fn Camera.advance(edit self, seconds: F64) {
       }
     }
     :gliding(to) => {
-      @turn = @turn.eased_toward(to, 6.0 * seconds)
+      @turn = @turn.eased_toward(to, glide_rate * seconds)
       if @turn == to { @course = :still }
     }
   }

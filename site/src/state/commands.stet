@@ -56,6 +56,7 @@ pub fn run(chosen: Action) {
 
 // Selects a fragment's group, and rolls the globe round to it.
 pub fn visit(fragment: Size) {
+  if puzzle.game.board.is_whole() { return }
   hand.cancel()
   puzzle.select(fragment)
   viewpoint.look_at(puzzle.game.middle_of_group(fragment))

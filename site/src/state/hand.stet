@@ -34,6 +34,7 @@ fn place_under(event: PointerEvent) -> Vector { viewpoint.camera.lens().place_at
 
 fn handle_under(event: PointerEvent) -> (Handle, Size)? {
   (game, lens) = (puzzle.game, viewpoint.camera.lens())
+  if game.board.is_whole() { return none }
   if puzzle.selected is some(selected) {
     carried = lens.carrying(game.board.pose(selected))
     if game.dial(selected).has_knob_at(carried, event.x, event.y) { return (:knob, selected) }

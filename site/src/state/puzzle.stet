@@ -33,4 +33,9 @@ pub fn settle(fragment: Size) {
   if not gained.is_empty() {
     @news = "{names([fragment])} is now locked to {names(gained)}."
   }
+
+  if @game.board.is_whole() {
+    @selected = none
+    @news = "The landmass is whole!"
+  }
 }

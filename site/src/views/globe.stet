@@ -2,6 +2,7 @@
 import browser
 import ../paint/scene { Scene, paint }
 import ../state/easing
+import ../state/finale
 import ../state/hand
 import ../state/puzzle
 import ../state/viewpoint
@@ -45,6 +46,7 @@ fn animate(canvas: HTMLCanvasElement) {
 fn advance(seconds: F64) {
   viewpoint.advance(seconds)
   hand.advance(seconds)
+  finale.advance(seconds)
   easing.advance(seconds)
 }
 
@@ -56,6 +58,8 @@ fn current_scene() -> Scene {
     layers: puzzle.game.layers(puzzle.selected),
     selected: puzzle.selected,
     would_lock: hand.would_lock,
+    grid: finale.grid,
+    film_time: finale.showing?.time,
     dial: puzzle.selected.map(fragment => puzzle.game.dial(fragment)),
   }
 }

@@ -1,6 +1,7 @@
 // The field notebook, which lists the landmasses and the evidence that's still to be matched.
 import icons { Icon }
 import ../planet/evidence { Evidence }
+import ../rules/film
 import ../state/commands
 import ../state/puzzle
 
@@ -19,10 +20,20 @@ pub view Notebook() {
       ></progress>
     </header>
     <div class="pages">
-      <Landmasses/>
+      if game.board.is_whole() { <Verdict/> } else { <Landmasses/> }
       <Legend/>
     </div>
   </aside>
+}
+
+view Verdict() {
+  world = puzzle.game.planet
+
+  <h3>"You have rebuilt"</h3>
+  <p class="landmass-name">{world.landmass_name}</p>
+  <p class="verdict">
+    "It broke into {world.fragments.size} continents, {film.million_years} million years ago."
+  </p>
 }
 
 view Landmasses() {

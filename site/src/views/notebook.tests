@@ -37,9 +37,7 @@ test "the trilobite bed is drawn in purple on both fragments that the notebook n
 test "a landmass on the far side is brought round by its name" {
   var player = start()
   fragment = List.filled_by(8, i => Size(i)).min_by(i => player.depth(i)) else panic("no fragments")
-  player.tab.click(css(".landmasses button", text: player.name(fragment)))
-  wait(2s)
+  player.visit(fragment)
   expect player.tab.texts(css("[aria-pressed=true] span")) == [player.name(fragment)]
-  player.face(fragment)
   expect player.sees_island(fragment)
 }

@@ -3,10 +3,12 @@ import icons { Icon }
 import extra/zoomable/buttons
 import ../sphere/camera { least_zoom, most_zoom }
 import ../state/commands
+import ../state/finale
 import ../state/hand
 import ../state/puzzle
 import ../state/viewpoint
 import ./globe { Globe }
+import ./timeline { Timeline }
 
 pub view Stage() {
   live zoom = viewpoint.camera.zoom
@@ -21,7 +23,7 @@ pub view Stage() {
         on.zoom={viewpoint.zoom_by(value.sqrt())}
       />
     </div>
-    <Coach/>
+    if finale.showing is some(reel) { <Timeline reel={reel}/> } else { <Coach/> }
   </section>
 }
 

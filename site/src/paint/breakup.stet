@@ -1,0 +1,35 @@
+// What the film draws on the ocean floor, under the land.
+import browser
+import ../planet/planet { Planet }
+import ../sphere/lens { Lens }
+import ../sphere/vector { Vector }
+import ./paths { Pen, stroke }
+
+const rifts_cool_at = 0.2
+
+// The fresh edges glow, and show through as the cracks open.
+pub fn rifts(pen: Pen, lens: Lens, planet: Planet, time: F64) {
+  heat = min(time * 200.0, 1.0 - time / rifts_cool_at)
+  if heat <= 0.0 { return }
+  for i, pose in planet.poses_at(time) {
+    var edges: List<List<Vector>> = [[]]
+    for point in planet.fragments[i].coast {
+      if point.neighbor is none {
+        edges.push([])
+      } else {
+        edges[edges.size - 1].push(point.ancient)
+      }
+    }
+
+    path = paths.long_lines(lens.carrying(pose), edges)
+    stroke(pen, path, "rgb(235 70 25 / {heat * 0.8})", lens.radius * 0.06)
+    stroke(pen, path, "rgb(255 180 50 / {heat})", lens.radius * 0.028)
+  }
+}
+
+// The way that each fragment has come.
+pub fn tracks(pen: Pen, lens: Lens, planet: Planet, time: F64) {
+  steps = List.filled_by(61, step => planet.centers_at(time * F64(step) / 60.0))
+  lines = List.filled_by(planet.fragments.size, i => steps.map(centers => centers[i]))
+  stroke(pen, paths.long_lines(lens, lines), "rgb(255 244 214 / 0.6)", 2.0, dashes: [2.0, 6.0])
+}

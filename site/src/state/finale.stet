@@ -1,0 +1,54 @@
+// Plays the breakup, once the landmass is whole.
+import ../rules/film { Film }
+import ../sphere/camera { glide_rate }
+import ../sphere/rotation { Rotation }
+import ../sphere/vector { right, up }
+import ./puzzle
+import ./viewpoint
+
+// How far round the equator the camera follows the fragments that go east.
+const camera_travel = 2.2
+
+pub var showing: Film? = none
+
+// The lines of latitude and longitude, as they swing into place under the landmass.
+pub var grid = Rotation.identity()
+
+task begin_when_whole {
+  run while puzzle.game.board.is_whole()
+
+  await sleep(1200ms)  // This lets the last seam close.
+
+  // The landmass may have been built anywhere, and the film starts from its ancient place. Turning
+  // the camera and the grid to match hides that jump.
+  built_at = puzzle.game.board.pose(0)
+  viewpoint.turn_planet(built_at)
+  @grid = built_at.inverse()
+  @showing = Film()
+  face_landmass()
+}
+
+fn face_landmass() { viewpoint.set_course(:gliding(Rotation.about(right, 0.12))) }
+
+pub fn seek(million_years_gone: Int) {
+  if edit @showing is some(reel) { reel.seek(million_years_gone) }
+}
+
+pub fn toggle() {
+  if edit @showing is some(reel) { reel.toggle() }
+  if @showing is some(reel) and reel.is_opening() { face_landmass() }
+}
+
+pub fn advance(seconds: F64) {
+  before = @showing else return
+  var after = copy before
+  after.advance(seconds)
+  @showing = after
+  @grid = @grid.eased_toward(Rotation.identity(), glide_rate * seconds)
+  if after.is_opening() { viewpoint.zoom_by((-2.0 * seconds).exp()) }
+  if after.time > before.time and not Window.matches_media("(prefers-reduced-motion: reduce)") {
+    viewpoint.turn_planet(
+      Rotation.about(up, camera_travel * (before.time.powi(2) - after.time.powi(2)))
+    )
+  }
+}

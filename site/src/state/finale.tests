@@ -1,0 +1,60 @@
+import test_tabs { css, wait }
+import ../player { Player, start }
+import ../sphere/vector { front }
+
+with test_tabs
+
+// Fetches each fragment by its name, and carries it round the globe in stages.
+fn assemble(edit player: Player, site: Rotation) {
+  for fragment in 0..player.poses.size {
+    goal = site.apply(player.planet.fragments[fragment].center)
+    player.visit(fragment)
+    while player.lens.spot(goal).depth < 0.4 {
+      from = player.center(fragment)
+      player.carry(fragment, Rotation.about(from.cross(goal), 1.0).apply(from))
+      player.tab.pointer_up()
+      player.visit(fragment)
+    }
+
+    player.bring(fragment, site)
+    player.tab.pointer_up()
+  }
+}
+
+test "a landmass that's built on the north pole breaks up into today's continents" {
+  set_time_limit(5m)
+  var player = start()
+  tab = player.tab
+  tab.set_frame_rate(4)
+  assemble(edit player, Rotation.between(front, up))
+  expect tab.is_visible("7 of 7 joins")
+  expect player.coaching() == "The landmass is whole!"
+
+  wait(4s)
+  expect tab.texts(css(".date")) == ["240 million years ago"]
+  player.lens.turn = Rotation.about(right, 0.12)
+  expect player.planet.seams.all(seam => player.sees_land(seam.middle))
+
+  wait(20s)
+  expect tab.texts(css(".date")) == ["Today"]
+  player.poses = player.planet.poses_at(1.0)
+  player.lens.turn = Rotation.about(up, -2.2).then(player.lens.turn)
+  in_view = List.filled_by(8, i => Size(i)).filter(i => player.depth(i) > 0.5)
+  expect not in_view.is_empty() and in_view.all(i => player.sees_island(i))
+
+  // Nothing can be picked up during the film, and the slider keeps its own keys.
+  player.press_at(player.center(in_view[0]))
+  tab.pointer_up()
+  tab.press("n")
+  expect tab.count(css(".landmasses [aria-pressed=true]")) == 0
+  tab.type("Time since the breakup", "100")
+  tab.press_in("Time since the breakup", "right")
+  wait(1s)
+  expect tab.texts(css(".date")) == ["139 million years ago"]
+  tab.click("Play")
+  wait(1s)
+  tab.click("Pause")
+  paused_at = tab.texts(css(".date"))
+  wait(1s)
+  expect tab.texts(css(".date")) == paused_at and paused_at != ["139 million years ago"]
+}
