@@ -10,7 +10,10 @@ pub fn bed(pen: Pen, lens: Lens, clue: Clue) {
   color = clue.evidence.color
   match clue.evidence.kind {
     :mountains => fill(pen, area, "{color}90")
-    :rock => fill(pen, area, color)
+    :rock => {
+      fill(pen, area, color)
+      stroke(pen, area, "rgb(60 50 30 / 0.45)", 1.0)
+    }
     :fossil => {
       fill(pen, area, color)
       stroke(pen, area, "{clue.evidence.ink}b0", 1.1, dashes: [2.0, 3.0])

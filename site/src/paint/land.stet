@@ -21,13 +21,12 @@ pub table Rim | color: Str | width: F64 {
 
 // Each layer is finished for the whole group before the next, so that no coast shows along a seam.
 pub fn group(pen: Pen, pieces: [Piece], rim: Rim) {
-  for piece in pieces { shallows(pen, piece) }
   for piece in pieces { stroke(pen, piece.shore, rim.color, rim.width) }
   for piece in pieces { ground(pen, piece) }
   for piece in pieces { label(pen, piece.lens, piece.fragment) }
 }
 
-fn shallows(pen: Pen, piece: Piece) {
+pub fn shallows(pen: Pen, piece: Piece) {
   stroke(pen, piece.shore, "rgb(110 205 215 / 0.14)", piece.lens.radius * 0.07)
   stroke(pen, piece.shore, "rgb(150 225 220 / 0.26)", piece.lens.radius * 0.03)
 }

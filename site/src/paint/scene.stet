@@ -33,25 +33,31 @@ pub fn paint(pen: Pen, planet: Planet, scene: Scene) {
   backdrop.sky(pen, scene.camera.width, scene.camera.height)
   backdrop.air(pen, lens)
 
+  globe(pen, lens, planet, scene)
+  if (scene.selected, scene.dial) is (some(selected), some(handles)) {
+    overlays.spin_handles(pen, lens.carrying(scene.poses[selected]), handles)
+  }
+}
+
+fn globe(pen: Pen, lens: Lens, planet: Planet, scene: Scene) {
+  groups = scene.layers.map(group => pieces(lens, planet, scene, group))
   pen.save()
   pen.clip(disc(lens.x, lens.y, lens.radius), :nonzero)
   backdrop.ocean(pen, lens)
   backdrop.graticule(pen, lens.carrying(scene.grid))
+  for group in groups {
+    for piece in group { land.shallows(pen, piece) }
+  }
+
   if scene.film_time is some(time) {
     breakup.tracks(pen, lens, planet, time)
     breakup.rifts(pen, lens, planet, time)
   }
 
-  for group in scene.layers {
-    land.group(pen, pieces(lens, planet, scene, group), scene.rim_of(group))
-  }
+  for i, group in groups { land.group(pen, group, scene.rim_of(scene.layers[i])) }
 
   backdrop.light(pen, lens)
   pen.restore()
-
-  if (scene.selected, scene.dial) is (some(selected), some(handles)) {
-    overlays.spin_handles(pen, lens.carrying(scene.poses[selected]), handles)
-  }
 }
 
 fn Scene.rim_of(self, group: [Size]) -> Rim {
@@ -60,9 +66,9 @@ fn Scene.rim_of(self, group: [Size]) -> Rim {
 }
 
 // Those members of a group that are at least partly in view.
-fn pieces(globe: Lens, planet: Planet, scene: Scene, group: [Size]) -> List<Piece> {
+fn pieces(whole: Lens, planet: Planet, scene: Scene, group: [Size]) -> List<Piece> {
   group.filter_map(i => {
-    lens = globe.carrying(scene.poses[i])
+    lens = whole.carrying(scene.poses[i])
     if scene.shores[i].all(place => lens.spot(place).depth < 0.0) { return none }
     some(Piece {
       fragment: planet.fragments[i],

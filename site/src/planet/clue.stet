@@ -54,17 +54,12 @@ fn shows(fragment: Fragment, outline: [Vector]) -> Bool {
   outline.any(place => place.dot(fragment.center) > farthest and encloses(coast, place))
 }
 
-// Each end reaches further inland than the deepest bay, and stops short of the fragment's name. A
-// crossing gets two points, which pin the curve to it.
+// Each end reaches well inland, but stops short of the fragment's name.
 fn waypoints(route: Route, cells: [Cell]) -> List<Point> {
-  inland = if route.evidence.kind == :fossil { 0.7 } else { 0.8 }
+  inland = if route.evidence.kind == :fossil { 0.68 } else { 0.8 }
   (first, last) = (route.crossings[0], route.crossings[route.crossings.size - 1])
-  lead = cells[0].width * 0.04
   [first.at.toward(cells[first.from].center, inland)]
-    + route.crossings.flat_map(crossing => [
-      crossing.at - crossing.heading * lead,
-      crossing.at + crossing.heading * lead,
-    ])
+    + route.crossings.map(crossing => crossing.at)
     + [last.at.toward(cells[last.to].center, inland)]
 }
 

@@ -3,21 +3,21 @@
 pub type Kind = mountains | rock | fossil
 
 // Each has a mark as well as a color, so that nobody has to match them by color alone.
-pub table Evidence | kind: Kind | title: Str          | color: Literal | ink: Literal {
-  ember            | :mountains | "Ember Mountains"   | "#c9643c"      | "#5e2412"
-  chalk            | :rock      | "Chalk belt"        | "#f7f2e2"      | "#8a7c5c"
-  slate            | :mountains | "Slate Peaks"       | "#8d93b0"      | "#30344e"
-  basalt           | :rock      | "Basalt belt"       | "#55504d"      | "#ddd3c6"
-  ochre            | :mountains | "Ochre Ridge"       | "#dba433"      | "#66430a"
-  jade             | :rock      | "Greenstone belt"   | "#3f8f62"      | "#dcf3d6"
-  ammonite         | :fossil    | "Ammonites"         | "#f2a3ad"      | "#7d1f35"
-  fern             | :fossil    | "Seed ferns"        | "#8fd06a"      | "#1b5220"
-  trilobite        | :fossil    | "Trilobites"        | "#c7a4e4"      | "#482376"
-  fish             | :fossil    | "Lungfish"          | "#f7b267"      | "#7a3506"
-  tracks           | :fossil    | "Reptile tracks"    | "#f5e26b"      | "#5f4d05"
-  dragonfly        | :fossil    | "Giant dragonflies" | "#a9e3d0"      | "#0f5547"
-  shell            | :fossil    | "Lamp shells"       | "#e57b72"      | "#5c1210"
-  bone             | :fossil    | "Beast bones"       | "#a98467"      | "#fff4e0"
+pub table Evidence | kind: Kind | title: Str       | color: Literal | ink: Literal {
+  ember            | :mountains | "Ember Range"    | "#c9643c"      | "#5e2412"
+  chalk            | :rock      | "Chalk belt"     | "#f7f2e2"      | "#8a7c5c"
+  slate            | :mountains | "Slate Peaks"    | "#8d93b0"      | "#30344e"
+  basalt           | :rock      | "Basalt belt"    | "#55504d"      | "#ddd3c6"
+  ochre            | :mountains | "Ochre Ridge"    | "#dba433"      | "#66430a"
+  jade             | :rock      | "Jade belt"      | "#3f8f62"      | "#dcf3d6"
+  ammonite         | :fossil    | "Ammonites"      | "#f2a3ad"      | "#7d1f35"
+  fern             | :fossil    | "Seed ferns"     | "#8fd06a"      | "#1b5220"
+  trilobite        | :fossil    | "Trilobites"     | "#c7a4e4"      | "#482376"
+  fish             | :fossil    | "Lungfish"       | "#f7b267"      | "#7a3506"
+  tracks           | :fossil    | "Reptile tracks" | "#f5e26b"      | "#5f4d05"
+  dragonfly        | :fossil    | "Dragonflies"    | "#a9e3d0"      | "#0f5547"
+  shell            | :fossil    | "Lamp shells"    | "#e57b72"      | "#5c1210"
+  bone             | :fossil    | "Beast bones"    | "#a98467"      | "#fff4e0"
 }
 
 // An SVG path, to be stroked in a square from -10 to 10.

@@ -19,9 +19,9 @@ pub fn steps(from: Point, to: Point, step: F64) -> List<Point> {
 
 pub fn uniform(edit rng: Rng, low: F64, high: F64) -> F64 { low + (high - low) * rng.float() }
 
-// A smooth curve that cuts the corners of a path, as points that are about `spacing` apart.
+// A smooth curve through each stop of a path, as points that are about `spacing` apart.
 pub fn curve(path: [Point], spacing: F64) -> List<Point> {
-  var smooth: List<Point> = path
+  var smooth = straightened(path)
   for _ in 0..3 { smooth = cut_corners(smooth) }
 
   var points: List<Point> = [path[0]]
@@ -32,6 +32,19 @@ pub fn curve(path: [Point], spacing: F64) -> List<Point> {
   }
 
   points
+}
+
+// Puts a straight stretch through each stop, so that the bends come between them.
+fn straightened(path: [Point]) -> List<Point> {
+  var points: List<Point> = [path[0]]
+  for i in 1..path.size - 1 {
+    (behind, ahead) = (path[i] - path[i - 1], path[i + 1] - path[i])
+    heading = (behind.unit() + ahead.unit()).unit()
+    points.push(path[i] - heading * (behind.length() * 0.4))
+    points.push(path[i] + heading * (ahead.length() * 0.4))
+  }
+
+  points + [path[path.size - 1]]
 }
 
 fn cut_corners(path: [Point]) -> List<Point> {
