@@ -3,7 +3,7 @@ import browser
 import ../planet/clue { Clue, Mark }
 import ../planet/evidence { Evidence }
 import ../sphere/lens { Lens }
-import ./paths { Pen, fill, stroke }
+import ./paths { Pen, fill, stroke, symbol }
 
 pub fn bed(pen: Pen, lens: Lens, clue: Clue) {
   area = paths.shape(lens, clue.outline)
@@ -30,7 +30,7 @@ pub fn marks(pen: Pen, lens: Lens, clue: Clue) {
     if clue.evidence.kind == :mountains {
       peak(pen, clue.evidence)
     } else {
-      stroke(pen, Path2D(evidence.mark(clue.evidence)), clue.evidence.ink, 1.6)
+      stroke(pen, symbol(evidence.mark(clue.evidence)), clue.evidence.ink, 1.6)
     }
 
     pen.restore()
@@ -50,9 +50,9 @@ fn lay_on_ground(pen: Pen, lens: Lens, mark: Mark) {
 }
 
 fn peak(pen: Pen, range: Evidence) {
-  fill(pen, Path2D("M-10 6 0-10 10 6Q0 9-10 6"), range.color)
-  fill(pen, Path2D("M-10 6 0-10-1-2 2 2 0 7.5Z"), "rgb(255 250 235 / 0.45)")
-  fill(pen, Path2D("M10 6 0-10-1-2 2 2 0 7.5Z"), "{range.ink}60")
-  if range == :slate { fill(pen, Path2D("M0-10 4-3 1-4-1-1-2-4-4-3Z"), "#fff") }
-  stroke(pen, Path2D("M-10 6 0-10 10 6"), range.ink, 1.2)
+  fill(pen, symbol("M-10 6 0-10 10 6Q0 9-10 6"), range.color)
+  fill(pen, symbol("M-10 6 0-10-1-2 2 2 0 7.5Z"), "rgb(255 250 235 / 0.45)")
+  fill(pen, symbol("M10 6 0-10-1-2 2 2 0 7.5Z"), "{range.ink}60")
+  if range == :slate { fill(pen, symbol("M0-10 4-3 1-4-1-1-2-4-4-3Z"), "#fff") }
+  stroke(pen, symbol("M-10 6 0-10 10 6"), range.ink, 1.2)
 }

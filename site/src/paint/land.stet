@@ -11,7 +11,14 @@ const lowland = "#adbf88"
 const upland_colors: List<Text> = ["#bdc792", "#ccce9d", "#dad5aa"]
 
 // A fragment in this frame. Its lens carries its pose, and `shore` is the path of its coast.
-pub data Piece { fragment: read Fragment, clues: List<Clue>, lens: Lens, shore: Path2D }
+// Wide strokes follow `rough_shore`, which has fewer corners and is much quicker.
+pub data Piece {
+  fragment: read Fragment,
+  clues: [Clue],
+  lens: Lens,
+  shore: Path2D,
+  rough_shore: Path2D,
+}
 
 pub table Rim | color: Str | width: F64 {
   plain       | "#24382f"  | 3.0
@@ -27,8 +34,8 @@ pub fn group(pen: Pen, pieces: [Piece], rim: Rim) {
 }
 
 pub fn shallows(pen: Pen, piece: Piece) {
-  stroke(pen, piece.shore, "rgb(110 205 215 / 0.14)", piece.lens.radius * 0.07)
-  stroke(pen, piece.shore, "rgb(150 225 220 / 0.26)", piece.lens.radius * 0.03)
+  stroke(pen, piece.rough_shore, "rgb(110 205 215 / 0.14)", piece.lens.radius * 0.07)
+  stroke(pen, piece.rough_shore, "rgb(150 225 220 / 0.26)", piece.lens.radius * 0.03)
 }
 
 fn ground(pen: Pen, piece: Piece) {

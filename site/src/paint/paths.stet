@@ -9,6 +9,34 @@ pub type Pen = CanvasRenderingContext2D
 pub const serif =
   "'Iowan Old Style', 'Palatino Linotype', Palatino, Georgia, 'Liberation Serif', serif"
 
+// Finer screens than this cost more to fill than they gain in sharpness.
+const finest_pixel_ratio = 2.0
+
+// Each is parsed once, since a frame draws hundreds of them.
+var symbols = Map<Text, Path2D>()
+
+// Clears a canvas, sizes it to suit the screen, and returns a pen that measures in CSS pixels.
+pub fn fitted_pen(canvas: HTMLCanvasElement, width: F64, height: F64) -> Pen? {
+  pen = try canvas.get_context("2d")
+  ratio = min(window.device_pixel_ratio, finest_pixel_ratio)
+  (columns, rows) = ((width * ratio).to_int_clamped(1), (height * ratio).to_int_clamped(1))
+  if canvas.width != columns or canvas.height != rows {
+    canvas.width = columns
+    canvas.height = rows
+  }
+
+  pen.set_transform(ratio, 0, 0, ratio, 0, 0)
+  pen.clear_rect(0, 0, width, height)
+  pen
+}
+
+pub fn symbol(svg_path: Str) -> Path2D {
+  if @symbols.get(svg_path) is some(known) { return known }
+  parsed = Path2D(svg_path)
+  @symbols[svg_path] = parsed
+  parsed
+}
+
 pub fn line(lens: Lens, places: [Vector]) -> Path2D {
   path = Path2D()
   for place in places {

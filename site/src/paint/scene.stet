@@ -4,11 +4,13 @@ import ../planet/planet { Planet }
 import ../sphere/camera { Camera }
 import ../sphere/dial { Dial }
 import ../sphere/lens { Lens }
+import ../sphere/outline
 import ../sphere/rotation { Rotation }
 import ../sphere/vector { Vector }
-import ./backdrop
+import ./atmosphere
 import ./breakup
 import ./land { Piece, Rim }
+import ./ocean
 import ./overlays
 import ./paths { Pen, disc }
 
@@ -30,10 +32,9 @@ pub fn paint(pen: Pen, planet: Planet, scene: Scene) {
   pen.line_join = :round
   pen.text_align = :center
   pen.text_baseline = :middle
-  backdrop.sky(pen, scene.camera.width, scene.camera.height)
-  backdrop.air(pen, lens)
 
   globe(pen, lens, planet, scene)
+  atmosphere.lay_over(pen, scene.camera)
   if (scene.selected, scene.dial) is (some(selected), some(handles)) {
     overlays.spin_handles(pen, lens.carrying(scene.poses[selected]), handles)
   }
@@ -43,8 +44,8 @@ fn globe(pen: Pen, lens: Lens, planet: Planet, scene: Scene) {
   groups = scene.layers.map(group => pieces(lens, planet, scene, group))
   pen.save()
   pen.clip(disc(lens.x, lens.y, lens.radius), :nonzero)
-  backdrop.ocean(pen, lens)
-  backdrop.graticule(pen, lens.carrying(scene.grid))
+  ocean.water(pen, lens)
+  ocean.graticule(pen, lens.carrying(scene.grid))
   for group in groups {
     for piece in group { land.shallows(pen, piece) }
   }
@@ -56,7 +57,6 @@ fn globe(pen: Pen, lens: Lens, planet: Planet, scene: Scene) {
 
   for i, group in groups { land.group(pen, group, scene.rim_of(scene.layers[i])) }
 
-  backdrop.light(pen, lens)
   pen.restore()
 }
 
@@ -72,9 +72,10 @@ fn pieces(whole: Lens, planet: Planet, scene: Scene, group: [Size]) -> List<Piec
     if scene.shores[i].all(place => lens.spot(place).depth < 0.0) { return none }
     some(Piece {
       fragment: planet.fragments[i],
-      clues: planet.clues_on(i),
+      clues: planet.clues_on[i],
       lens,
       shore: paths.shape(lens, scene.shores[i]),
+      rough_shore: paths.shape(lens, outline.thinned(scene.shores[i], 4)),
     })
   })
 }

@@ -2,7 +2,7 @@
 // line up again exactly when the fragments do.
 import math { pi }
 import random { Rng }
-import ../sphere/outline { encloses }
+import ../sphere/outline { encloses, thinned }
 import ../sphere/vector { Vector }
 import ./evidence { Evidence, Kind }
 import ./mosaic { Cell }
@@ -12,6 +12,7 @@ import ./routes { Route }
 import ./warp { Noise, Warp, wrap }
 
 const spacing = 0.018
+const widest_mark = 0.07
 
 // `marks` are the places of its peaks or symbols, and `found_on` the fragments that show any of it
 // today.
@@ -48,10 +49,22 @@ pub fn lay(edit rng: Rng, route: Route, cells: [Cell], warp: Warp, fragments: [F
   Clue { evidence: route.evidence, outline, marks, found_on }
 }
 
-fn shows(fragment: Fragment, outline: [Vector]) -> Bool {
+// The clue with only those marks that touch a fragment's ancient land, or none if it's all
+// elsewhere.
+pub fn Clue.part_on(self, fragment: Fragment) -> Clue? {
+  rim = thinned(fragment.coast.map(point => point.ancient), 6)
+  marks = @marks.filter(mark => is_near(rim, mark.at))
+  if marks.is_empty() and not @outline.any(place => is_near(rim, place)) { return none }
+  Clue { ..self, marks }
+}
+
+fn is_near(rim: [Vector], place: Vector) -> Bool {
+  rim.any(edge => edge.dot(place) > widest_mark.cos()) or encloses(rim, place)
+}
+
+fn shows(fragment: Fragment, places: [Vector]) -> Bool {
   coast = fragment.worn_coast()
-  farthest = coast.map(place => place.dot(fragment.center)).min() else return false
-  outline.any(place => place.dot(fragment.center) > farthest and encloses(coast, place))
+  places.any(place => encloses(coast, place))
 }
 
 // Each end reaches well inland, but stops short of the fragment's name.

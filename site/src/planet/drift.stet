@@ -1,6 +1,7 @@
 // The journey of each fragment from the ancient landmass to its present place.
 import math { tau }
 import random { Rng }
+import ../sphere/outline { thinned }
 import ../sphere/rotation { Rotation }
 import ../sphere/vector { Vector, up }
 import ./plane { uniform }
@@ -84,5 +85,5 @@ fn is_clear(fragments: [Fragment], drifts: [Drift], own: Size, time: F64) -> Boo
 
 // A sample of the coast is enough to tell whether two fragments are close.
 fn landmarks(fragment: Fragment, pose: Rotation) -> List<Vector> {
-  List.filled_by(fragment.coast.size / 8, i => pose.apply(fragment.coast[i * 8].worn))
+  thinned(fragment.worn_coast(), 8).map(place => pose.apply(place))
 }

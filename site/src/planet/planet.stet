@@ -33,6 +33,7 @@ pub data Planet {
   seams: List<Seam>,
   drifts: List<Drift>,
   clues: List<Clue>,
+  clues_on: List<List<Clue>>,  // For each fragment, just the parts that it has to draw.
 }
 
 // A few attempts would make an unfair puzzle, and are thrown away.
@@ -59,8 +60,17 @@ fn attempt(edit rng: Rng, recipe: Recipe) -> Planet? {
     clues.push(try clue.lay(edit rng, route, cells, warp, fragments))
   }
 
+  clues_on = fragments.map(fragment => clues.filter_map(whole => whole.part_on(fragment)))
   drifts = try drift.plan(edit rng, fragments)
-  Planet { recipe, landmass_name: names.for_landmass(edit rng), fragments, seams, drifts, clues }
+  Planet {
+    recipe,
+    landmass_name: names.for_landmass(edit rng),
+    fragments,
+    seams,
+    drifts,
+    clues_on,
+    clues,
+  }
 }
 
 fn break_up(edit rng: Rng, cells: [Cell], warp: Warp) -> List<Fragment> {
@@ -89,8 +99,4 @@ pub fn Planet.shores_at(self, time: F64) -> List<List<Vector>> {
 
 pub fn Planet.centers_at(self, time: F64) -> List<Vector> {
   List.filled_by(@fragments.size, i => @drifts[i].pose(time).apply(@fragments[i].center))
-}
-
-pub fn Planet.clues_on(self, fragment: Size) -> List<Clue> {
-  @clues.filter(clue => clue.found_on.has(fragment))
 }

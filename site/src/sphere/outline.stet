@@ -10,10 +10,12 @@ pub fn middle(places: [Vector]) -> Vector {
 }
 
 // Someone inside an outline makes a full turn while watching a walk around it. So does someone on
-// the opposite side of the globe, which has to be ruled out first.
+// the opposite side of the globe, so a place that's farther off than every corner is ruled out
+// first.
 pub fn encloses(outline: [Vector], place: Vector) -> Bool {
   var last = outline.last() else return false
-  if middle(outline).dot(place) <= 0.0 { return false }
+  center = middle(outline)
+  if outline.all(corner => corner.dot(center) > place.dot(center)) { return false }
 
   var turned = 0.0
   for next in outline {
@@ -22,4 +24,9 @@ pub fn encloses(outline: [Vector], place: Vector) -> Bool {
   }
 
   turned.abs() > pi
+}
+
+// Keeps one place in every `step`.
+pub fn thinned(outline: [Vector], step: Size) -> List<Vector> {
+  List.filled_by(outline.size / step, i => outline[i * step])
 }

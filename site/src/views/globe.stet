@@ -1,14 +1,12 @@
 // The canvas, and the loop that keeps it up to date.
 import browser
+import ../paint/paths { fitted_pen }
 import ../paint/scene { Scene, paint }
 import ../state/easing
 import ../state/finale
 import ../state/hand
 import ../state/puzzle
 import ../state/viewpoint
-
-// Finer screens than this cost more to fill than they gain in sharpness.
-const finest_pixel_ratio = 2.0
 
 pub view Globe() {
   <canvas
@@ -65,15 +63,6 @@ fn current_scene() -> Scene {
 }
 
 fn draw(canvas: HTMLCanvasElement, shown: Scene) {
-  pen = canvas.get_context("2d") else return
-  ratio = min(window.device_pixel_ratio, finest_pixel_ratio)
-  width = (shown.camera.width * ratio).to_int_clamped(1)
-  height = (shown.camera.height * ratio).to_int_clamped(1)
-  if canvas.width != width or canvas.height != height {
-    canvas.width = width
-    canvas.height = height
-  }
-
-  pen.set_transform(ratio, 0, 0, ratio, 0, 0)
+  pen = fitted_pen(canvas, shown.camera.width, shown.camera.height) else return
   paint(pen, puzzle.game.planet, shown)
 }
