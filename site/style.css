@@ -133,6 +133,13 @@
 .notebook progress { grid-column: 1 / -1; width: 100%; background: var(--rule) }
 .notebook ul { margin: 0; padding: 0; list-style: none; outline: none }
 
+.notebook > footer {
+  display: flex;
+  gap: 0.4rem;
+  padding: 0.9rem 1.25rem;
+  border-top: 1px solid var(--rule);
+}
+
 .pages {
   position: relative;
   flex: 1;
@@ -194,6 +201,8 @@
 @media (max-aspect-ratio: 1), (max-width: 40rem) {
   .game { grid-template: min(80svh, 100vw + 11rem) auto / minmax(0, 1fr); height: auto; min-height: 100dvh }
   .stage h1 { top: 1.2rem; left: 1rem; width: auto; font-size: 1.25rem }
+  .notebook > footer { border: 0; padding-bottom: 0 }
+  .pages { order: 1 }
   .coach, .timeline { font-size: 0.8rem }
   .timeline { display: grid; justify-content: stretch }
 }

@@ -14,7 +14,7 @@ pub fn globe() -> Text { css("#globe") }
 
 pub fn start() -> Player {
   tab = open_tab("/")
-  tab.set_frame_rate(10)
+  tab.set_frame_rate(5)
   wait(200ms)
   world = Planet(Recipe { number: 1, level: :classic })
   box = tab.bounding_box(globe())
@@ -39,10 +39,12 @@ pub fn Player.middle(self, fragment: Size) -> Vector {
   @poses[fragment].apply(Dial.around(@planet.fragments[fragment].worn_coast()).center)
 }
 
-// Notes that the page has rolled the globe round to a loose fragment.
-pub fn Player.face(edit self, fragment: Size) {
-  @lens.turn = @lens.turn.then(Rotation.between(@lens.turn.apply(@middle(fragment)), front))
+// These note that the page has rolled the globe round to a place, or to a loose fragment.
+pub fn Player.look_at(edit self, place: Vector) {
+  @lens.turn = @lens.turn.then(Rotation.between(@lens.turn.apply(place), front))
 }
+
+pub fn Player.face(edit self, fragment: Size) { @look_at(@middle(fragment)) }
 
 pub fn Player.visit(edit self, fragment: Size) {
   @tab.click(css(".landmasses button", text: @name(fragment)))

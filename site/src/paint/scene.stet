@@ -1,6 +1,7 @@
 // Draws one frame.
 import browser
 import ../planet/planet { Planet }
+import ../rules/hint { Hint }
 import ../sphere/camera { Camera }
 import ../sphere/dial { Dial }
 import ../sphere/lens { Lens }
@@ -23,6 +24,7 @@ pub data Scene {
   selected: Size?,
   would_lock: Bool,
   dial: Dial?,
+  hint: Hint?,
   grid: Rotation,
   film_time: F64?,
 }
@@ -56,6 +58,16 @@ fn globe(pen: Pen, lens: Lens, planet: Planet, scene: Scene) {
   }
 
   for i, group in groups { land.group(pen, group, scene.rim_of(scene.layers[i])) }
+
+  if scene.hint is some(Hint { fragment, neighbor, .. }) {
+    overlays.destination(
+      pen,
+      lens,
+      planet.fragments[fragment],
+      scene.poses[fragment],
+      scene.poses[neighbor],
+    )
+  }
 
   pen.restore()
 }

@@ -22,6 +22,7 @@ pub type Action =
   | zoom_in
   | zoom_out
   | let_go
+  | hint
 
 pub const all: List<Command<Action>> = [
   Command { id: :next, label: "Select the next landmass", keys: "n" },
@@ -32,6 +33,7 @@ pub const all: List<Command<Action>> = [
   Command { id: :spin_left, label: "Spin it counterclockwise", keys: "q" },
   Command { id: :spin_right, label: "Spin it clockwise", keys: "e" },
   Command { id: :let_go, label: "Let go of it", keys: "escape" },
+  Command { id: :hint, label: "Take a hint", keys: "h" },
   Command { id: :zoom_in, label: "Zoom in", keys: "plus" },
   Command { id: :zoom_out, label: "Zoom out", keys: "-" },
 ]
@@ -47,6 +49,7 @@ pub fn run(chosen: Action) {
     :spin_right => spin(-spin_step)
     :zoom_in => viewpoint.zoom_by(1.25)
     :zoom_out => viewpoint.zoom_by(0.8)
+    :hint => show_hint()
     :let_go => {
       hand.cancel()
       puzzle.select(none)
@@ -60,6 +63,13 @@ pub fn visit(fragment: Size) {
   hand.cancel()
   puzzle.select(fragment)
   viewpoint.look_at(puzzle.game.middle_of_group(fragment))
+}
+
+// Shows the land that's to be moved, and as much as possible of its way.
+fn show_hint() {
+  hand.cancel()
+  (from, to) = (puzzle.take_hint() else return).journey(puzzle.game)
+  viewpoint.look_at(Rotation.about(from.cross(to), min(from.angle_to(to) / 2.0, 0.6)).apply(from))
 }
 
 fn push(across: F64, down: F64) {

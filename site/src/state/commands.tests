@@ -57,3 +57,23 @@ test "Escape during a drag puts the land back, and letting go then locks nothing
   player.poses[first] = home
   expect player.sees_island(first) and player.tab.is_visible("0 of 7 joins")
 }
+
+test "a hint names the evidence and outlines the place, until the join is made" {
+  var player = start()
+  (itheth, soland) = (player.find("Itheth"), player.find("Soland"))
+  player.press_at(player.center(itheth))
+  player.tab.pointer_up()
+  player.tab.click("Hint")
+  wait(2s)
+  expect player.coaching()
+    == "Itheth and Soland share the Ember Range. Fit Itheth into the gold outline."
+
+  goal = player.poses[soland].apply(player.planet.fragments[itheth].center)
+  player.look_at(player.center(itheth).toward(goal, 0.5))
+  tint = player.color_at(player.center(itheth).toward(goal, 1.1))  // Just past the dotted line.
+  expect 70 < tint.r < 130 and tint.g > tint.b                     // This is sea, tinted gold.
+  player.bring(itheth, player.poses[soland])
+  player.tab.pointer_up()
+  player.tab.press("escape")
+  expect player.tab.is_visible("1 of 7 joins") and not player.coaching().contains("gold outline")
+}

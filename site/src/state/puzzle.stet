@@ -1,6 +1,7 @@
 // Holds the game that's being played.
 import ../planet/planet { Planet, Recipe }
 import ../rules/game { Game }
+import ../rules/hint { Hint }
 import ../sphere/rotation { Rotation }
 import ../wording { listed }
 
@@ -9,6 +10,10 @@ pub var selected: Size? = none
 
 // What came of the last move, if it's worth saying.
 pub var news: Text? = none
+
+// A hint stays until its join is made, or the player asks for another.
+pub var open_hint: Hint? = none
+pub var hints_taken = 0
 
 pub fn names(fragments: [Size]) -> Text {
   listed(fragments.map(i => @game.planet.fragments[i].name))
@@ -34,8 +39,20 @@ pub fn settle(fragment: Size) {
     @news = "{names([fragment])} is now locked to {names(gained)}."
   }
 
+  if @open_hint is some(shown) and @game.board.are_joined(shown.fragment, shown.neighbor) {
+    @open_hint = none
+  }
+
   if @game.board.is_whole() {
     @selected = none
     @news = "The landmass is whole!"
   }
+}
+
+pub fn take_hint() -> Hint? {
+  found = try hint.find(@game, @selected)
+  if @open_hint != found { @hints_taken += 1 }
+  @open_hint = found
+  select(found.fragment)
+  found
 }

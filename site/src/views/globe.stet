@@ -56,6 +56,7 @@ fn current_scene() -> Scene {
     layers: puzzle.game.layers(puzzle.selected),
     selected: puzzle.selected,
     would_lock: hand.would_lock,
+    hint: puzzle.open_hint,
     grid: finale.grid,
     film_time: finale.showing?.time,
     dial: puzzle.selected.map(fragment => puzzle.game.dial(fragment)),

@@ -23,6 +23,11 @@ pub view Notebook() {
       if game.board.is_whole() { <Verdict/> } else { <Landmasses/> }
       <Legend/>
     </div>
+    <footer>
+      if not game.board.is_whole() {
+        <button on.click={commands.run(:hint)}><Icon name={icons.lightbulb}/>"Hint"</button>
+      }
+    </footer>
   </aside>
 }
 
@@ -33,6 +38,13 @@ view Verdict() {
   <p class="landmass-name">{world.landmass_name}</p>
   <p class="verdict">
     "It broke into {world.fragments.size} continents, {film.million_years} million years ago."
+  </p>
+  <p class="verdict">
+    if puzzle.hints_taken == 0 {
+      "You needed no hints."
+    } else {
+      "You took {puzzle.hints_taken.with_noun("hint", "hints")}."
+    }
   </p>
 }
 

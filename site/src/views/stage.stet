@@ -1,6 +1,7 @@
 // The globe, and the words and controls that float over it.
 import icons { Icon }
 import extra/zoomable/buttons
+import ../rules/hint { Hint }
 import ../sphere/camera { least_zoom, most_zoom }
 import ../state/commands
 import ../state/finale
@@ -56,6 +57,11 @@ view Coach() {
 fn advice() -> Text {
   if hand.would_lock { return "That fits. Let go to lock it." }
   if puzzle.news is some(news) { return news }
+  if puzzle.open_hint is some(Hint { fragment, neighbor, evidence }) {
+    (ours, theirs) = (puzzle.names([fragment]), puzzle.names([neighbor]))
+    return "{ours} and {theirs} share the {evidence.title}. Fit {ours} into the gold outline."
+  }
+
   if hand.held is not none {
     return "Line up the evidence across the water. Carry land to the edge to reach the far side."
   }

@@ -1,0 +1,41 @@
+import ../planet/evidence { Evidence }
+import ../sphere/outline { encloses }
+import ../sphere/vector { Vector }
+import ./game { Game }
+import ./seam { Seam }
+
+// Says that `fragment` belongs beside `neighbor`, and what shows it.
+pub data Hint { fragment: Size, neighbor: Size, evidence: Evidence }
+
+// The nearest join that the evidence supports, for the selected group or else for the smallest.
+pub fn find(game: Game, selected: Size?) -> Hint? {
+  mover = selected else (try game.board.groups().min_by(group => group.size))[0]
+  game.planet.seams.filter_map(seam => across(game, mover, seam)).min_by(hint => {
+    (from, to) = hint.journey(game)
+    from.angle_to(to)
+  })
+}
+
+fn across(game: Game, mover: Size, seam: Seam) -> Hint? {
+  is_first = game.board.are_joined(mover, seam.first)
+  if is_first == game.board.are_joined(mover, seam.second) { return none }
+  (fragment, neighbor) = if is_first {
+    (seam.first, seam.second)
+  } else {
+    (seam.second, seam.first)
+  }
+
+  clue = try game.planet.clues.first_where(clue => {
+    clue.found_on.has(fragment)
+      and clue.found_on.has(neighbor)
+      and encloses(clue.outline, seam.middle)
+  })
+
+  Hint { fragment, neighbor, evidence: clue.evidence }
+}
+
+// Where the fragment's center is, and where it should go.
+pub fn Hint.journey(self, game: Game) -> (Vector, Vector) {
+  center = game.planet.fragments[@fragment].center
+  (game.board.pose(@fragment).apply(center), game.board.pose(@neighbor).apply(center))
+}
