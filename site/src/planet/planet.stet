@@ -1,4 +1,5 @@
 // Invents a planet. The same recipe always gives the same one.
+import json { Json }
 import random { Rng }
 import ../rules/seam { Seam }
 import ../sphere/vector { Vector }
@@ -20,6 +21,9 @@ pub table Level | fragment_count: Size | title: Str {
 
 pub type PlanetNumber = Int where 1 <= it <= 9999, "Choose a number from 1 to 9999."
 pub data Recipe { number: PlanetNumber, level: Level }
+
+Level is Json
+Recipe is Json
 
 // A fragment's places are all given as they lay in the ancient landmass.
 pub data Fragment { name: Text, center: Vector, coast: List<CoastPoint>, terrain: Terrain }

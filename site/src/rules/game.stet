@@ -8,6 +8,7 @@ import ../sphere/outline
 import ../sphere/rotation { Rotation }
 import ../sphere/vector { Vector }
 import ./board { Board }
+import ./seam { Seam }
 
 // `shores` has each fragment's outline, with the lost land put back along its locked seams.
 pub type Game {
@@ -40,6 +41,10 @@ pub fn Game.fragment_at(self, place: Vector, selected: Size?) -> Size? {
   })
 }
 
+pub fn Game.centers(self) -> List<Vector> {
+  List.filled_by(@board.size(), i => @board.pose(i).apply(@planet.fragments[i].center))
+}
+
 // The dial of the fragment's group, at its place on the ancient landmass.
 pub fn Game.dial(self, fragment: Size) -> Dial {
   Dial.around(@board.group_with(fragment).flat_map(member => @shores[member]))
@@ -55,9 +60,12 @@ pub fn Game.place(edit self, fragment: Size, pose: Rotation) { @board.place(frag
 // gained.
 pub fn Game.settle(edit self, fragment: Size) -> List<Size> {
   before = @board.group_with(fragment)
-  while @board.lock(fragment, @planet.seams) { @shores = mended_shores(@planet, @board) }
-
+  @lock_along(fragment, copy @planet.seams)
   @board.group_with(fragment).filter(member => not before.has(member))
+}
+
+pub fn Game.lock_along(edit self, fragment: Size, seams: [Seam]) {
+  while @board.lock(fragment, seams) { @shores = mended_shores(@planet, @board) }
 }
 
 pub fn Game.would_lock(self, fragment: Size) -> Bool {

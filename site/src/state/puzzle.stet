@@ -1,11 +1,15 @@
 // Holds the game that's being played.
-import ../planet/planet { Planet, Recipe }
-import ../rules/game { Game }
+import storage
+import ../planet/planet { Recipe }
 import ../rules/hint { Hint }
+import ../rules/progress { Progress }
 import ../sphere/rotation { Rotation }
 import ../wording { listed }
 
-pub var game = Game(Planet(Recipe { number: 1, level: :classic }))
+// Each tab plays on by itself, and a reload takes up whichever game was moved in last.
+live saved = storage.slot("progress", Progress { recipe: Recipe { number: 1, level: :classic } })
+
+pub var game = @saved.value.resume()
 pub var selected: Size? = none
 
 // What came of the last move, if it's worth saying.
@@ -13,7 +17,7 @@ pub var news: Text? = none
 
 // A hint stays until its join is made, or the player asks for another.
 pub var open_hint: Hint? = none
-pub var hints_taken = 0
+pub var hints_taken = @saved.value.hints_taken
 
 pub fn names(fragments: [Size]) -> Text {
   listed(fragments.map(i => @game.planet.fragments[i].name))
@@ -47,12 +51,17 @@ pub fn settle(fragment: Size) {
     @selected = none
     @news = "The landmass is whole!"
   }
+
+  save()
 }
 
 pub fn take_hint() -> Hint? {
   found = try hint.find(@game, @selected)
-  if @open_hint != found { @hints_taken += 1 }
+  if @open_hint != found { @hints_taken = @hints_taken.saturating_add(1) }
   @open_hint = found
   select(found.fragment)
+  save()
   found
 }
+
+fn save() { @saved.set(Progress.of_game(@game, @hints_taken)) }

@@ -4,7 +4,7 @@ import ../sphere/rotation { Rotation }
 import ../sphere/vector { Vector }
 import ./puzzle
 
-pub var camera = Camera { turn: best_view(puzzle.game.planet.centers_at(1.0)) }
+pub var camera = Camera { turn: best_view(puzzle.game.centers()) }
 
 pub fn resize(width: F64, height: F64) { @camera = Camera { ..@camera, width, height } }
 pub fn zoom_by(scale: F64) { @camera.zoom_by(scale) }

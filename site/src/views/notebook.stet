@@ -43,7 +43,7 @@ view Verdict() {
     if puzzle.hints_taken == 0 {
       "You needed no hints."
     } else {
-      "You took {puzzle.hints_taken.with_noun("hint", "hints")}."
+      "You took {Int(puzzle.hints_taken).with_noun("hint", "hints")}."
     }
   </p>
 }

@@ -1,0 +1,38 @@
+// A game as it's kept between visits. The planet itself is invented again from its recipe.
+import json { Json }
+import ../planet/planet { Planet, Recipe }
+import ../sphere/rotation { Rotation }
+import ./game { Game }
+
+pub data Pose is Json { w: F64, x: F64, y: F64, z: F64 }
+pub data Placed is Json { pose: Pose, group: Int }
+pub data Progress is Json { recipe: Recipe, fragments: List<Placed> = [], hints_taken: u16 = 0 }
+
+pub fn Progress.of_game(game: Game, hints_taken: u16) -> Progress {
+  fragments = List.filled_by(game.board.size(), i => {
+    pose = game.board.pose(i)
+    Placed {
+      pose: Pose { w: pose.w, x: pose.x, y: pose.y, z: pose.z },
+      group: game.board.group_of[i],
+    }
+  })
+
+  Progress { recipe: game.planet.recipe, fragments, hints_taken }
+}
+
+// The saved joins are made again by the usual rule, so a damaged save can't join what doesn't fit.
+// One that can't be used at all gives the planet as it is today.
+pub fn Progress.resume(self) -> Game {
+  var game = Game(Planet(@recipe))
+  poses = @fragments.filter_map(
+    saved => Rotation.from_parts(saved.pose.w, saved.pose.x, saved.pose.y, saved.pose.z)
+  )
+  if @fragments.size != game.board.size() or poses.size != @fragments.size { return game }
+  for fragment, pose in poses { game.place(fragment, pose) }
+
+  closed =
+    game.planet.seams.filter(seam => @fragments[seam.first].group == @fragments[seam.second].group)
+  for fragment in 0..poses.size { game.lock_along(fragment, closed) }
+
+  game
+}

@@ -1,0 +1,23 @@
+import test_tabs { wait }
+import ../player { start }
+
+with test_tabs
+
+test "a reload keeps the joins, and forgets a move that wasn't finished" {
+  var player = start()
+  soland = player.poses[player.find("Soland")]
+  player.bring(player.find("Itheth"), soland)
+  player.tab.pointer_up()
+  player.tab.press("escape")
+  player.bring(player.find("Umbica"), soland)
+  player.tab.reload()
+  wait(200ms)
+  expect player.tab.is_visible("1 of 7 joins") and player.tab.is_visible("Itheth and Soland")
+}
+
+test "a save that can't be read gives the first planet" {
+  tab = start().tab
+  tab.store(:local, "progress", `{"recipe":{"number":0,"level":"gentle"}}`)
+  tab.reload()
+  expect tab.is_visible("Planet 1 Classic")
+}
