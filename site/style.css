@@ -197,6 +197,10 @@
 
 .specimen path { fill: none; stroke-width: 1.6; stroke-linejoin: round }
 
+dialog.paper { color: var(--ink); background: var(--paper) }
+dialog.paper h2 { outline: none }
+dialog.paper p { margin: 0 }
+
 /* On a tall screen, the notebook goes below the globe. */
 @media (max-aspect-ratio: 1), (max-width: 40rem) {
   .game { grid-template: min(80svh, 100vw + 11rem) auto / minmax(0, 1fr); height: auto; min-height: 100dvh }

@@ -15,8 +15,13 @@ pub fn globe() -> Text { css("#globe") }
 pub fn start() -> Player {
   tab = open_tab("/")
   tab.set_frame_rate(5)
-  wait(200ms)
-  world = Planet(Recipe { number: 1, level: :classic })
+  Player(tab, Recipe { number: 1, level: :classic })
+}
+
+// Takes over a tab that has just begun this planet.
+pub fn Player.new(tab: BrowserTab, recipe: Recipe) -> Player {
+  wait(400ms)
+  world = Planet(recipe)
   box = tab.bounding_box(globe())
   lens =
     Camera { width: box.width, height: box.height, turn: best_view(world.centers_at(1.0)) }.lens()
@@ -54,6 +59,10 @@ pub fn Player.visit(edit self, fragment: Size) {
 
 pub fn Player.depth(self, fragment: Size) -> F64 { @lens.spot(@center(fragment)).depth }
 pub fn Player.coaching(self) -> Text { @tab.texts(css(".coach")).join("") }
+
+pub fn Player.nearest_fragment(self) -> Size {
+  List.filled_by(@poses.size, i => Size(i)).max_by(i => @depth(i)) else panic("no fragments")
+}
 
 // The seam whose two fragments are both best in view.
 pub fn Player.nearest_seam(self) -> Seam {

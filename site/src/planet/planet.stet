@@ -19,7 +19,9 @@ pub table Level | fragment_count: Size | title: Str {
   shattered     | 12                   | "Shattered"
 }
 
-pub type PlanetNumber = Int where 1 <= it <= 9999, "Choose a number from 1 to 9999."
+pub const planet_count = 9999
+
+pub type PlanetNumber = Int where 1 <= it <= planet_count, "Choose a number from 1 to 9999."
 pub data Recipe { number: PlanetNumber, level: Level }
 
 Level is Json

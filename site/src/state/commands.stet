@@ -1,7 +1,10 @@
 // What the keys and the buttons do.
 import widgets/shortcuts { Command }
+import ../planet/planet { Recipe }
 import ../sphere/rotation { Rotation }
 import ../sphere/vector { Vector }
+import ./easing
+import ./finale
 import ./hand
 import ./puzzle
 import ./viewpoint
@@ -55,6 +58,14 @@ pub fn run(chosen: Action) {
       puzzle.select(none)
     }
   }
+}
+
+pub fn new_game(recipe: Recipe) {
+  hand.cancel()
+  finale.stop()
+  puzzle.new_game(recipe)
+  easing.catch_up()
+  viewpoint.reset()
 }
 
 // Selects a fragment's group, and rolls the globe round to it.

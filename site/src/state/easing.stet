@@ -6,6 +6,11 @@ import ./puzzle
 pub var poses = puzzle.game.board.all_poses()
 pub var shores = puzzle.game.shores
 
+pub fn catch_up() {
+  @poses = puzzle.game.board.all_poses()
+  @shores = puzzle.game.shores
+}
+
 pub fn advance(seconds: F64) {
   game = puzzle.game
   (true_poses, true_shores) = match finale.showing {

@@ -28,6 +28,11 @@ task begin_when_whole {
   face_landmass()
 }
 
+pub fn stop() {
+  @showing = none
+  @grid = Rotation.identity()
+}
+
 fn face_landmass() { viewpoint.set_course(:gliding(Rotation.about(right, 0.12))) }
 
 pub fn seek(million_years_gone: Int) {

@@ -23,6 +23,14 @@ pub fn names(fragments: [Size]) -> Text {
   listed(fragments.map(i => @game.planet.fragments[i].name))
 }
 
+pub fn new_game(recipe: Recipe) {
+  @game = Progress { recipe }.resume()
+  @open_hint = none
+  @hints_taken = 0
+  select(none)
+  save()
+}
+
 pub fn select(fragment: Size?) {
   @selected = fragment
   @news = none

@@ -6,6 +6,10 @@ import ./puzzle
 
 pub var camera = Camera { turn: best_view(puzzle.game.centers()) }
 
+pub fn reset() {
+  @camera = Camera { width: @camera.width, height: @camera.height, turn: best_view(puzzle.game.centers()) }
+}
+
 pub fn resize(width: F64, height: F64) { @camera = Camera { ..@camera, width, height } }
 pub fn zoom_by(scale: F64) { @camera.zoom_by(scale) }
 pub fn roll(across: F64, down: F64) { @camera.roll(across, down) }

@@ -4,6 +4,7 @@ import ../planet/evidence { Evidence }
 import ../rules/film
 import ../state/commands
 import ../state/puzzle
+import ./dialogs { Help, NewPlanet }
 
 pub view Notebook() {
   game = puzzle.game
@@ -23,12 +24,22 @@ pub view Notebook() {
       if game.board.is_whole() { <Verdict/> } else { <Landmasses/> }
       <Legend/>
     </div>
-    <footer>
-      if not game.board.is_whole() {
-        <button on.click={commands.run(:hint)}><Icon name={icons.lightbulb}/>"Hint"</button>
-      }
-    </footer>
+    <Tools/>
   </aside>
+}
+
+view Tools() {
+  var is_choosing = false
+  var is_reading_help = false
+  live is_done = puzzle.game.board.is_whole()
+
+  <footer>
+    <button disabled={@is_done} on.click={commands.run(:hint)}><Icon name={icons.lightbulb}/>"Hint"</button>
+    <button class.primary={@is_done} on.click={@is_choosing = true}><Icon name={icons.globe}/>"New planet"</button>
+    <button class="icon ghost end" aria-label="How to play" data-tip="How to play" on.click={@is_reading_help = true}><Icon name={icons.circle_question_mark}/></button>
+  </footer>
+  if @is_choosing { <NewPlanet on.close={@is_choosing = false}/> }
+  if @is_reading_help { <Help on.close={@is_reading_help = false}/> }
 }
 
 view Verdict() {
