@@ -40,6 +40,8 @@ pub fn paint(pen: Pen, planet: Planet, scene: Scene) {
   if (scene.selected, scene.dial) is (some(selected), some(handles)) {
     overlays.spin_handles(pen, lens.carrying(scene.poses[selected]), handles)
   }
+
+  far_side(pen, scene)
 }
 
 fn globe(pen: Pen, lens: Lens, planet: Planet, scene: Scene) {
@@ -72,6 +74,24 @@ fn globe(pen: Pen, lens: Lens, planet: Planet, scene: Scene) {
   pen.restore()
 }
 
+fn far_side(pen: Pen, scene: Scene) {
+  lens = scene.camera.far_side()
+  face = disc(lens.x, lens.y, lens.radius)
+  paths.fill(pen, face, "#123f5c")
+  pen.save()
+  pen.clip(face, :nonzero)
+  for i, shore in scene.shores {
+    (carried, rough) = (lens.carrying(scene.poses[i]), outline.thinned(shore, 4))
+    if carried.sees_any(rough) { paths.fill(pen, paths.shape(carried, rough), "#a9b88a") }
+  }
+
+  pen.restore()
+  paths.stroke(pen, face, "#6fa6c4", 1.5)
+  pen.font = "italic 14px {paths.serif}"
+  pen.fill_style = "#cfe0ea"
+  pen.fill_text("far side", lens.x, lens.y + lens.radius + 12.0)
+}
+
 fn Scene.rim_of(self, group: [Size]) -> Rim {
   if not group.any(member => member == @selected) { return :plain }
   if @would_lock { :fitting } else { :selected }
@@ -81,7 +101,7 @@ fn Scene.rim_of(self, group: [Size]) -> Rim {
 fn pieces(whole: Lens, planet: Planet, scene: Scene, group: [Size]) -> List<Piece> {
   group.filter_map(i => {
     lens = whole.carrying(scene.poses[i])
-    if scene.shores[i].all(place => lens.spot(place).depth < 0.0) { return none }
+    if not lens.sees_any(scene.shores[i]) { return none }
     some(Piece {
       fragment: planet.fragments[i],
       clues: planet.clues_on[i],

@@ -25,6 +25,12 @@ pub fn Camera.lens(self) -> Lens {
   Lens { x: @width / 2.0, y: @height * 0.47, radius, turn: @turn }
 }
 
+// A small globe in the corner, which shows the half that the large one hides.
+pub fn Camera.far_side(self) -> Lens {
+  radius = max(min(@width, @height) * 0.072, 1.0)
+  Lens { x: radius + 16.0, y: @height - radius - 108.0, radius, turn: @turn }.from_behind()
+}
+
 pub fn Camera.zoom_by(edit self, scale: F64) {
   @zoom = (@zoom * scale).clamp(least_zoom, most_zoom)
 }

@@ -32,9 +32,13 @@ pub live would_lock = @held is some(fragment) and puzzle.game.would_lock(fragmen
 
 fn place_under(event: PointerEvent) -> Vector { viewpoint.camera.lens().place_at(event.x, event.y) }
 
+fn is_on_far_side(event: PointerEvent) -> Bool {
+  viewpoint.camera.far_side().reach(event.x, event.y) <= 1.0
+}
+
 fn handle_under(event: PointerEvent) -> (Handle, Size)? {
   (game, lens) = (puzzle.game, viewpoint.camera.lens())
-  if game.board.is_whole() { return none }
+  if game.board.is_whole() or is_on_far_side(event) { return none }
   if puzzle.selected is some(selected) {
     carried = lens.carrying(game.board.pose(selected))
     if game.dial(selected).has_knob_at(carried, event.x, event.y) { return (:knob, selected) }
@@ -111,6 +115,8 @@ pub fn lift(event: PointerEvent) {
     if grip.pointer.id != event.id { return }
     let_go()
     puzzle.settle(grip.fragment)
+  } else if is_tap and is_on_far_side(event) {
+    viewpoint.set_course(:gliding(viewpoint.camera.far_side().turn))
   } else if is_tap {
     puzzle.select(none)
   } else if @flick.speed(event.time_stamp) is some((across, down)) {

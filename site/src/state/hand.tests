@@ -1,6 +1,7 @@
 import test_tabs { wait }
-import ../player { globe, start }
+import ../player { Player, globe, start }
 import ../rules/seam { Seam }
+import ../sphere/camera { Camera }
 import ../sphere/vector { up }
 
 with test_tabs
@@ -96,4 +97,31 @@ test "a neighbor locks only once it's turned the right way and let go" {
   expect player.coaching() == locked
   wait(2s)
   expect player.sees_land(player.poses[second].apply(middle))
+}
+
+test "the small globe shows the far side, and a tap on it turns the large one round" {
+  var player = start()
+  box = player.tab.bounding_box(globe())
+  small = Camera { width: box.width, height: box.height, turn: player.lens.turn }.far_side()
+  player.lens.turn = player.lens.turn.then(Rotation.about(up, 3.1416))
+  hidden = player.nearest_fragment()
+  expect Player { ..player, lens: small }.sees_land(player.center(hidden))
+  expect not Player { ..player, lens: small }.sees_land(player.open_sea())
+
+  player.tab.point_at(globe(), small.x, small.y)
+  player.tab.pointer_down()
+  player.tab.pointer_up()
+  wait(2s)
+  expect player.sees_island(hidden)
+}
+
+test "land can be dragged after a zoom" {
+  var player = start()
+  player.tab.click("Zoom in")
+  player.lens.radius *= 1.414
+  fragment = player.nearest_fragment()
+  player.carry(fragment, player.lens.place_at(player.lens.x + 80.0, player.lens.y))
+  player.tab.pointer_up()
+  wait(500ms)
+  expect player.sees_island(fragment)
 }
