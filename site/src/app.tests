@@ -18,3 +18,10 @@ test "the page fits a phone, and the globe is drawn again to suit" {
   expect box.width == 360.0 and not box.overlaps(tab.bounding_box(css(".notebook")))
   for x in [20.0, 340.0] { expect tab.color_at(globe(), x, box.height / 2.0).a == 255 }
 }
+
+test "the sound stays off after a reload" {
+  tab = start().tab
+  tab.click("Turn sound off")
+  tab.reload()
+  expect tab.is_visible("Turn sound on")
+}

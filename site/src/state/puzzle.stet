@@ -5,6 +5,7 @@ import ../rules/hint { Hint }
 import ../rules/progress { Progress }
 import ../sphere/rotation { Rotation }
 import ../wording { listed }
+import ./sound
 
 // Each tab plays on by itself, and a reload takes up whichever game was moved in last.
 live saved = storage.slot("progress", Progress { recipe: Recipe { number: 1, level: :classic } })
@@ -47,20 +48,22 @@ pub fn spin(fragment: Size, angle: F64) {
 // Ends a move.
 pub fn settle(fragment: Size) {
   gained = @game.settle(fragment)
-  if not gained.is_empty() {
-    @news = "{names([fragment])} is now locked to {names(gained)}."
-  }
-
+  if not gained.is_empty() { announce_join(fragment, gained) }
   if @open_hint is some(shown) and @game.board.are_joined(shown.fragment, shown.neighbor) {
     @open_hint = none
   }
 
+  save()
+}
+
+fn announce_join(fragment: Size, gained: [Size]) {
+  sound.join(@game.joins_made(), @game.board.is_whole())
   if @game.board.is_whole() {
     @selected = none
     @news = "The landmass is whole!"
+  } else {
+    @news = "{names([fragment])} is now locked to {names(gained)}."
   }
-
-  save()
 }
 
 pub fn take_hint() -> Hint? {

@@ -4,6 +4,7 @@ import ../planet/evidence { Evidence }
 import ../rules/film
 import ../state/commands
 import ../state/puzzle
+import ../state/sound
 import ./dialogs { Help, NewPlanet }
 
 pub view Notebook() {
@@ -31,12 +32,17 @@ pub view Notebook() {
 view Tools() {
   var is_choosing = false
   var is_reading_help = false
+  live sound_label = if sound.is_on { "Turn sound off" } else { "Turn sound on" }
   live is_done = puzzle.game.board.is_whole()
 
   <footer>
     <button disabled={@is_done} on.click={commands.run(:hint)}><Icon name={icons.lightbulb}/>"Hint"</button>
     <button class.primary={@is_done} on.click={@is_choosing = true}><Icon name={icons.globe}/>"New planet"</button>
-    <button class="icon ghost end" aria-label="How to play" data-tip="How to play" on.click={@is_reading_help = true}><Icon name={icons.circle_question_mark}/></button>
+    <button class="icon ghost end" aria-label={@sound_label} data-tip={@sound_label} on.click={sound.toggle()}>
+      <Icon name={if sound.is_on { icons.volume_2 } else { icons.volume_x }}/>
+    </button>
+    <button
+      class="icon ghost" aria-label="How to play" data-tip="How to play" on.click={@is_reading_help = true}><Icon name={icons.circle_question_mark}/></button>
   </footer>
   if @is_choosing { <NewPlanet on.close={@is_choosing = false}/> }
   if @is_reading_help { <Help on.close={@is_reading_help = false}/> }
