@@ -23,6 +23,7 @@
 .stage {
   position: relative;
   overflow: hidden;
+  container-type: size;
   color: var(--starlight);
   background: radial-gradient(circle at 50% 48%, #14284a, var(--night) 75%);
   user-select: none;
@@ -43,14 +44,15 @@
 
 .stage h1 {
   position: absolute;
-  top: 1.25rem;
-  left: 1.5rem;
+  top: 2.5cqmin;
+  left: 3cqmin;
   margin: 0;
   width: 6em;
-  font-size: 1.7rem;
+  font-size: clamp(0.9rem, 3.4cqmin, 2.2rem);
   font-style: italic;
   font-weight: 400;
   line-height: 1.05;
+  text-shadow: 0 0 0.4rem var(--night);
   pointer-events: none;
 }
 
@@ -60,7 +62,10 @@
   right: 0.25rem;
   width: 10rem;
   height: 3.75rem;
+  pointer-events: none;
 }
+
+.zoom button { background: #1c2f4d; pointer-events: auto }
 
 .controls {
   position: absolute;
@@ -135,10 +140,13 @@
 
 .notebook > footer {
   display: flex;
-  gap: 0.4rem;
+  gap: 0.3rem;
   padding: 0.9rem 1.25rem;
   border-top: 1px solid var(--rule);
 }
+
+.notebook footer button:not(.primary, .ghost) { background: #e7dbbb }
+.notebook footer button:not(.primary, :disabled):hover { background: var(--rule) }
 
 .pages {
   position: relative;
@@ -200,13 +208,16 @@
 dialog.paper { color: var(--ink); background: var(--paper) }
 dialog.paper h2 { outline: none }
 dialog.paper p { margin: 0 }
+dialog.paper summary { font-weight: 600 }
 
-/* On a tall screen, the notebook goes below the globe. */
+/* On a tall screen, the notebook scrolls under the globe. */
 @media (max-aspect-ratio: 1), (max-width: 40rem) {
-  .game { grid-template: min(80svh, 100vw + 11rem) auto / minmax(0, 1fr); height: auto; min-height: 100dvh }
-  .stage h1 { top: 1.2rem; left: 1rem; width: auto; font-size: 1.25rem }
+  .game { display: block; height: auto; min-height: 100dvh; background: var(--paper) }
+  .stage { position: sticky; top: 0; z-index: 1; height: min(74svh, 100vw + 11rem) }
+  .stage h1 { top: 1.6rem; left: 1rem; width: auto; font-size: 1.25rem }
   .notebook > footer { border: 0; padding-bottom: 0 }
   .pages { order: 1 }
+  .controls { inset-inline: 0.5rem; gap: 0.4rem; padding-inline: 0.4rem }
   .coach, .timeline { font-size: 0.8rem }
   .timeline { display: grid; justify-content: stretch }
 }

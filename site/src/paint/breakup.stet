@@ -22,8 +22,8 @@ pub fn rifts(pen: Pen, lens: Lens, planet: Planet, time: F64) {
     }
 
     path = paths.long_lines(lens.carrying(pose), edges)
-    stroke(pen, path, "rgb(235 70 25 / {heat * 0.8})", lens.radius * 0.06)
-    stroke(pen, path, "rgb(255 180 50 / {heat})", lens.radius * 0.028)
+    stroke(pen, path, "#d9491f", lens.radius * 0.07 * heat)
+    stroke(pen, path, "#ffb432", lens.radius * 0.03 * heat)
   }
 }
 

@@ -64,9 +64,9 @@ fn scenery(pen: Pen, lens: Lens, fragment: Fragment) {
 
 fn label(pen: Pen, lens: Lens, fragment: Fragment) {
   spot = lens.spot(fragment.center)
-  if spot.depth < 0.3 { return }
+  if spot.depth < 0.4 { return }
   pen.save()
-  pen.global_alpha = min((spot.depth - 0.3) * 6.0, 1.0)
+  pen.global_alpha = min((spot.depth - 0.4) * 12.0, 1.0)
   pen.font = "italic 600 {(lens.radius * 0.052).clamp(12.0, 22.0)}px {serif}"
   pen.set_line_dash(List<F64>())
   pen.line_width = 3.5

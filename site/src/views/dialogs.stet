@@ -64,7 +64,7 @@ pub view Help(on.close) {
         <strong>"Let go when it glows gold. "</strong>
         "True neighbors lock together and move as one. You can build anywhere, even on a pole."
       </p>
-      <shortcuts.Sheet commands={commands.all}/>
+      <details><summary>"Keys"</summary><shortcuts.Sheet commands={commands.all}/></details>
       <button class="primary" on.click={on.close()}>"Back to the globe"</button>
     </div>
   </Dialog>

@@ -70,5 +70,5 @@ fn advice() -> Text {
     return "Drag it to slide it, or drag a knob on its ring to spin it."
   }
 
-  "This was all one land. Drag continents together where their fossils and rocks match. Drag the ocean to roll the globe."
+  "This was all one land. Drag matching rocks and fossils together. Drag the sea to roll the globe."
 }
