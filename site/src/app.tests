@@ -25,3 +25,8 @@ test "the sound stays off after a reload" {
   tab.reload()
   expect tab.is_visible("Turn sound on")
 }
+
+test "random clicks and keys never break the page" {
+  set_time_limit(5m)
+  start().tab.run_random_steps(40)
+}

@@ -28,3 +28,9 @@ test "a number always gives the same planet, and the next number gives another" 
   expect Planet(recipe) == Planet(recipe)
   expect Planet(recipe).seams != Planet(Recipe { ..recipe, number: 8 }).seams
 }
+
+// A save holds only a recipe, so a change that fails this would alter people's games under them.
+test "the first planet is the one that it has always been" {
+  planet = Planet(Recipe { number: 1, level: :classic })
+  expect planet.landmass_name == "Joragaea" and planet.fragments[0].name == "Wendis"
+}

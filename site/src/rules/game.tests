@@ -41,3 +41,16 @@ test "a fragment can still be picked up when a larger group is put over it" {
   game.place(seam.first, Rotation.between(game.planet.fragments[seam.first].center, at))
   expect game.fragment_at(at, seam.first) == loose
 }
+
+test "going from group to group visits each once, and comes round again" {
+  var game = sample()
+  game.place(5, game.board.pose(1))
+  expect game.settle(5) == [1]
+  var at: Size? = none, visited = List<Size>()
+  for _ in 0..8 {
+    visited.push(game.group_after(at))
+    at = visited.last()
+  }
+
+  expect visited == [0, 1, 2, 3, 4, 6, 7, 0]
+}

@@ -18,7 +18,9 @@ pub fn Lens.spot(self, place: Vector) -> Spot {
   Spot { x: @x + seen.x * scale, y: @y - seen.y * scale, depth: seen.z }
 }
 
-pub fn Lens.sees_any(self, places: [Vector]) -> Bool { places.any(place => @turn.apply(place).z >= 0.0) }
+pub fn Lens.sees_any(self, places: [Vector]) -> Bool {
+  places.any(place => @turn.apply(place).z >= 0.0)
+}
 
 // How far a pixel is from the middle of the disc, where 1 is the rim.
 pub fn Lens.reach(self, x: F64, y: F64) -> F64 { (x - @x).hypot(y - @y) / @radius }

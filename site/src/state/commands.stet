@@ -12,7 +12,7 @@ import ./viewpoint
 // Both steps are well within what a join forgives, so the keys can't jump past a fit.
 const slide_step = 0.05
 const spin_step = 0.13
-const roll_step = 0.2
+const roll_step = 0.35
 
 pub type Action =
   | next
@@ -85,9 +85,17 @@ fn show_hint() {
 
 fn push(across: F64, down: F64) {
   if hand.held is not none { return }
-  (turn, axis) = (viewpoint.camera.final_turn(), Vector { x: down, y: across })
-  fragment = puzzle.selected
-    else return viewpoint.set_course(:gliding(turn.then(Rotation.about(axis, roll_step))))
+  axis = Vector { x: down, y: across }
+  match puzzle.selected {
+    some(fragment) => slide(fragment, axis)
+    none =>
+      viewpoint.set_course(:gliding(viewpoint.camera.turn.then(Rotation.about(axis, roll_step))))
+  }
+}
+
+// The globe follows land that's nearing the horizon.
+fn slide(fragment: Size, axis: Vector) {
+  turn = viewpoint.camera.final_turn()
   puzzle.shift(fragment, Rotation.about(turn.inverse().apply(axis), slide_step))
   middle = puzzle.game.middle_of_group(fragment)
   if turn.apply(middle).z < 0.7 { viewpoint.look_at(middle) }

@@ -27,8 +27,8 @@ test "with nothing selected, the arrows roll the globe and nothing can be spun" 
   expect player.tab.is_disabled("Spin clockwise")
   for key in ["e", "e", "e", "left"] { player.tab.press(key) }
   wait(1s)
-  player.lens.turn = player.lens.turn.then(Rotation.about(up, -0.2))
-  expect player.sees_island(player.nearest_seam().first)
+  player.lens.turn = player.lens.turn.then(Rotation.about(up, -0.35))
+  expect player.sees_island(player.nearest_fragment())
 }
 
 test "the spin buttons can finish a join" {
@@ -76,4 +76,17 @@ test "a hint names the evidence and outlines the place, until the join is made" 
   player.tab.pointer_up()
   player.tab.press("escape")
   expect player.tab.is_visible("1 of 7 joins") and not player.coaching().contains("gold outline")
+}
+
+test "a key that's held down keeps spinning the land" {
+  var player = start()
+  fragment = player.nearest_fragment()
+  player.visit(fragment)
+  player.tab.key_down("e")
+  for _ in 0..9 { player.tab.key_repeat("e") }
+  player.tab.key_up("e")
+  wait(1s)
+  player.poses[fragment] =
+    player.poses[fragment].then(Rotation.about(player.middle(fragment), -1.3))
+  expect player.sees_island(fragment)
 }

@@ -119,7 +119,7 @@ pub fn lift(event: PointerEvent) {
     viewpoint.set_course(:gliding(viewpoint.camera.far_side().turn))
   } else if is_tap {
     puzzle.select(none)
-  } else if @flick.speed(event.time_stamp) is some((across, down)) {
+  } else if @pointers.count() == 0 and @flick.speed(event.time_stamp) is some((across, down)) {
     viewpoint.set_course(:coasting(across * 1000.0, down * 1000.0))
   }
 }

@@ -125,3 +125,30 @@ test "land can be dragged after a zoom" {
   wait(500ms)
   expect player.sees_island(fragment)
 }
+
+test "two fingers on the sea zoom, and the globe stays still when one of them lifts" {
+  var player = start()
+  (tab, x, y) = (player.tab, player.lens.x, player.lens.y)
+  tab.finger_down(globe(), x, y - 100.0)
+  tab.finger_down(globe(), x, y + 100.0, finger: 2)
+  tab.finger_move(globe(), x, y - 120.0)
+  tab.finger_move(globe(), x, y + 120.0, finger: 2)
+  tab.finger_up(finger: 2)
+  wait(1s)
+  expect not player.sees_island(player.nearest_fragment())
+  player.lens.radius *= 1.2
+  expect player.sees_island(player.nearest_fragment())
+}
+
+test "a locked pair moves as one" {
+  var player = start()
+  (itheth, soland) = (player.find("Itheth"), player.find("Soland"))
+  player.bring(itheth, player.poses[soland])
+  player.tab.pointer_up()
+  left_behind = player.center(soland)
+  player.carry(itheth, player.lens.place_at(player.lens.x - 40.0, player.lens.y))
+  player.tab.pointer_up()
+  wait(1s)
+  player.poses[soland] = player.poses[itheth]
+  expect player.sees_land(player.center(soland)) and not player.sees_land(left_behind)
+}

@@ -22,7 +22,9 @@ pub fn join(joins_made: Int, is_last: Bool) {
   }
 }
 
-fn pitch(note: Int) -> F64 { lowest_note * (F64(note / 5 * 12 + scale[note % 5]) / 12.0).exp2() }
+fn pitch(note: Int) -> F64 {
+  lowest_note * (F64(note / 5 * 12 + scale[note % 5]) / 12.0).exp2()
+}
 
 expect pitch(4).is_near(440.0, 0.1) and pitch(9).is_near(880.0, 0.1)
 

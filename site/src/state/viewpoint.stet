@@ -7,7 +7,11 @@ import ./puzzle
 pub var camera = Camera { turn: best_view(puzzle.game.centers()) }
 
 pub fn reset() {
-  @camera = Camera { width: @camera.width, height: @camera.height, turn: best_view(puzzle.game.centers()) }
+  @camera = Camera {
+    width: @camera.width,
+    height: @camera.height,
+    turn: best_view(puzzle.game.centers()),
+  }
 }
 
 pub fn resize(width: F64, height: F64) { @camera = Camera { ..@camera, width, height } }

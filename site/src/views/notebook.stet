@@ -36,13 +36,28 @@ view Tools() {
   live is_done = puzzle.game.board.is_whole()
 
   <footer>
-    <button disabled={@is_done} on.click={commands.run(:hint)}><Icon name={icons.lightbulb}/>"Hint"</button>
-    <button class.primary={@is_done} on.click={@is_choosing = true}><Icon name={icons.globe}/>"New planet"</button>
-    <button class="icon ghost end" aria-label={@sound_label} data-tip={@sound_label} on.click={sound.toggle()}>
+    <button disabled={@is_done} on.click={commands.run(:hint)}>
+      <Icon name={icons.lightbulb}/>"Hint"
+    </button>
+    <button class.primary={@is_done} on.click={@is_choosing = true}>
+      <Icon name={icons.globe}/>"New planet"
+    </button>
+    <button
+      class="icon ghost end"
+      aria-label={@sound_label}
+      data-tip={@sound_label}
+      on.click={sound.toggle()}
+    >
       <Icon name={if sound.is_on { icons.volume_2 } else { icons.volume_x }}/>
     </button>
     <button
-      class="icon ghost" aria-label="How to play" data-tip="How to play" on.click={@is_reading_help = true}><Icon name={icons.circle_question_mark}/></button>
+      class="icon ghost"
+      aria-label="How to play"
+      data-tip="How to play"
+      on.click={@is_reading_help = true}
+    >
+      <Icon name={icons.circle_question_mark}/>
+    </button>
   </footer>
   if @is_choosing { <NewPlanet on.close={@is_choosing = false}/> }
   if @is_reading_help { <Help on.close={@is_reading_help = false}/> }
