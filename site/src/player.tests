@@ -1,6 +1,8 @@
 // Plays the page as a person would. It finds where to point from its own copy of the planet.
+import json
 import test_tabs { BrowserTab, TestColor, css, open_tab, wait }
 import ./planet/planet { Fragment, Planet, Recipe }
+import ./rules/progress { Placed, Pose, Progress }
 import ./rules/seam { Seam }
 import ./sphere/camera { Camera, best_view }
 import ./sphere/dial { Dial }
@@ -26,6 +28,15 @@ pub fn Player.new(tab: BrowserTab, recipe: Recipe) -> Player {
   lens =
     Camera { width: box.width, height: box.height, turn: best_view(world.centers_at(1.0)) }.lens()
   Player { tab, lens, poses: world.poses_at(1.0), planet: world }
+}
+
+// Loads a save in which the landmass was built halfway round the equator, with two hints.
+pub fn Player.return_to_finished_game(self) {
+  fragments =
+    List.filled(@poses.size, Placed { pose: Pose { w: 0.0, x: 0.0, y: 1.0, z: 0.0 }, group: 0 })
+  saved = Progress { recipe: @planet.recipe, fragments, hints_taken: 2 }
+  @tab.store(:local, "progress", json.encode(saved))
+  @tab.reload()
 }
 
 pub fn Player.name(self, fragment: Size) -> Text { @planet.fragments[fragment].name }
@@ -81,6 +92,14 @@ pub fn Player.open_sea(self) -> Vector {
   centers = List.filled_by(@poses.size, i => @center(i))
   places.min_by(place => centers.map(center => center.dot(place)).max() else 0.0)
     else panic("no places")
+}
+
+// A place a few pixels beyond the fragment's cape that's nearest the middle of the view.
+pub fn Player.just_off_shore(self, fragment: Size) -> Vector {
+  eye = @lens.place_at(@lens.x, @lens.y)
+  coast = @planet.fragments[fragment].worn_coast().map(place => @poses[fragment].apply(place))
+  cape = coast.max_by(place => place.dot(eye)) else panic("no coast")
+  Rotation.about(cape.cross(eye), 0.008).apply(cape)
 }
 
 pub fn Player.point_at(self, place: Vector) {

@@ -51,6 +51,9 @@ test "Escape during a drag puts the land back, and letting go then locks nothing
   home = player.poses[first]
   player.bring(first, player.poses[second])
   expect player.coaching() == "That fits. Let go to lock it."
+  wait(400ms)
+  rim = player.color_at(player.just_off_shore(first))
+  expect rim.r > rim.g > rim.b * 2  // This is gold.
   player.tab.press("escape")
   player.tab.pointer_up()
   wait(1s)
@@ -64,6 +67,8 @@ test "a hint names the evidence and outlines the place, until the join is made" 
   player.press_at(player.center(itheth))
   player.tab.pointer_up()
   player.tab.click("Hint")
+  player.tab.click("Hint")
+  expect (player.tab.stored(:local, "progress") else "").contains(`"hints_taken":1}`)
   wait(2s)
   expect player.coaching()
     == "Itheth and Soland share the Ember Range. Fit Itheth into the gold outline."

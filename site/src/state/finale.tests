@@ -58,3 +58,15 @@ test "a landmass that's built on the north pole breaks up into today's continent
   wait(1s)
   expect tab.texts(css(".date")) == paused_at and paused_at != ["139 million years ago"]
 }
+
+test "a landmass that's built opposite its ancient place stays in view as the film begins" {
+  player = start()
+  player.return_to_finished_game()
+  player.tab.set_frame_rate(10)
+  for _ in 0..20 {
+    wait(100ms)
+    expect player.sees_land(player.lens.place_at(player.lens.x, player.lens.y))
+  }
+
+  expect player.tab.is_visible("This is Joragaea.")
+}

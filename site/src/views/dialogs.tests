@@ -1,8 +1,6 @@
-import json
 import test_tabs { BrowserTab, css, wait }
 import ../planet/planet { Recipe }
 import ../player { Player, start }
-import ../rules/progress { Placed, Pose, Progress }
 
 with test_tabs
 
@@ -45,11 +43,9 @@ test "a bad number can't be begun, and Cancel keeps the game" {
 }
 
 test "a finished game plays its film again on a later visit, until a new planet is chosen" {
-  tab = start().tab
-  fragments = List.filled(8, Placed { pose: Pose { w: 0.6, x: 0.8, y: 0.0, z: 0.0 }, group: 0 })
-  recipe = Recipe { number: 1, level: :classic }
-  tab.store(:local, "progress", json.encode(Progress { recipe, fragments, hints_taken: 2 }))
-  tab.reload()
+  winner = start()
+  winner.return_to_finished_game()
+  tab = winner.tab
   wait(2s)
   expect tab.is_visible("This is Joragaea.") and tab.is_visible("You took 2 hints.")
 
