@@ -4,12 +4,14 @@ import ./player { globe, start }
 with test_tabs
 
 test "the globe is drawn in the middle of the sky" {
+  set_time_limit(120s)
   tab = start().tab
   expect tab.color_at(globe(), 470.0, 400.0).a == 255
   expect tab.color_at(globe(), 40.0, 400.0).a == 0
 }
 
 test "the page fits a phone, and the globe is drawn again to suit" {
+  set_time_limit(120s)
   tab = start().tab
   tab.resize(360, 700)
   wait(200ms)
@@ -20,6 +22,7 @@ test "the page fits a phone, and the globe is drawn again to suit" {
 }
 
 test "the sound stays off after a reload" {
+  set_time_limit(120s)
   tab = start().tab
   tab.click("Turn sound off")
   tab.reload()

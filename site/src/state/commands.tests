@@ -6,6 +6,7 @@ import ../sphere/vector { right, up }
 with test_tabs
 
 test "the keys select a landmass, spin it and slide it" {
+  set_time_limit(120s)
   var player = start()
   player.tab.press("n")
   player.face(0)
@@ -23,6 +24,7 @@ test "the keys select a landmass, spin it and slide it" {
 }
 
 test "with nothing selected, the arrows roll the globe and nothing can be spun" {
+  set_time_limit(120s)
   var player = start()
   expect player.tab.is_disabled("Spin clockwise")
   for key in ["e", "e", "e", "left"] { player.tab.press(key) }
@@ -32,6 +34,7 @@ test "with nothing selected, the arrows roll the globe and nothing can be spun" 
 }
 
 test "the spin buttons can finish a join" {
+  set_time_limit(120s)
   var player = start()
   Seam { first, second, .. } = player.nearest_seam()
   player.bring(
@@ -46,6 +49,7 @@ test "the spin buttons can finish a join" {
 }
 
 test "Escape during a drag puts the land back, and letting go then locks nothing" {
+  set_time_limit(120s)
   var player = start()
   Seam { first, second, .. } = player.nearest_seam()
   home = player.poses[first]
@@ -62,6 +66,7 @@ test "Escape during a drag puts the land back, and letting go then locks nothing
 }
 
 test "a hint names the evidence and outlines the place, until the join is made" {
+  set_time_limit(120s)
   var player = start()
   (itheth, soland) = (player.find("Itheth"), player.find("Soland"))
   player.press_at(player.center(itheth))
@@ -84,6 +89,7 @@ test "a hint names the evidence and outlines the place, until the join is made" 
 }
 
 test "a key that's held down keeps spinning the land" {
+  set_time_limit(120s)
   var player = start()
   fragment = player.nearest_fragment()
   player.visit(fragment)

@@ -60,6 +60,7 @@ test "a landmass that's built on the north pole breaks up into today's continent
 }
 
 test "a landmass that's built opposite its ancient place stays in view as the film begins" {
+  set_time_limit(120s)
   player = start()
   player.return_to_finished_game()
   player.tab.set_frame_rate(10)

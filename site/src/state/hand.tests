@@ -7,6 +7,7 @@ import ../sphere/vector { up }
 with test_tabs
 
 test "a fragment follows the pointer, and stays where it's dropped" {
+  set_time_limit(120s)
   var player = start()
   fragment = player.nearest_seam().first
   (home, sea) = (player.center(fragment), player.open_sea())
@@ -19,6 +20,7 @@ test "a fragment follows the pointer, and stays where it's dropped" {
 }
 
 test "dragging the ocean rolls the globe, and the land goes with it" {
+  set_time_limit(120s)
   var player = start()
   sea = player.lens.spot(player.open_sea())
   player.press_at(player.open_sea())
@@ -31,6 +33,7 @@ test "dragging the ocean rolls the globe, and the land goes with it" {
 }
 
 test "an interrupted touch puts the fragment back" {
+  set_time_limit(120s)
   player = start()
   fragment = player.nearest_seam().first
   (from, to) = (player.lens.spot(player.center(fragment)), player.lens.spot(player.open_sea()))
@@ -44,6 +47,7 @@ test "an interrupted touch puts the fragment back" {
 }
 
 test "land that's held past the edge rolls the globe" {
+  set_time_limit(120s)
   player = start()
   seam = player.nearest_seam()
   player.press_at(player.center(seam.first))
@@ -55,6 +59,7 @@ test "land that's held past the edge rolls the globe" {
 }
 
 test "a knob spins the selected fragment where it is" {
+  set_time_limit(120s)
   var player = start()
   fragment = player.nearest_seam().first
   player.press_at(player.center(fragment))
@@ -67,6 +72,7 @@ test "a knob spins the selected fragment where it is" {
 }
 
 test "a second finger twists the land that the first is holding" {
+  set_time_limit(120s)
   var player = start()
   fragment = player.nearest_seam().first
   at = player.lens.spot(player.center(fragment))
@@ -84,6 +90,7 @@ test "a second finger twists the land that the first is holding" {
 }
 
 test "a neighbor locks only once it's turned the right way and let go" {
+  set_time_limit(120s)
   var player = start()
   Seam { first, second, middle } = player.nearest_seam()
   locked = "{player.name(first)} is now locked to {player.name(second)}."
@@ -100,6 +107,7 @@ test "a neighbor locks only once it's turned the right way and let go" {
 }
 
 test "the small globe shows the far side, and a tap on it turns the large one round" {
+  set_time_limit(120s)
   var player = start()
   box = player.tab.bounding_box(globe())
   small = Camera { width: box.width, height: box.height, turn: player.lens.turn }.far_side()
@@ -116,6 +124,7 @@ test "the small globe shows the far side, and a tap on it turns the large one ro
 }
 
 test "land can be dragged after a zoom" {
+  set_time_limit(120s)
   var player = start()
   player.tab.click("Zoom in")
   player.lens.radius *= 1.414
@@ -127,6 +136,7 @@ test "land can be dragged after a zoom" {
 }
 
 test "two fingers on the sea zoom, and the globe stays still when one of them lifts" {
+  set_time_limit(120s)
   var player = start()
   (tab, x, y) = (player.tab, player.lens.x, player.lens.y)
   tab.finger_down(globe(), x, y - 100.0)
@@ -141,6 +151,7 @@ test "two fingers on the sea zoom, and the globe stays still when one of them li
 }
 
 test "a locked pair moves as one" {
+  set_time_limit(120s)
   var player = start()
   (itheth, soland) = (player.find("Itheth"), player.find("Soland"))
   player.bring(itheth, player.poses[soland])

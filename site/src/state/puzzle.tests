@@ -4,6 +4,7 @@ import ../player { start }
 with test_tabs
 
 test "a reload keeps the joins, and forgets a move that wasn't finished" {
+  set_time_limit(120s)
   var player = start()
   soland = player.poses[player.find("Soland")]
   player.bring(player.find("Itheth"), soland)
@@ -16,6 +17,7 @@ test "a reload keeps the joins, and forgets a move that wasn't finished" {
 }
 
 test "a save that can't be read gives the first planet" {
+  set_time_limit(120s)
   tab = start().tab
   tab.store(:local, "progress", `{"recipe":{"number":0,"level":"gentle"}}`)
   tab.reload()

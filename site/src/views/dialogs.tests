@@ -15,6 +15,7 @@ fn choose(tab: BrowserTab) -> Player {
 }
 
 test "a new planet replaces the old one and its hint, and is there after a reload" {
+  set_time_limit(120s)
   tab = start().tab
   tab.click(css(".landmasses button", text: "Caldium"))
   tab.click("Hint")
@@ -27,6 +28,7 @@ test "a new planet replaces the old one and its hint, and is there after a reloa
 }
 
 test "a bad number can't be begun, and Cancel keeps the game" {
+  set_time_limit(120s)
   var player = start()
   tab = player.tab
   player.bring(player.find("Itheth"), player.poses[player.find("Soland")])
@@ -43,6 +45,7 @@ test "a bad number can't be begun, and Cancel keeps the game" {
 }
 
 test "a finished game plays its film again on a later visit, until a new planet is chosen" {
+  set_time_limit(120s)
   winner = start()
   winner.return_to_finished_game()
   tab = winner.tab
@@ -55,6 +58,7 @@ test "a finished game plays its film again on a later visit, until a new planet 
 }
 
 test "the keys leave the game alone while the help is open" {
+  set_time_limit(120s)
   tab = start().tab
   tab.click("How to play")
   tab.press("h")

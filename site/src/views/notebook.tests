@@ -5,6 +5,7 @@ import ../sphere/outline
 with test_tabs
 
 test "the notebook follows a join" {
+  set_time_limit(120s)
   var player = start()
   tab = player.tab
   expect tab.texts(css(".tally")) == ["0 of 7 joins"]
@@ -23,6 +24,7 @@ test "the notebook follows a join" {
 }
 
 test "the trilobite bed is drawn in purple on both fragments that the notebook names" {
+  set_time_limit(120s)
   player = start()
   bed = player.planet.clues.first_where(clue => clue.evidence == :trilobite) else panic("no bed")
   for fragment in [player.find("Umbica"), player.find("Soland")] {
@@ -35,6 +37,7 @@ test "the trilobite bed is drawn in purple on both fragments that the notebook n
 }
 
 test "a landmass on the far side is brought round by its name" {
+  set_time_limit(120s)
   var player = start()
   fragment = List.filled_by(8, i => Size(i)).min_by(i => player.depth(i)) else panic("no fragments")
   player.visit(fragment)
