@@ -10,7 +10,7 @@ var keys = shortcuts.Listener()
 view Page() {
   <main
     class="game"
-    on.keydown={if @keys.press(event, commands.all) is some(chosen) { commands.run(chosen) }}
+    on.keydown={if @keys.press(event, commands.heard) is some(chosen) { commands.run(chosen) }}
   >
     <Stage/>
     <Notebook/>

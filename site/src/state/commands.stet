@@ -41,6 +41,10 @@ pub const all: List<Command<Action>> = [
   Command { id: :zoom_out, label: "Zoom out", keys: "-" },
 ]
 
+// Many keyboards type + with Shift, which counts as another shortcut. The help needn't list it.
+pub const heard: List<Command<Action>> =
+  all + [Command { id: Action.zoom_in, label: "Zoom in", keys: "shift+plus" }]
+
 pub fn run(chosen: Action) {
   match chosen {
     :next => visit(puzzle.game.group_after(puzzle.selected))

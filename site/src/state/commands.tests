@@ -101,3 +101,36 @@ test "a key that's held down keeps spinning the land" {
     player.poses[fragment].then(Rotation.about(player.middle(fragment), -1.3))
   expect player.sees_island(fragment)
 }
+
+test "+ zooms in, whether or not it's typed with Shift, and - zooms out" {
+  set_time_limit(120s)
+  var player = start()
+  fragment = player.nearest_fragment()
+  for (key, scale) in [("+", 1.25), ("-", 0.8), ("shift++", 1.25), ("-", 0.8)] {
+    player.tab.press(key)
+    wait(400ms)
+    expect not player.sees_island(fragment)
+    player.lens.radius *= scale
+    expect player.sees_island(fragment)
+  }
+}
+
+test "the zoom keys stop at the nearest and the farthest view" {
+  set_time_limit(120s)
+  var player = start()
+  fragment = player.nearest_fragment()
+  player.visit(fragment)
+  for _ in 0..6 { player.tab.press("shift++") }
+  wait(400ms)
+  expect player.tab.is_disabled("Zoom in") and player.tab.is_enabled("Zoom out")
+  for _ in 0..2 { player.tab.press("-") }
+  wait(400ms)
+  var zoomed = copy player
+  zoomed.lens.radius *= 3.0 * 0.8 * 0.8
+  expect zoomed.sees_island(fragment)
+
+  for _ in 0..4 { player.tab.press("-") }
+  wait(400ms)
+  expect player.tab.is_enabled("Zoom in") and player.tab.is_disabled("Zoom out")
+  expect player.sees_island(fragment)
+}
