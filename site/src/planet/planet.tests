@@ -1,4 +1,6 @@
+import crc { crc32 }
 import ../sphere/outline { encloses }
+import ../sphere/vector { right, up }
 
 fn side(planet: Planet, own: Size, other: Size) -> List<Vector> {
   planet.fragments[own].coast.filter(point => point.neighbor == other).map(point => point.ancient)
@@ -33,4 +35,74 @@ test "a number always gives the same planet, and the next number gives another" 
 test "the first planet is the one that it has always been" {
   planet = Planet(Recipe { number: 1, level: :classic })
   expect planet.landmass_name == "Joragaea" and planet.fragments[0].name == "Wendis"
+}
+
+// The first planets of each size, the last, and one whose fragments once collided. A few of them
+// take several attempts, so these pin what's thrown away too.
+const pinned_numbers: List<PlanetNumber> = [1, 2, 3, 4, 5, 6, 1799, 9999]
+
+// A checksum of each part of some planets, so that a failure says which part has changed.
+data Checksums {
+  names: u32 = 0,
+  coasts: u32 = 0,
+  seams: u32 = 0,
+  drift: u32 = 0,
+  evidence: u32 = 0,
+  scenery: u32 = 0,
+}
+
+fn add_text(edit sum: u32, text: Str) { sum = crc32(sum, "{text};") }
+
+// Places are rounded to a millionth of the radius, since machines differ in a sine's last digits.
+fn add_places(edit sum: u32, places: [Vector]) {
+  for place in places {
+    for part in [place.x, place.y, place.z] {
+      add_text(edit sum, "{(part * 1e6).round().to_int() else panic("a place isn't a number")}")
+    }
+  }
+}
+
+fn Checksums.add(edit self, planet: Planet) {
+  add_text(edit @names, planet.landmass_name)
+  for fragment in planet.fragments {
+    add_text(edit @names, fragment.name)
+    add_places(edit @coasts, [fragment.center])
+    for point in fragment.coast {
+      add_places(edit @coasts, [point.ancient, point.worn])
+      if point.neighbor is some(neighbor) { add_text(edit @coasts, "{neighbor}") }
+    }
+
+    for line in fragment.terrain.uplands + fragment.terrain.rivers {
+      add_places(edit @scenery, line)
+    }
+  }
+
+  for seam in planet.seams {
+    add_text(edit @seams, "{seam.first} {seam.second}")
+    add_places(edit @seams, [seam.middle])
+  }
+
+  for pose in planet.poses_at(0.5) + planet.poses_at(1.0) {
+    add_places(edit @drift, [pose.apply(right), pose.apply(up)])
+  }
+
+  for laid in planet.clues + planet.clues_on.flat_map(parts => parts) {
+    add_text(edit @evidence, laid.evidence.name)
+    add_places(edit @evidence, laid.outline + laid.marks.map(mark => mark.at * mark.size))
+    for fragment in laid.found_on { add_text(edit @evidence, "{fragment}") }
+  }
+}
+
+fn checksums(level: Level) -> Checksums {
+  var sums = Checksums {}
+  for number in pinned_numbers { sums.add(Planet(Recipe { number, level })) }
+
+  sums
+}
+
+// Don't copy new sums in here, unless old saves are still given their old planets.
+test checksums {
+  :gentle    => Checksums { names: 652079243, coasts: 2865054777, seams: 3910868000, drift: 1409450894, evidence: 2335231534, scenery: 1973263979 }
+  :classic   => Checksums { names: 2835734963, coasts: 4118268661, seams: 516802310, drift: 1358314299, evidence: 45498539, scenery: 1699488970 }
+  :shattered => Checksums { names: 3645682639, coasts: 2947909460, seams: 2167656967, drift: 913670742, evidence: 3784621607, scenery: 2257759324 }
 }
