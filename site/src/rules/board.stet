@@ -91,20 +91,28 @@ pub fn Board.can_lock(self, fragment: Size, seam: Seam) -> Bool {
     and seam.fits(@pose(seam.first), @pose(seam.second))
 }
 
-// Locks the fragment's group to one neighbor that it fits, and returns false if there's none. It's
-// the fragment's group that shifts to close the gap.
-pub fn Board.lock(edit self, fragment: Size, seams: [Seam]) -> Bool {
+// Lets go of the fragment's group, and returns whether it joined anything. A lock shifts land and
+// lengthens the group's edge, so it can lead to another.
+pub fn Board.drop(edit self, fragment: Size, seams: [Seam]) -> Bool {
+  require fragment < @size()
+
+  var has_locked = false
+  while @lock(fragment, seams) { has_locked = true }
+
+  has_locked
+}
+
+// Locks the fragment's group to every neighbor that it fits, and returns false if there's none.
+// They're all judged before any land shifts, since closing one gap can widen another. The last of
+// them stays still, and the rest shift to meet it.
+fn Board.lock(edit self, fragment: Size, seams: [Seam]) -> Bool {
   require fragment < @size()
   claim @size() == old @size()
   claim result == seams.any(seam => (old self).can_lock(fragment, seam))
   claim if not result { identical(self, old self) }
-  claim if result {
-    any seam in seams {
-      (old self).can_lock(fragment, seam) and closes(old self, self, seam)
-    }
-  }
+  claim closes(old self, self, fragment, seams)
 
-  // No work is lost: nothing comes apart, and no land moves that the player wasn't holding.
+  // No work is lost: nothing comes apart, and no land moves that hasn't been joined.
   claim every a in 0..@size() {
     every b in 0..@size() {
       if (old self).are_joined(a, b) { @are_joined(a, b) }
@@ -112,26 +120,34 @@ pub fn Board.lock(edit self, fragment: Size, seams: [Seam]) -> Bool {
   }
 
   claim every other in 0..@size() {
-    (old self).are_joined(fragment, other) or identical(@pose(other), (old self).pose(other))
+    @are_joined(fragment, other) or identical(@pose(other), (old self).pose(other))
   }
 
-  seam = seams.first_where(seam => @can_lock(fragment, seam)) else return false
-  neighbor = if @are_joined(fragment, seam.first) { seam.second } else { seam.first }
-  (from, to) = (@group_of[fragment], @group_of[neighbor])
-  @group_of = @group_of.map(group => if group == from { to } else { group })
+  fitting = seams.filter(seam => @can_lock(fragment, seam))
+  last = fitting.last() else return false
+  still = if @are_joined(fragment, last.first) { last.second } else { last.first }
+  @group_of = List.filled_by(@size(), other => {
+    joins = fitting.any(seam => @are_joined(other, seam.first) or @are_joined(other, seam.second))
+    @group_of[if joins { still } else { other }]
+  })
+
   true
 }
 
-// The groups on the two sides of the seam have become one, and the others are as they were.
-spec fn closes(before: Board, after: Board, seam: Seam) -> Bool {
+// The groups beside the seams that fitted have become one, and the others are as they were.
+spec fn closes(before: Board, after: Board, held: Size, seams: [Seam]) -> Bool {
   every a in 0..before.size() {
     every b in 0..before.size() {
       after.are_joined(a, b)
-        == (before.are_joined(a, b) or (is_beside(before, a, seam) and is_beside(before, b, seam)))
+        == (before.are_joined(a, b)
+          or (is_beside_a_fit(before, a, held, seams) and is_beside_a_fit(before, b, held, seams)))
     }
   }
 }
 
-spec fn is_beside(board: Board, fragment: Size, seam: Seam) -> Bool {
-  board.are_joined(fragment, seam.first) or board.are_joined(fragment, seam.second)
+spec fn is_beside_a_fit(board: Board, fragment: Size, held: Size, seams: [Seam]) -> Bool {
+  any seam in seams {
+    board.can_lock(held, seam)
+      and (board.are_joined(fragment, seam.first) or board.are_joined(fragment, seam.second))
+  }
 }

@@ -65,7 +65,7 @@ pub fn Game.settle(edit self, fragment: Size) -> List<Size> {
 }
 
 pub fn Game.lock_along(edit self, fragment: Size, seams: [Seam]) {
-  while @board.lock(fragment, seams) { @shores = mended_shores(@planet, @board) }
+  if @board.drop(fragment, seams) { @shores = mended_shores(@planet, @board) }
 }
 
 pub fn Game.would_lock(self, fragment: Size) -> Bool {

@@ -16,6 +16,38 @@ test "any planet can be assembled anywhere, in any order" (recipe: Recipe, site:
   expect game.board.is_whole() and game.joins_made() == recipe.level.fragment_count - 1
 }
 
+// Three fragments of the sample planet.
+const wendis: Size = 0
+const yaros: Size = 2
+const caldium: Size = 7
+
+// The ancient place, turned about the middle of the seam between Wendis and a neighbor.
+fn turned(game: Game, neighbor: Size, angle: F64) -> Rotation {
+  seam = game.planet.seams.first_where(seam => seam.first == wendis and seam.second == neighbor)
+    else panic("they never touched")
+  Rotation.about(seam.middle, angle)
+}
+
+test "a drop joins both of the neighbors that it fits, even if they don't fit each other" {
+  var game = sample()
+  game.place(yaros, turned(game, yaros, 0.17))
+  game.place(caldium, turned(game, caldium, -0.17))
+  game.place(wendis, Rotation.identity())
+  expect game.settle(wendis) == [yaros, caldium]
+}
+
+test "when a drop closes two seams, one neighbor stays still and the other turns to meet it" {
+  var game = sample()
+  game.place(caldium, Rotation.identity())
+  game.place(yaros, turned(game, caldium, 0.2))
+  game.place(wendis, game.board.pose(yaros))
+  var expected = game.board.all_poses()
+  for moved in [wendis, yaros] { expected[moved] = Rotation.identity() }
+
+  expect game.settle(wendis) == [yaros, caldium]
+  expect game.board.all_poses() == expected
+}
+
 test "a locked seam gets its lost land back" {
   var game = sample()
   seam = game.planet.seams[0]
