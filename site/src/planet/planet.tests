@@ -25,6 +25,18 @@ test "the sea has taken land from every coast, and has added none" (recipe: Reci
   }
 }
 
+// The proofs about shapes and fits take this for granted.
+test "every coast and seam lies on the globe" (recipe: Recipe) {
+  planet = Planet(recipe)
+  coasts = planet.fragments.flat_map(fragment => fragment.coast.flat_map(point => [
+    point.ancient,
+    point.worn,
+  ]))
+  for place in coasts + planet.seams.map(seam => seam.middle) {
+    expect (place.dot(place) - 1.0).abs() <= 1e-12
+  }
+}
+
 test "a number always gives the same planet, and the next number gives another" {
   recipe = Recipe { number: 7, level: :classic }
   expect Planet(recipe) == Planet(recipe)

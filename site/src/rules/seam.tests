@@ -1,5 +1,7 @@
+import random
+import ../planet/plane { uniform }
 import ../sphere/rotation { Rotation }
-import ../sphere/samples { Place, Turn }
+import ../sphere/samples { Place, Turn, place }
 
 test "a join forgives 5° of gap and 14° of twist, wherever it's made" (at: Place, anywhere: Turn) {
   seam = Seam { first: 0, second: 1, middle: at.vector() }
@@ -25,4 +27,17 @@ test "moving both fragments alike changes no verdict" (at: Place, a: Turn, b: Tu
   seam = Seam { first: 0, second: 1, middle: at.vector() }
   (first, second, shift) = (a.rotation(), b.rotation(), both.rotation())
   expect seam.fits(first.then(shift), second.then(shift)) == seam.fits(first, second)
+}
+
+// Two poses that are drawn apart hardly ever come near fitting, so these start from a match.
+test "near misses are judged by their angles" (at: Place, anywhere: Turn, seed: u32) {
+  seam = Seam { first: 0, second: 1, middle: at.vector() }
+  still = anywhere.rotation()
+  var rng = random.new(seed)
+  for _ in 0..50 {
+    twist = uniform(edit rng, 0.0, 0.3)
+    slip = Rotation.about(place(rng.below(181) - 90, rng.below(360)), twist)
+    gap = slip.apply(seam.middle).angle_to(seam.middle)
+    expect seam.fits(slip.then(still), still) == (gap <= 0.1 and twist <= 0.26)
+  }
 }

@@ -2,6 +2,8 @@
 // and shape, and why the poles are no different from anywhere else.
 import ./vector { Vector }
 
+part proofs/rotation
+
 // A quaternion. One of any other length than 1 would stretch what it turns, so each is scaled back
 // as it's made, and rounding can't build up however many are combined.
 pub type Rotation {
@@ -73,6 +75,11 @@ pub fn Rotation.apply(self, point: Vector) -> Vector { @axes().locate(point) }
 
 // This rotation, followed by `next`.
 pub fn Rotation.then(self, next: Rotation) -> Rotation {
+  claim never panics
+  claim is_product(result, self, next)
+
+  proof product_is_unit(parts(self), parts(next))
+  proof scaling_changes_little(product(parts(self), parts(next)))
   normalized(
     next.w * @w - next.x * @x - next.y * @y - next.z * @z,
     next.w * @x + next.x * @w + next.y * @z - next.z * @y,
@@ -83,7 +90,8 @@ pub fn Rotation.then(self, next: Rotation) -> Rotation {
 
 pub fn Rotation.inverse(self) -> Rotation { normalized(@w, -@x, -@y, -@z) }
 
-fn Rotation.dot(self, other: Rotation) -> F64 {
+// Apart from its sign, this is the cosine of half the turn that leads from this to `other`.
+pub fn Rotation.dot(self, other: Rotation) -> F64 {
   @w * other.w + @x * other.x + @y * other.y + @z * other.z
 }
 
@@ -151,4 +159,69 @@ pub proof fn keeps_size_and_shape(rotation: Rotation, a: Vector, b: Vector) {
   claim (rotation.apply(a).dot(rotation.apply(b)) - a.dot(b)).abs() <= 1e-10
 
   square_axes_keep_angles(rotation.axes(), a, b)
+}
+
+// A mirror keeps distances too, but would turn the third axis the other way.
+pub proof fn never_mirrors(rotation: Rotation) {
+  spec third = rotation.apply(vector.right).cross(rotation.apply(vector.up))
+  claim is_close(third, rotation.apply(vector.front), 1e-10)
+}
+
+pub spec fn is_on_globe(point: Vector) -> Bool {
+  is_in_reach(point) and (point.dot(point) - 1.0).abs() <= 1e-12
+}
+
+// `both` is `first` followed by `next`, but for rounding.
+pub spec fn is_product(both: Rotation, first: Rotation, next: Rotation) -> Bool {
+  is_rounded(parts(both), product(parts(first), parts(next)))
+}
+
+// Moving two poses alike doesn't change how far apart they put a place, or the turn between them.
+pub proof fn a_shift_keeps_the_gap(
+  a: Rotation,
+  b: Rotation,
+  shift: Rotation,
+  to_a: Rotation,
+  to_b: Rotation,
+  place: Vector,
+) {
+  require is_on_globe(place), is_product(to_a, a, shift), is_product(to_b, b, shift)
+
+  spec gap = a.apply(place).dot(b.apply(place))
+  claim (to_a.apply(place).dot(to_b.apply(place)) - gap).abs() <= 1e-9
+  claim gap.abs() <= 4.0
+
+  turns_twice(to_a, a, shift, place)
+  turns_twice(to_b, b, shift, place)
+  stays_in_reach_twice(a, shift, place)
+  stays_in_reach_twice(b, shift, place)
+  keeps_size_and_shape(shift, a.apply(place), b.apply(place))
+  close_places_have_close_gaps(
+    shift.apply(a.apply(place)),
+    shift.apply(b.apply(place)),
+    to_a.apply(place),
+    to_b.apply(place),
+    gap,
+  )
+}
+
+pub proof fn a_shift_keeps_the_twist(
+  a: Rotation,
+  b: Rotation,
+  shift: Rotation,
+  to_a: Rotation,
+  to_b: Rotation,
+) {
+  require is_product(to_a, a, shift), is_product(to_b, b, shift)
+  claim (to_a.dot(to_b) - a.dot(b)).abs() <= 1e-9
+
+  rounded_products_keep_dots(parts(a), parts(b), parts(shift), parts(to_a), parts(to_b))
+}
+
+// No place is moved by more than the angle of the turn, whose cosine is on the right.
+pub proof fn the_twist_limits_every_gap(a: Rotation, b: Rotation, place: Vector) {
+  require is_on_globe(place)
+  claim a.apply(place).dot(b.apply(place)) >= 2.0 * a.dot(b) * a.dot(b) - 1.0 - 1e-9
+
+  twist_limits_gap(parts(a), parts(b), place)
 }
