@@ -1,5 +1,6 @@
 // Where the fragments are, and which of them are locked together.
 import ../sphere/rotation { Rotation }
+import ./dropping
 import ./seam { Seam }
 
 // A fragment has one group's number, and no pose but its group's. So it can't be in two groups, or
@@ -95,11 +96,28 @@ pub fn Board.can_lock(self, fragment: Size, seam: Seam) -> Bool {
 // lengthens the group's edge, so it can lead to another.
 pub fn Board.drop(edit self, fragment: Size, seams: [Seam]) -> Bool {
   require fragment < @size()
+  claim dropping.follows_the_rules(old self, self, fragment, seams)
+  claim result == seams.any(seam => (old self).can_lock(fragment, seam))
+  claim if result {
+    dropping.rests_on_a_neighbor(old self, self, fragment)
+  } else {
+    identical(self, old self)
+  }
 
-  var has_locked = false
-  while @lock(fragment, seams) { has_locked = true }
+  if not @lock(fragment, seams) { return false }
+  proof a_lock_crosses_no_fence(old self, old self, self, fragment, seams)
+  loop {
+    invariant @size() == old @size()
+    invariant dropping.undoes_no_join(old self, self)
+    invariant dropping.joins_all_that_fitted(old self, self, fragment, seams)
+    invariant dropping.leaves_the_rest_alone(old self, self, fragment)
+    invariant dropping.rests_on_a_neighbor(old self, self, fragment)
+    invariant dropping.joins_only_through_fits(old self, self, fragment, seams)
 
-  has_locked
+    spec before = self
+    if not @lock(fragment, seams) { return true }
+    proof a_lock_crosses_no_fence(old self, before, self, fragment, seams)
+  }
 }
 
 // Locks the fragment's group to every neighbor that it fits, and returns false if there's none.
@@ -111,17 +129,9 @@ fn Board.lock(edit self, fragment: Size, seams: [Seam]) -> Bool {
   claim result == seams.any(seam => (old self).can_lock(fragment, seam))
   claim if not result { identical(self, old self) }
   claim closes(old self, self, fragment, seams)
-
-  // No work is lost: nothing comes apart, and no land moves that hasn't been joined.
-  claim every a in 0..@size() {
-    every b in 0..@size() {
-      if (old self).are_joined(a, b) { @are_joined(a, b) }
-    }
-  }
-
-  claim every other in 0..@size() {
-    @are_joined(fragment, other) or identical(@pose(other), (old self).pose(other))
-  }
+  claim dropping.undoes_no_join(old self, self)
+  claim dropping.leaves_the_rest_alone(old self, self, fragment)
+  claim if result { dropping.rests_on_a_neighbor(old self, self, fragment) }
 
   fitting = seams.filter(seam => @can_lock(fragment, seam))
   last = fitting.last() else return false
@@ -149,5 +159,36 @@ spec fn is_beside_a_fit(board: Board, fragment: Size, held: Size, seams: [Seam])
   any seam in seams {
     board.can_lock(held, seam)
       and (board.are_joined(fragment, seam.first) or board.are_joined(fragment, seam.second))
+  }
+}
+
+// `start` is the board as it was let go, and one lock leads from `before` to `after`.
+proof fn a_lock_crosses_no_fence(
+  start: Board,
+  before: Board,
+  after: Board,
+  held: Size,
+  seams: [Seam],
+) {
+  require held < start.size(), before.size() == start.size(), after.size() == start.size()
+  require dropping.joins_only_through_fits(start, before, held, seams)
+  require dropping.leaves_the_rest_alone(start, before, held)
+  require identical(before, start) or dropping.rests_on_a_neighbor(start, before, held)
+  require closes(before, after, held, seams)
+  claim dropping.joins_only_through_fits(start, after, held, seams)
+
+  prove every inside: Set<Size> {
+    if inside.has(held) and dropping.is_fenced(start, inside, seams) {
+      dropping.stays_inside(after, held, inside)
+    }
+  } by {
+    prove dropping.stays_inside(before, held, inside)
+    prove any still in 0..start.size() {
+      inside.has(still) and identical(before.pose(held), start.pose(still))
+    }
+
+    prove every seam in seams {
+      if before.can_lock(held, seam) { inside.has(seam.first) and inside.has(seam.second) }
+    }
   }
 }

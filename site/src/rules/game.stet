@@ -8,6 +8,7 @@ import ../sphere/outline
 import ../sphere/rotation { Rotation }
 import ../sphere/vector { Vector }
 import ./board { Board }
+import ./dropping
 import ./seam { Seam }
 
 // `shores` has each fragment's outline, with the lost land put back along its locked seams.
@@ -59,6 +60,16 @@ pub fn Game.place(edit self, fragment: Size, pose: Rotation) { @board.place(frag
 // Locks the fragment's group to every neighbor that it fits, and returns the fragments that it
 // gained.
 pub fn Game.settle(edit self, fragment: Size) -> List<Size> {
+  require fragment < @board.size()
+  claim dropping.follows_the_rules(old @board, @board, fragment, old @planet.seams)
+  claim every other in 0..@board.size() {
+    result.has(other)
+      == (@board.are_joined(fragment, other) and not (old @board).are_joined(fragment, other))
+  }
+
+  // The gold glow tells the truth.
+  claim (old self).would_lock(fragment) == any other in 0..@board.size() { result.has(other) }
+
   before = @board.group_with(fragment)
   @lock_along(fragment, copy @planet.seams)
   @board.group_with(fragment).filter(member => not before.has(member))
