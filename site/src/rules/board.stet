@@ -12,6 +12,7 @@ pub type Board { pub readonly group_of: List<Size>, pub readonly poses: List<Rot
 pub fn Board.new(take poses: List<Rotation>) -> Board {
   claim result.size() == poses.size
   claim every fragment in 0..result.size() { result.group_of[fragment] == fragment }
+  claim every fragment in 0..result.size() { identical(result.pose(fragment), poses[fragment]) }
 
   Board { group_of: List.filled_by(poses.size, fragment => fragment), poses }
 }
@@ -24,7 +25,12 @@ pub fn Board.pose(self, fragment: Size) -> Rotation {
   @poses[@group_of[fragment]]
 }
 
-pub fn Board.all_poses(self) -> List<Rotation> { @group_of.map(group => @poses[group]) }
+pub fn Board.all_poses(self) -> List<Rotation> {
+  claim result.size == @size()
+  claim every fragment in 0..@size() { identical(result[fragment], @pose(fragment)) }
+
+  @group_of.map(group => @poses[group])
+}
 
 pub fn Board.are_joined(self, first: Size, second: Size) -> Bool {
   first < @size() and second < @size() and @group_of[first] == @group_of[second]
@@ -55,6 +61,13 @@ pub fn Board.group_with(self, fragment: Size) -> List<Size> { @members(@group_of
 pub fn Board.groups(self) -> List<List<Size>> {
   claim every fragment in 0..@size() { result.count(group => group.has(fragment)) == 1 }
   claim every group in result { not group.is_empty() }
+  claim every group in result {
+    every a in 0..@size() {
+      every b in 0..@size() {
+        if group.has(a) { group.has(b) == @are_joined(a, b) }
+      }
+    }
+  }
 
   var found = List<List<Size>>()
   for group in 0..@poses.size {
