@@ -19,6 +19,7 @@ spec fn product(a: Quaternion, b: Quaternion) -> Quaternion {
 }
 
 spec fn turned(q: Quaternion, place: Vector) -> Vector {
+  opaque
   x = first_axis(q.w, q.x, q.y, q.z)
   y = first_axis(q.w, q.y, q.z, q.x)
   z = first_axis(q.w, q.z, q.x, q.y)
@@ -42,6 +43,12 @@ spec fn is_rounded(q: Quaternion, exact: Quaternion) -> Bool {
 
 spec fn is_close(a: Vector, b: Vector, limit: F64) -> Bool {
   (a.x - b.x).abs() <= limit and (a.y - b.y).abs() <= limit and (a.z - b.z).abs() <= limit
+}
+
+proof fn parts_are_unit(pose: Rotation) { claim is_unit(parts(pose)) }
+
+proof fn apply_is_turned(pose: Rotation, place: Vector) {
+  claim identical(pose.apply(place), turned(parts(pose), place))
 }
 
 proof fn errors_add_up(a: F64, b: F64, c: F64) {
@@ -116,6 +123,13 @@ proof fn turns_twice(both: Rotation, a: Rotation, b: Rotation, place: Vector) {
   require is_product(both, a, b), is_on_globe(place)
   claim is_close(both.apply(place), b.apply(a.apply(place)), 1e-10)
 
+  // Without these, the search takes minutes.
+  parts_are_unit(both)
+  parts_are_unit(a)
+  parts_are_unit(b)
+  apply_is_turned(both, place)
+  apply_is_turned(a, place)
+  apply_is_turned(b, a.apply(place))
   rounded_product_turns_twice(parts(both), parts(a), parts(b), place)
 }
 
