@@ -39,6 +39,19 @@ pub fn Player.return_to_finished_game(self) {
   @tab.reload()
 }
 
+// Loads a save in which every fragment is loose, and lies where the player believes it does.
+pub fn Player.load_poses(edit self) {
+  fragments = List.filled_by(@poses.size, group => {
+    pose = @poses[group]
+    Placed { pose: Pose { w: pose.w, x: pose.x, y: pose.y, z: pose.z }, group }
+  })
+
+  @tab.store(:local, "progress", json.encode(Progress { recipe: @planet.recipe, fragments }))
+  @tab.reload()
+  wait(400ms)
+  @lens.turn = best_view(List.filled_by(@poses.size, i => @center(i)))
+}
+
 pub fn Player.name(self, fragment: Size) -> Text { @planet.fragments[fragment].name }
 
 pub fn Player.center(self, fragment: Size) -> Vector {
@@ -168,4 +181,11 @@ pub fn Player.sees_island(self, fragment: Size) -> Bool {
 
   // A line from the center can cross a crooked coast twice, so a few capes may not match.
   capes.size >= 6 and matches * 3 >= capes.size * 2
+}
+
+// The same for a fragment that's joined, and so hasn't sea all round it.
+pub fn Player.sees_all_of(self, fragment: Size) -> Bool {
+  Fragment { center, coast, .. } = @planet.fragments[fragment]
+  List.filled_by(12, i => center.toward(coast[i * coast.size / 12].worn, 0.7))
+    .all(inland => @sees_land(@poses[fragment].apply(inland)))
 }

@@ -134,3 +134,27 @@ test "the zoom keys stop at the nearest and the farthest view" {
   expect player.tab.is_enabled("Zoom in") and player.tab.is_disabled("Zoom out")
   expect player.sees_island(fragment)
 }
+
+test "an arrow locks land as soon as it fits, and the pair then slides as one" {
+  set_time_limit(120s)
+  var player = start()
+  Seam { first, second, .. } = player.nearest_seam()
+  player.poses[first] =
+    player.poses[second].then(Rotation.about(player.lens.turn.inverse().apply(right), -0.23))
+  player.load_poses()
+  player.visit(first)
+  player.tab.press("down")
+  expect player.tab.is_visible("0 of 7 joins")
+  for _ in 0..2 { player.tab.press("down") }
+  expect player.tab.is_visible("1 of 7 joins")
+
+  player.poses[first] = player.poses[second]
+  unmoved = copy player
+  for _ in 0..4 { player.tab.press("down") }
+  wait(2s)
+  for fragment in [first, second] {
+    player.poses[fragment] =
+      player.poses[fragment].then(Rotation.about(player.lens.turn.inverse().apply(right), 0.2))
+    expect player.sees_all_of(fragment) and not unmoved.sees_all_of(fragment)
+  }
+}

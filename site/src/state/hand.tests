@@ -163,3 +163,40 @@ test "a locked pair moves as one" {
   player.poses[soland] = player.poses[itheth]
   expect player.sees_land(player.center(soland)) and not player.sees_land(left_behind)
 }
+
+test "a fragment that's let go between two neighbors locks to both" {
+  set_time_limit(120s)
+  var player = start()
+  (wendis, yaros, caldium) = (player.find("Wendis"), player.find("Yaros"), player.find("Caldium"))
+  seams =
+    player.planet.seams.filter(seam => seam.first == wendis and [yaros, caldium].has(seam.second))
+  for seam in seams {
+    player.poses[seam.second] =
+      Rotation.about(seam.middle, if seam.second == yaros { 0.17 } else { -0.17 })
+  }
+
+  player.poses[wendis] = Rotation.identity()
+  player.load_poses()
+  player.visit(wendis)
+  expect player.tab.is_visible("0 of 7 joins")
+  player.press_at(player.center(wendis))
+  expect player.coaching() == "That fits. Let go to lock it."
+  player.tab.pointer_up()
+  expect player.coaching() == "Wendis is now locked to Yaros and Caldium."
+  wait(2s)
+  expect seams.size == 2
+    and seams.all(seam => player.sees_land(player.poses[caldium].apply(seam.middle)))
+  player.tab.reload()
+  expect player.tab.is_visible("2 of 7 joins")
+    and player.tab.is_visible("Wendis, Yaros and Caldium")
+}
+
+test "the wheel zooms when nothing is held" {
+  set_time_limit(120s)
+  tab = start().tab
+  for (pixels, is_zoomed) in [(-100.0, true), (200.0, false)] {
+    tab.scroll_by(globe(), 0.0, pixels)
+    wait(400ms)
+    expect tab.is_enabled("Zoom out") == is_zoomed
+  }
+}

@@ -23,3 +23,17 @@ test "a save that can't be read gives the first planet" {
   tab.reload()
   expect tab.is_visible("Planet 1 Classic")
 }
+
+test "two tabs play on by themselves, and the last to move is the one that's kept" {
+  set_time_limit(120s)
+  var early = start(), late = start()
+  soland = early.poses[early.find("Soland")]
+  early.bring(early.find("Itheth"), soland)
+  early.tab.pointer_up()
+  expect late.tab.is_visible("0 of 7 joins")
+  late.bring(late.find("Umbica"), soland)
+  late.tab.pointer_up()
+  expect early.tab.is_visible("Itheth and Soland")
+  early.tab.reload()
+  expect early.tab.is_visible("Umbica and Soland") and early.tab.is_visible("1 of 7 joins")
+}
