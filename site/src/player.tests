@@ -186,6 +186,7 @@ pub fn Player.sees_island(self, fragment: Size) -> Bool {
 // The same for a fragment that's joined, and so hasn't sea all round it.
 pub fn Player.sees_all_of(self, fragment: Size) -> Bool {
   Fragment { center, coast, .. } = @planet.fragments[fragment]
-  List.filled_by(12, i => center.toward(coast[i * coast.size / 12].worn, 0.7))
+  List
+    .filled_by(12, i => center.toward(coast[i * coast.size / 12].worn, 0.7))
     .all(inland => @sees_land(@poses[fragment].apply(inland)))
 }

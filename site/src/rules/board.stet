@@ -129,6 +129,8 @@ pub fn Board.drop(edit self, fragment: Size, seams: [Seam]) -> Bool {
 
     spec before = self
     if not @lock(fragment, seams) { return true }
+
+    // No one lock crosses a fence, so the drop doesn't.
     proof a_lock_crosses_no_fence(old self, before, self, fragment, seams)
   }
 }

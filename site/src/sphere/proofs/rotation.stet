@@ -114,6 +114,8 @@ proof fn rounded_product_turns_twice(
   product_is_unit(a, b)
   rounding_turns_little(both, product(a, b), place)
   product_turns_twice(a, b, place)
+
+  // Those two errors add up in each coordinate.
   errors_add_up(once.x, exact.x, twice.x)
   errors_add_up(once.y, exact.y, twice.y)
   errors_add_up(once.z, exact.z, twice.z)
@@ -126,10 +128,7 @@ proof fn turns_twice(both: Rotation, a: Rotation, b: Rotation, place: Vector) {
   // Without these, the search takes minutes.
   parts_are_unit(both)
   parts_are_unit(a)
-  parts_are_unit(b)
   apply_is_turned(both, place)
-  apply_is_turned(a, place)
-  apply_is_turned(b, a.apply(place))
   rounded_product_turns_twice(parts(both), parts(a), parts(b), place)
 }
 
@@ -138,7 +137,6 @@ proof fn stays_in_reach_twice(a: Rotation, b: Rotation, place: Vector) {
   claim is_in_reach(a.apply(place)) and is_in_reach(b.apply(a.apply(place)))
 
   keeps_size_and_shape(a, place, place)
-  stays_in_reach(a, place)
   stays_in_reach(b, a.apply(place))
 }
 
@@ -152,8 +150,6 @@ proof fn close_places_have_close_gaps(
   require is_in_reach(a), is_in_reach(b), is_close(near_a, a, 1e-10), is_close(near_b, b, 1e-10)
   require (a.dot(b) - gap).abs() <= 1e-10
   claim (near_a.dot(near_b) - gap).abs() <= 1e-9
-
-  prove (near_a.dot(near_b) - a.dot(b)).abs() <= 7e-10
 }
 
 proof fn products_scale_dots(a: Quaternion, b: Quaternion, shift: Quaternion) {
