@@ -37,3 +37,17 @@ test "two tabs play on by themselves, and the last to move is the one that's kep
   early.tab.reload()
   expect early.tab.is_visible("Umbica and Soland") and early.tab.is_visible("1 of 7 joins")
 }
+
+test "a click in a tab that was left open doesn't undo the joins made in another" {
+  set_time_limit(120s)
+  forgotten = start()
+  var player = start()
+  player.bring(player.find("Itheth"), player.poses[player.find("Soland")])
+  player.tab.pointer_up()
+  player.tab.close()
+
+  forgotten.press_at(forgotten.center(forgotten.find("Yaros")))
+  forgotten.tab.pointer_up()
+  forgotten.tab.reload()
+  expect forgotten.tab.is_visible("1 of 7 joins") and forgotten.tab.is_visible("Itheth and Soland")
+}
