@@ -52,6 +52,10 @@ pub fn Player.load_poses(edit self) {
   @lens.turn = best_view(List.filled_by(@poses.size, i => @center(i)))
 }
 
+pub fn Player.saved(self) -> Progress {
+  json.decode<Progress>(@tab.stored(:local, "progress") else panic("nothing is saved"))
+}
+
 pub fn Player.name(self, fragment: Size) -> Text { @planet.fragments[fragment].name }
 
 pub fn Player.center(self, fragment: Size) -> Vector {

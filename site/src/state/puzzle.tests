@@ -1,5 +1,9 @@
-import test_tabs { wait }
-import ../player { start }
+import json
+import random { Rng }
+import test_tabs { css, wait }
+import ../planet/planet { Level }
+import ../player { Player, globe, start }
+import ../rules/game { Game }
 
 with test_tabs
 
@@ -50,4 +54,60 @@ test "a click in a tab that was left open doesn't undo the joins made in another
   forgotten.tab.pointer_up()
   forgotten.tab.reload()
   expect forgotten.tab.is_visible("1 of 7 joins") and forgotten.tab.is_visible("Itheth and Soland")
+}
+
+// What another tab might save next.
+fn play_elsewhere(edit rng: Rng, edit played: Game) {
+  if rng.chance(0.8) and hint.find(played, none) is some(next) {
+    played.place(next.fragment, played.board.pose(next.neighbor))
+    _ = played.settle(next.fragment)
+  } else {
+    played = Progress { recipe: Recipe { number: 2, level: Level.all[rng.below(2)] } }.resume()
+  }
+}
+
+// Presses a key, or else ends one drag and begins the next.
+fn play_here(edit rng: Rng, player: Player) {
+  if rng.chance(0.5) {
+    return player.tab.press(["n", "h", "q", "left", "escape"][rng.below(5)])
+  }
+
+  player.tab.finger_up()
+  player.tab.press("n")
+  wait(1s)
+  player.tab.finger_down(globe(), player.lens.x, player.lens.y)
+  player.tab.finger_move(globe(), player.lens.x + 30.0, player.lens.y)
+}
+
+test "whatever is done in one tab, another tab's planet and joins are kept" {
+  set_time_limit(5m)
+  player = start()
+  var rng = random.new(each(1, 2))
+  player.tab.press("h")
+  player.tab.finger_down(globe(), player.lens.x, player.lens.y)
+  for _ in 0..30 {
+    var before = player.saved().resume()
+    if rng.chance(0.4) {
+      play_elsewhere(edit rng, edit before)
+
+      // A tab that the browser has frozen isn't told of a save.
+      is_heard = rng.chance(0.5)
+      player.tab.store(
+        :local,
+        "progress",
+        json.encode(Progress.of_game(before, 0)),
+        is_heard: is_heard,
+      )
+      wait(200ms)
+      tally = "{before.joins_made()} of {before.joins_needed()} joins"
+      if is_heard { expect player.tab.texts(css(".tally")) == [tally] }
+    }
+
+    play_here(edit rng, player)
+    after = player.saved().resume()
+    expect after.planet.recipe == before.planet.recipe
+    for group in before.board.groups() {
+      expect group.all(member => after.board.are_joined(member, group[0]))
+    }
+  }
 }
