@@ -20,10 +20,14 @@ pub fn Progress.of_game(game: Game, hints_taken: u16) -> Progress {
   Progress { recipe: game.planet.recipe, fragments, hints_taken }
 }
 
+pub fn Progress.resume(self) -> Game { @resume_on(Planet(@recipe)) }
+
 // The saved joins are made again by the usual rule, so a damaged save can't join what doesn't fit.
 // One that can't be used at all gives the planet as it is today.
-pub fn Progress.resume(self) -> Game {
-  var game = Game(Planet(@recipe))
+pub fn Progress.resume_on(self, take world: Planet) -> Game {
+  require world.recipe == @recipe
+
+  var game = Game(world)
   poses = @fragments.filter_map(
     saved => Rotation.from_parts(saved.pose.w, saved.pose.x, saved.pose.y, saved.pose.z)
   )

@@ -72,6 +72,17 @@ pub fn new_game(recipe: Recipe) {
   viewpoint.reset()
 }
 
+task follow_other_tabs {
+  run while puzzle.is_behind
+
+  recipe = puzzle.game.planet.recipe
+  hand.cancel()
+  finale.stop()
+  puzzle.catch_up()
+  easing.catch_up()
+  if puzzle.game.planet.recipe != recipe { viewpoint.reset() }
+}
+
 // Selects a fragment's group, and rolls the globe round to it.
 pub fn visit(fragment: Size) {
   if puzzle.game.board.is_whole() { return }

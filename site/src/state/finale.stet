@@ -15,7 +15,7 @@ pub var showing: Film? = none
 pub var grid = Rotation.identity()
 
 task begin_when_whole {
-  run while puzzle.game.board.is_whole()
+  run while puzzle.game.board.is_whole() and @showing is none
 
   await sleep(1200ms)  // This lets the last seam close.
 

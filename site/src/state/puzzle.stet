@@ -7,8 +7,15 @@ import ../sphere/rotation { Rotation }
 import ../wording { listed }
 import ./sound
 
-// Each tab plays on by itself, and a reload takes up whichever game was moved in last.
-live saved = storage.slot("progress", Progress { recipe: Recipe { number: 1, level: :classic } })
+// Every tab plays the same game.
+live saved = storage.slot(
+  "progress",
+  Progress { recipe: Recipe { number: 1, level: :classic } },
+  on.outside_change: note_other_save(),
+)
+
+// Whether another tab has saved something that this one has yet to take up.
+pub var is_behind = false
 
 pub var game = @saved.value.resume()
 pub var selected: Size? = none
@@ -29,7 +36,24 @@ pub fn new_game(recipe: Recipe) {
   @open_hint = none
   @hints_taken = 0
   select(none)
-  save()
+  replace_save()
+}
+
+// A save that has been erased or damaged is no reason to give up the game.
+fn note_other_save() { @is_behind = @saved.found is not none }
+
+pub fn catch_up() {
+  newest = @saved.value
+  @game = if newest.recipe == @game.planet.recipe {
+    newest.resume_on(@game.planet)
+  } else {
+    newest.resume()
+  }
+
+  @open_hint = none
+  @hints_taken = newest.hints_taken
+  @is_behind = false
+  select(none)
 }
 
 pub fn select(fragment: Size?) {
@@ -75,4 +99,10 @@ pub fn take_hint() -> Hint? {
   found
 }
 
-fn save() { @saved.set(Progress.of_game(@game, @hints_taken)) }
+// A tab that was frozen may have missed a save. Its one move then gives way to the newer game.
+fn save() {
+  @saved.read_again()
+  if not @is_behind { replace_save() }
+}
+
+fn replace_save() { @saved.set(Progress.of_game(@game, @hints_taken)) }

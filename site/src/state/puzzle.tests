@@ -28,18 +28,53 @@ test "a save that can't be read gives the first planet" {
   expect tab.is_visible("Planet 1 Classic")
 }
 
-test "two tabs play on by themselves, and the last to move is the one that's kept" {
+test "two tabs play one game, and the joins of both are kept" {
   set_time_limit(120s)
   var early = start(), late = start()
   soland = early.poses[early.find("Soland")]
   early.bring(early.find("Itheth"), soland)
   early.tab.pointer_up()
-  expect late.tab.is_visible("0 of 7 joins")
+  expect late.tab.is_visible("1 of 7 joins")
   late.bring(late.find("Umbica"), soland)
   late.tab.pointer_up()
-  expect early.tab.is_visible("Itheth and Soland")
+  expect early.tab.is_visible("Umbica, Itheth and Soland")
   early.tab.reload()
-  expect early.tab.is_visible("Umbica and Soland") and early.tab.is_visible("1 of 7 joins")
+  expect early.tab.is_visible("Umbica, Itheth and Soland") and early.tab.is_visible("2 of 7 joins")
+}
+
+test "a game goes on when its save is erased or damaged, or can't be written" {
+  set_time_limit(120s)
+  var player = start()
+  soland = player.poses[player.find("Soland")]
+  player.bring(player.find("Itheth"), soland)
+  player.tab.pointer_up()
+  match each("erased", "damaged", "full") {
+    "erased" => player.tab.store(:local, "progress", none)
+    "damaged" => player.tab.store(:local, "progress", "?")
+    else => player.tab.set_storage_full(true)
+  }
+
+  player.bring(player.find("Umbica"), soland)
+  player.tab.pointer_up()
+  player.tab.press("q")
+  player.tab.hide()
+  player.tab.show()
+  wait(400ms)
+  expect player.tab.is_visible("2 of 7 joins")
+}
+
+test "a tab that's showing the film follows another to a finished planet, and to a new one" {
+  set_time_limit(120s)
+  player = start()
+  player.return_to_finished_game()
+  wait(2s)
+  finished = Progress { ..player.saved(), recipe: Recipe { number: 2, level: :classic } }
+  player.tab.store(:local, "progress", json.encode(finished))
+  wait(2s)
+  expect player.tab.is_visible("This is {finished.resume().planet.landmass_name}.")
+  player.tab.store(:local, "progress", json.encode(Progress { recipe: player.planet.recipe }))
+  wait(2s)
+  expect player.tab.count(css(".timeline")) == 0 and player.sees_island(player.nearest_fragment())
 }
 
 test "a click in a tab that was left open doesn't undo the joins made in another" {
