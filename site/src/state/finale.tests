@@ -1,4 +1,4 @@
-import test_tabs { css, wait }
+import test_tabs { becomes_true, css, wait }
 import ../player { Player, start }
 import ../sphere/vector { front }
 
@@ -70,4 +70,17 @@ test "a landmass that's built opposite its ancient place stays in view as the fi
   }
 
   expect player.tab.is_visible("This is Joragaea.")
+}
+
+test "rewinding the film shows the landmass again" {
+  set_time_limit(5m)
+  var player = start()
+  player.return_to_finished_game()
+  player.tab.set_frame_rate(4)
+  expect becomes_true(30s, () => player.tab.is_visible("Today"))
+  player.tab.type("Time since the breakup", "0")
+  wait(1s)
+  expect player.tab.is_visible("This is Joragaea.")
+  player.lens.turn = Rotation.about(right, 0.12)
+  expect player.planet.seams.all(seam => player.sees_land(seam.middle))
 }
