@@ -1,3 +1,4 @@
+import random
 import test_tabs { becomes_true, css, wait }
 import ../player { Player, start }
 import ../sphere/vector { front }
@@ -83,4 +84,31 @@ test "rewinding the film shows the landmass again" {
   expect player.tab.is_visible("This is Joragaea.")
   player.lens.turn = Rotation.about(right, 0.12)
   expect player.planet.seams.all(seam => player.sees_land(seam.middle))
+}
+
+test "the view depends on the date and the player's own rolls, however the date was reached" {
+  set_time_limit(5m)
+  is_reduced = each(false, true)
+  var player = start(), rng = random.new(1), rolled = Rotation.about(right, 0.12)
+  tab = player.tab
+  tab.set_reduced_motion(is_reduced)
+  player.return_to_finished_game()
+  tab.set_frame_rate(4)
+  wait(1500ms)  // The camera is still on its way to the landmass.
+  for round in 0..6 {
+    tab.type("Time since the breakup", "{rng.below(150)}")
+    tab.click("Play")
+    if round % 2 == 1 {
+      (key, axis) = [("right", up), ("down", right)][rng.below(2)]
+      tab.press(key)
+      rolled = rolled.then(Rotation.about(axis, 0.35))
+    }
+
+    wait(2s)
+    if rng.chance(0.5) { tab.click("Pause") }
+    tab.type("Time since the breakup", "240")
+    wait(500ms)
+    player.lens.turn = Rotation.about(up, if is_reduced { 0.0 } else { -2.2 }).then(rolled)
+    expect player.sees_island(player.nearest_fragment())
+  }
 }
