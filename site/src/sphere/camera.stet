@@ -41,6 +41,12 @@ pub fn Camera.roll(edit self, across: F64, down: F64) {
     @turn.then(Rotation.about(Vector { x: down, y: across }, across.hypot(down) / @lens().radius))
 }
 
+// Turns the planet under the camera. A glide's goal goes with it, or the glide would undo the turn.
+pub fn Camera.turn_planet(edit self, by: Rotation) {
+  @turn = by.then(@turn)
+  if @course is :gliding(to) { @course = :gliding(by.then(to)) }
+}
+
 // The turn that it will have once any glide is over.
 pub fn Camera.final_turn(self) -> Rotation {
   if @course is :gliding(to) { to } else { @turn }

@@ -36,7 +36,11 @@ pub fn stop() {
 fn face_landmass() { viewpoint.set_course(:gliding(Rotation.about(right, 0.12))) }
 
 pub fn seek(million_years_gone: Int) {
-  if edit @showing is some(reel) { reel.seek(million_years_gone) }
+  before = @showing else return
+  var after = copy before
+  after.seek(million_years_gone)
+  @showing = after
+  follow_drift(before.time, after.time)
 }
 
 pub fn toggle() {
@@ -51,9 +55,11 @@ pub fn advance(seconds: F64) {
   @showing = after
   @grid = @grid.eased_toward(Rotation.identity(), glide_rate * seconds)
   if after.is_opening() { viewpoint.zoom_by((-2.0 * seconds).exp()) }
-  if after.time > before.time and not Window.matches_media("(prefers-reduced-motion: reduce)") {
-    viewpoint.turn_planet(
-      Rotation.about(up, camera_travel * (before.time.powi(2) - after.time.powi(2)))
-    )
-  }
+  follow_drift(before.time, after.time)
+}
+
+// Takes the camera along from one time in the film to another, which may be earlier.
+fn follow_drift(from: F64, to: F64) {
+  if from == to or Window.matches_media("(prefers-reduced-motion: reduce)") { return }
+  viewpoint.turn_planet(Rotation.about(up, camera_travel * (from.powi(2) - to.powi(2))))
 }
