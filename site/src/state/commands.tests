@@ -1,5 +1,5 @@
 import test_tabs { wait }
-import ../player { start }
+import ../player { Player, start }
 import ../rules/seam { Seam }
 import ../sphere/vector { right, up }
 
@@ -157,4 +157,26 @@ test "an arrow locks land as soon as it fits, and the pair then slides as one" {
       player.poses[fragment].then(Rotation.about(player.lens.turn.inverse().apply(right), 0.2))
     expect player.sees_all_of(fragment) and not unmoved.sees_all_of(fragment)
   }
+}
+
+// Whether there's land anywhere on a grid over the middle of the canvas.
+fn sees_any_land(player: Player) -> Bool {
+  List
+    .filled_by(25, i => {
+      player.lens.place_at(
+        player.lens.x + F64(i % 5 - 2) * 110.0,
+        player.lens.y + F64(i / 5 - 2) * 110.0,
+      )
+    })
+    .any(place => player.sees_land(place))
+}
+
+test "the arrows don't slide land out of a view that's zoomed in" {
+  set_time_limit(120s)
+  var player = start()
+  player.visit(player.find("Umbica"))
+  for _ in 0..5 { player.tab.press("+") }
+  for _ in 0..15 { player.tab.press("down") }
+  wait(2s)
+  expect sees_any_land(player)
 }
