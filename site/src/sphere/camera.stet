@@ -56,6 +56,16 @@ pub fn Camera.look_at(edit self, place: Vector) {
   @course = :gliding(@turn.then(Rotation.between(@turn.apply(place), front)))
 }
 
+// Follows a place that's about to go out of sight.
+pub fn Camera.keep_in_sight(edit self, place: Vector) {
+  if @final_turn().apply(place).z < 0.7 { @look_at(place) }
+}
+
+// Shows a place, and as much as possible of its way to another.
+pub fn Camera.look_along(edit self, from: Vector, to: Vector) {
+  @look_at(Rotation.about(from.cross(to), min(from.angle_to(to) / 2.0, 0.6)).apply(from))
+}
+
 // How fast to roll, in pixels a second, to show what lies beyond a pointer at the edge of the
 // globe, or of the canvas if that's nearer. It's none for a pointer that's well inside.
 pub fn Camera.pull_at(self, x: F64, y: F64) -> (F64, F64)? {

@@ -91,11 +91,10 @@ pub fn visit(fragment: Size) {
   viewpoint.look_at(puzzle.game.middle_of_group(fragment))
 }
 
-// Shows the land that's to be moved, and as much as possible of its way.
 fn show_hint() {
   hand.cancel()
   (from, to) = (puzzle.take_hint() else return).journey(puzzle.game)
-  viewpoint.look_at(Rotation.about(from.cross(to), min(from.angle_to(to) / 2.0, 0.6)).apply(from))
+  viewpoint.look_along(from, to)
 }
 
 fn push(across: F64, down: F64) {
@@ -108,12 +107,10 @@ fn push(across: F64, down: F64) {
   }
 }
 
-// The globe follows land that's nearing the horizon.
 fn slide(fragment: Size, axis: Vector) {
   turn = viewpoint.camera.final_turn()
   puzzle.shift(fragment, Rotation.about(turn.inverse().apply(axis), slide_step))
-  middle = puzzle.game.middle_of_group(fragment)
-  if turn.apply(middle).z < 0.7 { viewpoint.look_at(middle) }
+  viewpoint.keep_in_sight(puzzle.game.middle_of_group(fragment))
   puzzle.settle(fragment)
 }
 

@@ -18,6 +18,8 @@ pub fn resize(width: F64, height: F64) { @camera = Camera { ..@camera, width, he
 pub fn zoom_by(scale: F64) { @camera.zoom_by(scale) }
 pub fn roll(across: F64, down: F64) { @camera.roll(across, down) }
 pub fn look_at(place: Vector) { @camera.look_at(place) }
+pub fn keep_in_sight(place: Vector) { @camera.keep_in_sight(place) }
+pub fn look_along(from: Vector, to: Vector) { @camera.look_along(from, to) }
 pub fn turn_planet(by: Rotation) { @camera.turn_planet(by) }
 pub fn set_course(course: Course) { @camera.course = course }
 
