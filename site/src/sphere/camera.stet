@@ -58,13 +58,17 @@ pub fn Camera.look_at(edit self, place: Vector) {
 
 // Follows a place that's about to go out of sight.
 pub fn Camera.keep_in_sight(edit self, place: Vector) {
-  if @final_turn().apply(place).z < 0.7 { @look_at(place) }
+  if @final_turn().apply(place).angle_to(front) > @angle_at(0.71) { @look_at(place) }
 }
 
 // Shows a place, and as much as possible of its way to another.
 pub fn Camera.look_along(edit self, from: Vector, to: Vector) {
-  @look_at(Rotation.about(from.cross(to), min(from.angle_to(to) / 2.0, 0.6)).apply(from))
+  lean = min(from.angle_to(to) / 2.0, @angle_at(0.56))
+  @look_at(Rotation.about(from.cross(to), lean).apply(from))
 }
+
+// How far round the globe it is to a pixel that's this share of the way to the unzoomed rim.
+fn Camera.angle_at(self, share: F64) -> F64 { (share / @zoom).asin() }
 
 // How fast to roll, in pixels a second, to show what lies beyond a pointer at the edge of the
 // globe, or of the canvas if that's nearer. It's none for a pointer that's well inside.
