@@ -146,3 +146,14 @@ test "whatever is done in one tab, another tab's planet and joins are kept" {
     }
   }
 }
+
+test "a hint is still there after a reload, and isn't counted again" {
+  set_time_limit(120s)
+  var player = start()
+  player.visit(player.find("Itheth"))
+  player.tab.click("Hint")
+  player.tab.reload()
+  expect player.coaching().starts_with("Itheth and Soland share the Ember Range.")
+  player.tab.click("Hint")
+  expect player.saved().hints_taken == 1
+}
