@@ -4,6 +4,7 @@ import test_tabs { css, wait }
 import ../planet/planet { Level }
 import ../player { Player, globe, start }
 import ../rules/game { Game }
+import ../sphere/vector { up }
 
 with test_tabs
 
@@ -156,4 +157,26 @@ test "a hint is still there after a reload, and isn't counted again" {
   expect player.coaching().starts_with("Itheth and Soland share the Ember Range.")
   player.tab.click("Hint")
   expect player.saved().hints_taken == 1
+}
+
+test "once the land is let go of, a reload changes nothing that the page says" {
+  set_time_limit(5m)
+  var player = start(), rng = random.new(1)
+
+  // The land is so crowded that random keys make joins.
+  player.poses = List.filled_by(8, i => Rotation.about(up, 0.12 * F64(i)))
+  player.load_poses()
+  for _ in 0..8 {
+    for _ in 0..5 {
+      player.tab.press(["n", "h", "q", "left", "right"][rng.below(5)])
+    }
+
+    player.tab.press("escape")
+    before = player.tab.screen()
+    player.tab.reload()
+    player.tab.press("escape")
+    expect player.tab.screen() == before
+  }
+
+  expect player.saved().hints_taken > 0 and player.saved().resume().joins_made() > 0
 }
