@@ -16,6 +16,13 @@ pub fn find(game: Game, selected: Size?) -> Hint? {
   })
 }
 
+// The hint that brings one fragment to another, unless they're joined or no evidence ties them.
+pub fn between(game: Game, fragment: Size, neighbor: Size) -> Hint? {
+  game.planet.seams
+    .filter_map(seam => across(game, fragment, seam))
+    .first_where(hint => hint.fragment == fragment and hint.neighbor == neighbor)
+}
+
 fn across(game: Game, mover: Size, seam: Seam) -> Hint? {
   is_first = game.board.are_joined(mover, seam.first)
   if is_first == game.board.are_joined(mover, seam.second) { return none }

@@ -3,12 +3,20 @@ import json { Json }
 import ../planet/planet { Planet, Recipe }
 import ../sphere/rotation { Rotation }
 import ./game { Game }
+import ./hint { Hint }
 
 pub data Pose is Json { w: F64, x: F64, y: F64, z: F64 }
 pub data Placed is Json { pose: Pose, group: Int }
-pub data Progress is Json { recipe: Recipe, fragments: List<Placed> = [], hints_taken: u16 = 0 }
+pub data Hinted is Json { fragment: Size, neighbor: Size }
 
-pub fn Progress.of_game(game: Game, hints_taken: u16) -> Progress {
+pub data Progress is Json {
+  recipe: Recipe,
+  fragments: List<Placed> = [],
+  hinted: Hinted? = none,
+  hints_taken: u16 = 0,
+}
+
+pub fn Progress.of_game(game: Game, hints_taken: u16, open_hint: Hint?) -> Progress {
   fragments = List.filled_by(game.board.size(), i => {
     pose = game.board.pose(i)
     Placed {
@@ -17,7 +25,14 @@ pub fn Progress.of_game(game: Game, hints_taken: u16) -> Progress {
     }
   })
 
-  Progress { recipe: game.planet.recipe, fragments, hints_taken }
+  hinted = open_hint.map(shown => Hinted { fragment: shown.fragment, neighbor: shown.neighbor })
+  Progress { recipe: game.planet.recipe, fragments, hinted, hints_taken }
+}
+
+// It's worked out again from the resumed game, so a damaged save can't give a false hint.
+pub fn Progress.open_hint(self, game: Game) -> Hint? {
+  Hinted { fragment, neighbor } = try @hinted
+  hint.between(game, fragment, neighbor)
 }
 
 pub fn Progress.resume(self) -> Game { @resume_on(Planet(@recipe)) }

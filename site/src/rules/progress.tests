@@ -18,7 +18,10 @@ test "a game comes back as it was left" (moves: List<Move>) {
     }
   }
 
-  resumed = json.decode<Progress>(json.encode(Progress.of_game(game, 0))).resume()
+  shown = hint.find(game, none)
+  saved = json.decode<Progress>(json.encode(Progress.of_game(game, 0, shown)))
+  resumed = saved.resume()
+  expect saved.open_hint(resumed) == shown
   expect resumed.board.groups().sorted() == game.board.groups().sorted()
   expect resumed.shores == game.shores
   for i in 0..5 {
@@ -31,8 +34,22 @@ test "a damaged save still gives a game" (fragments: List<Placed>) {
 }
 
 test "a save can't join fragments that lie apart" {
-  var saved = Progress.of_game(Game(Planet(recipe)), 0)
+  var saved = Progress.of_game(Game(Planet(recipe)), 0, none)
   for edit fragment in saved.fragments { fragment.group = 0 }
 
   expect saved.resume().joins_made() == 0
+}
+
+test "a damaged save can't hint at a join that isn't one" (hinted: Hinted) {
+  saved = Progress { recipe, hinted }
+  var game = saved.resume()
+  if saved.open_hint(game) is some(shown) {
+    game.place(shown.fragment, game.board.pose(shown.neighbor))
+    expect game.settle(shown.fragment).has(shown.neighbor)
+  }
+}
+
+test "a save that has no field for a hint can be read" {
+  text = `{"recipe":{"number":3,"level":"gentle"},"fragments":[],"hints_taken":2}`
+  expect json.decode<Progress>(text) == Progress { recipe, hints_taken: 2 }
 }

@@ -18,13 +18,13 @@ live saved = storage.slot(
 pub var is_behind = false
 
 pub var game = @saved.value.resume()
-pub var selected: Size? = none
+pub var selected: Size? = @saved.value.open_hint(@game)?.fragment
 
 // What came of the last move, if it's worth saying.
 pub var news: Text? = none
 
 // A hint stays until its join is made, or the player asks for another.
-pub var open_hint: Hint? = none
+pub var open_hint: Hint? = @saved.value.open_hint(@game)
 pub var hints_taken = @saved.value.hints_taken
 
 pub fn names(fragments: [Size]) -> Text {
@@ -50,10 +50,10 @@ pub fn catch_up() {
     newest.resume()
   }
 
-  @open_hint = none
+  @open_hint = newest.open_hint(@game)
   @hints_taken = newest.hints_taken
   @is_behind = false
-  select(none)
+  select(@open_hint?.fragment)
 }
 
 pub fn select(fragment: Size?) {
@@ -105,4 +105,6 @@ fn save() {
   if not @is_behind { replace_save() }
 }
 
-fn replace_save() { @saved.set(Progress.of_game(@game, @hints_taken)) }
+fn replace_save() {
+  @saved.set(Progress.of_game(@game, @hints_taken, @open_hint))
+}

@@ -4,7 +4,6 @@ import test_tabs { css, wait }
 import ../planet/planet { Level }
 import ../player { Player, globe, start }
 import ../rules/game { Game }
-import ../sphere/vector { up }
 
 with test_tabs
 
@@ -131,7 +130,7 @@ test "whatever is done in one tab, another tab's planet and joins are kept" {
       player.tab.store(
         :local,
         "progress",
-        json.encode(Progress.of_game(before, 0)),
+        json.encode(Progress.of_game(before, 0, none)),
         is_heard: is_heard,
       )
       wait(200ms)
@@ -163,8 +162,8 @@ test "once the land is let go of, a reload changes nothing that the page says" {
   set_time_limit(5m)
   var player = start(), rng = random.new(1)
 
-  // The land is so crowded that random keys make joins.
-  player.poses = List.filled_by(8, i => Rotation.about(up, 0.12 * F64(i)))
+  // Half of the land already fits, so that random keys make joins.
+  for fragment in 0..4 { player.poses[fragment] = Rotation.identity() }
   player.load_poses()
   for _ in 0..8 {
     for _ in 0..5 {
