@@ -33,3 +33,13 @@ test "random clicks and keys never break the page" {
   set_time_limit(5m)
   start().tab.run_random_steps(40)
 }
+
+test "in a narrow window, Shift+Tab doesn't put the focus behind the globe" {
+  set_time_limit(120s)
+  tab = start().tab
+  tab.resize(360, 700)
+  tab.focus(css(".landmasses button", text: "Caldium"))
+  for _ in 0..4 { tab.press("shift+tab") }
+  expect tab.is_focused(css(".landmasses button", text: "Itheth"))
+  expect not tab.bounding_box(css(":focus")).overlaps(tab.bounding_box(globe()))
+}
