@@ -1,4 +1,4 @@
-import test_tabs { css, wait }
+import test_tabs { BoundingBox, css, wait }
 import ./player { globe, start }
 
 with test_tabs
@@ -42,4 +42,21 @@ test "in a narrow window, Shift+Tab doesn't put the focus behind the globe" {
   for _ in 0..4 { tab.press("shift+tab") }
   expect tab.is_focused(css(".landmasses button", text: "Itheth"))
   expect not tab.bounding_box(css(":focus")).overlaps(tab.bounding_box(globe()))
+}
+
+test "each of the notebook's buttons is in sight when it has the focus, in any shape of window" {
+  set_time_limit(5m)
+  tab = start().tab
+  for (width, height) in [(360, 700), (620, 320), (700, 320), (800, 1000), (1280, 800)] {
+    tab.resize(width, height)
+    tab.focus(css(".landmasses button", text: "Wendis"))
+    for key in ["tab", "shift+tab"] {
+      for _ in 1..tab.count(css(".notebook button")) {
+        tab.press(key)
+        box = tab.bounding_box(css(".notebook :focus"))
+        middle = BoundingBox { ..box, y: box.y + box.height / 2.0, height: 1.0 }
+        expect 0.0 < middle.y < F64(height) and not middle.overlaps(tab.bounding_box(globe()))
+      }
+    }
+  }
 }
