@@ -212,10 +212,12 @@ dialog.paper summary { font-weight: 600 }
 
 /* On a tall screen, the notebook scrolls under the globe. */
 @media (max-aspect-ratio: 1), (max-width: 40rem) {
+  :root { --stage-height: min(74svh, 100vw + 11rem) }
   .game { display: block; height: auto; min-height: 100dvh; background: var(--paper) }
-  .stage { position: sticky; top: 0; z-index: 1; height: min(74svh, 100vw + 11rem) }
+  .stage { position: sticky; top: 0; z-index: 1; height: var(--stage-height) }
   .stage h1 { top: 1.6rem; left: 1rem; width: auto; font-size: 1.25rem }
   .notebook > footer { border: 0; padding-bottom: 0 }
+  :is(.pages, .notebook > footer) button { scroll-margin-top: calc(var(--stage-height) + 1.5rem) }
   .pages { order: 1 }
   .controls { inset-inline: 0.5rem; gap: 0.4rem; padding-inline: 0.4rem }
   .coach, .timeline { font-size: 0.8rem }
