@@ -46,6 +46,7 @@ pub fn Board.is_whole(self) -> Bool {
 
 fn Board.members(self, group: Size) -> List<Size> {
   claim every fragment in 0..@size() { result.has(fragment) == (@group_of[fragment] == group) }
+  claim lists_fragments_once(result, @size())
 
   var found = List<Size>()
   for fragment, its_group in @group_of {
@@ -55,12 +56,20 @@ fn Board.members(self, group: Size) -> List<Size> {
   found
 }
 
+spec fn lists_fragments_once(group: [Size], count: Int) -> Bool {
+  (every member in group { member < count })
+    and every i in 1..group.size { group[i - 1] < group[i] }
+}
+
 // The fragment, and all that are locked to it.
 pub fn Board.group_with(self, fragment: Size) -> List<Size> { @members(@group_of[fragment]) }
 
 pub fn Board.groups(self) -> List<List<Size>> {
   claim every fragment in 0..@size() { result.count(group => group.has(fragment)) == 1 }
-  claim every group in result { not group.is_empty() }
+  claim every group in result {
+    not group.is_empty() and lists_fragments_once(group, @size())
+  }
+
   claim every group in result {
     every a in 0..@size() {
       every b in 0..@size() {
@@ -109,6 +118,7 @@ pub fn Board.can_lock(self, fragment: Size, seam: Seam) -> Bool {
 // lengthens the group's edge, so it can lead to another.
 pub fn Board.drop(edit self, fragment: Size, seams: [Seam]) -> Bool {
   require fragment < @size()
+  claim terminates
   claim dropping.follows_the_rules(old self, self, fragment, seams)
   claim result == seams.any(seam => (old self).can_lock(fragment, seam))
   claim if result {
@@ -120,6 +130,7 @@ pub fn Board.drop(edit self, fragment: Size, seams: [Seam]) -> Bool {
   if not @lock(fragment, seams) { return false }
   proof a_lock_crosses_no_fence(old self, old self, self, fragment, seams)
   loop {
+    decreases count_apart(self, fragment, @size())
     invariant @size() == old @size()
     invariant dropping.undoes_no_join(old self, self)
     invariant dropping.joins_all_that_fitted(old self, self, fragment, seams)
@@ -132,6 +143,7 @@ pub fn Board.drop(edit self, fragment: Size, seams: [Seam]) -> Bool {
 
     // No one lock crosses a fence, so the drop doesn't.
     proof a_lock_crosses_no_fence(old self, before, self, fragment, seams)
+    proof a_gain_leaves_fewer_apart(before, self, fragment, @size())
   }
 }
 
@@ -206,4 +218,24 @@ proof fn a_lock_crosses_no_fence(
       if before.can_lock(held, seam) { inside.has(seam.first) and inside.has(seam.second) }
     }
   }
+}
+
+// How many of the fragments below `end` aren't in the held group.
+spec fn count_apart(board: Board, held: Size, end: Size) -> Int {
+  claim result >= 0
+
+  if end == 0 { return 0 }
+  count_apart(board, held, end - 1) + (if board.are_joined(held, end - 1) { 0 } else { 1 })
+}
+
+proof fn a_gain_leaves_fewer_apart(before: Board, after: Board, held: Size, end: Size) {
+  require dropping.undoes_no_join(before, after)
+  claim count_apart(after, held, end) <= count_apart(before, held, end)
+  claim every gained in 0..end {
+    if after.are_joined(held, gained) and not before.are_joined(held, gained) {
+      count_apart(after, held, end) < count_apart(before, held, end)
+    }
+  }
+
+  if end > 0 { a_gain_leaves_fewer_apart(before, after, held, end - 1) }
 }

@@ -32,6 +32,8 @@ pub fn Game.joins_needed(self) -> Int { @board.size() - 1 }
 
 // The groups from the bottom up. Smaller ones lie on larger ones, so that none can be buried.
 pub fn Game.layers(self, selected: Size?) -> List<List<Size>> {
+  claim every fragment in 0..@board.size() { result.count(group => group.has(fragment)) == 1 }
+
   @board.groups().sorted_by(group => (-group.size, group.any(member => member == selected)))
 }
 
@@ -55,7 +57,20 @@ pub fn Game.middle_of_group(self, fragment: Size) -> Vector {
   @board.pose(fragment).apply(@dial(fragment).center)
 }
 
-pub fn Game.place(edit self, fragment: Size, pose: Rotation) { @board.place(fragment, pose) }
+// Every slide and spin comes through here. It changes one group's pose, and no outline or join.
+pub fn Game.place(edit self, fragment: Size, pose: Rotation) {
+  require fragment < @board.size()
+  claim identical(@planet, old @planet) and identical(@shores, old @shores)
+  claim @board.group_of == old @board.group_of
+  claim every other in 0..@board.size() {
+    identical(
+      @board.pose(other),
+      if @board.are_joined(fragment, other) { pose } else { (old @board).pose(other) },
+    )
+  }
+
+  @board.place(fragment, pose)
+}
 
 // Locks the fragment's group to every neighbor that it fits, and returns the fragments that it
 // gained.
@@ -66,6 +81,10 @@ pub fn Game.settle(edit self, fragment: Size) -> List<Size> {
     result.has(other)
       == (@board.are_joined(fragment, other) and not (old @board).are_joined(fragment, other))
   }
+
+  // Only a join may change an outline.
+  claim identical(@planet, old @planet)
+  claim (old self).would_lock(fragment) or identical(@shores, old @shores)
 
   // The gold glow tells the truth.
   claim (old self).would_lock(fragment) == any other in 0..@board.size() { result.has(other) }
