@@ -1,5 +1,8 @@
 import test_tabs { BoundingBox, css, wait }
 import ./player { globe, start }
+import ./sphere/outline { encloses }
+import ./sphere/rotation { Rotation }
+import ./sphere/vector { front, right, up }
 
 with test_tabs
 
@@ -56,6 +59,38 @@ test "each of the notebook's buttons is in sight when it has the focus, in any s
         box = tab.bounding_box(css(".notebook :focus"))
         middle = BoundingBox { ..box, y: box.y + box.height / 2.0, height: 1.0 }
         expect 0.0 < middle.y < F64(height) and not middle.overlaps(tab.bounding_box(globe()))
+      }
+    }
+  }
+}
+
+test "a continent is drawn with its own outline on each pole, and across the horizon" {
+  set_time_limit(5m)
+  var player = start()
+  fragment = player.planet.fragments[0]
+  (coast, rivers) = (fragment.worn_coast(), fragment.terrain.rivers.flat_map(river => river))
+  for pole in [up, up * -1.0] {
+    player.poses = List.filled(8, Rotation.between(front, pole * -1.0))
+    player.poses[0] = Rotation.between(fragment.center, pole)
+    player.load_poses()
+    player.visit(0)
+    player.tab.press("escape")
+    for rolls in [0, 4] {
+      for _ in 0..rolls {
+        player.tab.press("down")
+        wait(1500ms)
+        player.lens.turn = player.lens.turn.then(Rotation.about(right, 0.35))
+      }
+
+      // These places are on both sides of the coast, and clear of its line and of the rivers.
+      places = List
+        .filled_by(60, i => fragment.center.toward(coast[i * coast.size / 60], [0.7, 1.3][i % 2]))
+        .filter(place => coast.all(point => point.angle_to(place) > 0.04))
+        .filter(place => rivers.all(point => point.angle_to(place) > 0.015))
+        .filter(place => player.lens.carrying(player.poses[0]).spot(place).depth > 0.25)
+      expect 0 < places.count(place => encloses(coast, place)) < places.size
+      for place in places {
+        expect player.sees_land(player.poses[0].apply(place)) == encloses(coast, place)
       }
     }
   }

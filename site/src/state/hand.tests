@@ -200,3 +200,16 @@ test "the wheel zooms when nothing is held" {
     expect tab.is_enabled("Zoom out") == is_zoomed
   }
 }
+
+test "leaving the window calls off a drag" {
+  set_time_limit(120s)
+  var player = start()
+  Seam { first, second, .. } = player.nearest_seam()
+  untouched = copy player
+  player.bring(first, player.poses[second])
+  player.tab.hide()
+  player.tab.show()
+  player.tab.pointer_up()
+  wait(1s)
+  expect untouched.sees_island(first) and player.tab.is_visible("0 of 7 joins")
+}
