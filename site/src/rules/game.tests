@@ -86,3 +86,24 @@ test "going from group to group visits each once, and comes round again" {
 
   expect visited == [0, 1, 2, 3, 4, 6, 7, 0]
 }
+
+// No claim says what a join does to an outline.
+test "a join only puts back lost land, and only along its own seam" (recipe: Recipe, choice: u8) {
+  var game = Game(Planet(recipe))
+  seam = game.planet.seams[Int(choice) % game.planet.seams.size]
+  game.place(seam.first, game.board.pose(seam.second))
+  _ = game.settle(seam.first)
+  for own, fragment in game.planet.fragments {
+    closed = fragment.coast.filter(
+      point => point.neighbor is some(other) and game.board.are_joined(own, other)
+    )
+    expect game.shores[own].size == fragment.coast.size
+    for i, point in fragment.coast {
+      shore = game.shores[own][i]
+      (gained, missing) = (shore.angle_to(point.worn), shore.angle_to(point.ancient))
+      expect (gained + missing).is_near(point.worn.angle_to(point.ancient), 1e-9)
+      if closed.has(point) { expect missing < 1e-9 }
+      if closed.all(mended => mended.ancient.angle_to(point.ancient) > 0.3) { expect gained < 1e-9 }
+    }
+  }
+}
