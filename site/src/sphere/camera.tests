@@ -51,3 +51,9 @@ test "a look along a way shows its start, and leans toward its end" (
   expect is_on_canvas(shown, from)
   if from.angle_to(to) > 0.01 { expect final_spot(shown, to).depth > from.dot(to) }
 }
+
+test "a look along the way to the opposite place leans too" {
+  var shown = Camera { width: 200.0, height: 200.0 }
+  shown.look_along(front, front * -1.0)
+  expect is_on_canvas(shown, front) and final_spot(shown, front * -1.0).depth > -0.9
+}
