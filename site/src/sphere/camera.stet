@@ -64,7 +64,7 @@ pub fn Camera.keep_in_sight(edit self, place: Vector) {
 // Shows a place, and as much as possible of its way to another.
 pub fn Camera.look_along(edit self, from: Vector, to: Vector) {
   lean = min(from.angle_to(to) / 2.0, @angle_at(0.56))
-  @look_at(Rotation.about(from.cross(to), lean).apply(from))
+  @look_at(Rotation.about(from.axis_toward(to), lean).apply(from))
 }
 
 // How far round the globe it is to a pixel that's this share of the way to the unzoomed rim.

@@ -37,10 +37,7 @@ pub fn Rotation.about(axis: Vector, angle: F64) -> Rotation {
 
 // The shortest way from one place to another.
 pub fn Rotation.between(from: Vector, to: Vector) -> Rotation {
-  axis = from.cross(to)
-
-  // Between opposite places, every way is as short as any other.
-  Rotation.about(if axis.length() > 1e-9 { axis } else { from.tangent() }, from.angle_to(to))
+  Rotation.about(from.axis_toward(to), from.angle_to(to))
 }
 
 // Where a rotation takes the three axes.

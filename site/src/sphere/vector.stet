@@ -55,6 +55,14 @@ pub fn Vector.tangent(self) -> Vector {
   (if @y.abs() < 0.9 { up } else { right }).cross(self).unit()
 }
 
+// The axis to turn about, to take the shortest way to another place.
+pub fn Vector.axis_toward(self, other: Vector) -> Vector {
+  axis = @cross(other)
+
+  // Between opposite places, every way is as short as any other.
+  if axis.length() > 1e-9 { axis } else { @tangent() }
+}
+
 // One step of an animation that slows down as it arrives, and ends exactly at its goal.
 pub fn Vector.eased_toward(self, goal: Vector, step: F64) -> Vector {
   if (goal - self).length() < 0.001 { goal } else { @toward(goal, 1.0 - (-step).exp()) }
