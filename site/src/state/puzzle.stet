@@ -42,6 +42,7 @@ pub fn new_game(recipe: Recipe) {
 // A save that has been erased or damaged is no reason to give up the game.
 fn note_other_save() { @is_behind = @saved.found is not none }
 
+// Takes up the game that another tab has saved. Inventing a planet is slow, so this reuses its own.
 pub fn catch_up() {
   newest = @saved.value
   @game = if newest.recipe == @game.planet.recipe {
