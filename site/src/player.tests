@@ -39,10 +39,12 @@ pub fn Player.return_to_finished_game(self) {
   @tab.reload()
 }
 
-// Loads a save in which every fragment is loose, and lies where the player believes it does.
-pub fn Player.load_poses(edit self) {
-  fragments = List.filled_by(@poses.size, group => {
-    pose = @poses[group]
+// Loads a save in which every fragment lies where the player believes it does. Those that are
+// `joined` make one landmass, and the rest are loose.
+pub fn Player.load_poses(edit self, joined: [Size] = []) {
+  fragments = List.filled_by(@poses.size, fragment => {
+    pose = @poses[fragment]
+    group = if joined.has(fragment) { joined[0] } else { fragment }
     Placed { pose: Pose { w: pose.w, x: pose.x, y: pose.y, z: pose.z }, group }
   })
 

@@ -127,7 +127,8 @@ pub fn Board.drop(edit self, fragment: Size, seams: [Seam]) -> Bool {
     identical(self, old self)
   }
 
-  if not @lock(fragment, seams) { return false }
+  start = copy self
+  if not @lock(fragment, seams, start) { return false }
   proof a_lock_crosses_no_fence(old self, old self, self, fragment, seams)
   loop {
     decreases count_apart(self, fragment, @size())
@@ -139,7 +140,7 @@ pub fn Board.drop(edit self, fragment: Size, seams: [Seam]) -> Bool {
     invariant dropping.joins_only_through_fits(old self, self, fragment, seams)
 
     spec before = self
-    if not @lock(fragment, seams) { return true }
+    if not @lock(fragment, seams, start) { return true }
 
     // No one lock crosses a fence, so the drop doesn't.
     proof a_lock_crosses_no_fence(old self, before, self, fragment, seams)
@@ -148,10 +149,10 @@ pub fn Board.drop(edit self, fragment: Size, seams: [Seam]) -> Bool {
 }
 
 // Locks the fragment's group to every neighbor that it fits, and returns false if there's none.
-// They're all judged before any land shifts, since closing one gap can widen another. The last of
-// them stays still, and the rest shift to meet it.
-fn Board.lock(edit self, fragment: Size, seams: [Seam]) -> Bool {
-  require fragment < @size()
+// They're all judged before any land shifts, since closing one gap can widen another. The group
+// then rests on the largest landmass that it has gained since `start`, when it was let go.
+fn Board.lock(edit self, fragment: Size, seams: [Seam], start: Board) -> Bool {
+  require fragment < @size(), start.size() == @size()
   claim @size() == old @size()
   claim result == seams.any(seam => (old self).can_lock(fragment, seam))
   claim if not result { identical(self, old self) }
@@ -161,13 +162,17 @@ fn Board.lock(edit self, fragment: Size, seams: [Seam]) -> Bool {
   claim if result { dropping.rests_on_a_neighbor(old self, self, fragment) }
 
   fitting = seams.filter(seam => @can_lock(fragment, seam))
-  last = fitting.last() else return false
-  still = if @are_joined(fragment, last.first) { last.second } else { last.first }
-  @group_of = List.filled_by(@size(), other => {
-    joins = fitting.any(seam => @are_joined(other, seam.first) or @are_joined(other, seam.second))
-    @group_of[if joins { still } else { other }]
+  joins = List.filled_by(@size(), other => {
+    fitting.any(seam => @are_joined(other, seam.first) or @are_joined(other, seam.second))
   })
 
+  gained = List
+    .filled_by(@size(), other => Size(other))
+    .filter(other => joins[other] and not start.are_joined(fragment, other))
+
+  // A tie goes to the lowest fragment, which is how the notebook orders its landmasses.
+  still = gained.max_by(other => start.group_with(other).size) else return false
+  @group_of = List.filled_by(@size(), other => @group_of[if joins[other] { still } else { other }])
   true
 }
 

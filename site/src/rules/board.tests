@@ -20,9 +20,9 @@ fn scattered() -> Board {
 
 test "neighbors lock when they're close, and then move as one" {
   var board = scattered()
-  expect not board.lock(0, row())
+  expect not board.lock(0, row(), copy board)
   board.place(0, Rotation.about(up, -0.05))
-  expect board.lock(0, row())
+  expect board.lock(0, row(), copy board)
   expect board.groups() == [[0, 1], [2]]
   expect board.pose(0) == Rotation.identity()
 
@@ -34,17 +34,23 @@ test "neighbors lock when they're close, and then move as one" {
 test "fragments that never touched are only joined by the one between them" {
   var board = scattered()
   board.place(0, board.pose(2))
-  expect not board.lock(0, row())
+  expect not board.lock(0, row(), copy board)
 
   board.place(1, board.pose(2))
-  expect board.lock(1, row()) and board.is_whole()
-  expect not board.lock(1, row())
+  expect board.lock(1, row(), copy board) and board.is_whole()
+  expect not board.lock(1, row(), copy board)
 }
 
 test "a drop goes on to join what fits the land that it has joined" {
   var board = Board([-0.09, 0.0, 0.09].map(angle => Rotation.about(up, angle)))
   expect board.drop(0, row()) and board.is_whole()
-  expect board.pose(0) == Rotation.about(up, 0.09)
+  expect board.pose(0) == Rotation.about(up, 0.0)
+}
+
+test "land that's gained later takes over if it wins the tie" {
+  var board = Board([-0.09, 0.0, 0.09].map(angle => Rotation.about(up, angle)))
+  expect board.drop(2, row()) and board.is_whole()
+  expect board.pose(2) == Rotation.about(up, -0.09)
 }
 
 test "a drop leaves alone two fragments that only fit each other" {
@@ -56,6 +62,7 @@ test "a drop leaves alone two fragments that only fit each other" {
 
 // The fragments that a drop leaves in one group, and their pose, worked out plainly from README.md.
 fn model_drop(board: Board, held: Size, seams: [Seam]) -> (Set<Size>, Rotation) {
+  notebook = board.groups().sorted()
   var joined = Set.of(board.group_with(held)), pose = board.pose(held)
   loop {
     var neighbors = List<Size>()
@@ -67,8 +74,16 @@ fn model_drop(board: Board, held: Size, seams: [Seam]) -> (Set<Size>, Rotation) 
       }
     }
 
-    pose = board.pose(neighbors.last() else return (joined, pose))
+    if neighbors.is_empty() { return (joined, pose) }
     for member in neighbors.flat_map(neighbor => board.group_with(neighbor)) { joined.add(member) }
+
+    var largest = 0
+    for landmass in notebook {
+      if joined.has(landmass[0]) and not landmass.has(held) and landmass.size > largest {
+        largest = landmass.size
+        pose = board.pose(landmass[0])
+      }
+    }
   }
 }
 

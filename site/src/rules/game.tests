@@ -1,6 +1,7 @@
 import random
 import ../planet/planet { Recipe }
 import ../sphere/samples { Turn }
+import ../sphere/vector { right, up }
 
 fn sample() -> Game { Game(Planet(Recipe { number: 1, level: :classic })) }
 
@@ -16,9 +17,14 @@ test "any planet can be assembled anywhere, in any order" (recipe: Recipe, site:
   expect game.board.is_whole() and game.joins_made() == recipe.level.fragment_count - 1
 }
 
-// Three fragments of the sample planet.
+// The fragments of the sample planet.
 const wendis: Size = 0
+const umbica: Size = 1
 const yaros: Size = 2
+const itheth: Size = 3
+const fennia: Size = 4
+const soland: Size = 5
+const kestune: Size = 6
 const caldium: Size = 7
 
 // The ancient place, turned about the middle of the seam between Wendis and a neighbor.
@@ -42,10 +48,98 @@ test "when a drop closes two seams, one neighbor stays still and the other turns
   game.place(yaros, turned(game, caldium, 0.2))
   game.place(wendis, game.board.pose(yaros))
   var expected = game.board.all_poses()
-  for moved in [wendis, yaros] { expected[moved] = Rotation.identity() }
+  expected[caldium] = game.board.pose(yaros)
 
   expect game.settle(wendis) == [yaros, caldium]
   expect game.board.all_poses() == expected
+}
+
+// A landmass that lies as it once did, but carried this many degrees east.
+data Lying { members: List<Size>, east: Int }
+
+fn at(east: Int, members: [Size]) -> Lying { Lying { members, east } }
+fn Lying.pose(self) -> Rotation { Rotation.about(up, F64(@east).to_radians()) }
+
+// Sets out some landmasses, with the other land loose and far away, and drops one more.
+fn expect_drop(dropped: Lying, among: [Lying], leaves: [Lying]) {
+  var game = sample()
+  for fragment in 0..8 {
+    game.place(fragment, Rotation.about(right, 1.0 + 0.5 * F64(fragment)))
+  }
+
+  for landmass in among + [dropped] {
+    members = landmass.members
+    for member in members { game.place(member, landmass.pose()) }
+    inner = game.planet.seams.filter(seam => members.has(seam.first) and members.has(seam.second))
+    game.lock_along(members[0], inner)
+    expect game.board.group_with(members[0]) == members
+  }
+
+  _ = game.settle(dropped.members[0])
+  for landmass in leaves {
+    expect game.board.group_with(landmass.members[0]) == landmass.members
+    expect game.board.pose(landmass.members[0]) == landmass.pose()
+  }
+}
+
+test "six continents stay still, and a loose one comes to meet them" {
+  expect_drop(
+    at(4, [itheth]),
+    [at(0, [wendis, umbica, yaros, fennia, kestune, caldium]), at(8, [soland])],
+    [at(0, [wendis, umbica, yaros, itheth, fennia, soland, kestune, caldium])],
+  )
+}
+
+test "a landmass that's gained later takes over if it's larger, and not if it's smaller" {
+  expect_drop(
+    at(4, [caldium]),
+    [at(0, [wendis, yaros, kestune]), at(-4, [itheth])],
+    [at(0, [wendis, yaros, itheth, kestune, caldium])],
+  )
+  expect_drop(
+    at(4, [caldium]),
+    [at(0, [wendis]), at(-4, [itheth, soland])],
+    [at(-4, [wendis, itheth, soland, caldium])],
+  )
+}
+
+test "a tie goes to the landmass that the notebook listed first" {
+  expect_drop(
+    at(4, [caldium]),
+    [at(0, [wendis]), at(8, [itheth])],
+    [at(0, [wendis, itheth, caldium])],
+  )
+
+  // The notebook goes by a landmass's first continent, and not by the one that's touched.
+  expect_drop(
+    at(4, [soland]),
+    [at(0, [wendis, fennia]), at(8, [umbica, kestune])],
+    [at(0, [wendis, umbica, fennia, soland, kestune])],
+  )
+}
+
+test "the group is judged again only where it rests" {
+  expect_drop(
+    at(4, [caldium]),
+    [at(0, [wendis, yaros]), at(8, [itheth]), at(12, [kestune])],
+    [at(0, [wendis, yaros, itheth, caldium]), at(12, [kestune])],
+  )
+}
+
+test "the dropped land shifts to meet a lone neighbor, however large it is" {
+  expect_drop(
+    at(4, [wendis, yaros, kestune]),
+    [at(0, [caldium])],
+    [at(0, [wendis, yaros, kestune, caldium])],
+  )
+}
+
+test "sizes are those from before the drop, so two that were gained first don't add up" {
+  expect_drop(
+    at(4, [caldium]),
+    [at(0, [wendis]), at(8, [itheth]), at(-4, [yaros, kestune])],
+    [at(-4, [wendis, yaros, itheth, kestune, caldium])],
+  )
 }
 
 test "a locked seam gets its lost land back" {

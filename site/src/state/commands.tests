@@ -159,6 +159,49 @@ test "an arrow locks land as soon as it fits, and the pair then slides as one" {
   }
 }
 
+type Means = pointer | arrow | spin_key | spin_button
+
+fn east(degrees: F64) -> Rotation { Rotation.about(up, degrees.to_radians()) }
+
+test "the largest landmass stays still, whatever makes the join" {
+  set_time_limit(5m)
+  var player = start()
+  three = ["Wendis", "Yaros", "Kestune"].map(name => player.find(name))
+  (itheth, caldium) = (player.find("Itheth"), player.find("Caldium"))
+  for means in Means.all {
+    player.poses = List.filled(8, east(180.0))
+    for member in three { player.poses[member] = east(0.0) }
+    player.poses[itheth] = east(8.0)
+    player.poses[caldium] = east(if means == :arrow { 1.0 } else { 4.0 })
+    if means is :spin_key | :spin_button {
+      player.poses[caldium] = east(4.0).then(Rotation.about(player.middle(caldium), 0.13))
+    }
+
+    player.load_poses(joined: three)
+    player.visit(caldium)
+    expect player.tab.is_visible("2 of 7 joins")
+    match means {
+      :pointer => {
+        player.bring(caldium, east(3.0))
+        player.tab.pointer_up()
+      }
+      :arrow => player.tab.press("right")
+      :spin_key => player.tab.press("e")
+      :spin_button => player.tab.click("Spin clockwise")
+    }
+
+    expect player.tab.is_visible("4 of 7 joins")
+    saved = player.saved().resume_on(player.planet).board
+    expect (three + [itheth, caldium]).all(member => saved.pose(member) == east(0.0))
+
+    wait(2s)
+    unmoved = copy player
+    player.poses[itheth] = east(0.0)
+    expect player.sees_all_of(itheth) and not unmoved.sees_all_of(itheth)
+    expect player.sees_all_of(three[0])
+  }
+}
+
 // Whether there's land anywhere on a grid over the middle of the canvas.
 fn sees_any_land(player: Player) -> Bool {
   List
