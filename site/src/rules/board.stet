@@ -47,6 +47,7 @@ pub fn Board.is_whole(self) -> Bool {
 fn Board.members(self, group: Size) -> List<Size> {
   claim every fragment in 0..@size() { result.has(fragment) == (@group_of[fragment] == group) }
   claim lists_fragments_once(result, @size())
+  claim result.size == @group_of.count(its_group => its_group == group)
 
   var found = List<Size>()
   for fragment, its_group in @group_of {
@@ -122,7 +123,7 @@ pub fn Board.drop(edit self, fragment: Size, seams: [Seam]) -> Bool {
   claim dropping.follows_the_rules(old self, self, fragment, seams)
   claim result == seams.any(seam => (old self).can_lock(fragment, seam))
   claim if result {
-    dropping.rests_on_a_neighbor(old self, self, fragment)
+    dropping.rests_on_the_largest(old self, self, fragment)
   } else {
     identical(self, old self)
   }
@@ -136,7 +137,7 @@ pub fn Board.drop(edit self, fragment: Size, seams: [Seam]) -> Bool {
     invariant dropping.undoes_no_join(old self, self)
     invariant dropping.joins_all_that_fitted(old self, self, fragment, seams)
     invariant dropping.leaves_the_rest_alone(old self, self, fragment)
-    invariant dropping.rests_on_a_neighbor(old self, self, fragment)
+    invariant dropping.rests_on_the_largest(old self, self, fragment)
     invariant dropping.joins_only_through_fits(old self, self, fragment, seams)
 
     spec before = self
@@ -153,27 +154,59 @@ pub fn Board.drop(edit self, fragment: Size, seams: [Seam]) -> Bool {
 // then rests on the largest landmass that it has gained since `start`, when it was let go.
 fn Board.lock(edit self, fragment: Size, seams: [Seam], start: Board) -> Bool {
   require fragment < @size(), start.size() == @size()
+  proved require dropping.undoes_no_join(start, self)
   claim @size() == old @size()
   claim result == seams.any(seam => (old self).can_lock(fragment, seam))
   claim if not result { identical(self, old self) }
   claim closes(old self, self, fragment, seams)
   claim dropping.undoes_no_join(old self, self)
   claim dropping.leaves_the_rest_alone(old self, self, fragment)
-  claim if result { dropping.rests_on_a_neighbor(old self, self, fragment) }
+  claim result == any other in 0..@size() { dropping.is_gained(old self, self, fragment, other) }
+  claim if result {
+    any still in 0..@size() {
+      dropping.leads_the_gains(start, self, fragment, still)
+        and identical(@pose(still), (old self).pose(still))
+    }
+  }
 
   fitting = seams.filter(seam => @can_lock(fragment, seam))
   joins = List.filled_by(@size(), other => {
     fitting.any(seam => @are_joined(other, seam.first) or @are_joined(other, seam.second))
   })
 
-  gained = List
-    .filled_by(@size(), other => Size(other))
-    .filter(other => joins[other] and not start.are_joined(fragment, other))
+  prove every other in 0..@size() {
+    joins[other] == is_beside_a_fit(self, other, fragment, seams)
+  }
 
-  // A tie goes to the lowest fragment, which is how the notebook orders its landmasses.
-  still = gained.max_by(other => start.group_with(other).size) else return false
+  is_gained =
+    List.filled_by(@size(), other => joins[other] and not start.are_joined(fragment, other))
+  prove every seam in seams {
+    if @can_lock(fragment, seam) { is_gained[seam.first] or is_gained[seam.second] }
+  }
+
+  still = start.first_of_largest(is_gained) else return false
   @group_of = List.filled_by(@size(), other => @group_of[if joins[other] { still } else { other }])
+  prove every other in 0..@size() { @are_joined(fragment, other) == joins[other] }
+  prove dropping.leads_the_gains(start, self, fragment, still)
+    and identical(@pose(still), (old self).pose(still))
   true
+}
+
+// Of the candidates whose groups are largest, the lowest. That's how the notebook orders them.
+fn Board.first_of_largest(self, is_candidate: [Bool]) -> Size? {
+  require is_candidate.size == @size()
+  claim every other in 0..@size() {
+    if is_candidate[other] {
+      result is some(first) and not dropping.outranks(self, other, first)
+    }
+  }
+
+  claim if result is some(first) { first < @size() and is_candidate[first] }
+
+  List
+    .filled_by(@size(), other => Size(other))
+    .filter(other => is_candidate[other])
+    .max_by(other => (@group_with(other).size, -other))
 }
 
 // The groups beside the seams that fitted have become one, and the others are as they were.
@@ -205,7 +238,7 @@ proof fn a_lock_crosses_no_fence(
   require held < start.size(), before.size() == start.size(), after.size() == start.size()
   require dropping.joins_only_through_fits(start, before, held, seams)
   require dropping.leaves_the_rest_alone(start, before, held)
-  require identical(before, start) or dropping.rests_on_a_neighbor(start, before, held)
+  require identical(before, start) or dropping.rests_on_the_largest(start, before, held)
   require closes(before, after, held, seams)
   claim dropping.joins_only_through_fits(start, after, held, seams)
 

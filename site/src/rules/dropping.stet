@@ -9,7 +9,7 @@ pub spec fn follows_the_rules(before: Board, after: Board, held: Size, seams: [S
     and joins_only_through_fits(before, after, held, seams)
     and undoes_no_join(before, after)
     and leaves_the_rest_alone(before, after, held)
-    and (identical(after, before) or rests_on_a_neighbor(before, after, held))
+    and (identical(after, before) or rests_on_the_largest(before, after, held))
 }
 
 pub spec fn joins_all_that_fitted(before: Board, after: Board, held: Size, seams: [Seam]) -> Bool {
@@ -81,12 +81,49 @@ pub spec fn leaves_the_rest_alone(before: Board, after: Board, held: Size) -> Bo
   }
 }
 
-// Some of the land that was gained hasn't moved, so a lone neighbor never does.
-pub spec fn rests_on_a_neighbor(before: Board, after: Board, held: Size) -> Bool {
+// The largest landmass that was gained hasn't moved, so a lone neighbor never does.
+pub spec fn rests_on_the_largest(before: Board, after: Board, held: Size) -> Bool {
   any still in 0..before.size() {
-    after.are_joined(held, still)
-      and not before.are_joined(held, still)
+    leads_the_gains(before, after, held, still) and identical(after.pose(still), before.pose(still))
+  }
+}
+
+pub spec fn leads_the_gains(before: Board, after: Board, held: Size, leader: Size) -> Bool {
+  is_gained(before, after, held, leader) and every other in 0..before.size() {
+    if is_gained(before, after, held, other) { not outranks(before, other, leader) }
+  }
+}
+
+// The notebook lists landmasses by their lowest fragments, so the lowest of all wins a tie.
+pub spec fn outranks(board: Board, a: Size, b: Size) -> Bool {
+  continents(board, a) > continents(board, b)
+    or (continents(board, a) == continents(board, b) and a < b)
+}
+
+pub spec fn is_gained(before: Board, after: Board, held: Size, fragment: Size) -> Bool {
+  after.are_joined(held, fragment) and not before.are_joined(held, fragment)
+}
+
+// How many continents the fragment's landmass has.
+spec fn continents(board: Board, fragment: Size) -> Int {
+  board.group_of.count(group => group == board.group_of[fragment])
+}
+
+// However the choice is made, no continent may be moved to meet a smaller landmass than its own.
+pub proof fn nothing_moves_to_meet_smaller_land(
+  before: Board,
+  after: Board,
+  held: Size,
+  seams: [Seam],
+  moved: Size,
+) {
+  require held < before.size(), moved < before.size(), follows_the_rules(before, after, held, seams)
+  require not before.are_joined(held, moved), not identical(after.pose(moved), before.pose(moved))
+  claim any still in 0..before.size() {
+    after.are_joined(moved, still)
+      and not before.are_joined(moved, still)
       and identical(after.pose(still), before.pose(still))
+      and continents(before, still) >= continents(before, moved)
   }
 }
 

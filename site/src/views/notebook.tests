@@ -23,6 +23,19 @@ test "the notebook follows a join" {
   expect tab.texts(css(".matched .title")) == ["Trilobites"]
 }
 
+// A tie between landmasses is settled by this order.
+test "a landmass is listed where its first continent was, whichever of them stayed still" {
+  set_time_limit(120s)
+  var player = start()
+  player.poses[player.find("Wendis")] = player.poses[player.find("Caldium")]
+  player.load_poses(joined: [player.find("Caldium"), player.find("Wendis")])
+  player.visit(player.find("Umbica"))
+  player.bring(player.find("Umbica"), player.poses[player.find("Soland")])
+  player.tab.pointer_up()
+  expect player.tab.texts(css(".landmasses li"))
+    == ["Wendis and Caldium", "Umbica and Soland", "Yaros", "Itheth", "Fennia", "Kestune"]
+}
+
 test "the trilobite bed is drawn in purple on both fragments that the notebook names" {
   set_time_limit(120s)
   player = start()
