@@ -105,16 +105,76 @@ fn Checksums.add(edit self, planet: Planet) {
   }
 }
 
-fn checksums(level: Level) -> Checksums {
+fn checksums_of(level: Level, numbers: [PlanetNumber]) -> Checksums {
   var sums = Checksums {}
-  for number in pinned_numbers { sums.add(Planet(Recipe { number, level })) }
+  for number in numbers { sums.add(Planet(Recipe { number, level })) }
 
   sums
 }
+
+fn checksums(level: Level) -> Checksums { checksums_of(level, pinned_numbers) }
 
 // Don't copy new sums in here, unless old saves are still given their old planets.
 test checksums {
   :gentle    => Checksums { names: 652079243, coasts: 2865054777, seams: 3910868000, drift: 1409450894, evidence: 2335231534, scenery: 1973263979 }
   :classic   => Checksums { names: 2835734963, coasts: 4118268661, seams: 516802310, drift: 1358314299, evidence: 45498539, scenery: 1699488970 }
   :shattered => Checksums { names: 3645682639, coasts: 2947909460, seams: 2167656967, drift: 913670742, evidence: 3784621607, scenery: 2257759324 }
+}
+
+// A small change to a threshold alters only a few planets in a hundred, so it takes many to see it.
+// The warning above holds for these sums too.
+const first_numbers: List<PlanetNumber> = List.filled_by(150, i => i + 1)
+
+test "the first 150 Gentle planets are as they have always been" {
+  set_time_limit(5m)
+  expect checksums_of(:gentle, first_numbers) == Checksums {
+    names: 981873311,
+    coasts: 13099388,
+    seams: 2003269981,
+    drift: 2373458748,
+    evidence: 765716486,
+    scenery: 2004416586,
+  }
+}
+
+test "the first 150 Classic planets are as they have always been" {
+  set_time_limit(5m)
+  expect checksums_of(:classic, first_numbers) == Checksums {
+    names: 1870041187,
+    coasts: 69138822,
+    seams: 1975971667,
+    drift: 2201885072,
+    evidence: 1141332469,
+    scenery: 2975009258,
+  }
+}
+
+test "the first 150 Shattered planets are as they have always been" {
+  set_time_limit(5m)
+  expect checksums_of(:shattered, first_numbers) == Checksums {
+    names: 3403342036,
+    coasts: 473894051,
+    seams: 1243136197,
+    drift: 2837865313,
+    evidence: 2947094837,
+    scenery: 3006356160,
+  }
+}
+
+fn landmass_of(level: Level, number: PlanetNumber) -> Text {
+  Planet(Recipe { number, level }).landmass_name
+}
+
+// Each of these only just passes or fails the drift's check for a narrow sea.
+test landmass_of {
+  :shattered, 7   => "Kestagaea"
+  :classic, 57    => "Wendagaea"
+  :gentle, 63     => "Kestagaea"
+  :shattered, 101 => "Ravagaea"
+}
+
+test "a planet that could keep its name through a change keeps its starting places too" {
+  starts = Planet(Recipe { number: 101, level: :shattered }).centers_at(1.0)
+  expect starts.map(start => start.longitude().to_degrees().round())
+    == [-99.0, -52.0, 79.0, -111.0, 134.0, 114.0, 36.0, 180.0, -12.0, 1.0, 93.0, 138.0]
 }
