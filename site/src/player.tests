@@ -1,6 +1,6 @@
 // Plays the page as a person would. It finds where to point from its own copy of the planet.
 import json
-import test_tabs { BrowserTab, TestColor, css, open_tab, wait }
+import test_tabs { BrowserTab, TestColor, css, open_blank_tab, open_tab, wait }
 import ./planet/planet { Fragment, Planet, Recipe }
 import ./rules/progress { Placed, Pose, Progress }
 import ./rules/seam { Seam }
@@ -18,6 +18,14 @@ pub fn start() -> Player {
   tab = open_tab("/")
   tab.set_frame_rate(5)
   Player(tab, Recipe { number: 1, level: :classic })
+}
+
+pub fn start_on(recipe: Recipe) -> Player {
+  tab = open_blank_tab()
+  tab.store(:local, "progress", json.encode(Progress { recipe }))
+  tab.visit("/")
+  tab.set_frame_rate(5)
+  Player(tab, recipe)
 }
 
 // Takes over a tab that has just begun this planet.

@@ -25,3 +25,18 @@ test "evidence that survives on both sides of a seam ties every fragment to the 
   expect world.clues.all(clue => clue.found_on.size >= 2)
   expect Kind.all.all(kind => world.clues.any(clue => clue.evidence.kind == kind))
 }
+
+test "a fragment is given to draw every clue that's found on it, with all its marks there" (
+  recipe: Recipe,
+) {
+  world = Planet(recipe)
+  for whole in world.clues {
+    for fragment in whole.found_on {
+      coast = world.fragments[fragment].worn_coast()
+      part = world.clues_on[fragment].first_where(part => part.evidence == whole.evidence)
+        else panic("the clue is left out")
+      expect part.outline == whole.outline and whole.outline.any(place => encloses(coast, place))
+      expect whole.marks.all(mark => part.marks.has(mark) or not encloses(coast, mark.at))
+    }
+  }
+}

@@ -1,0 +1,138 @@
+// Reads the clues back from the canvas.
+import test_tabs { TestColor, css }
+import ../planet/clue { Mark }
+import ../planet/evidence { Evidence }
+import ../planet/planet { Recipe }
+import ../player { Player, start, start_on }
+import ../sphere/outline { encloses }
+import ../sphere/rotation { Rotation }
+import ../sphere/vector { Vector, front }
+
+with test_tabs
+
+// Two points on the lines of each peak or symbol, in its square from -10 to 10.
+table inked_points(evidence: Evidence) -> List<(F64, F64)> {
+  :ember or :slate or :ochre => [(-2.5, -6.0), (2.5, -6.0)]
+  :chalk                     => [(-4.0, -4.0), (0.0, 0.0)]
+  :basalt                    => [(-6.0, -2.0), (2.0, 4.0)]
+  :jade                      => [(0.0, -3.0), (0.0, 4.0)]
+  :ammonite                  => [(-6.0, 0.0), (0.0, 5.5)]
+  :fern                      => [(0.0, 0.0), (-3.5, 4.0)]
+  :trilobite                 => [(0.0, -9.0), (-3.0, 1.0)]
+  :fish                      => [(9.0, 0.0), (-4.0, 0.0)]
+  :tracks                    => [(0.0, -7.0), (4.25, 1.0)]
+  :dragonfly                 => [(0.0, 7.0), (-6.75, -6.25)]
+  :shell                     => [(0.0, 8.0), (-4.0, 3.5)]
+  :bone                      => [(-1.0, -1.0), (1.0, 1.0)]
+}
+
+// A color's red, green and blue, as a point in space.
+fn rgb(hex: Str) -> Vector {
+  [x, y, z] = [1, 3, 5].map(at => F64(hex[at..at + 2].parse_digits(16) else panic("not a color")))
+    else panic("not three parts")
+  Vector { x, y, z }
+}
+
+// The sunlight tints everything a little, so a color also has to be nearer than all of its rivals.
+fn looks_like(color: TestColor, expected: Vector, rivals: [Vector]) -> Bool {
+  seen = Vector { x: F64(color.r), y: F64(color.g), z: F64(color.b) }
+  error = (seen - expected).length()
+  error < 70.0 and rivals.all(rival => error < (seen - rival).length())
+}
+
+// Where a point of a mark's square lies on the ancient landmass. Marks stand upright on the screen.
+fn place_in(lens: Lens, mark: Mark, x: F64, y: F64) -> Vector {
+  flat = Vector { x: x * mark.size / 10.0, y: -y * mark.size / 10.0, z: 1.0 }
+  lens.turn.inverse().apply(Rotation.between(front, lens.turn.apply(mark.at)).apply(flat.unit()))
+}
+
+fn is_under(lens: Lens, clue: Clue, mark: Mark, place: Vector) -> Bool {
+  if clue.evidence.kind != :mountains { return place.angle_to(mark.at) < mark.size * 1.1 }
+  corners = [(0.0, -12.0), (12.0, 7.0), (0.0, 9.0), (-12.0, 7.0)]
+  encloses(corners.map(((x, y)) => place_in(lens, mark, x, y)), place)
+}
+
+// Places just inside both edges of a bed, where none of its marks is in the way.
+fn bare_places(lens: Lens, clue: Clue) -> List<Vector> {
+  (edge, half) = (clue.outline, clue.outline.size / 2)
+  List
+    .filled_by(half - 2, i => (edge[i + 1], edge[edge.size - 2 - i]))  // Not the line at each end.
+    .flat_map(((left, right)) => [left.toward(right, 0.15), right.toward(left, 0.15)])
+    .filter(place => not clue.marks.any(mark => is_under(lens, clue, mark, place)))
+}
+
+// The canvas's colors at those of the places that are inland, and clear of the fragment's name.
+fn colors_on(player: Player, fragment: Size, places: [Vector]) -> List<TestColor> {
+  (lens, land) = (player.lens.carrying(player.poses[fragment]), player.planet.fragments[fragment])
+  (coast, name) = (land.worn_coast(), lens.spot(land.center))
+  places
+    .filter(place => encloses(coast, place) and coast.all(point => point.angle_to(place) > 0.008))
+    .filter(
+      place => (lens.spot(place).x - name.x).abs() > 5.0 * F64(land.name.size)
+        or (lens.spot(place).y - name.y).abs() > 12.0
+    )
+    .map(place => player.color_at(player.poses[fragment].apply(place)))
+}
+
+// A few places may lie under a nearer peak, or another clue. No colors at all is a failure.
+fn mostly_like(colors: [TestColor], expected: Vector, rivals: [Vector]) -> Bool {
+  colors.count(color => looks_like(color, expected, rivals)) * 3 > colors.size * 2
+}
+
+// What the canvas lacks of a clue, on a fragment that's in view.
+fn missing_parts(player: Player, fragment: Size, clue: Clue) -> List<Text> {
+  (lens, kind) = (player.lens.carrying(player.poses[fragment]), clue.evidence)
+  bare_land = (upland_colors + [lowland]).map(rgb)
+  bed = if kind.kind == :mountains {
+    (rgb(kind.color) + bare_land[0]) / 2.0
+  } else {
+    rgb(kind.color)
+  }
+
+  inked =
+    clue.marks.flat_map(mark => inked_points(kind).map(((x, y)) => place_in(lens, mark, x, y)))
+
+  var missing = List<Text>()
+  if not mostly_like(colors_on(player, fragment, bare_places(lens, clue)), bed, bare_land) {
+    missing.push("the bed of {kind.title} on {player.name(fragment)}")
+  }
+
+  if not mostly_like(colors_on(player, fragment, inked), rgb(kind.ink), bare_land + [bed]) {
+    missing.push("the marks of {kind.title} on {player.name(fragment)}")
+  }
+
+  missing
+}
+
+fn named_for(player: Player, kind: Evidence) -> List<Text> {
+  player.tab.texts(css("li:has([aria-label='{kind.title}']) > button"))
+}
+
+fn expect_every_clue(edit player: Player) {
+  player.tab.resize(1280, 800, pixel_ratio: 2.0)  // So that a fine line fills a pixel.
+  for fragment in 0..player.poses.size {
+    player.visit(fragment)
+    named = player.planet.clues.filter(
+      clue => named_for(player, clue.evidence).has(player.name(fragment))
+    )
+    expect not named.is_empty()
+    expect named.flat_map(clue => missing_parts(player, fragment, clue)) == []
+  }
+}
+
+test "every clue shows on each continent that the notebook names for it" {
+  set_time_limit(5m)
+  var player = start()
+  expect named_for(player, :ember) == ["Wendis", "Itheth", "Soland", "Caldium"]
+  expect named_for(player, :chalk) == ["Wendis", "Yaros", "Fennia", "Kestune"]
+  expect named_for(player, :bone) == ["Itheth", "Fennia"]
+  expect_every_clue(edit player)
+}
+
+test "so does each kind of evidence that the first planet lacks" {
+  set_time_limit(5m)
+  var player = start_on(Recipe { number: 1, level: :shattered })
+  others: List<Evidence> = [:ochre, :jade, :ammonite, :fish, :tracks, :dragonfly]
+  expect others.all(kind => named_for(player, kind).size >= 2)
+  expect_every_clue(edit player)
+}
