@@ -15,8 +15,15 @@ const spacing = 0.018
 const widest_mark = 0.07
 
 // `marks` are the places of its peaks or symbols, and `found_on` the fragments that show any of it
-// today.
-pub data Clue { evidence: Evidence, outline: List<Vector>, marks: List<Mark>, found_on: List<Size> }
+// today. A few of those show only a sliver, so the game goes by `marked_on`, where a mark stands.
+pub data Clue {
+  evidence: Evidence,
+  outline: List<Vector>,
+  marks: List<Mark>,
+  found_on: List<Size>,
+  marked_on: List<Size>,
+}
+
 pub data Mark { at: Vector, size: F64 }
 
 // A slice across a clue. `side` reaches from its middle to its left edge.
@@ -46,7 +53,8 @@ pub fn lay(edit rng: Rng, route: Route, cells: [Cell], warp: Warp, fragments: [F
   }
 
   found_on = List.filled_by(fragments.size, i => Size(i)).filter(i => shows(fragments[i], outline))
-  Clue { evidence: route.evidence, outline, marks, found_on }
+  marked_on = found_on.filter(i => shows(fragments[i], marks.map(mark => mark.at)))
+  Clue { evidence: route.evidence, outline, marks, found_on, marked_on }
 }
 
 // The clue with only those marks that touch a fragment's ancient land, or none if it's all

@@ -2,8 +2,8 @@ import ./planet { Planet, Recipe }
 
 fn is_marked(world: Planet, first: Size, second: Size, middle: Vector) -> Bool {
   world.clues.any(
-    clue => clue.found_on.has(first)
-      and clue.found_on.has(second)
+    clue => clue.marked_on.has(first)
+      and clue.marked_on.has(second)
       and encloses(clue.outline, middle)
   )
 }
@@ -22,7 +22,7 @@ test "evidence that survives on both sides of a seam ties every fragment to the 
   }
 
   expect reached.size == world.fragments.size
-  expect world.clues.all(clue => clue.found_on.size >= 2)
+  expect world.clues.all(clue => clue.marked_on.size >= 2)
   expect Kind.all.all(kind => world.clues.any(clue => clue.evidence.kind == kind))
 }
 
@@ -39,4 +39,22 @@ test "a fragment is given to draw every clue that's found on it, with all its ma
       expect whole.marks.all(mark => part.marks.has(mark) or not encloses(coast, mark.at))
     }
   }
+}
+
+test "a clue counts on just the fragments where one of its marks stands today" (recipe: Recipe) {
+  world = Planet(recipe)
+  for whole in world.clues {
+    for i, fragment in world.fragments {
+      coast = fragment.worn_coast()
+      expect whole.marked_on.has(i) == whole.marks.any(mark => encloses(coast, mark.at))
+    }
+  }
+}
+
+test "a sliver doesn't count, but is still given to its fragment to draw" {
+  world = Planet(Recipe { number: 32, level: :classic })
+  zephara = world.fragments.find_where(fragment => fragment.name == "Zephara") else panic("no land")
+  shells = world.clues_on[zephara].first_where(part => part.evidence == :shell)
+    else panic("the sliver is left out")
+  expect shells.found_on.has(zephara) and not shells.marked_on.has(zephara)
 }

@@ -33,8 +33,8 @@ fn across(game: Game, mover: Size, seam: Seam) -> Hint? {
   }
 
   clue = try game.planet.clues.first_where(clue => {
-    clue.found_on.has(fragment)
-      and clue.found_on.has(neighbor)
+    clue.marked_on.has(fragment)
+      and clue.marked_on.has(neighbor)
       and encloses(clue.outline, seam.middle)
   })
 

@@ -1,5 +1,6 @@
 import test_tabs { css, wait }
-import ../player { start }
+import ../planet/planet { Recipe }
+import ../player { start, start_on }
 import ../sphere/outline
 
 with test_tabs
@@ -56,4 +57,20 @@ test "a landmass on the far side is brought round by its name" {
   player.visit(fragment)
   expect player.tab.texts(css("[aria-pressed=true] span")) == [player.name(fragment)]
   expect player.sees_island(fragment)
+}
+
+test "a sliver of a clue isn't listed, and the tick doesn't wait for it" {
+  set_time_limit(120s)
+  var player = start_on(Recipe { number: 32, level: :classic })
+  (tab, quilleth, orrune) = (player.tab, player.find("Quilleth"), player.find("Orrune"))
+  expect tab.texts(css("li:has([aria-label='Lamp shells']) > button")).sorted()
+    == ["Orrune", "Quilleth"]
+  expect not tab.texts(css(".matched .title")).has("Lamp shells")
+
+  player.poses[quilleth] = player.poses[orrune]
+  player.load_poses()
+  player.visit(quilleth)
+  tab.press("q")
+  expect player.coaching() == "Quilleth is now locked to Orrune."
+  expect tab.texts(css(".matched .title")).has("Lamp shells")
 }
