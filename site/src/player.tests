@@ -1,6 +1,7 @@
 // Plays the page as a person would. It finds where to point from its own copy of the planet.
 import json
 import test_tabs { BrowserTab, TestColor, css, open_blank_tab, open_tab, wait }
+import ./planet/coast { mended }
 import ./planet/planet { Fragment, Planet, Recipe }
 import ./rules/progress { Placed, Pose, Progress }
 import ./rules/seam { Seam }
@@ -93,6 +94,14 @@ pub fn Player.visit(edit self, fragment: Size) {
   @tab.click(css(".landmasses button", text: @name(fragment)))
   wait(2s)
   @face(fragment)
+}
+
+// The same for some fragments that are joined.
+pub fn Player.visit_group(edit self, members: [Size]) {
+  @tab.click(css(".landmasses button", showing: @name(members[0])))
+  wait(2s)
+  land = members.flat_map(member => mended(@planet.fragments[member].coast, members))
+  @look_at(@poses[members[0]].apply(Dial.around(land).center))
 }
 
 pub fn Player.depth(self, fragment: Size) -> F64 { @lens.spot(@center(fragment)).depth }

@@ -1,4 +1,4 @@
-// Draws belts and fossil beds. Each is drawn whole, by a pen that's clipped to one fragment.
+// Draws belts and fossil beds. Each is drawn whole, by a pen that's clipped to the land that it's on.
 import browser
 import ../planet/clue { Clue, Mark }
 import ../planet/evidence { Evidence }

@@ -18,6 +18,11 @@ pub data Piece {
   lens: Lens,
   shore: Path2D,
   rough_shore: Path2D,
+  seams: Path2D,
+}
+
+fn Piece.has_part_of(self, whole: Clue) -> Bool {
+  @clues.any(part => part.evidence == whole.evidence)
 }
 
 pub table Rim | color: Str | width: F64 {
@@ -27,9 +32,14 @@ pub table Rim | color: Str | width: F64 {
 }
 
 // Each layer is finished for the whole group before the next, so that no coast shows along a seam.
-pub fn group(pen: Pen, pieces: [Piece], rim: Rim) {
+pub fn group(pen: Pen, pieces: [Piece], rim: Rim, whole_clues: [Clue]) {
   for piece in pieces { stroke(pen, piece.shore, rim.color, rim.width) }
-  for piece in pieces { ground(pen, piece) }
+  if pieces.size > 1 and pieces.all(piece => piece.lens == pieces[0].lens) {
+    ground(pen, pieces, whole_clues.filter(clue => pieces.any(piece => piece.has_part_of(clue))))
+  } else {
+    for i, piece in pieces { ground(pen, pieces[i..i + 1], piece.clues) }
+  }
+
   for piece in pieces { label(pen, piece.lens, piece.fragment) }
 }
 
@@ -38,14 +48,21 @@ pub fn shallows(pen: Pen, piece: Piece) {
   stroke(pen, piece.rough_shore, "rgb(150 225 220 / 0.26)", piece.lens.radius * 0.03)
 }
 
-fn ground(pen: Pen, piece: Piece) {
-  fill(pen, piece.shore, regained_land)
-  stroke(pen, piece.shore, regained_land, 0.8)  // This covers the hairline between two pieces.
-  scenery(pen, piece.lens, piece.fragment)
+// Pieces that have one pose get their clues in one go, or a hairline would cross those at a seam.
+fn ground(pen: Pen, pieces: [Piece], evidence: [Clue]) {
+  (lens, land) = (pieces[0].lens, Path2D())
+  for piece in pieces {
+    fill(pen, piece.shore, regained_land)
+    stroke(pen, piece.shore, regained_land, 0.8)  // This covers the hairline between two pieces.
+    scenery(pen, lens, piece.fragment)
+    stroke(pen, piece.seams, "{Rim.plain.color}80", 1.0)
+    land.add_path(piece.shore)
+  }
+
   pen.save()
-  pen.clip(piece.shore, :nonzero)
-  for clue in piece.clues { clues.bed(pen, piece.lens, clue) }
-  for clue in piece.clues { clues.marks(pen, piece.lens, clue) }
+  pen.clip(land, :nonzero)
+  for clue in evidence { clues.bed(pen, lens, clue) }
+  for clue in evidence { clues.marks(pen, lens, clue) }
   pen.restore()
 }
 

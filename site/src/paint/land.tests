@@ -1,12 +1,12 @@
 // Reads the clues back from the canvas.
-import test_tabs { TestColor, css }
+import test_tabs { TestColor, css, wait }
 import ../planet/clue { Mark }
 import ../planet/evidence { Evidence }
 import ../planet/planet { Recipe }
 import ../player { Player, start, start_on }
 import ../sphere/outline { encloses }
 import ../sphere/rotation { Rotation }
-import ../sphere/vector { Vector, front }
+import ../sphere/vector { Vector, front, up }
 
 with test_tabs
 
@@ -135,4 +135,68 @@ test "so does each kind of evidence that the first planet lacks" {
   others: List<Evidence> = [:ochre, :jade, :ammonite, :fish, :tracks, :dragonfly]
   expect others.all(kind => named_for(player, kind).size >= 2)
   expect_every_clue(edit player)
+}
+
+fn brightness(color: TestColor) -> Int { color.r + color.g + color.b }
+
+// The brightness of each of a few pixels, on a short walk across a fragment's edge at this corner.
+fn across_edge(player: Player, fragment: Size, edge: [Vector], corner: Size) -> List<Int> {
+  along = edge[corner + 1] - edge[corner - 1]
+  List.filled_by(9, i => {
+    place = Rotation.about(along, F64(i - 4) * 0.001).apply(edge[corner])
+    brightness(player.color_at(player.poses[fragment].apply(place)))
+  })
+}
+
+fn darkest(walk: [Int]) -> Int { walk.min() else panic("no pixels") }
+
+// Whether something darker or lighter than both ends of a walk lies between them.
+fn has_line(walk: [Int]) -> Bool {
+  (first, last) = (walk[0], walk[walk.size - 1])
+  walk.any(seen => seen < min(first, last) - 25 or seen > max(first, last) + 25)
+}
+
+fn edge_facing(player: Player, fragment: Size, neighbor: Size) -> List<Vector> {
+  player.planet.fragments[fragment].coast
+    .filter(point => point.neighbor == neighbor)
+    .map(point => point.ancient)
+}
+
+// Looks at the seam between two fragments that are joined and in view, where one clue crosses it.
+pub fn expect_seam_line(player: Player, names: [Str], crossing: Evidence) {
+  (first, second) = (player.find(names[0]), player.find(names[1]))
+  clue = player.planet.clues.first_where(clue => clue.evidence == crossing) else panic("no clue")
+  (edge, coast) = (edge_facing(player, first, second), player.planet.fragments[first].worn_coast())
+  coast_line = darkest(across_edge(player, first, coast, coast.size / 2))
+  lens = player.lens.carrying(player.poses[first])
+  var bare = 0, crossed = 0
+  for corner in 3..edge.size - 3 {
+    (place, walk) = (edge[corner], across_edge(player, first, edge, corner))
+    if clue.outline.any(rim => rim.angle_to(place) < 0.015) { continue }
+    if clue.marks.any(mark => is_under(lens, clue, mark, place)) { continue }
+    if encloses(clue.outline, place) {
+      expect not has_line(walk)
+      crossed += 1
+    } else {
+      expect has_line(walk) and darkest(walk) > coast_line + 60
+      bare += 1
+    }
+  }
+
+  expect bare > 10 and crossed > 0
+}
+
+test "a line that's fainter than a coast shows along a locked seam, and not across its clue" {
+  set_time_limit(5m)
+  var player = start()
+  (name, clue) = each(("Caldium", Evidence.basalt), ("Wendis", Evidence.shell))
+  pair = [player.find("Fennia"), player.find(name)]
+  player.poses = List.filled(8, Rotation.about(up, 3.0))
+  for member in pair { player.poses[member] = Rotation.identity() }
+  player.load_poses(joined: pair)
+  player.tab.resize(1280, 800, pixel_ratio: 2.0)
+  player.visit_group(pair)
+  player.tab.press("escape")
+  wait(400ms)
+  expect_seam_line(player, ["Fennia", name], clue)
 }

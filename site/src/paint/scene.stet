@@ -59,7 +59,7 @@ fn globe(pen: Pen, lens: Lens, planet: Planet, scene: Scene) {
     breakup.rifts(pen, lens, planet, time)
   }
 
-  for i, group in groups { land.group(pen, group, scene.rim_of(scene.layers[i])) }
+  for i, group in groups { land.group(pen, group, scene.rim_of(scene.layers[i]), planet.clues) }
 
   if scene.hint is some(Hint { fragment, neighbor, .. }) {
     overlays.destination(
@@ -108,6 +108,15 @@ fn pieces(whole: Lens, planet: Planet, scene: Scene, group: [Size]) -> List<Piec
       lens,
       shore: paths.shape(lens, scene.shores[i]),
       rough_shore: paths.shape(lens, outline.thinned(scene.shores[i], 4)),
+      seams: paths.long_lines(lens, scene.locked_seams(planet, i, group)),
     })
   })
+}
+
+// The lines follow the shore as it's drawn, so they close with a join. The film breaks every seam.
+fn Scene.locked_seams(self, planet: Planet, fragment: Size, group: [Size]) -> List<List<Vector>> {
+  if @film_time is some(time) and time > 0.0 { return [] }
+  planet.seam_lines_on[fragment]
+    .filter(line => group.has(line.neighbor))
+    .map(line => line.corners.map(corner => @shores[fragment][corner]))
 }

@@ -9,6 +9,7 @@ import ./drift { Drift }
 import ./mosaic { Cell }
 import ./names
 import ./routes
+import ./seam_line { SeamLine }
 import ./terrain { Terrain }
 import ./warp { Warp }
 import ../sphere/rotation { Rotation }
@@ -40,6 +41,7 @@ pub data Planet {
   drifts: List<Drift>,
   clues: List<Clue>,
   clues_on: List<List<Clue>>,  // For each fragment, just the parts that it has to draw.
+  seam_lines_on: List<List<SeamLine>>,
 }
 
 // A few attempts would make an unfair puzzle, and are thrown away.
@@ -68,12 +70,15 @@ fn attempt(edit rng: Rng, recipe: Recipe) -> Planet? {
 
   clues_on = fragments.map(fragment => clues.filter_map(whole => whole.part_on(fragment)))
   drifts = try drift.plan(edit rng, fragments)
+  seam_lines_on =
+    List.filled_by(fragments.size, i => seam_line.on_coast(i, fragments[i].coast, clues_on[i]))
   Planet {
     recipe,
     landmass_name: names.for_landmass(edit rng),
     fragments,
     seams,
     drifts,
+    seam_lines_on,
     clues_on,
     clues,
   }
