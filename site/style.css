@@ -58,12 +58,14 @@
 
 .zoom {
   position: absolute;
-  top: 0;
-  right: 0.25rem;
-  width: 10rem;
-  height: 3.75rem;
+  top: 1.25rem;
+  right: 0.75rem;
+  display: flex;
+  gap: 0.25rem;
   pointer-events: none;
 }
+
+.zoom > div { position: static }
 
 .zoom button { background: #1c2f4d; pointer-events: auto }
 

@@ -1,4 +1,4 @@
-import test_tabs { BoundingBox, css, wait }
+import test_tabs { BoundingBox, BrowserTab, css, wait }
 import ./player { globe, start }
 import ./sphere/outline { encloses }
 import ./sphere/rotation { Rotation }
@@ -94,4 +94,52 @@ test "a continent is drawn with its own outline on each pole, and across the hor
       }
     }
   }
+}
+
+// Whether any of the planet is drawn under the edge of a control that faces it. The sky is clear.
+fn covers_planet(tab: BrowserTab, control: BoundingBox) -> Bool {
+  is_bar = control.width > 100.0
+  (y, count) = if is_bar { (control.y, 41) } else { (control.y + control.height, 3) }
+  List
+    .filled_by(count, i => control.x + control.width * F64(i) / F64(count - 1))
+    .any(x => tab.color_at(globe(), x, y).a == 255)
+}
+
+fn expect_clear_planet(tab: BrowserTab) {
+  for (width, height) in [(800, 380), (700, 320), (650, 260), (620, 320), (320, 480), (1500, 500)] {
+    tab.resize(width, height)
+    wait(400ms)
+    box = tab.bounding_box(globe())
+    expect tab.color_at(globe(), box.width / 2.0, box.height * 0.4).a == 255
+    for control in tab.bounding_boxes(css(".controls, .zoom button")) {
+      expect not covers_planet(tab, control)
+      expect not control.overlaps(tab.bounding_box(css("h1")))
+    }
+  }
+}
+
+test "the unzoomed planet is clear of the buttons and the bar, in the game and in the film" {
+  set_time_limit(5m)
+  player = start()
+  expect_clear_planet(player.tab)
+  player.return_to_finished_game()
+  wait(2s)
+  expect player.tab.is_visible("Pause")
+  expect_clear_planet(player.tab)
+
+  for _ in 0..2 { player.tab.click("Zoom in") }
+  wait(400ms)
+  expect covers_planet(player.tab, player.tab.bounding_box(css(".controls")))
+}
+
+test "the globe stays where it is when the bar's words get shorter" {
+  set_time_limit(120s)
+  tab = start().tab
+  tab.resize(700, 320)
+  wait(400ms)
+  tall = tab.bounding_box(css(".controls"))
+  tab.press("n")
+  wait(400ms)
+  expect tab.bounding_box(css(".controls")).height < tall.height - 10.0
+  expect not covers_planet(tab, tall) and tab.color_at(globe(), 180.0, tall.y - 8.0).a == 255
 }

@@ -8,6 +8,7 @@ import ./rules/seam { Seam }
 import ./sphere/camera { Camera, best_view }
 import ./sphere/dial { Dial }
 import ./sphere/lens { Lens }
+import ./sphere/room { Room }
 import ./sphere/rotation { Rotation }
 import ./sphere/vector { Vector, front }
 
@@ -29,13 +30,17 @@ pub fn start_on(recipe: Recipe) -> Player {
   Player(tab, recipe)
 }
 
+// The tests' usual window is so large that the controls make no difference.
+pub fn room_in(tab: BrowserTab) -> Room {
+  box = tab.bounding_box(globe())
+  Room { width: box.width, height: box.height }
+}
+
 // Takes over a tab that has just begun this planet.
 pub fn Player.new(tab: BrowserTab, recipe: Recipe) -> Player {
   wait(400ms)
   world = Planet(recipe)
-  box = tab.bounding_box(globe())
-  lens =
-    Camera { width: box.width, height: box.height, turn: best_view(world.centers_at(1.0)) }.lens()
+  lens = Camera { room: room_in(tab), turn: best_view(world.centers_at(1.0)) }.lens()
   Player { tab, lens, poses: world.poses_at(1.0), planet: world }
 }
 

@@ -17,10 +17,10 @@ data Sheet { canvas: HTMLCanvasElement, framing: Camera }
 var sheet: Sheet? = none
 
 pub fn lay_over(pen: Pen, view: Camera) {
-  framing = Camera { width: view.width, height: view.height, zoom: view.zoom }
+  framing = Camera { room: view.room, zoom: view.zoom }
   canvas = @sheet?.canvas else document.create_element("canvas")
   if @sheet?.framing != framing or canvas.width != pen.canvas.width {
-    repaint(paths.fitted_pen(canvas, view.width, view.height) else return, framing)
+    repaint(paths.fitted_pen(canvas, view.room.width, view.room.height) else return, framing)
     @sheet = Sheet { canvas, framing }
   }
 
@@ -43,7 +43,7 @@ fn scatter_stars() -> List<Star> {
 
 fn sky(pen: Pen, framing: Camera) {
   for star in stars {
-    (x, y, size) = (star.x * framing.width, star.y * framing.height, 1.0 + star.brightness)
+    (x, y, size) = (star.x * framing.room.width, star.y * framing.room.height, 1.0 + star.brightness)
     pen.fill_style = "rgb(214 228 255 / {0.22 + 0.7 * star.brightness})"
     if framing.lens().reach(x, y) > 1.02 { pen.fill_rect(x, y, size, size) }
   }

@@ -1,6 +1,7 @@
 // How the player is looking at the globe.
 import math
 import ./lens { Lens }
+import ./room { Room }
 import ./rotation { Rotation }
 import ./vector { Vector, front, right, up }
 
@@ -13,22 +14,21 @@ pub const glide_rate = 4.5
 pub type Course = still | coasting(across: F64, down: F64) | gliding(to: Rotation)
 
 pub data Camera {
-  width: F64 = 1.0,
-  height: F64 = 1.0,
+  room: Room = Room {},
   zoom: F64 = 1.0,
   turn: Rotation = Rotation.identity(),
   course: Course = :still,
 }
 
 pub fn Camera.lens(self) -> Lens {
-  radius = max(min(@width * 0.47, @height * 0.42), 1.0) * @zoom
-  Lens { x: @width / 2.0, y: @height * 0.47, radius, turn: @turn }
+  (y, radius) = @room.fit(1.0)
+  Lens { x: @room.width / 2.0, y, radius: radius * @zoom, turn: @turn }
 }
 
 // A small globe in the corner, which shows the half that the large one hides.
 pub fn Camera.far_side(self) -> Lens {
-  radius = max(min(@width, @height) * 0.072, 1.0)
-  Lens { x: radius + 16.0, y: @height - radius - 108.0, radius, turn: @turn }.from_behind()
+  radius = max(min(@room.width, @room.height) * 0.072, 1.0)
+  Lens { x: radius + 16.0, y: @room.height - radius - 108.0, radius, turn: @turn }.from_behind()
 }
 
 pub fn Camera.zoom_by(edit self, scale: F64) {

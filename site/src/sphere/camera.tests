@@ -8,8 +8,7 @@ data Framing { width: Pixels, height: Pixels, zoom: ZoomPercent, turn: Turn }
 
 fn Framing.camera(self) -> Camera {
   Camera {
-    width: F64(@width),
-    height: F64(@height),
+    room: Room { width: F64(@width), height: F64(@height) },
     zoom: F64(@zoom) / 100.0,
     turn: @turn.rotation(),
   }
@@ -24,7 +23,9 @@ fn final_spot(take moving: Camera, place: Vector) -> Spot {
 
 fn is_on_canvas(shown: Camera, place: Vector) -> Bool {
   spot = final_spot(shown, place)
-  spot.depth > 0.5 and 0.1 < spot.x / shown.width < 0.9 and 0.1 < spot.y / shown.height < 0.9
+  spot.depth > 0.5
+    and 0.1 < spot.x / shown.room.width < 0.9
+    and 0.1 < spot.y / shown.room.height < 0.9
 }
 
 test "a place that's kept in sight is well inside the canvas" (framing: Framing, at: Place) {
@@ -36,7 +37,9 @@ test "a place that's kept in sight is well inside the canvas" (framing: Framing,
 test "the globe stays still for a place near the middle of the canvas" (framing: Framing) {
   var shown = framing.camera()
   lens = shown.lens()
-  shown.keep_in_sight(lens.place_at(lens.x + min(shown.width, shown.height) / 4.0, lens.y))
+  shown.keep_in_sight(
+    lens.place_at(lens.x + min(shown.room.width, shown.room.height) / 4.0, lens.y)
+  )
   expect shown.course == :still
 }
 
@@ -53,7 +56,7 @@ test "a look along a way shows its start, and leans toward its end" (
 }
 
 test "a look along the way to the opposite place leans too" {
-  var shown = Camera { width: 200.0, height: 200.0 }
+  var shown = Camera { room: Room { width: 200.0, height: 200.0 } }
   shown.look_along(front, front * -1.0)
   expect is_on_canvas(shown, front) and final_spot(shown, front * -1.0).depth > -0.9
 }

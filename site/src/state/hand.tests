@@ -1,5 +1,5 @@
 import test_tabs { wait }
-import ../player { Player, globe, start }
+import ../player { Player, globe, room_in, start }
 import ../rules/seam { Seam }
 import ../sphere/camera { Camera }
 import ../sphere/vector { up }
@@ -109,8 +109,7 @@ test "a neighbor locks only once it's turned the right way and let go" {
 test "the small globe shows the far side, and a tap on it turns the large one round" {
   set_time_limit(120s)
   var player = start()
-  box = player.tab.bounding_box(globe())
-  small = Camera { width: box.width, height: box.height, turn: player.lens.turn }.far_side()
+  small = Camera { room: room_in(player.tab), turn: player.lens.turn }.far_side()
   player.lens.turn = player.lens.turn.then(Rotation.about(up, 3.1416))
   hidden = player.nearest_fragment()
   expect Player { ..player, lens: small }.sees_land(player.center(hidden))

@@ -1,5 +1,6 @@
 // Holds the camera.
 import ../sphere/camera { Camera, Course, best_view }
+import ../sphere/room { Room }
 import ../sphere/rotation { Rotation }
 import ../sphere/vector { Vector }
 import ./puzzle
@@ -8,13 +9,12 @@ pub var camera = Camera { turn: best_view(puzzle.game.centers()) }
 
 pub fn reset() {
   @camera = Camera {
-    width: @camera.width,
-    height: @camera.height,
+    room: @camera.room,
     turn: best_view(puzzle.game.centers()),
   }
 }
 
-pub fn resize(width: F64, height: F64) { @camera = Camera { ..@camera, width, height } }
+pub fn resize(room: Room) { @camera.room = room.after(@camera.room) }
 pub fn zoom_by(scale: F64) { @camera.zoom_by(scale) }
 pub fn roll(across: F64, down: F64) { @camera.roll(across, down) }
 pub fn look_at(place: Vector) { @camera.look_at(place) }

@@ -2,6 +2,7 @@
 import browser
 import ../paint/paths { fitted_pen }
 import ../paint/scene { Scene, paint }
+import ../sphere/room { Room }
 import ../state/easing
 import ../state/finale
 import ../state/hand
@@ -29,7 +30,7 @@ fn animate(canvas: HTMLCanvasElement) {
   var drawn: Scene? = none
   var last_frame = await Window.next_frame()
   loop {
-    viewpoint.resize(F64(canvas.client_width), F64(canvas.client_height))
+    viewpoint.resize(measure(canvas))
     next = current_scene()
     if drawn != next { draw(canvas, next) }
     drawn = next
@@ -38,6 +39,19 @@ fn animate(canvas: HTMLCanvasElement) {
     now = await Window.next_frame()
     advance(min(now - last_frame, 250.0) / 1000.0)
     last_frame = now
+  }
+}
+
+// The controls' sizes depend on their words and on the player's fonts, so they're measured.
+fn measure(canvas: HTMLCanvasElement) -> Room {
+  (width, height) = (F64(canvas.client_width), F64(canvas.client_height))
+  (bar, buttons) = (document.element("footer.controls"), document.element("div.zoom"))
+  Room {
+    width,
+    height,
+    bar_height: height - F64(bar.offset_top),
+    buttons_width: width - F64(buttons.offset_left),
+    buttons_height: F64(buttons.offset_top + buttons.offset_height),
   }
 }
 
@@ -64,6 +78,6 @@ fn current_scene() -> Scene {
 }
 
 fn draw(canvas: HTMLCanvasElement, shown: Scene) {
-  pen = fitted_pen(canvas, shown.camera.width, shown.camera.height) else return
+  pen = fitted_pen(canvas, shown.camera.room.width, shown.camera.room.height) else return
   paint(pen, puzzle.game.planet, shown)
 }
