@@ -68,6 +68,7 @@
 .zoom > div { position: static }
 
 .zoom button { background: #1c2f4d; pointer-events: auto }
+.zoom .switch { width: 2rem; height: 2rem; min-height: 0; padding: 0 }
 
 .controls {
   position: absolute;
@@ -217,7 +218,7 @@ dialog.paper summary { font-weight: 600 }
   :root { --stage-height: min(74svh, 100vw + 11rem) }
   .game { display: block; height: auto; min-height: 100dvh; background: var(--paper) }
   .stage { position: sticky; top: 0; z-index: 1; height: var(--stage-height) }
-  .stage h1 { top: 1.6rem; left: 1rem; width: auto; font-size: 1.25rem }
+  .stage h1 { top: 1.6rem; left: 1rem; right: 10rem; width: auto; font-size: 1.25rem }
   .notebook > footer { border: 0; padding-bottom: 0 }
   :is(.pages, .notebook > footer) button { scroll-margin-top: calc(var(--stage-height) + 1.5rem) }
   .pages { order: 1 }

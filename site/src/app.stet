@@ -7,11 +7,15 @@ import ./views/stage { Stage }
 
 var keys = shortcuts.Listener()
 
+fn press(event: KeyEvent) {
+  chosen = @keys.press(event, commands.heard) else return
+
+  // Holding M down would make the page flash.
+  if not (event.repeat and chosen == :switch_view) { commands.run(chosen) }
+}
+
 view Page() {
-  <main
-    class="game"
-    on.keydown={if @keys.press(event, commands.heard) is some(chosen) { commands.run(chosen) }}
-  >
+  <main class="game" on.keydown={press(event)}>
     <Stage/>
     <Notebook/>
     <tooltips.Tooltips/>

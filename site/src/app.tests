@@ -1,5 +1,5 @@
 import test_tabs { BoundingBox, BrowserTab, css, wait }
-import ./player { globe, start }
+import ./player { globe, start, start_on_map }
 import ./sphere/outline { encloses }
 import ./sphere/rotation { Rotation }
 import ./sphere/vector { front, right, up }
@@ -120,14 +120,14 @@ fn expect_clear_planet(tab: BrowserTab) {
 
 test "the unzoomed planet is clear of the buttons and the bar, in the game and in the film" {
   set_time_limit(5m)
-  player = start()
+  player = if each(false, true) { start_on_map() } else { start() }
   expect_clear_planet(player.tab)
   player.return_to_finished_game()
   wait(2s)
   expect player.tab.is_visible("Pause")
   expect_clear_planet(player.tab)
 
-  for _ in 0..2 { player.tab.click("Zoom in") }
+  for _ in 0..3 { player.tab.click("Zoom in") }
   wait(400ms)
   expect covers_planet(player.tab, player.tab.bounding_box(css(".controls")))
 }

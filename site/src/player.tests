@@ -7,7 +7,8 @@ import ./rules/progress { Placed, Pose, Progress }
 import ./rules/seam { Seam }
 import ./sphere/camera { Camera, best_view }
 import ./sphere/dial { Dial }
-import ./sphere/lens { Lens }
+import ./sphere/lens { Lens, Spot }
+import ./sphere/oval { Point }
 import ./sphere/room { Room }
 import ./sphere/rotation { Rotation }
 import ./sphere/vector { Vector, front }
@@ -28,6 +29,12 @@ pub fn start_on(recipe: Recipe) -> Player {
   tab.visit("/")
   tab.set_frame_rate(5)
   Player(tab, recipe)
+}
+
+pub fn start_on_map() -> Player {
+  var player = start()
+  player.switch_view()
+  player
 }
 
 // The tests' usual window is so large that the controls make no difference.
@@ -56,6 +63,19 @@ pub fn Player.return_to_finished_game(self) {
 // Loads a save in which every fragment lies where the player believes it does. Those that are
 // `joined` make one landmass, and the rest are loose.
 pub fn Player.load_poses(edit self, joined: [Size] = []) {
+  @store_poses(joined)
+  @tab.reload()
+  wait(400ms)
+  @lens.turn = best_view(List.filled_by(@poses.size, i => @center(i)))
+}
+
+// The same as if another tab had saved it, which leaves the view as it is.
+pub fn Player.hear_poses(self) {
+  @store_poses([])
+  wait(400ms)
+}
+
+fn Player.store_poses(self, joined: [Size]) {
   fragments = List.filled_by(@poses.size, fragment => {
     pose = @poses[fragment]
     group = if joined.has(fragment) { joined[0] } else { fragment }
@@ -63,9 +83,21 @@ pub fn Player.load_poses(edit self, joined: [Size] = []) {
   })
 
   @tab.store(:local, "progress", json.encode(Progress { recipe: @planet.recipe, fragments }))
-  @tab.reload()
+}
+
+// Presses M, with the view unzoomed.
+pub fn Player.switch_view(edit self) {
+  @tab.press("m")
   wait(400ms)
-  @lens.turn = best_view(List.filled_by(@poses.size, i => @center(i)))
+  @lens = Camera { room: room_in(@tab), projection: @lens.projection.other(), turn: @lens.turn }.lens()
+}
+
+// The pixel at a spot on the map, where each of these runs from -1 to 1 over the oval.
+pub fn Player.pixel(self, across: F64, up: F64) -> Spot { @lens.spot_of(Point { across, up }) }
+
+pub fn Player.place_at(self, across: F64, up: F64) -> Vector {
+  spot = @pixel(across, up)
+  @lens.place_at(spot.x, spot.y)
 }
 
 pub fn Player.saved(self) -> Progress {
@@ -217,4 +249,25 @@ pub fn Player.sees_all_of(self, fragment: Size) -> Bool {
   List
     .filled_by(12, i => center.toward(coast[i * coast.size / 12].worn, 0.7))
     .all(inland => @sees_land(@poses[fragment].apply(inland)))
+}
+
+// Whether there are letters at a pixel: dark strokes, with a pale halo between them.
+pub fn Player.sees_word(self, at: Spot) -> Bool {
+  var strokes = 0, was_pale = false
+  for step in -30..=30 {
+    color = @tab.color_at(globe(), at.x + F64(step) / 2.0, at.y + 1.0)
+    if color.r > 190 and color.b > 160 { was_pale = true }
+    if was_pale and max(color.r, color.b) < 125 and (color.r - color.g).abs() < 12 {
+      strokes += 1
+      was_pale = false
+    }
+  }
+
+  strokes >= 3
+}
+
+// The name is at its fragment's center, or a little farther in if that's near the map's edge.
+pub fn Player.sees_name(self, fragment: Size) -> Bool {
+  width = 5.6 * F64(@name(fragment).size) + 4.0
+  @sees_word(@lens.spot_for_word(@center(fragment), width, 12.0))
 }

@@ -3,7 +3,7 @@
 import browser
 import random
 import ../sphere/camera { Camera }
-import ../sphere/lens { Lens }
+import ../sphere/lens { Projection }
 import ./paths { Pen, disc, stroke }
 
 // A star's position is a share of the sky's width and height.
@@ -17,7 +17,7 @@ data Sheet { canvas: HTMLCanvasElement, framing: Camera }
 var sheet: Sheet? = none
 
 pub fn lay_over(pen: Pen, view: Camera) {
-  framing = Camera { room: view.room, zoom: view.zoom }
+  framing = Camera { room: view.room, projection: view.projection, zoom: view.zoom }
   canvas = @sheet?.canvas else document.create_element("canvas")
   if @sheet?.framing != framing or canvas.width != pen.canvas.width {
     repaint(paths.fitted_pen(canvas, view.room.width, view.room.height) else return, framing)
@@ -32,8 +32,16 @@ pub fn lay_over(pen: Pen, view: Camera) {
 
 fn repaint(pen: Pen, framing: Camera) {
   sky(pen, framing)
-  air(pen, framing.lens())
-  light(pen, framing.lens())
+
+  // The air and the light are painted round, and stretched to suit the map.
+  lens = framing.lens()
+  pen.save()
+  pen.translate(lens.x, lens.y)
+  pen.scale(lens.projection.aspect, 1)
+  air(pen, lens.half_height())
+  light(pen, lens.half_height(), darkest_shade(lens.projection))
+  pen.restore()
+  stroke(pen, paths.face(lens), "rgb(160 220 255 / 0.4)", 2.0)
 }
 
 fn scatter_stars() -> List<Star> {
@@ -43,39 +51,43 @@ fn scatter_stars() -> List<Star> {
 
 fn sky(pen: Pen, framing: Camera) {
   for star in stars {
-    (x, y, size) = (star.x * framing.room.width, star.y * framing.room.height, 1.0 + star.brightness)
+    (x, y, size) =
+      (star.x * framing.room.width, star.y * framing.room.height, 1.0 + star.brightness)
     pen.fill_style = "rgb(214 228 255 / {0.22 + 0.7 * star.brightness})"
     if framing.lens().reach(x, y) > 1.02 { pen.fill_rect(x, y, size, size) }
   }
 }
 
-fn air(pen: Pen, lens: Lens) {
-  (x, y, radius) = (lens.x, lens.y, lens.radius)
-  glow = pen.create_radial_gradient(x, y, radius, x, y, radius * 1.11)
+fn air(pen: Pen, radius: F64) {
+  glow = pen.create_radial_gradient(0, 0, radius, 0, 0, radius * 1.11)
   glow.add_color_stop(0, "rgb(120 200 245 / 0)")
   glow.add_color_stop(0.01, "rgb(120 200 245 / 0.5)")
   glow.add_color_stop(0.25, "rgb(80 160 225 / 0.17)")
   glow.add_color_stop(1, "rgb(60 120 200 / 0)")
   pen.fill_style = glow
-  pen.fill(disc(x, y, radius * 1.11), :nonzero)
+  pen.fill(disc(0.0, 0.0, radius * 1.11), :nonzero)
+}
+
+// Land at the map's edge is in play, so it's shaded much less than at the globe's.
+table darkest_shade(projection: Projection) -> F64 {
+  :globe => 0.66
+  :map   => 0.16
 }
 
 // The sun is over the viewer's left shoulder, so no land is ever in the dark.
-fn light(pen: Pen, lens: Lens) {
-  (x, y, radius) = (lens.x, lens.y, lens.radius)
+fn light(pen: Pen, radius: F64, darkest: F64) {
   shade = pen.create_radial_gradient(
-    x - radius * 0.3,
-    y - radius * 0.35,
+    -radius * 0.3,
+    -radius * 0.35,
     0,
-    x - radius * 0.08,
-    y - radius * 0.1,
+    -radius * 0.08,
+    -radius * 0.1,
     radius * 1.14,
   )
   shade.add_color_stop(0, "rgb(215 250 255 / 0.12)")
   shade.add_color_stop(0.5, "rgb(90 160 200 / 0)")
-  shade.add_color_stop(0.8, "rgb(4 18 48 / 0.2)")
-  shade.add_color_stop(1, "rgb(2 8 30 / 0.66)")
+  shade.add_color_stop(0.8, "rgb(4 18 48 / {darkest / 3.3})")
+  shade.add_color_stop(1, "rgb(2 8 30 / {darkest})")
   pen.fill_style = shade
-  pen.fill(disc(x, y, radius), :nonzero)
-  stroke(pen, disc(x, y, radius), "rgb(160 220 255 / 0.4)", 2.0)
+  pen.fill(disc(0.0, 0.0, radius), :nonzero)
 }

@@ -1,8 +1,9 @@
-// Draws belts and fossil beds. Each is drawn whole, by a pen that's clipped to the land that it's on.
+// Draws belts and fossil beds. Each is drawn whole, by a pen that's clipped to the land that it's
+// on.
 import browser
-import ../planet/clue { Clue, Mark }
+import ../planet/clue { Clue }
 import ../planet/evidence { Evidence }
-import ../sphere/lens { Lens }
+import ../sphere/lens { Lens, Projection, Spot }
 import ./paths { Pen, fill, stroke, symbol }
 
 pub fn bed(pen: Pen, lens: Lens, clue: Clue) {
@@ -24,25 +25,38 @@ pub fn bed(pen: Pen, lens: Lens, clue: Clue) {
 pub fn marks(pen: Pen, lens: Lens, clue: Clue) {
   // Nearer peaks stand in front of farther ones.
   for mark in clue.marks.sorted_by(mark => lens.spot(mark.at).y) {
-    if lens.spot(mark.at).depth < 0.05 { continue }
-    pen.save()
-    lay_on_ground(pen, lens, mark)
-    if clue.evidence.kind == :mountains {
-      peak(pen, clue.evidence)
-    } else {
-      stroke(pen, symbol(evidence.mark(clue.evidence)), clue.evidence.ink, 1.6)
+    spot = lens.spot(mark.at)
+    if spot.depth < 0.05 { continue }
+    mark_at(pen, lens, clue.evidence, spot, mark.size)
+    if lens.spot_beyond_edge(mark.at, mark.size) is some(rest) {
+      mark_at(pen, lens, clue.evidence, rest, mark.size)
     }
-
-    pen.restore()
   }
 }
 
+// The map is at about half the globe's scale, where finer lines would fade.
+table symbol_weight(projection: Projection) -> F64 {
+  :globe => 1.6
+  :map => 2.2
+}
+
+fn mark_at(pen: Pen, lens: Lens, kind: Evidence, spot: Spot, size: F64) {
+  pen.save()
+  lay_on_ground(pen, lens, spot, size)
+  if kind.kind == :mountains {
+    peak(pen, kind)
+  } else {
+    stroke(pen, symbol(evidence.mark(kind)), kind.ink, symbol_weight(lens.projection))
+  }
+
+  pen.restore()
+}
+
 // Fits the square from -10 to 10 to a mark. It stays upright, and is foreshortened toward the
-// horizon.
-fn lay_on_ground(pen: Pen, lens: Lens, mark: Mark) {
-  spot = lens.spot(mark.at)
+// globe's horizon. The map leaves it unbent, so that it can be read anywhere.
+fn lay_on_ground(pen: Pen, lens: Lens, spot: Spot, size: F64) {
   outward = (spot.y - lens.y).atan2(spot.x - lens.x)
-  scale = mark.size * lens.radius / 10.0
+  scale = size * lens.radius / 10.0
   pen.translate(spot.x, spot.y)
   pen.rotate(outward)
   pen.scale(scale * spot.depth, scale)

@@ -39,7 +39,9 @@ pub fn group(pen: Pen, pieces: [Piece], rim: Rim, whole_clues: [Clue]) {
   } else {
     for i, piece in pieces { ground(pen, pieces[i..i + 1], piece.clues) }
   }
+}
 
+pub fn names(pen: Pen, pieces: [Piece]) {
   for piece in pieces { label(pen, piece.lens, piece.fragment) }
 }
 
@@ -80,11 +82,12 @@ fn scenery(pen: Pen, lens: Lens, fragment: Fragment) {
 }
 
 fn label(pen: Pen, lens: Lens, fragment: Fragment) {
-  spot = lens.spot(fragment.center)
-  if spot.depth < 0.4 { return }
+  (depth, size) = (lens.spot(fragment.center).depth, (lens.radius * 0.052).clamp(12.0, 22.0))
+  if depth < 0.4 { return }
   pen.save()
-  pen.global_alpha = min((spot.depth - 0.4) * 12.0, 1.0)
-  pen.font = "italic 600 {(lens.radius * 0.052).clamp(12.0, 22.0)}px {serif}"
+  pen.global_alpha = min((depth - 0.4) * 12.0, 1.0)
+  pen.font = "italic 600 {size}px {serif}"
+  spot = lens.spot_for_word(fragment.center, pen.measure_text(fragment.name).width + 4.0, size)
   pen.set_line_dash(List<F64>())
   pen.line_width = 3.5
   pen.stroke_style = "rgb(246 240 214 / 0.85)"

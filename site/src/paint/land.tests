@@ -3,7 +3,7 @@ import test_tabs { TestColor, css, wait }
 import ../planet/clue { Mark }
 import ../planet/evidence { Evidence }
 import ../planet/planet { Recipe }
-import ../player { Player, start, start_on }
+import ../player { Player, start, start_on, start_on_map }
 import ../sphere/outline { encloses }
 import ../sphere/rotation { Rotation }
 import ../sphere/vector { Vector, front, up }
@@ -199,4 +199,26 @@ test "a line that's fainter than a coast shows along a locked seam, and not acro
   player.tab.press("escape")
   wait(400ms)
   expect_seam_line(player, ["Fennia", name], clue)
+}
+
+test "the map shows the Beast bones on both Itheth and Fennia" {
+  set_time_limit(5m)
+  player = start_on_map()
+  player.tab.resize(1280, 800, pixel_ratio: 2.0)
+  wait(400ms)
+  bones = player.planet.clues.first_where(clue => clue.evidence == :bone) else panic("no bed")
+  (bed, ink, bare_land) =
+    (rgb(Evidence.bone.color), rgb(Evidence.bone.ink), (upland_colors + [lowland]).map(rgb))
+  for fragment in [player.find("Itheth"), player.find("Fennia")] {
+    lens = player.lens.carrying(player.poses[fragment])
+    expect mostly_like(colors_on(player, fragment, bare_places(lens, bones)), bed, bare_land)
+
+    // Marks aren't bent on the map, and their lines are so fine that a pixel is only part ink.
+    inked = bones.marks.flat_map(mark => inked_points(:bone).map(((x, y)) => {
+      (spot, scale) = (lens.spot(mark.at), mark.size * lens.radius / 10.0)
+      lens.place_at(spot.x + x * scale, spot.y + y * scale)
+    }))
+
+    expect mostly_like(colors_on(player, fragment, inked), (ink + bed) / 2.0, [bed])
+  }
 }

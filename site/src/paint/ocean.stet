@@ -2,7 +2,7 @@
 import browser
 import ../sphere/lens { Lens }
 import ../sphere/vector { Vector, up }
-import ./paths { Pen, disc, serif, stroke }
+import ./paths { Pen, serif, stroke }
 
 const equator: List<List<Vector>> = [parallel(0)]
 
@@ -17,9 +17,7 @@ fn meridian(degrees: Int) -> List<Vector> {
   List.filled_by(31, i => Vector.at(F64(i * 5 - 75).to_radians(), F64(degrees).to_radians()))
 }
 
-pub fn water(pen: Pen, lens: Lens) {
-  paths.fill(pen, disc(lens.x, lens.y, lens.radius), "#1b5f82")
-}
+pub fn water(pen: Pen, lens: Lens) { paths.fill(pen, paths.face(lens), "#1b5f82") }
 
 pub fn graticule(pen: Pen, lens: Lens) {
   stroke(pen, paths.long_lines(lens, grid), "rgb(200 235 255 / 0.12)", 1.0)
@@ -27,7 +25,7 @@ pub fn graticule(pen: Pen, lens: Lens) {
   pen.font = "italic 16px {serif}"
   pen.fill_style = "rgb(200 235 255 / 0.6)"
   for (letter, pole) in [("N", up), ("S", up * -1.0)] {
-    spot = lens.spot(pole)
+    spot = lens.spot_for_word(pole, 14.0, 18.0)
     if spot.depth > 0.2 { pen.fill_text(letter, spot.x, spot.y) }
   }
 }

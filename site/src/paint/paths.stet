@@ -2,6 +2,7 @@
 import browser
 import math { tau }
 import ../sphere/lens { Lens }
+import ../sphere/oval { Point }
 import ../sphere/vector { Vector }
 
 pub type Pen = CanvasRenderingContext2D
@@ -38,6 +39,7 @@ pub fn symbol(svg_path: Str) -> Path2D {
 }
 
 pub fn line(lens: Lens, places: [Vector]) -> Path2D {
+  if lens.projection == :map { return long_lines(lens, [places]) }
   path = Path2D()
   for place in places {
     spot = lens.spot(place)
@@ -50,13 +52,33 @@ pub fn line(lens: Lens, places: [Vector]) -> Path2D {
 }
 
 pub fn shape(lens: Lens, places: [Vector]) -> Path2D {
-  path = line(lens, places)
+  path = match lens.projection {
+    :globe => line(lens, places)
+    :map => on_map(lens, [oval.polygon(lens.seen(places))])
+  }
+
   path.close_path()
+  path
+}
+
+fn on_map(lens: Lens, parts: [List<Point>]) -> Path2D {
+  path = Path2D()
+  for part in parts {
+    for i, point in part {
+      spot = lens.spot_of(point)
+      if i == 0 { path.move_to(spot.x, spot.y) } else { path.line_to(spot.x, spot.y) }
+    }
+  }
+
   path
 }
 
 // For lines that may go right round the globe, whose far parts have to be left out.
 pub fn long_lines(lens: Lens, lines: [List<Vector>]) -> Path2D {
+  if lens.projection == :map {
+    return on_map(lens, lines.flat_map(places => oval.parts(lens.seen(places))))
+  }
+
   path = Path2D()
   for places in lines {
     var was_near = false
@@ -75,6 +97,13 @@ pub fn long_lines(lens: Lens, lines: [List<Vector>]) -> Path2D {
 pub fn disc(x: F64, y: F64, radius: F64) -> Path2D {
   path = Path2D()
   path.arc(x, y, radius, 0, tau)
+  path
+}
+
+// The globe's disc, or the map's oval.
+pub fn face(lens: Lens) -> Path2D {
+  path = Path2D()
+  path.ellipse(lens.x, lens.y, lens.half_width(), lens.half_height(), 0, 0, tau)
   path
 }
 

@@ -13,7 +13,7 @@ import ./breakup
 import ./land { Piece, Rim }
 import ./ocean
 import ./overlays
-import ./paths { Pen, disc }
+import ./paths { Pen }
 
 // All that a frame shows, apart from the planet. One that's the same as the last needn't be drawn.
 pub data Scene {
@@ -35,7 +35,7 @@ pub fn paint(pen: Pen, planet: Planet, scene: Scene) {
   pen.text_align = :center
   pen.text_baseline = :middle
 
-  globe(pen, lens, planet, scene)
+  surface(pen, lens, planet, scene)
   atmosphere.lay_over(pen, scene.camera)
   if (scene.selected, scene.dial) is (some(selected), some(handles)) {
     overlays.spin_handles(pen, lens.carrying(scene.poses[selected]), handles)
@@ -44,10 +44,10 @@ pub fn paint(pen: Pen, planet: Planet, scene: Scene) {
   far_side(pen, scene)
 }
 
-fn globe(pen: Pen, lens: Lens, planet: Planet, scene: Scene) {
+fn surface(pen: Pen, lens: Lens, planet: Planet, scene: Scene) {
   groups = scene.layers.map(group => pieces(lens, planet, scene, group))
   pen.save()
-  pen.clip(disc(lens.x, lens.y, lens.radius), :nonzero)
+  pen.clip(paths.face(lens), :nonzero)
   ocean.water(pen, lens)
   ocean.graticule(pen, lens.carrying(scene.grid))
   for group in groups {
@@ -59,7 +59,15 @@ fn globe(pen: Pen, lens: Lens, planet: Planet, scene: Scene) {
     breakup.rifts(pen, lens, planet, time)
   }
 
-  for i, group in groups { land.group(pen, group, scene.rim_of(scene.layers[i]), planet.clues) }
+  for i, group in groups {
+    land.group(pen, group, scene.rim_of(scene.layers[i]), planet.clues)
+    if lens.projection == :globe { land.names(pen, group) }
+  }
+
+  // The map shows every name, even that of land which lies under other land.
+  if lens.projection == :map {
+    for group in groups { land.names(pen, group) }
+  }
 
   if scene.hint is some(Hint { fragment, neighbor, .. }) {
     overlays.destination(
@@ -75,8 +83,8 @@ fn globe(pen: Pen, lens: Lens, planet: Planet, scene: Scene) {
 }
 
 fn far_side(pen: Pen, scene: Scene) {
-  lens = scene.camera.far_side()
-  face = disc(lens.x, lens.y, lens.radius)
+  lens = scene.camera.far_side() else return
+  face = paths.face(lens)
   paths.fill(pen, face, "#123f5c")
   pen.save()
   pen.clip(face, :nonzero)

@@ -1,6 +1,6 @@
 // How the player is looking at the globe.
 import math
-import ./lens { Lens }
+import ./lens { Lens, Projection }
 import ./room { Room }
 import ./rotation { Rotation }
 import ./vector { Vector, front, right, up }
@@ -15,18 +15,30 @@ pub type Course = still | coasting(across: F64, down: F64) | gliding(to: Rotatio
 
 pub data Camera {
   room: Room = Room {},
+  projection: Projection = :globe,
   zoom: F64 = 1.0,
   turn: Rotation = Rotation.identity(),
   course: Course = :still,
 }
 
 pub fn Camera.lens(self) -> Lens {
-  (y, radius) = @room.fit(1.0)
-  Lens { x: @room.width / 2.0, y, radius: radius * @zoom, turn: @turn }
+  (y, half_height) = @room.fit(@projection.aspect)
+  radius = half_height / @projection.height * @zoom
+  Lens { x: @room.width / 2.0, y, radius, turn: @turn, projection: @projection }
+}
+
+// Goes from the globe to the map or back, with the same place in the middle, the same way up.
+pub fn Camera.switch(edit self) {
+  claim @projection != old @projection
+  claim identical(@turn, old @turn) and identical(@final_turn(), (old self).final_turn())
+
+  @projection = @projection.other()
+  if @course is :coasting(_, _) { @course = :still }
 }
 
 // A small globe in the corner, which shows the half that the large one hides.
-pub fn Camera.far_side(self) -> Lens {
+pub fn Camera.far_side(self) -> Lens? {
+  if @projection == :map { return none }
   radius = max(min(@room.width, @room.height) * 0.072, 1.0)
   Lens { x: radius + 16.0, y: @room.height - radius - 108.0, radius, turn: @turn }.from_behind()
 }

@@ -27,6 +27,13 @@ fn flattened(half: Vector) -> Point {
   Point { across: half.x / scale, up: half.y / scale }
 }
 
+// For a place that's within about this distance of the edge, its point just outside the other side.
+pub fn beyond_edge(place: Vector, distance: F64) -> Point? {
+  half = halved(place)
+  if place.z >= 0.0 or half.z > 2.0 * distance { return none }
+  flattened(Vector { x: -half.x, y: half.y, z: -half.z })
+}
+
 // The place at a point, or on the edge for a point that's outside.
 pub fn place_at(point: Point) -> Vector {
   square = point.across * point.across + point.up * point.up

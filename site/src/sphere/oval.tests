@@ -1,5 +1,6 @@
 import math { pi }
 import ../planet/planet { Planet, Recipe }
+import ./camera { best_view }
 import ./outline { encloses }
 import ./rotation { Rotation }
 import ./samples { Place, Turn }
@@ -146,5 +147,23 @@ test "a line right round the planet keeps close to its true course, and is never
       // That's about half a pixel. A place on the edge is true on either side.
       expect (middle.across.abs() - truth.across.abs()).hypot(middle.up - truth.up) < 0.002
     }
+  }
+}
+
+test "Classic 1's continents cover the shares that the owner measured" {
+  world = Planet(Recipe { number: 1, level: :classic })
+  (poses, view) = (world.poses_at(1.0), best_view(world.centers_at(1.0)))
+  shares = List.filled_by(8, i => {
+    100.0 * share_covered(
+      world.fragments[i].worn_coast().map(place => poses[i].then(view).apply(place))
+    )
+  })
+
+  (yaros, caldium) = (2, 7)
+  expect shares[yaros].to_fixed(2) == "3.03" and shares[caldium].to_fixed(2) == "2.10"
+  expect math.sum(shares).to_fixed(1) == "19.2"
+  for pose in awkward_poses(world.fragments[yaros].center, 0.0) {
+    seen = world.fragments[yaros].worn_coast().map(place => pose.apply(place))
+    expect parts(seen).size > 1 and (100.0 * share_covered(seen)).to_fixed(2) == "3.03"
   }
 }

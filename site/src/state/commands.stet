@@ -26,10 +26,11 @@ pub type Action =
   | zoom_out
   | let_go
   | hint
+  | switch_view
 
 pub const all: List<Command<Action>> = [
   Command { id: :next, label: "Select the next landmass", keys: "n" },
-  Command { id: :left, label: "Slide it left, or roll the globe", keys: "left" },
+  Command { id: :left, label: "Slide it left, or roll the planet", keys: "left" },
   Command { id: :right, label: "Slide or roll right", keys: "right" },
   Command { id: :up, label: "Slide or roll up", keys: "up" },
   Command { id: :down, label: "Slide or roll down", keys: "down" },
@@ -37,6 +38,7 @@ pub const all: List<Command<Action>> = [
   Command { id: :spin_right, label: "Spin it clockwise", keys: "e" },
   Command { id: :let_go, label: "Let go of it", keys: "escape" },
   Command { id: :hint, label: "Take a hint", keys: "h" },
+  Command { id: :switch_view, label: "Switch between the globe and the map", keys: "m" },
   Command { id: :zoom_in, label: "Zoom in", keys: "plus" },
   Command { id: :zoom_out, label: "Zoom out", keys: "-" },
 ]
@@ -57,6 +59,7 @@ pub fn run(chosen: Action) {
     :zoom_in => viewpoint.zoom_by(1.25)
     :zoom_out => viewpoint.zoom_by(0.8)
     :hint => show_hint()
+    :switch_view => switch_view()
     :let_go => {
       hand.cancel()
       puzzle.select(none)
@@ -89,6 +92,11 @@ pub fn visit(fragment: Size) {
   hand.cancel()
   puzzle.select(fragment)
   viewpoint.look_at(puzzle.game.middle_of_group(fragment))
+}
+
+fn switch_view() {
+  hand.cancel()
+  viewpoint.switch()
 }
 
 fn show_hint() {

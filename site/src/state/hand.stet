@@ -33,7 +33,7 @@ pub live would_lock = @held is some(fragment) and puzzle.game.would_lock(fragmen
 fn place_under(event: PointerEvent) -> Vector { viewpoint.camera.lens().place_at(event.x, event.y) }
 
 fn is_on_far_side(event: PointerEvent) -> Bool {
-  viewpoint.camera.far_side().reach(event.x, event.y) <= 1.0
+  viewpoint.camera.far_side() is some(small) and small.reach(event.x, event.y) <= 1.0
 }
 
 fn handle_under(event: PointerEvent) -> (Handle, Size)? {
@@ -116,7 +116,7 @@ pub fn lift(event: PointerEvent) {
     let_go()
     puzzle.settle(grip.fragment)
   } else if is_tap and is_on_far_side(event) {
-    viewpoint.set_course(:gliding(viewpoint.camera.far_side().turn))
+    viewpoint.set_course(:gliding(viewpoint.camera.lens().from_behind().turn))
   } else if is_tap {
     puzzle.select(none)
   } else if @pointers.count() == 0 and @flick.speed(event.time_stamp) is some((across, down)) {
@@ -128,6 +128,7 @@ pub fn lift(event: PointerEvent) {
 fn let_go() {
   @grip = none
   @pointers = gestures.Pointers.new()
+  @flick = gestures.Flick.new()
 }
 
 // Puts back whatever is being moved.

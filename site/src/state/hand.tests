@@ -110,6 +110,7 @@ test "the small globe shows the far side, and a tap on it turns the large one ro
   set_time_limit(120s)
   var player = start()
   small = Camera { room: room_in(player.tab), turn: player.lens.turn }.far_side()
+    else panic("it's hidden")
   player.lens.turn = player.lens.turn.then(Rotation.about(up, 3.1416))
   hidden = player.nearest_fragment()
   expect Player { ..player, lens: small }.sees_land(player.center(hidden))

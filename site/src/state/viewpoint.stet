@@ -1,17 +1,30 @@
 // Holds the camera.
+import storage
 import ../sphere/camera { Camera, Course, best_view }
+import ../sphere/lens { Projection }
 import ../sphere/room { Room }
 import ../sphere/rotation { Rotation }
 import ../sphere/vector { Vector }
 import ./puzzle
 
-pub var camera = Camera { turn: best_view(puzzle.game.centers()) }
+// This is only read as the page opens, so a tab keeps its own view when another switches.
+live last_chosen = storage.slot("view", Projection.globe)
+
+pub var camera = Camera { projection: @last_chosen.value, turn: best_view(puzzle.game.centers()) }
 
 pub fn reset() {
   @camera = Camera {
     room: @camera.room,
+    projection: @camera.projection,
     turn: best_view(puzzle.game.centers()),
   }
+}
+
+pub live projection = @camera.projection
+
+pub fn switch() {
+  @camera.switch()
+  @last_chosen.set(@camera.projection)
 }
 
 pub fn resize(room: Room) { @camera.room = room.after(@camera.room) }

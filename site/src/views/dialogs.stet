@@ -3,6 +3,7 @@ import widgets/shortcuts
 import ../planet/planet { Level, PlanetNumber, Recipe, planet_count }
 import ../state/commands
 import ../state/puzzle
+import ../state/viewpoint
 
 pub view NewPlanet(on.close) {
   var number: PlanetNumber? = 1 + Random.below(planet_count)
@@ -61,11 +62,18 @@ pub view Help(on.close) {
         "the wheel or a second finger spins it too. Drag the ocean to roll the globe."
       </p>
       <p>
+        <strong>"See it all. "</strong>
+        "The button beside the zoom buttons switches to a map of the whole planet. Land that runs "
+        "off one side of the map carries on at the other."
+      </p>
+      <p>
         <strong>"Let go when it glows gold. "</strong>
         "True neighbors lock together and move as one. You can build anywhere, even on a pole."
       </p>
       <details><summary>"Keys"</summary><shortcuts.Sheet commands={commands.all}/></details>
-      <button class="primary" on.click={on.close()}>"Back to the globe"</button>
+      <button class="primary" on.click={on.close()}>
+        "Back to the {viewpoint.projection.name}"
+      </button>
     </div>
   </Dialog>
 }

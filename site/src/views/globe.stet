@@ -16,7 +16,7 @@ pub view Globe() {
     class.over-knob={hand.hovered == :knob}
     class.holding={hand.held is not none}
     role="img"
-    aria-label="The globe"
+    aria-label="The {viewpoint.projection.name}"
     on.pointerdown={hand.press(event)}
     on.pointermove={hand.move(event)}
     on.pointerup={hand.lift(event)}

@@ -13,11 +13,21 @@ import ./timeline { Timeline }
 
 pub view Stage() {
   live zoom = viewpoint.camera.zoom
+  live switch_label = "Show the {viewpoint.projection.other().name}"
 
   <section class="stage dark">
     <Globe/>
     <h1>"Put the Continents Back"</h1>
     <div class="zoom">
+      <button
+        class="icon switch"
+        aria-label={@switch_label}
+        data-tip={@switch_label}
+        data-tip-keys="M"
+        on.click={commands.run(:switch_view)}
+      >
+        <Icon name={if viewpoint.projection == :globe { icons.map } else { icons.globe }}/>
+      </button>
       <buttons.Buttons
         can_zoom_in={@zoom < most_zoom}
         can_zoom_out={@zoom > least_zoom}
@@ -63,12 +73,14 @@ fn advice() -> Text {
   }
 
   if hand.held is not none {
-    return "Line up the evidence across the water. Carry land to the edge to reach the far side."
+    aim = if viewpoint.projection == :globe { "reach the far side" } else { "roll the map" }
+    return "Line up the evidence across the water. Carry land to the edge to {aim}."
   }
 
   if puzzle.selected is not none {
     return "Drag it to slide it, or drag a knob on its ring to spin it."
   }
 
-  "This was all one land. Drag matching rocks and fossils together. Drag the sea to roll the globe."
+  "This was all one land. Drag matching rocks and fossils together. "
+    + "Drag the sea to roll the {viewpoint.projection.name}."
 }
