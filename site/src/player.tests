@@ -186,6 +186,24 @@ pub fn Player.press_at(self, place: Vector) {
   @tab.pointer_down()
 }
 
+pub fn Player.tap_on_map(self, across: F64, up: F64) {
+  spot = @pixel(across, up)
+  @tab.point_at(globe(), spot.x, spot.y)
+  @tab.pointer_down()
+  @tab.pointer_up()
+}
+
+pub fn Player.selection(self) -> List<Text> { @tab.texts(css("[aria-pressed=true] span")) }
+
+// Drags the sea on the map, and waits before letting go so that it doesn't coast.
+pub fn Player.roll_map(edit self, sea: Vector, to: Vector) {
+  @press_at(sea)
+  @point_at(to)
+  wait(400ms)
+  @tab.pointer_up()
+  @lens.turn = Rotation.between(sea, to).then(@lens.turn)
+}
+
 // Carries a fragment by its center, and doesn't let go.
 pub fn Player.carry(edit self, fragment: Size, to: Vector) {
   from = @center(fragment)

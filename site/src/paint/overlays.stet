@@ -1,7 +1,7 @@
 // Marks that float over the land.
 import browser
 import ../planet/planet { Fragment }
-import ../sphere/dial { Dial }
+import ../sphere/dial { Dial, knob_pixels }
 import ../sphere/lens { Lens }
 import ../sphere/rotation { Rotation }
 import ./paths { Pen, disc, fill, stroke }
@@ -20,7 +20,7 @@ pub fn spin_handles(pen: Pen, lens: Lens, handles: Dial) {
     pen.save()
     pen.translate(spot.x, spot.y)
     fill(pen, disc(0.0, 1.0, 14.0), "rgb(4 14 30 / 0.4)")
-    fill(pen, disc(0.0, 0.0, 12.5), chalk)
+    fill(pen, disc(0.0, 0.0, knob_pixels), chalk)
     stroke(pen, paths.symbol(curled_arrow), "#1b3a52", 1.8)
     pen.restore()
   }

@@ -1,7 +1,7 @@
 // How the player is looking at the globe.
 import math
 import ./lens { Lens, Projection }
-import ./room { Room }
+import ./room { Room, widest }
 import ./rotation { Rotation }
 import ./vector { Vector, front, right, up }
 
@@ -10,8 +10,8 @@ pub const most_zoom = 3.0
 
 pub const glide_rate = 4.5
 
-// What the globe does when it's left alone. A coasting speed is in pixels a second.
-pub type Course = still | coasting(across: F64, down: F64) | gliding(to: Rotation)
+// What the globe does when it's left alone. It coasts by so much of a roll each second.
+pub type Course = still | coasting(speed: Vector) | gliding(to: Rotation)
 
 pub data Camera {
   room: Room = Room {},
@@ -33,7 +33,7 @@ pub fn Camera.switch(edit self) {
   claim identical(@turn, old @turn) and identical(@final_turn(), (old self).final_turn())
 
   @projection = @projection.other()
-  if @course is :coasting(_, _) { @course = :still }
+  if @course is :coasting(_) { @course = :still }
 }
 
 // A small globe in the corner, which shows the half that the large one hides.
@@ -47,10 +47,14 @@ pub fn Camera.zoom_by(edit self, scale: F64) {
   @zoom = (@zoom * scale).clamp(least_zoom, most_zoom)
 }
 
-// Rolls the globe like a ball under a hand that moves by this many pixels.
-pub fn Camera.roll(edit self, across: F64, down: F64) {
-  @turn =
-    @turn.then(Rotation.about(Vector { x: down, y: across }, across.hypot(down) / @lens().radius))
+// Turns the planet about an axis, whose length is how many pixels its surface moves by.
+pub fn Camera.roll(edit self, by: Vector) {
+  @turn = @turn.then(Rotation.about(by, by.length() / @lens().radius))
+}
+
+// Sets it coasting, after a hand that left this pixel at so many pixels a second.
+pub fn Camera.flick(edit self, x: F64, y: F64, across: F64, down: F64) {
+  @course = :coasting(@lens().roll_of(x, y, across / 1000.0, down / 1000.0) * 1000.0)
 }
 
 // Turns the planet under the camera. A glide's goal goes with it, or the glide would undo the turn.
@@ -82,28 +86,32 @@ pub fn Camera.look_along(edit self, from: Vector, to: Vector) {
 // How far round the globe it is to a pixel that's this share of the way to the unzoomed rim.
 fn Camera.angle_at(self, share: F64) -> F64 { (share / @zoom).asin() }
 
-// How fast to roll, in pixels a second, to show what lies beyond a pointer at the edge of the
-// globe, or of the canvas if that's nearer. It's none for a pointer that's well inside.
-pub fn Camera.pull_at(self, x: F64, y: F64) -> (F64, F64)? {
+// How much to roll each second, to show what lies beyond a pointer at the edge of the picture, or
+// of the canvas if that's nearer. It's none for a pointer that's well inside.
+pub fn Camera.pull_at(self, x: F64, y: F64) -> Vector? {
   lens = @lens()
-  across = (lens.x - x) / min(lens.radius, lens.x * 0.92)
-  down = (lens.y - y) / min(lens.radius, lens.y * 0.92)
+  side = if @projection == :map { @room.width * widest } else { lens.x * 0.92 }
+  across = (lens.x - x) / min(lens.half_width(), side)
+  down = (lens.y - y) / min(lens.half_height(), lens.y * 0.92)
   reach = across.hypot(down)
   if not (reach > 0.95) { return none }
-  speed = min((reach - 0.95) * 12.0, 1.6) * lens.radius / @zoom
-  (across / reach * speed, down / reach * speed)
+  axis = match @projection {
+    :globe => Vector { x: down, y: across } / reach
+    :map => lens.inward_axis(x, y)
+  }
+
+  axis * (min((reach - 0.95) * 12.0, 1.6) * lens.radius / @zoom)
 }
 
 pub fn Camera.advance(edit self, seconds: F64) {
   match @course {
     :still => {}
-    :coasting(across, down) => {
-      @roll(across * seconds, down * seconds)
-      kept = (-4.0 * seconds).exp()
-      @course = if across.hypot(down) < 8.0 {
+    :coasting(speed) => {
+      @roll(speed * seconds)
+      @course = if speed.length() < 8.0 {
         :still
       } else {
-        :coasting(across * kept, down * kept)
+        :coasting(speed * (-4.0 * seconds).exp())
       }
     }
     :gliding(to) => {

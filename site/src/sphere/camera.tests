@@ -1,5 +1,5 @@
 import ./lens { Spot }
-import ./samples { Place, Turn }
+import ./samples { Degrees, Place, Turn }
 
 type Pixels = Int where 200 <= it <= 4000
 type ZoomPercent = Int where 100 <= it <= 300
@@ -59,4 +59,52 @@ test "a look along the way to the opposite place leans too" {
   var shown = Camera { room: Room { width: 200.0, height: 200.0 } }
   shown.look_along(front, front * -1.0)
   expect is_on_canvas(shown, front) and final_spot(shown, front * -1.0).depth > -0.9
+}
+
+fn Framing.map(self) -> Camera { Camera { ..@camera(), projection: :map } }
+
+test "the sea that's dragged on the map stays under the pointer" (
+  framing: Framing,
+  start: Place,
+  end: Place,
+) {
+  var shown = framing.map()
+  lens = shown.lens()
+  (from, to) = (lens.spot(start.vector()), lens.spot(end.vector()))
+  if max(lens.reach(from.x, from.y), lens.reach(to.x, to.y)) > 0.9999 { return }
+  shown.roll(lens.roll_of(to.x, to.y, to.x - from.x, to.y - from.y))
+  held = shown.lens().spot(start.vector())
+  expect (held.x - to.x).hypot(held.y - to.y) < 0.01
+}
+
+test "the sea that's flicked on the map goes on the same way" (
+  framing: Framing,
+  at: Place,
+  heading: Degrees,
+) {
+  var shown = framing.map()
+  from = shown.lens().spot(at.vector())
+  if shown.lens().reach(from.x, from.y) > 0.9 { return }
+  (across, down) = (F64(heading).to_radians().cos(), F64(heading).to_radians().sin())
+  shown.flick(from.x, from.y, 100.0 * across, 100.0 * down)
+  shown.advance(0.005)
+  to = shown.lens().spot(at.vector())
+  expect (to.x - from.x - 0.5 * across).hypot(to.y - from.y - 0.5 * down) < 0.05
+}
+
+test "a pointer at any part of the map's edge draws the sea under it inward" (
+  framing: Framing,
+  heading: Degrees,
+) {
+  var shown = Camera { ..framing.map(), zoom: 1.0 }
+  lens = shown.lens()
+  (across, down) = (
+    F64(heading).to_radians().cos() * lens.half_width(),
+    F64(heading).to_radians().sin() * lens.half_height(),
+  )
+  expect shown.pull_at(lens.x + 0.9 * across, lens.y + 0.9 * down) is none
+  (x, y) = (lens.x + 0.99 * across, lens.y + 0.99 * down)
+  shown.roll((shown.pull_at(x, y) else panic("no pull")) * 0.1)
+  moved = shown.lens().spot(lens.place_at(x, y))
+  expect lens.reach(moved.x, moved.y) < 0.98 and (moved.x - x).abs() < 0.1 * lens.half_width()
 }

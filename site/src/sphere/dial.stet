@@ -7,6 +7,9 @@ import ./vector { Vector }
 
 // A larger ring would have its knobs too near the horizon to use.
 const largest_radius = 0.9
+
+// A knob's radius as it's drawn, and with the margin that makes it easier to press.
+pub const knob_pixels = 12.5
 const knob_reach_pixels = 20.0
 
 pub data Dial { center: Vector, radius: F64 }
@@ -27,9 +30,10 @@ pub fn Dial.knobs_in_view(self, lens: Lens) -> List<Vector> {
   @ring(3).filter(knob => lens.spot(knob).depth > 0.1)
 }
 
-pub fn Dial.has_knob_at(self, lens: Lens, x: F64, y: F64) -> Bool {
+pub fn Dial.has_knob_at(self, lens: Lens, x: F64, y: F64, has_margin: Bool) -> Bool {
+  reach = if has_margin { knob_reach_pixels } else { knob_pixels }
   @knobs_in_view(lens).any(knob => {
     spot = lens.spot(knob)
-    (spot.x - x).hypot(spot.y - y) <= knob_reach_pixels
+    (spot.x - x).hypot(spot.y - y) <= reach
   })
 }

@@ -54,7 +54,7 @@ pub fn Lens.spot_for_word(self, place: Vector, width: F64, height: F64) -> Spot 
   var point = oval.point_of(@turn.apply(place))
   (aside, above) = (width / 2.0 / @half_width(), height / 2.0 / @half_height())
   while (point.across.abs() + aside).hypot(point.up.abs() + above) > 1.0 and point.reach() > 0.1 {
-    point = Point { across: point.across * 0.998, up: point.up * 0.998 }
+    point = point.within(point.reach() - 0.002)
   }
 
   @spot_of(point)
@@ -83,6 +83,25 @@ pub fn Lens.place_at(self, x: F64, y: F64) -> Vector {
   }
 
   @turn.inverse().apply(seen.unit())
+}
+
+// The roll that a hand gives the planet, as it moves by this many pixels to this one. A roll is an
+// axis, whose length is how many pixels the planet's surface turns by. The globe rolls like a ball.
+// So does the map for a hand that's outside it, but inside, the place under the hand goes with it.
+pub fn Lens.roll_of(self, x: F64, y: F64, across: F64, down: F64) -> Vector {
+  (start, end) = (@point_at(x - across, y - down), @point_at(x, y))
+  if @projection == :globe or max(start.reach(), end.reach()) > 1.0 {
+    return Vector { x: down, y: across }
+  }
+
+  (from, to) = (oval.place_at(start), oval.place_at(end))
+  from.axis_toward(to).unit() * (from.angle_to(to) * @radius)
+}
+
+// The axis of the roll that sends the place nearest a pixel toward the middle of the map.
+pub fn Lens.inward_axis(self, x: F64, y: F64) -> Vector {
+  from = @point_at(x, y).within(1.0)
+  oval.place_at(from).axis_toward(oval.place_at(from.within(from.reach() * 0.99))).unit()
 }
 
 // A lens for the ancient places of a fragment that has this pose.

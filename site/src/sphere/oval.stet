@@ -9,6 +9,12 @@ pub data Point { across: F64, up: F64 }
 // How far it is from the middle, where 1 is the edge.
 pub fn Point.reach(self) -> F64 { (@across * @across + @up * @up).sqrt() }
 
+// The point, or the one on its way to the middle that has only this reach.
+pub fn Point.within(self, reach: F64) -> Point {
+  if @reach() <= reach { return self }
+  Point { across: @across * reach / @reach(), up: @up * reach / @reach() }
+}
+
 // Halving its longitude brings a place to the front half, which Lambert's projection then flattens.
 pub fn point_of(place: Vector) -> Point { flattened(halved(place)) }
 

@@ -1,7 +1,7 @@
 // Finds room on the canvas for the planet, clear of the controls that float over it.
 
 // As shares of the canvas's width and height.
-const widest = 0.47
+pub const widest = 0.47
 const tallest = 0.42
 const usual_middle = 0.47
 

@@ -39,13 +39,18 @@ fn is_on_far_side(event: PointerEvent) -> Bool {
 fn handle_under(event: PointerEvent) -> (Handle, Size)? {
   (game, lens) = (puzzle.game, viewpoint.camera.lens())
   if game.board.is_whole() or is_on_far_side(event) { return none }
+  is_inside = lens.reach(event.x, event.y) <= 1.0
+  land = if is_inside { game.fragment_at(place_under(event), puzzle.selected) } else { none }
   if puzzle.selected is some(selected) {
+    // Land is small on the map, so there a knob's margin reaches only over the sea.
+    has_margin = lens.projection == :globe or (is_inside and land is none)
     carried = lens.carrying(game.board.pose(selected))
-    if game.dial(selected).has_knob_at(carried, event.x, event.y) { return (:knob, selected) }
+    if game.dial(selected).has_knob_at(carried, event.x, event.y, has_margin) {
+      return (:knob, selected)
+    }
   }
 
-  if lens.reach(event.x, event.y) > 1.0 { return none }
-  (:land, try game.fragment_at(place_under(event), puzzle.selected))
+  (:land, try land)
 }
 
 pub fn press(event: PointerEvent) {
@@ -83,7 +88,7 @@ pub fn move(event: PointerEvent) {
     some(grip) => twist(grip, event)
     none => {
       @flick.add(motion, event.time_stamp)
-      viewpoint.roll(motion.dx, motion.dy)
+      viewpoint.roll(viewpoint.camera.lens().roll_of(motion.x, motion.y, motion.dx, motion.dy))
       viewpoint.zoom_by(motion.scale)
     }
   }
@@ -120,7 +125,7 @@ pub fn lift(event: PointerEvent) {
   } else if is_tap {
     puzzle.select(none)
   } else if @pointers.count() == 0 and @flick.speed(event.time_stamp) is some((across, down)) {
-    viewpoint.set_course(:coasting(across * 1000.0, down * 1000.0))
+    viewpoint.flick(event.x, event.y, across * 1000.0, down * 1000.0)
   }
 }
 
@@ -163,9 +168,14 @@ pub fn swing(angle: F64) {
 
 // Land that's held at the edge rolls the globe under itself, so it can be carried to the far side.
 pub fn advance(seconds: F64) {
-  Grip { handle, pointer, has_moved, .. } = @grip else return
-  (across, down) = viewpoint.camera.pull_at(pointer.x, pointer.y) else return
-  if handle != :land or not has_moved { return }
-  viewpoint.roll(across * seconds, down * seconds)
-  follow_pointer()
+  Grip { handle, fragment, pointer, anchor, has_moved, .. } = @grip else return
+  if handle != :land { return }
+  if has_moved and viewpoint.camera.pull_at(pointer.x, pointer.y) is some(pull) {
+    viewpoint.roll(pull * seconds)
+  }
+
+  // A zoom changes what's under a still pointer too.
+  if puzzle.game.board.pose(fragment).apply(anchor).angle_to(place_under(pointer)) > 1e-6 {
+    follow_pointer()
+  }
 }

@@ -1,8 +1,10 @@
 import test_tabs { wait }
-import ../player { Player, globe, room_in, start }
+import ../player { Player, globe, room_in, start, start_on_map }
+import ../paint/land { expect_seam_line }
 import ../rules/seam { Seam }
 import ../sphere/camera { Camera }
-import ../sphere/vector { up }
+import ../sphere/dial { Dial }
+import ../sphere/vector { front, up }
 
 with test_tabs
 
@@ -212,4 +214,196 @@ test "leaving the window calls off a drag" {
   player.tab.pointer_up()
   wait(1s)
   expect untouched.sees_island(first) and player.tab.is_visible("0 of 7 joins")
+}
+
+test "on the map, a press takes land by any of its parts, and none outside the oval" {
+  set_time_limit(120s)
+  player = start_on_map()
+  for (across, rise, expected) in [
+    (-0.35, 0.89, "Caldium"), (0.0, 0.9, ""), (0.2, 0.95, "Caldium"), (-0.6, 0.85, ""),
+  ] {
+    player.tap_on_map(across, rise)
+    expect player.selection().join("") == expected
+  }
+
+  // Caldium is on the edge just below this, and the small globe would be at the next.
+  player.tap_on_map(-0.3, 0.98)
+  expect player.selection() == []
+  player.tap_on_map(-0.9, -1.17)
+  wait(1s)
+  expect player.sees_island(player.find("Yaros"))
+}
+
+test "on the map, a press takes the land that's drawn on top" {
+  set_time_limit(120s)
+  var player = start_on_map()
+  (fennia, yaros) = (player.find("Fennia"), player.find("Yaros"))
+  both = player.center(yaros)
+  player.carry(fennia, both)
+  player.tab.pointer_up()
+  player.press_at(both)
+  player.tab.pointer_up()
+  expect player.selection() == ["Fennia"]
+  player.visit(yaros)
+  player.press_at(both)
+  expect player.selection() == ["Yaros"]
+}
+
+test "Fennia is dragged from the map's edge to its middle, and is in the middle of the globe" {
+  set_time_limit(120s)
+  var player = start_on_map()
+  (fennia, from, to) =
+    (player.find("Fennia"), player.place_at(-0.86, -0.13), player.place_at(0.0, 0.0))
+  player.press_at(from)
+  player.point_at(to)
+  player.tab.pointer_up()
+  player.poses[fennia] = player.poses[fennia].then(Rotation.between(from, to))
+  saved = player.saved().resume_on(player.planet)
+  expect saved.joins_made() == 0
+  for i, pose in player.poses { expect saved.board.pose(i).angle_to(pose) < 1e-4 }
+  wait(400ms)
+  expect player.sees_all_of(fennia) and not player.sees_land(from)
+
+  player.switch_view()
+  expect player.depth(fennia) > 0.999 and player.sees_all_of(fennia)
+}
+
+test "a switch calls off a drag, keeps the selection, and saves nothing" {
+  set_time_limit(120s)
+  var player = start_on_map()
+  player.tap_on_map(0.27, 0.09)
+  (before, fennia, middle) = (player.saved(), player.find("Fennia"), player.place_at(0.0, 0.0))
+  player.press_at(player.center(fennia))
+  player.point_at(middle)
+  wait(400ms)
+  expect player.sees_land(middle)
+  player.switch_view()
+  player.point_at(player.center(player.find("Yaros")))
+  player.tab.pointer_up()
+  player.switch_view()
+  expect player.selection() == ["Fennia"] and player.saved() == before
+  player.tab.press("escape")
+  wait(400ms)
+  expect player.sees_island(fennia) and not player.sees_land(middle)
+}
+
+test "dragging the sea brings any place to the middle of the map" {
+  set_time_limit(120s)
+  var player = start_on_map()
+  for (across, rise) in [(0.9, 0.1), (0.0, 0.9)] {
+    sea = player.place_at(across, rise)
+    expect not player.sees_land(sea)
+    player.roll_map(sea, player.place_at(0.0, 0.0))
+    wait(400ms)
+    expect player.lens.turn.apply(sea).z > 0.999
+    expect ["Fennia", "Wendis"].all(name => player.sees_all_of(player.find(name)))
+  }
+}
+
+test "land that's held at the map's edge rolls the planet, and stays under the pointer" {
+  set_time_limit(120s)
+  player = start_on_map()
+  (yaros, edge) = (player.find("Yaros"), player.place_at(0.985, 0.0))
+  player.press_at(player.center(yaros))
+  player.point_at(edge)
+  wait(1s)
+  expect not player.sees_island(player.find("Itheth"))
+  expect player.sees_land(player.place_at(0.96, 0.1))
+    and player.sees_land(player.place_at(-0.98, 0.0))
+  player.tab.pointer_up()
+  expect player.saved().resume_on(player.planet).centers()[yaros].angle_to(edge).is_near(0.42, 0.1)
+}
+
+test "the place that's held on the map stays under a still pointer through a zoom" {
+  set_time_limit(120s)
+  var player = start_on_map()
+  wendis = player.find("Wendis")
+  pressed = player.lens.spot(player.center(wendis))
+  player.press_at(player.center(wendis))
+  player.tab.press("+")
+  wait(400ms)
+  player.tab.pointer_up()
+  player.lens.radius *= 1.25
+  dropped = player.lens.spot(player.saved().resume_on(player.planet).centers()[wendis])
+  expect (dropped.x - pressed.x).hypot(dropped.y - pressed.y) < 0.1
+}
+
+test "a knob and a second finger spin land on the map" {
+  set_time_limit(120s)
+  var player = start_on_map()
+  fennia = player.find("Fennia")
+  player.tap_on_map(-0.86, -0.13)
+  player.spin(fennia, 1.2)
+  player.tab.pointer_up()
+  expect player.saved().resume_on(player.planet).board.pose(fennia).angle_to(player.poses[fennia])
+    < 1e-3
+
+  at = player.lens.spot(player.center(fennia))
+  player.tab.finger_down(globe(), at.x, at.y)
+  player.tab.finger_down(globe(), at.x + 60.0, at.y, finger: 2)
+  player.tab.finger_move(globe(), at.x, at.y - 60.0, finger: 2)
+  player.tab.finger_up()
+  twisted = player.poses[fennia].then(Rotation.about(player.center(fennia), 1.571))
+  expect player.saved().resume_on(player.planet).board.pose(fennia).angle_to(twisted) < 1e-3
+}
+
+test "on the map, land that's drawn beside a knob can be pressed" {
+  set_time_limit(120s)
+  var player = start_on_map()
+  (yaros, fennia) = (player.find("Yaros"), player.find("Fennia"))
+  knob =
+    player.poses[yaros].apply(Dial.around(player.planet.fragments[yaros].worn_coast()).ring(3)[0])
+  player.carry(fennia, knob)
+  player.tab.pointer_up()
+  for (aside, expected) in [(10.0, "Yaros"), (16.0, "Fennia")] {
+    player.tap_on_map(0.27, 0.09)
+    expect player.selection() == ["Yaros"]
+    spot = player.lens.spot(knob)
+    player.press_at(player.lens.place_at(spot.x + aside, spot.y))
+    player.tab.pointer_up()
+    expect player.selection() == [expected]
+  }
+}
+
+fn east(degrees: F64) -> Rotation { Rotation.about(up, degrees.to_radians()) }
+
+test "land glows and locks across the map's edge, and the globe then shows the seam" {
+  set_time_limit(5m)
+  var player = start_on_map()
+  (wendis, caldium) = (player.find("Wendis"), player.find("Caldium"))
+  seam = player.planet.seams.first_where(seam => seam.first == wendis and seam.second == caldium)
+    else panic("they never touched")
+  player.poses = List.filled(8, Rotation.between(front, seam.middle * -1.0))
+  player.poses[wendis] = east(0.0)
+  player.poses[caldium] = east(12.0)
+  player.load_poses()
+
+  // The strait between them is dragged to the edge.
+  strait = east(6.0).apply(seam.middle)
+  player.roll_map(strait, player.place_at(0.0, 0.0))
+  player.roll_map(strait, player.place_at(0.999, 0.0))
+  expect (player.lens.spot(player.center(wendis)).x < player.lens.x)
+    != (player.lens.spot(player.center(caldium)).x < player.lens.x)
+
+  player.carry(caldium, east(-8.0).apply(player.center(caldium)))
+  expect player.coaching() == "That fits. Let go to lock it."
+  wait(400ms)
+  coast =
+    player.planet.fragments[caldium].worn_coast().map(place => player.poses[caldium].apply(place))
+  cape =
+    player.lens.spot(coast.max_by(place => player.lens.turn.apply(place).z) else panic("no coast"))
+  rim = player.tab.color_at(globe(), cape.x + 2.5.copysign(player.lens.x - cape.x), cape.y)
+  expect rim.r > rim.g > rim.b * 2  // This is gold.
+  player.tab.pointer_up()
+  expect player.coaching() == "Caldium is now locked to Wendis."
+  board = player.saved().resume_on(player.planet).board
+  expect board.pose(wendis) == east(0.0) and board.pose(caldium) == east(0.0)
+
+  player.poses[caldium] = east(0.0)
+  player.switch_view()
+  player.tab.resize(1280, 800, pixel_ratio: 2.0)
+  player.visit_group([wendis, caldium])
+  player.tab.press("escape")
+  wait(400ms)
+  expect_seam_line(player, ["Wendis", "Caldium"], :ember)
 }

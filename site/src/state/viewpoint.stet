@@ -29,7 +29,8 @@ pub fn switch() {
 
 pub fn resize(room: Room) { @camera.room = room.after(@camera.room) }
 pub fn zoom_by(scale: F64) { @camera.zoom_by(scale) }
-pub fn roll(across: F64, down: F64) { @camera.roll(across, down) }
+pub fn roll(by: Vector) { @camera.roll(by) }
+pub fn flick(x: F64, y: F64, across: F64, down: F64) { @camera.flick(x, y, across, down) }
 pub fn look_at(place: Vector) { @camera.look_at(place) }
 pub fn keep_in_sight(place: Vector) { @camera.keep_in_sight(place) }
 pub fn look_along(from: Vector, to: Vector) { @camera.look_along(from, to) }
