@@ -1,6 +1,7 @@
 // How the player is looking at the globe.
 import math
 import ./lens { Lens, Projection }
+import ./oval
 import ./room { Room, widest }
 import ./rotation { Rotation }
 import ./vector { Vector, front, right, up }
@@ -72,9 +73,42 @@ pub fn Camera.look_at(edit self, place: Vector) {
   @course = :gliding(@turn.then(Rotation.between(@turn.apply(place), front)))
 }
 
-// Follows a place that's about to go out of sight.
+// The turn that slides land at a place by this angle, the way that an arrow points.
+pub fn Camera.slide(self, place: Vector, across: F64, down: F64, angle: F64) -> Rotation {
+  axis = match @projection {
+    :globe => Vector { x: down, y: across }
+    :map => oval.axis_along(@final_turn().apply(place), across, -down, angle)
+  }
+
+  Rotation.about(@final_turn().inverse().apply(axis), angle)
+}
+
+// Follows a place that's about to go out of sight, which nothing does on the unzoomed map.
 pub fn Camera.keep_in_sight(edit self, place: Vector) {
-  if @final_turn().apply(place).angle_to(front) > @angle_at(0.71) { @look_at(place) }
+  is_leaving = match @projection {
+    :globe => @final_turn().apply(place).angle_to(front) > @angle_at(0.71)
+    :map => @zoom > least_zoom and @is_near_side(place)
+  }
+
+  if is_leaving { @look_at(place) }
+}
+
+// Land that slides off one side of the map goes on from the other. But land that slides off the top
+// or the bottom would only hop from side to side there, so the map follows it.
+pub fn Camera.follow_slide(edit self, from: Vector, to: Vector, down: F64) {
+  lens = Lens { ..@lens(), turn: @final_turn() }
+  (start, end) = (lens.spot(from), lens.spot(to))
+  is_blocked = @projection == :map
+    and down != 0.0
+    and (end.y - start.y) * down < (end.x - start.x).abs() + 0.01 * lens.radius
+  if is_blocked { @look_at(to) } else { @keep_in_sight(to) }
+}
+
+fn Camera.is_near_side(self, place: Vector) -> Bool {
+  lens = Lens { ..@lens(), turn: @final_turn() }
+  spot = lens.spot(place)
+  (spot.x - lens.x).abs() > 0.71 * lens.x
+    or (spot.y - lens.y).abs() > 0.71 * min(lens.y, @room.floor() - lens.y)
 }
 
 // Shows a place, and as much as possible of its way to another.

@@ -108,3 +108,91 @@ test "a pointer at any part of the map's edge draws the sea under it inward" (
   moved = shown.lens().spot(lens.place_at(x, y))
   expect lens.reach(moved.x, moved.y) < 0.98 and (moved.x - x).abs() < 0.1 * lens.half_width()
 }
+
+table Arrow | across: F64 | downward: F64 {
+  left      | -1.0        | 0.0
+  right     | 1.0         | 0.0
+  up        | 0.0         | -1.0
+  down      | 0.0         | 1.0
+}
+
+test "on the map an arrow slides land a full step the way that it points, wherever it lies" (
+  framing: Framing,
+  at: Place,
+  arrow: Arrow,
+) {
+  shown = framing.map()
+  (lens, place) = (shown.lens(), shown.turn.inverse().apply(at.vector()))
+  slid = shown.slide(place, arrow.across, arrow.downward, 0.05).apply(place)
+  expect slid.angle_to(place).is_near(0.05, 0.001)
+
+  // Land that's on the edge, or that goes over it, is for the next test.
+  (from, to) = (lens.spot(place), lens.spot(slid))
+  (across, down) = ((to.x - from.x) / lens.radius, (to.y - from.y) / lens.radius)
+  if lens.reach(from.x, from.y) > 0.998
+      or lens.reach(
+        from.x + arrow.across * lens.radius * 0.15,
+        from.y + arrow.downward * lens.radius * 0.15,
+      ) > 1.0 {
+    return
+  }
+
+  var followed = Camera { ..shown, zoom: 1.0 }
+  followed.follow_slide(place, slid, arrow.downward)
+  expect followed.course == :still
+  ahead = across * arrow.across + down * arrow.downward
+  expect ahead > 0.015 and (across * arrow.downward - down * arrow.across).abs() < 0.05 * ahead
+}
+
+test "an arrow that's held down takes land over the map's edge, and never gets stuck" (
+  framing: Framing,
+  at: Place,
+  arrow: Arrow,
+) {
+  var shown = Camera { ..framing.map(), zoom: 1.0 }
+  var place = shown.turn.inverse().apply(at.vector()), trail = List<Vector>()
+  for _ in 0..60 {
+    trail.push(place)
+    place = shown.slide(place, arrow.across, arrow.downward, 0.05).apply(place)
+    shown.follow_slide(trail[trail.size - 1], place, arrow.downward)
+  }
+
+  expect trail[40..].any(passed => passed.angle_to(place) > 0.15)
+  if arrow.downward == 0.0 { expect shown.course == :still }
+}
+
+test "a place that's kept in sight on the map is on the canvas" (framing: Framing, at: Place) {
+  var shown = framing.map()
+  shown.keep_in_sight(at.vector())
+  if framing.zoom == 100 { expect shown.course == :still }
+  spot = final_spot(shown, at.vector())
+  expect 0.02 < spot.x / shown.room.width < 0.98 and 0.02 < spot.y / shown.room.height < 0.98
+}
+
+test "on the map, a look along a way shows its start, and the way doesn't cross the edge" (
+  framing: Framing,
+  start: Place,
+  end: Place,
+) {
+  (from, to) = (start.vector(), end.vector())
+  var shown = framing.map()
+  shown.look_along(from, to)
+  expect is_on_canvas(shown, from)
+  way = List.filled_by(
+    41,
+    i => Rotation.about(from.axis_toward(to), from.angle_to(to) * F64(i) / 40.0).apply(from),
+  )
+  expect oval.parts(way.map(place => shown.final_turn().apply(place))).size == 1
+}
+
+test "land that slides down past the foot of the map is followed" {
+  var shown = Camera { room: Room { width: 200.0, height: 200.0 }, projection: :map }
+  var place = Vector.at(0.0, 0.122)
+  for _ in 0..60 {
+    before = place
+    place = shown.slide(place, 0.0, 1.0, 0.05).apply(place)
+    shown.follow_slide(before, place, 1.0)
+  }
+
+  expect place.angle_to(front) > 2.5
+}

@@ -50,6 +50,18 @@ pub fn place_at(point: Point) -> Vector {
   Vector { x: 2.0 * x * z / girth, y, z: (z * z - x * x) / girth }
 }
 
+// The axis to turn a place about, by this angle, for it to land straight up, down or across the map.
+// The map bends that way, so this walks along it, as far as the angle or the edge.
+pub fn axis_along(place: Vector, across: F64, up: F64, angle: F64) -> Vector {
+  var point = point_of(place).within(0.999)
+  from = place_at(point)
+  loop {
+    point = Point { across: point.across + across * 0.0005, up: point.up + up * 0.0005 }
+    to = place_at(point)
+    if not (point.reach() < 1.0 and from.angle_to(to) < angle) { return from.axis_toward(to) }
+  }
+}
+
 // A line through some places, cut wherever it crosses the edge. There one part ends on one side of
 // the oval, and the next begins on the other.
 pub fn parts(places: [Vector]) -> List<List<Point>> {

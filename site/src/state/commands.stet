@@ -109,16 +109,16 @@ fn push(across: F64, down: F64) {
   if hand.held is not none { return }
   axis = Vector { x: down, y: across }
   match puzzle.selected {
-    some(fragment) => slide(fragment, axis)
+    some(fragment) => slide(fragment, across, down)
     none =>
       viewpoint.set_course(:gliding(viewpoint.camera.turn.then(Rotation.about(axis, roll_step))))
   }
 }
 
-fn slide(fragment: Size, axis: Vector) {
-  turn = viewpoint.camera.final_turn()
-  puzzle.shift(fragment, Rotation.about(turn.inverse().apply(axis), slide_step))
-  viewpoint.keep_in_sight(puzzle.game.middle_of_group(fragment))
+fn slide(fragment: Size, across: F64, down: F64) {
+  middle = puzzle.game.middle_of_group(fragment)
+  puzzle.shift(fragment, viewpoint.camera.slide(middle, across, down, slide_step))
+  viewpoint.follow_slide(middle, puzzle.game.middle_of_group(fragment), down)
   puzzle.settle(fragment)
 }
 

@@ -1,5 +1,5 @@
 import test_tabs { wait }
-import ../player { Player, start }
+import ../player { Player, start, start_on_map }
 import ../rules/seam { Seam }
 import ../sphere/vector { right, up }
 
@@ -222,4 +222,59 @@ test "the arrows don't slide land out of a view that's zoomed in" {
   for _ in 0..15 { player.tab.press("down") }
   wait(2s)
   expect sees_any_land(player)
+}
+
+test "the arrows slide land the way that they point, on the half of the map that the globe hides" {
+  set_time_limit(120s)
+  var player = start_on_map()
+  fennia = player.find("Fennia")
+  player.tap_on_map(-0.86, -0.13)
+  for (key, across, down) in [
+    ("up", 0.0, -1.0), ("right", 1.0, 0.0), ("down", 0.0, 1.0), ("left", -1.0, 0.0),
+  ] {
+    from = player.lens.spot(player.middle(fennia))
+    for _ in 0..3 { player.tab.press(key) }
+    player.poses = player.saved().resume_on(player.planet).board.all_poses()
+    to = player.lens.spot(player.middle(fennia))
+    expect (to.x - from.x) * across + (to.y - from.y) * down > 12.0
+    expect ((to.x - from.x) * down - (to.y - from.y) * across).abs() < 1.0
+    wait(1s)
+    expect player.sees_all_of(fennia) and player.sees_island(player.find("Yaros"))
+  }
+}
+
+test "a hint's outline and way show on the map, and it outlasts a switch without counting again" {
+  set_time_limit(120s)
+  var player = start_on_map()
+  player.tap_on_map(-0.86, -0.13)
+  player.tab.press("h")
+  wait(2s)
+  (advice, saved) = (player.coaching(), player.saved())
+  player.switch_view()
+  expect player.coaching() == advice
+  player.switch_view()
+  expect player.coaching() == advice and advice.ends_with("Fit Fennia into the gold outline.")
+  expect player.saved() == saved and saved.hints_taken == 1
+
+  game = saved.resume_on(player.planet)
+  (from, to) = (saved.open_hint(game) else panic("no hint")).journey(game)
+  axis = from.axis_toward(to)
+  player.look_at(Rotation.about(axis, min(from.angle_to(to) / 2.0, 0.56.asin())).apply(from))
+  tint = player.color_at(Rotation.about(axis, 0.04).apply(to))  // Just past the dotted line.
+  expect 70 < tint.r < 130 and tint.g > tint.b                  // This is sea, tinted gold.
+  way = List.filled_by(30, i => player.color_at(Rotation.about(axis, -0.005 * F64(i)).apply(to)))
+  expect way.any(color => color.r > 190 and color.r > color.b * 2)
+    and way.any(color => color.r < 130)
+}
+
+test "on the map, the notebook brings land to the middle, and the arrows roll and the keys zoom" {
+  set_time_limit(120s)
+  var player = start_on_map()
+  caldium = player.find("Caldium")
+  player.visit(caldium)
+  for key in ["escape", "right", "+", "+"] { player.tab.press(key) }
+  wait(2s)
+  player.lens.turn = player.lens.turn.then(Rotation.about(up, 0.35))
+  player.lens.radius *= 1.25 * 1.25
+  expect player.sees_island(caldium)
 }

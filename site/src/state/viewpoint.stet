@@ -32,7 +32,7 @@ pub fn zoom_by(scale: F64) { @camera.zoom_by(scale) }
 pub fn roll(by: Vector) { @camera.roll(by) }
 pub fn flick(x: F64, y: F64, across: F64, down: F64) { @camera.flick(x, y, across, down) }
 pub fn look_at(place: Vector) { @camera.look_at(place) }
-pub fn keep_in_sight(place: Vector) { @camera.keep_in_sight(place) }
+pub fn follow_slide(from: Vector, to: Vector, down: F64) { @camera.follow_slide(from, to, down) }
 pub fn look_along(from: Vector, to: Vector) { @camera.look_along(from, to) }
 pub fn turn_planet(by: Rotation) { @camera.turn_planet(by) }
 pub fn set_course(course: Course) { @camera.course = course }
