@@ -11,6 +11,9 @@ const rifts_cool_at = 0.2
 pub fn rifts(pen: Pen, lens: Lens, planet: Planet, time: F64) {
   heat = min(time * 200.0, 1.0 - time / rifts_cool_at)
   if heat <= 0.0 { return }
+
+  // At the map's smaller scale, the coast's line would hide the glow too soon.
+  width = lens.radius * heat * (if lens.projection == :map { 2.0 } else { 1.0 })
   for i, pose in planet.poses_at(time) {
     var edges: List<List<Vector>> = [[]]
     for point in planet.fragments[i].coast {
@@ -22,8 +25,8 @@ pub fn rifts(pen: Pen, lens: Lens, planet: Planet, time: F64) {
     }
 
     path = paths.long_lines(lens.carrying(pose), edges)
-    stroke(pen, path, "#d9491f", lens.radius * 0.07 * heat)
-    stroke(pen, path, "#ffb432", lens.radius * 0.03 * heat)
+    stroke(pen, path, "#d9491f", width * 0.07)
+    stroke(pen, path, "#ffb432", width * 0.03)
   }
 }
 

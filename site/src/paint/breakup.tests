@@ -1,7 +1,7 @@
 // Reads the film's rifts and tracks back from the canvas.
 import test_tabs { TestColor, becomes_true, wait }
 import ../planet/planet { Level, Recipe }
-import ../player { Player, start_on }
+import ../player { Player, globe, start_on }
 import ../rules/seam { Seam }
 import ../sphere/outline { encloses }
 import ../sphere/rotation { Rotation }
@@ -25,7 +25,10 @@ fn Viewer.new(level: Level, number: Int) -> Viewer {
 fn Viewer.note_date(edit self, million_years_ago: Int) {
   @time = 1.0 - F64(million_years_ago) / 240.0
   @player.poses = @player.planet.poses_at(@time)
-  @player.lens.turn = Rotation.about(up, -2.2 * @time * @time).then(Rotation.about(right, 0.12))
+  @player.lens.turn = match @player.lens.projection {
+    :globe => Rotation.about(up, -2.2 * @time * @time).then(Rotation.about(right, 0.12))
+    :map => Rotation.identity()
+  }
 }
 
 fn Viewer.set_date(edit self, million_years_ago: Int) {
@@ -69,9 +72,11 @@ fn Viewer.glow(self, fragment: Size, neighbor: Size?) -> F64? {
   seen = @at_sea(outline.thinned(edge, 4), 0.0)
   if seen.size < 3 { return none }
   glowing = seen.count(place => {
-    [0.003, 0.005, 0.008].any(
-      out => is_orange(@player.color_at(Rotation.about(center.cross(place), out).apply(place)))
-    )
+    [1.0, 1.7, 2.7]
+      .map(pixels => pixels / @player.lens.radius)
+      .any(
+        out => is_orange(@player.color_at(Rotation.about(center.cross(place), out).apply(place)))
+      )
   })
 
   F64(glowing) / F64(seen.size)
@@ -84,10 +89,11 @@ fn Viewer.glows(self, fragment: Size, neighbor: Size) -> Bool {
 // Places a pixel or so apart on the way that a fragment takes, where a track would show plainly.
 fn Viewer.way(self, fragment: Size, from: F64, to: F64) -> List<Vector> {
   (drift, center) = (@player.planet.drifts[fragment], @player.planet.fragments[fragment].center)
+  pixel = 1.0 / @player.lens.radius
   var places: List<Vector> = [drift.pose(from).apply(center)]
   for step in 0..=4000 {
     place = drift.pose(from + (to - from) * F64(step) / 4000.0).apply(center)
-    if place.angle_to(places[places.size - 1]) > 0.003 { places.push(place) }
+    if place.angle_to(places[places.size - 1]) > pixel { places.push(place) }
   }
 
   @at_sea(places.filter(place => place.latitude().abs() > 0.01), 0.012)  // The equator is dashed.
@@ -165,4 +171,54 @@ test "partway through the film, a track goes only as far as its continent has co
   viewer.roll(-3)
   ahead = viewer.way(itheth, viewer.time, 1.0)
   expect ahead.size >= 32 and viewer.dots_on(ahead) == 0
+}
+
+test "the map shows the rifts too" {
+  set_time_limit(5m)
+  var viewer = Viewer(:gentle, 6629)
+  viewer.player.switch_view()
+  viewer.set_date(200)
+  (yarara, aurium) = (viewer.player.find("Yarara"), viewer.player.find("Aurium"))
+  expect viewer.glows(yarara, aurium) and viewer.glows(aurium, yarara)
+}
+
+// Colors from all over the canvas.
+fn Viewer.picture(self) -> List<TestColor> {
+  List.filled_by(
+    200,
+    i => @player.tab.color_at(globe(), 45.0 + F64(i % 20) * 45.0, 180.0 + F64(i / 20) * 43.0),
+  )
+}
+
+test "Shattered 1's film plays on the map, and the globe follows the drift whenever it's shown" {
+  set_time_limit(5m)
+  var player = start_on(Recipe { number: 1, level: :shattered })
+  player.switch_view()
+  player.poses = List.filled(12, Rotation.about(right, 2.0))
+  player.load_poses(joined: List.filled_by(11, i => i))
+  player.visit(11)
+  player.tab.press("q")
+  expect player.coaching() == "The landmass is whole!"
+  player.tab.resize(1280, 800, pixel_ratio: 2.0)
+  player.tab.set_frame_rate(4)
+  wait(2s)
+
+  var viewer = Viewer { player }
+  viewer.set_date(120)
+  before = viewer.picture()
+  viewer.player.switch_view()
+  viewer.note_date(120)
+  expect viewer.player.sees_all_of(viewer.player.nearest_fragment())
+  viewer.player.switch_view()
+  expect viewer.player.tab.is_visible("120 million years ago") and viewer.picture() == before
+
+  viewer.set_date(0)
+  for fragment in 0..12 { expect viewer.player.sees_name(fragment) }
+  traveled = List.filled_by(12, i => Size(i)).filter(i => viewer.way(i, 0.0, 1.0).size >= 64)
+  expect traveled.size >= 6 and traveled.all(fragment => viewer.sees_track_of(fragment))
+
+  viewer.set_date(240)
+  viewer.player.switch_view()
+  viewer.note_date(240)
+  expect viewer.player.planet.seams.all(seam => viewer.player.sees_land(seam.middle))
 }

@@ -97,6 +97,7 @@ pub fn visit(fragment: Size) {
 fn switch_view() {
   hand.cancel()
   viewpoint.switch()
+  finale.follow_switch()
 }
 
 fn show_hint() {

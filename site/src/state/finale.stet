@@ -6,13 +6,18 @@ import ../sphere/vector { right, up }
 import ./puzzle
 import ./viewpoint
 
-// How far round the equator the camera follows the fragments that go east.
+// How far round the equator the globe follows the fragments that go east, and how far it's tipped.
+// The map does neither.
 const camera_travel = 2.2
+const camera_tilt = 0.12
 
 pub var showing: Film? = none
 
 // The lines of latitude and longitude, as they swing into place under the landmass.
 pub var grid = Rotation.identity()
+
+// How far the globe has turned to follow the drift, or would have if it were showing.
+var followed = 0.0
 
 task begin_when_whole {
   run while puzzle.game.board.is_whole() and @showing is none
@@ -33,7 +38,25 @@ pub fn stop() {
   @grid = Rotation.identity()
 }
 
-fn face_landmass() { viewpoint.set_course(:gliding(Rotation.about(right, 0.12))) }
+fn face_landmass() {
+  @followed = 0.0
+  viewpoint.set_course(
+    :gliding(if viewpoint.projection == :globe { globe_lead() } else { Rotation.identity() })
+  )
+}
+
+// The turn by which the globe's view of the film differs from the map's.
+fn globe_lead() -> Rotation {
+  Rotation.about(up, @followed).then(Rotation.about(right, camera_tilt))
+}
+
+// Suits the camera to the view that has just been chosen. The player's own rolls are kept.
+pub fn follow_switch() {
+  if @showing is none { return }
+  viewpoint.turn_planet(
+    if viewpoint.projection == :globe { globe_lead() } else { globe_lead().inverse() }
+  )
+}
 
 pub fn seek(million_years_gone: Int) {
   before = @showing else return
@@ -58,8 +81,10 @@ pub fn advance(seconds: F64) {
   follow_drift(before.time, after.time)
 }
 
-// Takes the camera along from one time in the film to another, which may be earlier.
+// Takes the globe along from one time in the film to another, which may be earlier.
 fn follow_drift(from: F64, to: F64) {
   if from == to or Window.matches_media("(prefers-reduced-motion: reduce)") { return }
-  viewpoint.turn_planet(Rotation.about(up, camera_travel * (from.powi(2) - to.powi(2))))
+  step = camera_travel * (from.powi(2) - to.powi(2))
+  @followed += step
+  if viewpoint.projection == :globe { viewpoint.turn_planet(Rotation.about(up, step)) }
 }

@@ -1,6 +1,6 @@
 import random
 import test_tabs { becomes_true, css, wait }
-import ../player { Player, start }
+import ../player { Player, start, start_on_map }
 import ../sphere/vector { front }
 
 with test_tabs
@@ -111,4 +111,36 @@ test "the view depends on the date and the player's own rolls, however the date 
     player.lens.turn = Rotation.about(up, if is_reduced { 0.0 } else { -2.2 }).then(rolled)
     expect player.sees_island(player.nearest_fragment())
   }
+}
+
+test "on the map the film stays on the landmass's place, with north at the top, until it's rolled" {
+  set_time_limit(5m)
+  var player = start_on_map()
+  tab = player.tab
+  tab.set_reduced_motion(each(false, true))
+  player.return_to_finished_game()
+  tab.set_frame_rate(4)
+  wait(1500ms)
+  player.tap_on_map(0.0, 0.0)  // The map is still on its way to the landmass.
+  wait(2s)
+  player.lens.turn = Rotation.identity()
+  ancient = Player { ..player, poses: player.planet.poses_at(0.0) }
+  expect ["Yaros", "Wendis", "Itheth", "Caldium"].all(
+    name => ancient.sees_all_of(player.find(name))
+  )
+
+  expect becomes_true(30s, () => tab.is_visible("Today"))
+  wait(500ms)
+  expect ["Yaros", "Itheth", "Soland"].all(name => player.sees_island(player.find(name)))
+
+  player.roll_map(player.place_at(0.0, 0.0), player.place_at(0.3, 0.3))
+  for _ in 0..2 { player.switch_view() }
+  expect ["Fennia", "Itheth", "Soland"].all(name => player.sees_all_of(player.find(name)))
+
+  // A second showing starts square again, in both views.
+  tab.click("Play again")
+  wait(2s)
+  player.switch_view()
+  player.lens.turn = Rotation.about(right, 0.12)
+  expect player.planet.seams.all(seam => player.sees_land(seam.middle))
 }

@@ -57,9 +57,14 @@ pub fn press(event: PointerEvent) {
   if event.button != 0 { return }
   @pointers.press(event)
   @flick = gestures.Flick.new()
-  viewpoint.set_course(:still)
+  if not is_squaring_map() { viewpoint.set_course(:still) }
   @twist_bearing = none
   if @grip is some(grip) { twist(grip, event) } else if @pointers.count() == 1 { take_hold(event) }
+}
+
+// The map's glide to the film's view isn't stopped by a tap, but only by a roll.
+fn is_squaring_map() -> Bool {
+  viewpoint.projection == :map and puzzle.game.board.is_whole() and viewpoint.camera.course is :gliding(_)
 }
 
 fn take_hold(event: PointerEvent) {
@@ -87,6 +92,7 @@ pub fn move(event: PointerEvent) {
     }
     some(grip) => twist(grip, event)
     none => {
+      if is_squaring_map() { viewpoint.set_course(:still) }
       @flick.add(motion, event.time_stamp)
       viewpoint.roll(viewpoint.camera.lens().roll_of(motion.x, motion.y, motion.dx, motion.dy))
       viewpoint.zoom_by(motion.scale)
