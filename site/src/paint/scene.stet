@@ -6,6 +6,7 @@ import ../sphere/camera { Camera }
 import ../sphere/dial { Dial }
 import ../sphere/lens { Lens }
 import ../sphere/outline
+import ../sphere/room { Room }
 import ../sphere/rotation { Rotation }
 import ../sphere/vector { Vector }
 import ./atmosphere
@@ -47,7 +48,7 @@ pub fn paint(pen: Pen, planet: Planet, scene: Scene) {
 fn surface(pen: Pen, lens: Lens, planet: Planet, scene: Scene) {
   groups = scene.layers.map(group => pieces(lens, planet, scene, group))
   pen.save()
-  pen.clip(paths.face(lens), :nonzero)
+  if lens.projection == :globe { pen.clip(paths.face(lens), :nonzero) }
   ocean.water(pen, lens)
   ocean.graticule(pen, lens.carrying(scene.grid))
   for group in groups {
@@ -79,7 +80,18 @@ fn surface(pen: Pen, lens: Lens, planet: Planet, scene: Scene) {
     )
   }
 
+  if lens.projection == :map { trim(pen, lens, scene.camera.room) }
   pen.restore()
+}
+
+// Rubs out all that's outside the oval. The map has twice as much land to draw as the globe, and
+// this is quicker than clipping each stroke of it.
+fn trim(pen: Pen, lens: Lens, room: Room) {
+  outside = paths.face(lens)
+  outside.rect(0, 0, room.width, room.height)
+  pen.global_composite_operation = :destination_out
+  pen.fill_style = "#000"
+  pen.fill(outside, :evenodd)
 }
 
 fn far_side(pen: Pen, scene: Scene) {
