@@ -89,7 +89,8 @@ fn Player.store_poses(self, joined: [Size]) {
 pub fn Player.switch_view(edit self) {
   @tab.press("m")
   wait(400ms)
-  @lens = Camera { room: room_in(@tab), projection: @lens.projection.other(), turn: @lens.turn }.lens()
+  @lens =
+    Camera { room: room_in(@tab), projection: @lens.projection.other(), turn: @lens.turn }.lens()
 }
 
 // The pixel at a spot on the map, where each of these runs from -1 to 1 over the oval.

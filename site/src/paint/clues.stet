@@ -37,7 +37,7 @@ pub fn marks(pen: Pen, lens: Lens, clue: Clue) {
 // The map is at about half the globe's scale, where finer lines would fade.
 table symbol_weight(projection: Projection) -> F64 {
   :globe => 1.6
-  :map => 2.2
+  :map   => 2.2
 }
 
 fn mark_at(pen: Pen, lens: Lens, kind: Evidence, spot: Spot, size: F64) {

@@ -1,6 +1,7 @@
 // Hammer's equal-area map. Its places are given as the viewer sees them, so `front` is in the
 // middle. The edge is the half circle from the top to the bottom round the back, shown twice.
 import math
+import ./rotation { is_on_globe }
 import ./vector { Vector }
 
 // Each runs from -1 to 1 over the oval, so the oval is a circle in these terms.
@@ -17,6 +18,42 @@ pub fn Point.within(self, reach: F64) -> Point {
 
 // Halving its longitude brings a place to the front half, which Lambert's projection then flattens.
 pub fn point_of(place: Vector) -> Point { flattened(halved(place)) }
+
+// No place falls off the map.
+pub proof fn every_place_is_in_the_oval(place: Vector) {
+  require is_on_globe(place)
+
+  spec point = point_of(place)
+  claim point.across * point.across + point.up * point.up <= 1.0 + 1e-9
+
+  halving_stays_on_the_front(place)
+  the_front_flattens_into_the_oval(halved(place))
+}
+
+spec fn is_on_front(half: Vector) -> Bool {
+  half.x.abs() <= 1.1
+    and half.y.abs() <= 1.1
+    and 0.0 <= half.z <= 1.1
+    and half.dot(half) <= 1.0 + 1e-10
+}
+
+proof fn halving_stays_on_the_front(place: Vector) {
+  require is_on_globe(place)
+  claim is_on_front(halved(place))
+
+  spec girth = (place.x * place.x + place.z * place.z).sqrt()
+  prove 0.0 <= girth <= 1.001
+  prove girth * girth >= place.z * place.z - 1e-14
+  prove girth * (girth - place.z) >= -1e-13
+  prove girth * (girth + place.z) >= -1e-13
+}
+
+proof fn the_front_flattens_into_the_oval(half: Vector) {
+  require is_on_front(half)
+
+  spec point = flattened(half)
+  claim point.across * point.across + point.up * point.up <= 1.0 + 1e-9
+}
 
 fn halved(place: Vector) -> Vector {
   girth = (place.x * place.x + place.z * place.z).sqrt()
@@ -50,8 +87,8 @@ pub fn place_at(point: Point) -> Vector {
   Vector { x: 2.0 * x * z / girth, y, z: (z * z - x * x) / girth }
 }
 
-// The axis to turn a place about, by this angle, for it to land straight up, down or across the map.
-// The map bends that way, so this walks along it, as far as the angle or the edge.
+// The axis to turn a place about, by this angle, for it to land straight up, down or across the
+// map. The map bends that way, so this walks along it, as far as the angle or the edge.
 pub fn axis_along(place: Vector, across: F64, up: F64, angle: F64) -> Vector {
   var point = point_of(place).within(0.999)
   from = place_at(point)

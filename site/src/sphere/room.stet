@@ -29,13 +29,16 @@ pub fn Room.floor(self) -> F64 { @height - @bar_height - gap }
 // The height of the middle, and the half height, of an ellipse that's `aspect` times as wide as
 // it's tall. It moves up or down to clear the controls, and shrinks only if that isn't enough.
 pub fn Room.fit(self, aspect: F64) -> (F64, F64) {
+  // On any real screen, its foot is above the bar.
+  claim if is_real(self) and 1.0 <= aspect <= 2.0 { result.0 + result.1 < @height - @bar_height }
+
   ceiling = @height * (usual_middle - tallest)
 
   // Squeezing the canvas sideways makes the ellipse a circle, which must miss the buttons' corner.
   aside = max(@width / 2.0 - @buttons_width - gap, 0.0) / aspect
   corner = @buttons_height + gap
   below = @floor() - corner
-  beside_buttons = if aside >= below {
+  beside_buttons = if below <= aside or below < 1.0 {
     aside
   } else {
     (aside * aside + below * below) / (2.0 * below)
@@ -43,6 +46,22 @@ pub fn Room.fit(self, aspect: F64) -> (F64, F64) {
 
   usual = min(@width * widest / aspect, @height * tallest)
   radius = max(min(usual, min((@floor() - ceiling) / 2.0, beside_buttons)), 1.0)
-  highest = if radius > aside { corner + (radius * radius - aside * aside).sqrt() } else { 0.0 }
-  (min(max(@height * usual_middle, highest), @floor() - radius), radius)
+  prove if is_real(self) and 1.0 <= aspect <= 2.0 { 1.0 <= radius <= 1e5 }
+  highest = if radius > aside { corner + ((radius - aside) * (radius + aside)).sqrt() } else { 0.0 }
+  (@above_bar(max(@height * usual_middle, highest), radius), radius)
+}
+
+// Raises the middle, if that's needed for the foot to clear the bar.
+fn Room.above_bar(self, middle: F64, radius: F64) -> F64 {
+  claim if is_real(self) and 1.0 <= radius <= 1e5 { result + radius < @height - @bar_height }
+
+  if middle < @floor() - radius { middle } else { @floor() - radius }
+}
+
+spec fn is_real(room: Room) -> Bool {
+  0.0 <= room.width <= 1e5
+    and 0.0 <= room.height <= 1e5
+    and 0.0 <= room.bar_height <= 1e5
+    and 0.0 <= room.buttons_width <= 1e5
+    and 0.0 <= room.buttons_height <= 1e5
 }

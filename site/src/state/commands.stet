@@ -95,6 +95,10 @@ pub fn visit(fragment: Size) {
 }
 
 fn switch_view() {
+  // It ends no move, so it joins nothing, and all that it writes is the choice of view.
+  claim puzzle.settle never called and puzzle.shift never called and puzzle.select never called
+  claim never uses Storage.set except [viewpoint.switch]
+
   hand.cancel()
   viewpoint.switch()
   finale.follow_switch()

@@ -64,7 +64,9 @@ pub fn press(event: PointerEvent) {
 
 // The map's glide to the film's view isn't stopped by a tap, but only by a roll.
 fn is_squaring_map() -> Bool {
-  viewpoint.projection == :map and puzzle.game.board.is_whole() and viewpoint.camera.course is :gliding(_)
+  viewpoint.projection == :map
+    and puzzle.game.board.is_whole()
+    and viewpoint.camera.course is :gliding(_)
 }
 
 fn take_hold(event: PointerEvent) {
