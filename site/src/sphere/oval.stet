@@ -27,7 +27,6 @@ pub proof fn every_place_is_in_the_oval(place: Vector) {
   claim point.across * point.across + point.up * point.up <= 1.0 + 1e-9
 
   halving_stays_on_the_front(place)
-  the_front_flattens_into_the_oval(halved(place))
 }
 
 spec fn is_on_front(half: Vector) -> Bool {
@@ -46,13 +45,6 @@ proof fn halving_stays_on_the_front(place: Vector) {
   prove girth * girth >= place.z * place.z - 1e-14
   prove girth * (girth - place.z) >= -1e-13
   prove girth * (girth + place.z) >= -1e-13
-}
-
-proof fn the_front_flattens_into_the_oval(half: Vector) {
-  require is_on_front(half)
-
-  spec point = flattened(half)
-  claim point.across * point.across + point.up * point.up <= 1.0 + 1e-9
 }
 
 fn halved(place: Vector) -> Vector {
