@@ -87,7 +87,7 @@ pub fn Camera.slide(self, place: Vector, across: F64, down: F64, angle: F64) -> 
 pub fn Camera.keep_in_sight(edit self, place: Vector) {
   is_leaving = match @projection {
     :globe => @final_turn().apply(place).angle_to(front) > @angle_at(0.71)
-    :map => @zoom > least_zoom and @is_near_side(place)
+    :map => @is_near_side(place)
   }
 
   if is_leaving { @look_at(place) }
@@ -104,11 +104,13 @@ pub fn Camera.follow_slide(edit self, from: Vector, to: Vector, down: F64) {
   if is_blocked { @look_at(to) } else { @keep_in_sight(to) }
 }
 
+// Only a side of the canvas that the map runs past counts.
 fn Camera.is_near_side(self, place: Vector) -> Bool {
   lens = Lens { ..@lens(), turn: @final_turn() }
   spot = lens.spot(place)
-  (spot.x - lens.x).abs() > 0.71 * lens.x
-    or (spot.y - lens.y).abs() > 0.71 * min(lens.y, @room.floor() - lens.y)
+  headroom = min(lens.y, @room.height - @room.bar_height - lens.y)
+  (lens.half_width() > lens.x and (spot.x - lens.x).abs() > 0.71 * lens.x)
+    or (lens.half_height() > headroom and (spot.y - lens.y).abs() > 0.71 * headroom)
 }
 
 // Shows a place, and as much as possible of its way to another.

@@ -166,7 +166,17 @@ test "a place that's kept in sight on the map is on the canvas" (framing: Framin
   shown.keep_in_sight(at.vector())
   if framing.zoom == 100 { expect shown.course == :still }
   spot = final_spot(shown, at.vector())
-  expect 0.02 < spot.x / shown.room.width < 0.98 and 0.02 < spot.y / shown.room.height < 0.98
+  expect 0.0 <= spot.x <= shown.room.width and 0.0 <= spot.y <= shown.room.height
+}
+
+test "a map that has been zoomed in and out again doesn't follow land that's near its side" {
+  var shown = Camera { room: Room { width: 940.0, height: 800.0 }, projection: :map }
+  for scale in [2.0, 0.5] { shown.zoom_by(scale.sqrt()) }
+  shown.keep_in_sight(Vector.at(0.0, 2.8))
+  expect shown.zoom > least_zoom and shown.course == :still
+  shown.zoom_by(1.25)
+  shown.keep_in_sight(Vector.at(0.0, 2.8))
+  expect shown.course != :still
 }
 
 test "on the map, a look along a way shows its start, and the way doesn't cross the edge" (

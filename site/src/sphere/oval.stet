@@ -82,6 +82,8 @@ pub fn place_at(point: Point) -> Vector {
 // The axis to turn a place about, by this angle, for it to land straight up, down or across the
 // map. The map bends that way, so this walks along it, as far as the angle or the edge.
 pub fn axis_along(place: Vector, across: F64, up: F64, angle: F64) -> Vector {
+  require across != 0.0 or up != 0.0
+
   var point = point_of(place).within(0.999)
   from = place_at(point)
   loop {

@@ -24,7 +24,7 @@ pub fn Room.after(self, before: Room) -> Room {
 }
 
 // The lowest that the planet may reach.
-pub fn Room.floor(self) -> F64 { @height - @bar_height - gap }
+fn Room.floor(self) -> F64 { @height - @bar_height - gap }
 
 // The height of the middle, and the half height, of an ellipse that's `aspect` times as wide as
 // it's tall. It moves up or down to clear the controls, and shrinks only if that isn't enough.
