@@ -3,7 +3,7 @@ import math { pi }
 import test_tabs { wait }
 import ../player { Player, globe, room_in, start_on_map }
 import ../sphere/outline { encloses }
-import ../sphere/vector { front, up }
+import ../sphere/vector { front, right, up }
 
 with test_tabs
 
@@ -85,4 +85,43 @@ test "the small globe is hidden while the map shows" {
   expect player.tab.color_at(globe(), small.x, small.y).a == 0
   player.switch_view()
   expect player.tab.color_at(globe(), small.x, small.y).a == 255
+}
+
+// How many of some places along a line over the sea are paler than the sea is.
+fn count_pale(player: Player, places: [Vector]) -> Int {
+  places.count(place => player.color_at(place).r > 70)
+}
+
+test "the map shows the equator, and the ring and all three knobs of land on the far side" {
+  set_time_limit(120s)
+  player = start_on_map()
+  player.tab.resize(1280, 800, pixel_ratio: 2.0)
+  fennia = player.find("Fennia")
+  dial = Dial.around(player.planet.fragments[fennia].worn_coast())
+  ring = dial.ring(200).map(place => player.poses[fennia].apply(place))
+  wait(400ms)
+  bare = count_pale(player, ring)
+  player.tap_on_map(-0.86, -0.13)
+  wait(400ms)
+  expect count_pale(player, ring) > bare + 40
+  for knob in dial.ring(3) {
+    expect player.color_at(player.poses[fennia].apply(knob)).r > 240
+  }
+
+  east = player.place_at(0.7, 0.0).longitude()
+  along =
+    [0.0, 0.1].map(latitude => List.filled_by(40, i => Vector.at(latitude, east + F64(i) * 0.005)))
+  expect 10 < count_pale(player, along[0]) < 35 and count_pale(player, along[1]) == 0
+}
+
+test "the map shows the name of a continent that lies under another" {
+  set_time_limit(120s)
+  var player = start_on_map()
+  player.tab.resize(1280, 800, pixel_ratio: 2.0)
+  (fennia, itheth) = (player.find("Fennia"), player.find("Itheth"))
+  player.carry(fennia, Rotation.about(right, -0.12).apply(player.center(itheth)))
+  wait(400ms)
+  covered = player.poses[fennia].inverse().apply(player.center(itheth))
+  expect encloses(player.planet.fragments[fennia].worn_coast(), covered)
+  expect player.sees_name(itheth) and player.sees_name(fennia)
 }

@@ -1,6 +1,7 @@
 import test_tabs { wait }
 import ../player { Player, globe, room_in, start, start_on_map }
 import ../paint/land { expect_seam_line }
+import ../rules/board { Board }
 import ../rules/seam { Seam }
 import ../sphere/camera { Camera }
 import ../sphere/dial { Dial }
@@ -406,4 +407,50 @@ test "land glows and locks across the map's edge, and the globe then shows the s
   player.tab.press("escape")
   wait(400ms)
   expect_seam_line(player, ["Wendis", "Caldium"], :ember)
+}
+
+test "the same drop joins the same land in both views, and leaves it in the same place" {
+  set_time_limit(120s)
+  var player = start(), boards = List<Board>()
+  (itheth, soland, untouched) = (player.find("Itheth"), player.find("Soland"), copy player.poses)
+  for _ in 0..2 {
+    player.poses = untouched
+    player.hear_poses()
+    goal = player.poses[soland]
+    for (miss, joins) in [(0.13, "0 of 7 joins"), (0.06, "1 of 7 joins")] {
+      player.bring(itheth, Rotation.about(up, miss).then(goal))
+      player.tab.pointer_up()
+      expect player.tab.is_visible(joins)
+    }
+
+    boards.push(player.saved().resume_on(player.planet).board)
+    player.tab.press("escape")
+    player.switch_view()
+  }
+
+  expect boards[0].groups() == boards[1].groups()
+  for i in 0..8 { expect boards[0].pose(i).angle_to(boards[1].pose(i)) < 1e-9 }
+}
+
+test "on the map, one finger drags land, and two on the sea zoom" {
+  set_time_limit(120s)
+  var player = start_on_map()
+  (tab, x, y, fennia) = (player.tab, player.lens.x, player.lens.y, player.find("Fennia"))
+  (from, to) = (player.lens.spot(player.center(fennia)), player.pixel(-0.55, 0.0))
+  tab.finger_down(globe(), from.x, from.y)
+  tab.finger_move(globe(), to.x, to.y)
+  tab.finger_up()
+  tab.press("escape")
+  player.poses[fennia] =
+    player.poses[fennia].then(Rotation.between(player.center(fennia), player.place_at(-0.55, 0.0)))
+
+  tab.finger_down(globe(), x, y - 100.0)
+  tab.finger_down(globe(), x, y + 100.0, finger: 2)
+  tab.finger_move(globe(), x, y - 120.0)
+  tab.finger_move(globe(), x, y + 120.0, finger: 2)
+  tab.finger_up(finger: 2)
+  wait(1s)
+  expect not player.sees_island(fennia)
+  player.lens.radius *= 1.2
+  expect player.sees_island(fennia)
 }
