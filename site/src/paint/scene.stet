@@ -16,6 +16,9 @@ import ./ocean
 import ./overlays
 import ./paths { Pen }
 
+// By this time in the film, the cracks are wide enough to take over from the seams' lines.
+const cracks_show_at = 0.03
+
 // All that a frame shows, apart from the planet. One that's the same as the last needn't be drawn.
 pub data Scene {
   camera: Camera,
@@ -135,7 +138,7 @@ fn pieces(whole: Lens, planet: Planet, scene: Scene, group: [Size]) -> List<Piec
 
 // The lines follow the shore as it's drawn, so they close with a join. The film breaks every seam.
 fn Scene.locked_seams(self, planet: Planet, fragment: Size, group: [Size]) -> List<List<Vector>> {
-  if @film_time is some(time) and time > 0.0 { return [] }
+  if @film_time is some(time) and time > cracks_show_at { return [] }
   planet.seam_lines_on[fragment]
     .filter(line => group.has(line.neighbor))
     .map(line => line.corners.map(corner => @shores[fragment][corner]))
