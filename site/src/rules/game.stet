@@ -12,10 +12,12 @@ import ./dropping
 import ./seam { Seam }
 
 // `shores` has each fragment's outline, with the lost land put back along its locked seams.
+// `pins` has the fragments that have a pin in them. One pin holds a whole group, however it grows.
 pub type Game {
   pub readonly planet: Planet,
   pub readonly board: Board,
   pub readonly shores: List<List<Vector>>,
+  pins: List<Size> = [],
 }
 
 pub fn Game.new(take planet: Planet) -> Game {
@@ -57,9 +59,21 @@ pub fn Game.middle_of_group(self, fragment: Size) -> Vector {
   @board.pose(fragment).apply(@dial(fragment).center)
 }
 
+pub fn Game.is_pinned(self, fragment: Size) -> Bool {
+  @pins.any(pin => @board.are_joined(pin, fragment)) and not @board.is_whole()
+}
+
+// Pins or frees the fragment's whole group.
+pub fn Game.set_pinned(edit self, fragment: Size, is_pinned: Bool) {
+  require fragment < @board.size()
+
+  @pins = @pins.filter(pin => not @board.are_joined(pin, fragment))
+  if is_pinned { @pins.push(fragment) }
+}
+
 // Every slide and spin comes through here. It changes one group's pose, and no outline or join.
 pub fn Game.place(edit self, fragment: Size, pose: Rotation) {
-  require fragment < @board.size()
+  require fragment < @board.size(), not @is_pinned(fragment)
   claim identical(@planet, old @planet) and identical(@shores, old @shores)
   claim @board.group_of == old @board.group_of
   claim every other in 0..@board.size() {
@@ -75,7 +89,7 @@ pub fn Game.place(edit self, fragment: Size, pose: Rotation) {
 // Locks the fragment's group to every neighbor that it fits, and returns the fragments that it
 // gained.
 pub fn Game.settle(edit self, fragment: Size) -> List<Size> {
-  require fragment < @board.size()
+  require fragment < @board.size(), not @is_pinned(fragment)
   claim dropping.follows_the_rules(old @board, @board, fragment, old @planet.seams)
   claim every other in 0..@board.size() {
     result.has(other)
@@ -95,6 +109,8 @@ pub fn Game.settle(edit self, fragment: Size) -> List<Size> {
 }
 
 pub fn Game.lock_along(edit self, fragment: Size, seams: [Seam]) {
+  require not @is_pinned(fragment)  // The land that's dropped shifts to meet its neighbor.
+
   if @board.drop(fragment, seams) { @shores = mended_shores(@planet, @board) }
 }
 

@@ -55,9 +55,10 @@ test "when a drop closes two seams, one neighbor stays still and the other turns
 }
 
 // A landmass that lies as it once did, but carried this many degrees east.
-data Lying { members: List<Size>, east: Int }
+data Lying { members: List<Size>, east: Int, is_pinned: Bool = false }
 
 fn at(east: Int, members: [Size]) -> Lying { Lying { members, east } }
+fn pinned_at(east: Int, members: [Size]) -> Lying { Lying { members, east, is_pinned: true } }
 fn Lying.pose(self) -> Rotation { Rotation.about(up, F64(@east).to_radians()) }
 
 // Sets out some landmasses, with the other land loose and far away, and drops one more.
@@ -73,12 +74,14 @@ fn expect_drop(dropped: Lying, among: [Lying], leaves: [Lying]) {
     inner = game.planet.seams.filter(seam => members.has(seam.first) and members.has(seam.second))
     game.lock_along(members[0], inner)
     expect game.board.group_with(members[0]) == members
+    game.set_pinned(members[0], landmass.is_pinned)
   }
 
   _ = game.settle(dropped.members[0])
   for landmass in leaves {
     expect game.board.group_with(landmass.members[0]) == landmass.members
     expect game.board.pose(landmass.members[0]) == landmass.pose()
+    expect landmass.members.all(member => game.is_pinned(member) == landmass.is_pinned)
   }
 }
 
@@ -140,6 +143,48 @@ test "sizes are those from before the drop, so two that were gained first don't 
     [at(0, [wendis]), at(8, [itheth]), at(-4, [yaros, kestune])],
     [at(-4, [wendis, yaros, itheth, kestune, caldium])],
   )
+}
+
+test "land that's dropped on pinned land shifts to meet it, and is then pinned" {
+  expect_drop(
+    at(4, [wendis, caldium]),
+    [pinned_at(0, [itheth])],
+    [pinned_at(0, [wendis, itheth, caldium])],
+  )
+  expect_drop(
+    at(4, [caldium]),
+    [pinned_at(0, [wendis, yaros]), at(8, [itheth]), at(12, [kestune])],
+    [pinned_at(0, [wendis, yaros, itheth, caldium]), at(12, [kestune])],
+  )
+}
+
+// This is README.md's open question.
+test "the largest landmass that a drop gains stays still, even if another is pinned" {
+  for largest in [at(0, [wendis, yaros]), pinned_at(0, [wendis, yaros]), at(0, [wendis])] {
+    expect_drop(
+      at(4, [caldium]),
+      [largest, pinned_at(8, [itheth])],
+      [pinned_at(0, largest.members + [itheth, caldium])],
+    )
+  }
+}
+
+test "the pins go once the landmass is whole" {
+  expect_drop(
+    at(4, [itheth]),
+    [pinned_at(0, [wendis, umbica, yaros, fennia, kestune, caldium]), pinned_at(0, [soland])],
+    [at(0, [wendis, umbica, yaros, itheth, fennia, soland, kestune, caldium])],
+  )
+}
+
+test "a landmass that was made from two pinned ones is freed all at once, and alone" {
+  var game = sample()
+  for fragment in [wendis, caldium, itheth] { game.place(fragment, Rotation.identity()) }
+  for fragment in [wendis, itheth, umbica] { game.set_pinned(fragment, true) }
+  expect game.settle(caldium) == [wendis, itheth] and game.is_pinned(caldium)
+
+  game.set_pinned(caldium, false)
+  for fragment in 0..8 { expect game.is_pinned(fragment) == (fragment == umbica) }
 }
 
 test "a locked seam gets its lost land back" {

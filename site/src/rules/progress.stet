@@ -6,7 +6,7 @@ import ./game { Game }
 import ./hint { Hint }
 
 pub data Pose is Json { w: F64, x: F64, y: F64, z: F64 }
-pub data Placed is Json { pose: Pose, group: Int }
+pub data Placed is Json { pose: Pose, group: Int, is_pinned: Bool = false }
 pub data Hinted is Json { fragment: Size, neighbor: Size }
 
 pub data Progress is Json {
@@ -22,6 +22,7 @@ pub fn Progress.of_game(game: Game, hints_taken: u16, open_hint: Hint?) -> Progr
     Placed {
       pose: Pose { w: pose.w, x: pose.x, y: pose.y, z: pose.z },
       group: game.board.group_of[i],
+      is_pinned: game.is_pinned(i),
     }
   })
 
@@ -52,6 +53,9 @@ pub fn Progress.resume_on(self, take world: Planet) -> Game {
   closed =
     game.planet.seams.filter(seam => @fragments[seam.first].group == @fragments[seam.second].group)
   for fragment in 0..poses.size { game.lock_along(fragment, closed) }
+  for fragment, saved in @fragments {
+    if saved.is_pinned { game.set_pinned(fragment, true) }
+  }
 
   game
 }
