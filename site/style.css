@@ -10,6 +10,7 @@
   --ink: #2e2a20;
   --faded-ink: #6b614a;
   --rule: #ddd1b1;
+  --pin: #d6362b;
 }
 
 .game {
@@ -76,7 +77,7 @@
   display: flex;
   align-items: center;
   gap: 0.75rem;
-  max-width: 37rem;
+  max-width: 40.25rem;
   min-height: 3.5rem;
   margin: 0 auto;
   padding: 0.3rem 0.55rem;
@@ -97,6 +98,7 @@
 }
 
 .controls button:disabled { opacity: 0.2 }
+.controls button[aria-pressed="true"] { color: #fff; background: var(--pin) }
 
 .coach {
   flex: 1;
@@ -181,6 +183,7 @@
 }
 
 .landmasses button span { margin-inline-end: auto; font: italic 1.1rem/1.5 var(--font-heading) }
+.landmasses .pin { display: inline; margin-inline-start: 0.3rem; fill: var(--pin) }
 .landmasses button:hover { background: #ebe1c6 }
 .landmasses button[aria-pressed="true"] { color: var(--starlight); background: #1b4560 }
 
@@ -212,6 +215,12 @@ dialog.paper { color: var(--ink); background: var(--paper) }
 dialog.paper h2 { outline: none }
 dialog.paper p { margin: 0 }
 dialog.paper summary { font-weight: 600 }
+
+/* On a narrow stage, the advice would wrap so often that the bar left no room for the planet. */
+@container (max-width: 36rem) {
+  .controls:has(.coach) { inset-inline: 0.5rem; gap: 0.3rem; padding-inline: 0.4rem }
+  .coach { font-size: 0.8rem }
+}
 
 /* On a tall screen, the notebook scrolls under the globe. */
 @media (max-aspect-ratio: 1), (max-width: 40rem) {

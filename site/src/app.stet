@@ -10,8 +10,8 @@ var keys = shortcuts.Listener()
 fn press(event: KeyEvent) {
   chosen = @keys.press(event, commands.heard) else return
 
-  // Holding M down would make the page flash.
-  if not (event.repeat and chosen == :switch_view) { commands.run(chosen) }
+  // Holding M or P down would make the page flash.
+  if not (event.repeat and chosen is :switch_view | :pin) { commands.run(chosen) }
 }
 
 view Page() {

@@ -132,6 +132,14 @@ test "the unzoomed planet is clear of the buttons and the bar, in the game and i
   expect covers_planet(player.tab, player.tab.bounding_box(css(".controls")))
 }
 
+test "the planet is clear of the bar when that gives a hint, and says how to free pinned land too" {
+  set_time_limit(120s)
+  player = start()
+  for key in ["h", "p"] { player.tab.press(key) }
+  expect player.coaching().ends_with("gold outline. Press Pin or P to free Wendis.")
+  expect_clear_planet(player.tab)
+}
+
 test "the globe stays where it is when the bar's words get shorter" {
   set_time_limit(120s)
   tab = start().tab

@@ -62,8 +62,8 @@ pub fn Player.return_to_finished_game(self) {
 
 // Loads a save in which every fragment lies where the player believes it does. Those that are
 // `joined` make one landmass, and the rest are loose.
-pub fn Player.load_poses(edit self, joined: [Size] = []) {
-  @store_poses(joined)
+pub fn Player.load_poses(edit self, joined: [Size] = [], pinned: [Size] = []) {
+  @store_poses(joined, pinned)
   @tab.reload()
   wait(400ms)
   @lens.turn = best_view(List.filled_by(@poses.size, i => @center(i)))
@@ -71,15 +71,15 @@ pub fn Player.load_poses(edit self, joined: [Size] = []) {
 
 // The same as if another tab had saved it, which leaves the view as it is.
 pub fn Player.hear_poses(self) {
-  @store_poses([])
+  @store_poses([], [])
   wait(400ms)
 }
 
-fn Player.store_poses(self, joined: [Size]) {
+fn Player.store_poses(self, joined: [Size], pinned: [Size]) {
   fragments = List.filled_by(@poses.size, fragment => {
     pose = @poses[fragment]
     group = if joined.has(fragment) { joined[0] } else { fragment }
-    Placed { pose: Pose { w: pose.w, x: pose.x, y: pose.y, z: pose.z }, group }
+    Placed { pose: Pose { w: pose.w, x: pose.x, y: pose.y, z: pose.z }, group, is_pinned: pinned.has(fragment) }
   })
 
   @tab.store(:local, "progress", json.encode(Progress { recipe: @planet.recipe, fragments }))
@@ -103,6 +103,12 @@ pub fn Player.place_at(self, across: F64, up: F64) -> Vector {
 
 pub fn Player.saved(self) -> Progress {
   json.decode<Progress>(@tab.stored(:local, "progress") else panic("nothing is saved"))
+}
+
+// Whether every continent is saved where the player believes it is, to within this angle.
+pub fn Player.has_saved_poses(self, within: F64 = 1e-9) -> Bool {
+  board = @saved().resume_on(@planet).board
+  List.filled_by(@poses.size, i => board.pose(i).angle_to(@poses[i])).all(gap => gap < within)
 }
 
 pub fn Player.name(self, fragment: Size) -> Text { @planet.fragments[fragment].name }
@@ -195,6 +201,13 @@ pub fn Player.tap_on_map(self, across: F64, up: F64) {
 }
 
 pub fn Player.selection(self) -> List<Text> { @tab.texts(css("[aria-pressed=true] span")) }
+
+// The notebook's rows that have a pin. None has two.
+pub fn Player.pinned_rows(self) -> List<Text> {
+  rows = @tab.texts(css(".landmasses li:has([aria-label=Pinned])"))
+  expect rows.size == @tab.count(css("[aria-label=Pinned]"))
+  rows
+}
 
 // Drags the sea on the map, and waits before letting go so that it doesn't coast.
 pub fn Player.roll_map(edit self, sea: Vector, to: Vector) {

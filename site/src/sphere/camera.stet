@@ -41,7 +41,8 @@ pub fn Camera.switch(edit self) {
 pub fn Camera.far_side(self) -> Lens? {
   if @projection == :map { return none }
   radius = max(min(@room.width, @room.height) * 0.072, 1.0)
-  Lens { x: radius + 16.0, y: @room.height - radius - 108.0, radius, turn: @turn }.from_behind()
+  foot = @room.height - max(108.0, @room.bar_height + 4.0)
+  Lens { x: radius + 16.0, y: foot - radius, radius, turn: @turn }.from_behind()
 }
 
 pub fn Camera.zoom_by(edit self, scale: F64) {

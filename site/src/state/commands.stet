@@ -22,6 +22,7 @@ pub type Action =
   | down
   | spin_left
   | spin_right
+  | pin
   | zoom_in
   | zoom_out
   | let_go
@@ -36,6 +37,7 @@ pub const all: List<Command<Action>> = [
   Command { id: :down, label: "Slide or roll down", keys: "down" },
   Command { id: :spin_left, label: "Spin it counterclockwise", keys: "q" },
   Command { id: :spin_right, label: "Spin it clockwise", keys: "e" },
+  Command { id: :pin, label: "Pin it, or free it", keys: "p" },
   Command { id: :let_go, label: "Let go of it", keys: "escape" },
   Command { id: :hint, label: "Take a hint", keys: "h" },
   Command { id: :switch_view, label: "Switch between the globe and the map", keys: "m" },
@@ -56,6 +58,7 @@ pub fn run(chosen: Action) {
     :down => push(0.0, 1.0)
     :spin_left => spin(spin_step)
     :spin_right => spin(-spin_step)
+    :pin => toggle_pin()
     :zoom_in => viewpoint.zoom_by(1.25)
     :zoom_out => viewpoint.zoom_by(0.8)
     :hint => show_hint()
@@ -104,6 +107,12 @@ fn switch_view() {
   finale.follow_switch()
 }
 
+fn toggle_pin() {
+  fragment = puzzle.selected else return
+  hand.cancel()
+  puzzle.toggle_pin(fragment)
+}
+
 fn show_hint() {
   hand.cancel()
   (from, to) = (puzzle.take_hint() else return).journey(puzzle.game)
@@ -113,7 +122,7 @@ fn show_hint() {
 fn push(across: F64, down: F64) {
   if hand.held is not none { return }
   axis = Vector { x: down, y: across }
-  match puzzle.selected {
+  match puzzle.movable {
     some(fragment) => slide(fragment, across, down)
     none =>
       viewpoint.set_course(:gliding(viewpoint.camera.turn.then(Rotation.about(axis, roll_step))))
@@ -129,7 +138,7 @@ fn slide(fragment: Size, across: F64, down: F64) {
 
 fn spin(angle: F64) {
   if hand.held is not none { return hand.swing(angle) }
-  fragment = puzzle.selected else return
+  fragment = puzzle.movable else return
   puzzle.spin(fragment, angle)
   puzzle.settle(fragment)
 }

@@ -1,5 +1,5 @@
-// Works out what the pointers on the globe are doing. A press on land or on a knob takes hold of
-// it, and a press anywhere else rolls the globe.
+// Works out what the pointers on the globe are doing. A press on a knob or on land that isn't
+// pinned takes hold of it, and a press anywhere else rolls the globe.
 import extra/gestures
 import ../sphere/rotation { Rotation }
 import ../sphere/vector { Vector }
@@ -26,6 +26,9 @@ var twist_bearing: F64? = none
 var pointers = gestures.Pointers.new()
 var flick = gestures.Flick.new()
 
+// The pinned land that the last press came down on, which it selects if it turns out to be a tap.
+var pressed_pinned: Size? = none
+
 pub var hovered: Handle? = none
 pub live held = @grip?.fragment
 pub live would_lock = @held is some(fragment) and puzzle.game.would_lock(fragment)
@@ -41,7 +44,7 @@ fn handle_under(event: PointerEvent) -> (Handle, Size)? {
   if game.board.is_whole() or is_on_far_side(event) { return none }
   is_inside = lens.reach(event.x, event.y) <= 1.0
   land = if is_inside { game.fragment_at(place_under(event), puzzle.selected) } else { none }
-  if puzzle.selected is some(selected) {
+  if puzzle.movable is some(selected) {
     // Land is small on the map, so there a knob's margin reaches only over the sea.
     has_margin = lens.projection == :globe or (is_inside and land is none)
     carried = lens.carrying(game.board.pose(selected))
@@ -59,6 +62,7 @@ pub fn press(event: PointerEvent) {
   @flick = gestures.Flick.new()
   if not is_squaring_map() { viewpoint.set_course(:still) }
   @twist_bearing = none
+  @pressed_pinned = none
   if @grip is some(grip) { twist(grip, event) } else if @pointers.count() == 1 { take_hold(event) }
 }
 
@@ -71,6 +75,11 @@ fn is_squaring_map() -> Bool {
 
 fn take_hold(event: PointerEvent) {
   (handle, fragment) = handle_under(event) else return
+  if puzzle.game.is_pinned(fragment) {
+    @pressed_pinned = fragment
+    return
+  }
+
   before = puzzle.game.board.pose(fragment)
   @grip = Grip {
     handle,
@@ -84,7 +93,13 @@ fn take_hold(event: PointerEvent) {
 }
 
 pub fn move(event: PointerEvent) {
-  if @pointers.count() == 0 { @hovered = handle_under(event).map(found => found.0) }
+  if @pointers.count() == 0 {
+    @hovered = match handle_under(event) {
+      some((handle, fragment)) if not puzzle.game.is_pinned(fragment) => handle
+      else => none
+    }
+  }
+
   motion = @pointers.move(event) else return
   match @grip {
     some(grip) if grip.pointer.id == event.id => @grip = Grip {
@@ -131,7 +146,8 @@ pub fn lift(event: PointerEvent) {
   } else if is_tap and is_on_far_side(event) {
     viewpoint.set_course(:gliding(viewpoint.camera.lens().from_behind().turn))
   } else if is_tap {
-    puzzle.select(none)
+    // A key may have made the landmass whole since the press.
+    puzzle.select(if puzzle.game.board.is_whole() { none } else { @pressed_pinned })
   } else if @pointers.count() == 0 and @flick.speed(event.time_stamp) is some((across, down)) {
     viewpoint.flick(event.x, event.y, across * 1000.0, down * 1000.0)
   }

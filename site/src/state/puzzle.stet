@@ -20,6 +20,11 @@ pub var is_behind = false
 pub var game = @saved.value.resume()
 pub var selected: Size? = @saved.value.open_hint(@game)?.fragment
 
+pub live is_selection_pinned = @selected is some(fragment) and @game.is_pinned(fragment)
+
+// The land that the keys and the knobs may move.
+pub live movable: Size? = if @is_selection_pinned { none } else { @selected }
+
 // What came of the last move, if it's worth saying.
 pub var news: Text? = none
 
@@ -68,6 +73,12 @@ pub fn shift(fragment: Size, by: Rotation) { place(fragment, @game.board.pose(fr
 // Turns the fragment's group counterclockwise about its own middle.
 pub fn spin(fragment: Size, angle: F64) {
   shift(fragment, Rotation.about(@game.middle_of_group(fragment), angle))
+}
+
+pub fn toggle_pin(fragment: Size) {
+  @game.set_pinned(fragment, not @game.is_pinned(fragment))
+  @news = none
+  save()
 }
 
 // Ends a move.

@@ -62,6 +62,11 @@ pub view Help(on.close) {
         "the wheel or a second finger spins it too. Drag the ocean to roll the globe."
       </p>
       <p>
+        <strong>"Pin it down. "</strong>
+        "The Pin button pins the selected land, or frees it. Dragging pinned land rolls the globe, "
+        "and other land still locks to it."
+      </p>
+      <p>
         <strong>"See it all. "</strong>
         "The button beside the zoom buttons switches to a map of the whole planet. Land that runs "
         "off one side of the map carries on at the other."

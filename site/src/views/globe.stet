@@ -73,7 +73,7 @@ fn current_scene() -> Scene {
     hint: puzzle.open_hint,
     grid: finale.grid,
     film_time: finale.showing?.time,
-    dial: puzzle.selected.map(fragment => puzzle.game.dial(fragment)),
+    dial: puzzle.movable.map(fragment => puzzle.game.dial(fragment)),
   }
 }
 

@@ -92,7 +92,12 @@ view Landmasses() {
           aria-pressed={group.any(member => member == puzzle.selected)}
           on.click={commands.visit(group[0])}
         >
-          <span>{puzzle.names(group)}</span>
+          <span>
+            {puzzle.names(group)}
+            if puzzle.game.is_pinned(group[0]) {
+              <Icon name={icons.pin} class="pin" role="img" aria-label="Pinned"/>
+            }
+          </span>
           for kind in puzzle.game.unmatched_on(group) key kind.name { <Specimen of={kind}/> }
         </button>
       </li>

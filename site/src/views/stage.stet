@@ -45,7 +45,7 @@ view Coach() {
       aria-label="Spin counterclockwise"
       data-tip="Spin counterclockwise"
       data-tip-keys="Q"
-      disabled={puzzle.selected is none}
+      disabled={puzzle.movable is none}
       on.click={commands.run(:spin_left)}
     >
       <Icon name={icons.rotate_ccw}/>
@@ -56,22 +56,34 @@ view Coach() {
       aria-label="Spin clockwise"
       data-tip="Spin clockwise"
       data-tip-keys="E"
-      disabled={puzzle.selected is none}
+      disabled={puzzle.movable is none}
       on.click={commands.run(:spin_right)}
     >
       <Icon name={icons.rotate_cw}/>
+    </button>
+    <button
+      class="icon"
+      aria-label="Pin"
+      aria-pressed={puzzle.is_selection_pinned}
+      data-tip={if puzzle.is_selection_pinned { "Free it" } else { "Pin it in place" }}
+      data-tip-keys="P"
+      disabled={puzzle.selected is none}
+      on.click={commands.run(:pin)}
+    >
+      <Icon name={icons.pin}/>
     </button>
   </footer>
 }
 
 fn advice() -> Text {
   if hand.would_lock { return "That fits. Let go to lock it." }
-  if puzzle.news is some(news) { return news }
-  if puzzle.open_hint is some(Hint { fragment, neighbor, evidence }) {
-    (ours, theirs) = (puzzle.names([fragment]), puzzle.names([neighbor]))
-    return "{ours} and {theirs} share the {evidence.title}. Fit {ours} into the gold outline."
+  if puzzle.selected is some(fragment) and puzzle.is_selection_pinned {
+    name = puzzle.names([fragment])
+    told = news_or_hint() else return "{name} is pinned. Press Pin or P to free it."
+    return "{told} Press Pin or P to free {name}."
   }
 
+  if news_or_hint() is some(told) { return told }
   if hand.held is not none {
     aim = if viewpoint.projection == :globe { "reach the far side" } else { "roll the map" }
     return "Line up the evidence across the water. Carry land to the edge to {aim}."
@@ -83,4 +95,11 @@ fn advice() -> Text {
 
   "This was all one land. Drag matching rocks and fossils together. "
     + "Drag the sea to roll the {viewpoint.projection.name}."
+}
+
+fn news_or_hint() -> Text? {
+  if puzzle.news is some(news) { return news }
+  Hint { fragment, neighbor, evidence } = try puzzle.open_hint
+  (ours, theirs) = (puzzle.names([fragment]), puzzle.names([neighbor]))
+  "{ours} and {theirs} share the {evidence.title}. Fit {ours} into the gold outline."
 }

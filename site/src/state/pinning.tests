@@ -1,0 +1,247 @@
+// Pins land and frees it, and tries to move it in every way that a player can.
+import test_tabs { css, wait }
+import ../player { Player, globe, start, start_on_map }
+import ../sphere/dial { Dial }
+import ../sphere/rotation { Rotation }
+import ../sphere/vector { Vector, up }
+
+with test_tabs
+
+fn east(degrees: F64) -> Rotation { Rotation.about(up, degrees.to_radians()) }
+
+fn Player.tap(self, fragment: Size) {
+  @press_at(@center(fragment))
+  @tab.pointer_up()
+}
+
+// The knobs that a loose fragment would have, and that are in view.
+fn Player.knobs(self, fragment: Size) -> List<Vector> {
+  Dial.around(@planet.fragments[fragment].worn_coast())
+    .knobs_in_view(@lens.carrying(@poses[fragment]))
+    .map(knob => @poses[fragment].apply(knob))
+}
+
+// A knob's disc is white on its left, beside its arrow.
+fn Player.sees_knobs(self, fragment: Size) -> Bool {
+  wait(400ms)
+  @knobs(fragment).any(knob => {
+    spot = @lens.spot(knob)
+    color = @tab.color_at(globe(), spot.x - 9.5, spot.y)
+    color.r > 240 and color.b > 220
+  })
+}
+
+// Drags from a place by 40 pixels to the right, which has to roll the planet and move no land.
+fn Player.expect_roll_from(edit self, place: Vector) {
+  from = @lens.spot(place)
+  to = @lens.place_at(from.x + 40.0, from.y)
+  selection = @selection()
+  @press_at(place)
+  @point_at(to)
+  wait(400ms)
+  @tab.pointer_up()
+  @lens.turn = match @lens.projection {
+    :globe => @lens.turn.then(Rotation.about(up, 40.0 / @lens.radius))
+    :map => Rotation.between(place, to).then(@lens.turn)
+  }
+
+  expect @has_saved_poses() and @selection() == selection
+}
+
+// Sets out some land as it lay in the ancient landmass, so many degrees east. The rest is far away.
+fn Player.set_out(edit self, land: [(Str, F64)], joined: [Str] = [], pinned: [Str] = []) {
+  @poses = List.filled(8, east(180.0))
+  for (name, degrees) in land { @poses[@find(name)] = east(degrees) }
+  @load_poses(joined: joined.map(name => @find(name)), pinned: pinned.map(name => @find(name)))
+}
+
+test "dragging pinned land rolls the map, until it's freed" {
+  set_time_limit(120s)
+  var player = start_on_map()
+  (tab, yaros) = (player.tab, player.find("Yaros"))
+  tab.press("p")
+  expect tab.is_disabled("Pin") and player.pinned_rows() == []
+  expect tab.stored(:local, "progress") is none
+
+  player.tap_on_map(0.27, 0.09)
+  expect player.sees_knobs(yaros)
+  tab.press("p")
+  expect player.pinned_rows() == ["Yaros"] and not player.sees_knobs(yaros)
+  expect player.coaching() == "Yaros is pinned. Press Pin or P to free it."
+
+  player.roll_map(player.place_at(0.27, 0.09), player.place_at(0.0, 0.0))
+  wait(400ms)
+  expect player.lens.turn.apply(player.center(yaros)).z > 0.999 and player.sees_island(yaros)
+  expect player.sees_all_of(player.find("Itheth"))
+  expect player.selection() == ["Yaros"] and player.has_saved_poses()
+
+  tab.press("p")
+  expect player.pinned_rows() == [] and player.sees_knobs(yaros) and player.has_saved_poses()
+  expect player.coaching().starts_with("Drag it to slide it")
+  player.carry(yaros, player.place_at(0.0, -0.3))
+  tab.pointer_up()
+  expect player.has_saved_poses(within: 1e-4)
+}
+
+test "no key, button, knob, wheel or pinch moves pinned land" {
+  set_time_limit(120s)
+  var player = start()
+  (tab, yaros) = (player.tab, player.find("Yaros"))
+  player.tap(yaros)
+  tab.click("Pin")
+  expect tab.is_disabled("Spin clockwise") and tab.is_disabled("Spin counterclockwise")
+  for key in ["q", "q", "q", "q", "e"] { tab.press(key) }
+  wait(400ms)
+  expect player.sees_island(yaros) and player.has_saved_poses()
+
+  tab.press("left")
+  wait(2s)
+  expect not player.sees_island(yaros)
+  player.lens.turn = player.lens.turn.then(Rotation.about(up, -0.35))
+  expect player.sees_island(yaros) and player.has_saved_poses()
+
+  player.expect_roll_from(player.knobs(yaros)[0])
+  expect player.sees_island(yaros)
+
+  at = player.lens.spot(player.center(yaros))
+  tab.finger_down(globe(), at.x, at.y)
+  tab.finger_down(globe(), at.x, at.y + 100.0, finger: 2)
+  tab.finger_move(globe(), at.x, at.y - 15.0)
+  tab.finger_move(globe(), at.x, at.y + 115.0, finger: 2)
+  tab.finger_up(finger: 2)
+  tab.finger_up()
+  wait(1s)
+  var zoomed = copy player
+  zoomed.lens.radius *= 1.3
+  expect zoomed.sees_island(yaros) and not player.sees_island(yaros)
+
+  zoomed.press_at(player.center(yaros))
+  tab.scroll_by(globe(), 0.0, 400.0)
+  wait(400ms)
+  expect tab.is_disabled("Zoom out") and player.sees_island(yaros)
+  expect player.selection() == ["Yaros"] and player.has_saved_poses()
+}
+
+test "a tap selects pinned land, and neither that nor its pin joins it to land that it fits" {
+  set_time_limit(120s)
+  var player = start()
+  (tab, wendis, caldium) = (player.tab, player.find("Wendis"), player.find("Caldium"))
+  player.set_out([("Wendis", 0.0), ("Caldium", 4.0)])
+  player.visit(wendis)
+  for _ in 0..3 { tab.press("p") }
+  for _ in 0..2 {
+    tab.press("escape")
+    player.expect_roll_from(player.center(wendis))
+    player.tap(wendis)
+    expect player.selection() == ["Wendis"] and player.pinned_rows() == ["Wendis"]
+    player.switch_view()
+  }
+
+  tab.press("q")
+  tab.reload()
+  expect tab.is_visible("0 of 7 joins") and player.has_saved_poses()
+
+  player.visit(caldium)
+  tab.press("q")
+  expect player.pinned_rows() == ["Wendis and Caldium"]
+}
+
+test "land locks to pinned land, and one press frees them both" {
+  set_time_limit(120s)
+  var player = start()
+  (tab, wendis, caldium) = (player.tab, player.find("Wendis"), player.find("Caldium"))
+  player.set_out([("Wendis", 0.0), ("Caldium", 12.0)], pinned: ["Wendis"])
+  player.visit(caldium)
+  player.carry(caldium, east(-8.0).apply(player.center(caldium)))
+  expect player.coaching() == "That fits. Let go to lock it."
+  tab.pointer_up()
+  player.poses[caldium] = east(0.0)
+  expect player.has_saved_poses() and player.pinned_rows() == ["Wendis and Caldium"]
+  expect player.coaching() == "Caldium is now locked to Wendis. Press Pin or P to free Caldium."
+  player.expect_roll_from(player.center(caldium))
+  wait(1s)
+  expect player.sees_all_of(wendis) and player.sees_all_of(caldium)
+
+  tab.press("p")
+  expect player.pinned_rows() == []
+  for (held, other) in [(wendis, caldium), (caldium, wendis)] {
+    player.carry(held, east(10.0).apply(player.center(held)))
+    tab.pointer_up()
+    player.poses[other] = player.poses[held]
+    expect player.has_saved_poses(within: 1e-4)
+  }
+}
+
+test "a larger landmass that's dropped on pinned land shifts to meet it" {
+  set_time_limit(120s)
+  var player = start()
+  pair = [player.find("Wendis"), player.find("Caldium")]
+  player.set_out(
+    [("Itheth", 0.0), ("Wendis", 12.0), ("Caldium", 12.0)],
+    joined: ["Wendis", "Caldium"],
+    pinned: ["Itheth"],
+  )
+  player.visit_group(pair)
+  player.carry(pair[1], east(-8.0).apply(player.center(pair[1])))
+  player.tab.pointer_up()
+  for member in pair { player.poses[member] = east(0.0) }
+  expect player.pinned_rows() == ["Wendis, Itheth and Caldium"] and player.has_saved_poses()
+}
+
+test "the land on top decides whether a drag slides it or rolls the planet" {
+  set_time_limit(120s)
+  var player = start()
+  (soland, pair) = (player.find("Soland"), [player.find("Wendis"), player.find("Caldium")])
+  player.set_out([("Wendis", 0.0), ("Caldium", 0.0)])
+  player.poses[soland] =
+    Rotation.between(player.planet.fragments[soland].center, player.center(pair[0]))
+  player.load_poses(joined: pair, pinned: [soland])
+  player.visit_group(pair)
+  player.expect_roll_from(player.center(soland))
+  wait(400ms)
+  expect player.sees_all_of(soland) and player.sees_all_of(pair[1])
+
+  player.load_poses(joined: pair, pinned: pair)
+  player.visit_group(pair)
+  player.carry(soland, east(10.0).apply(player.center(soland)))
+  player.tab.pointer_up()
+  expect player.has_saved_poses(within: 1e-4) and player.selection() == ["Soland"]
+}
+
+test "P calls off a drag, and its pin shows in another tab and lasts until a new planet" {
+  set_time_limit(120s)
+  (player, other) = (start(), start())
+  (tab, yaros) = (player.tab, player.find("Yaros"))
+  player.press_at(player.center(yaros))
+  player.point_at(player.open_sea())
+  tab.key_down("p")
+  tab.key_repeat("p")
+  tab.key_up("p")
+  player.point_at(player.center(player.find("Itheth")))
+  tab.pointer_up()
+  wait(1s)
+  expect player.sees_island(yaros) and player.has_saved_poses()
+  expect player.pinned_rows() == ["Yaros"] and other.pinned_rows() == ["Yaros"]
+  tab.reload()
+  expect player.pinned_rows() == ["Yaros"]
+
+  tab.click("New planet")
+  tab.type(css("#planet-number"), "1")
+  tab.click("Begin")
+  expect player.pinned_rows() == [] and other.pinned_rows() == []
+}
+
+test "land that's pinned in one tab is put back in another that was dragging it" {
+  set_time_limit(120s)
+  (pinner, dragger) = (start(), start())
+  yaros = pinner.find("Yaros")
+  pinner.tap(yaros)
+  dragger.press_at(dragger.center(yaros))
+  dragger.point_at(dragger.open_sea())
+  pinner.tab.press("p")
+  dragger.point_at(dragger.center(dragger.find("Itheth")))
+  dragger.tab.pointer_up()
+  wait(1s)
+  expect dragger.pinned_rows() == ["Yaros"] and dragger.sees_island(yaros)
+  expect dragger.has_saved_poses()
+}
