@@ -79,7 +79,11 @@ fn Player.store_poses(self, joined: [Size], pinned: [Size]) {
   fragments = List.filled_by(@poses.size, fragment => {
     pose = @poses[fragment]
     group = if joined.has(fragment) { joined[0] } else { fragment }
-    Placed { pose: Pose { w: pose.w, x: pose.x, y: pose.y, z: pose.z }, group, is_pinned: pinned.has(fragment) }
+    Placed {
+      pose: Pose { w: pose.w, x: pose.x, y: pose.y, z: pose.z },
+      group,
+      is_pinned: pinned.has(fragment),
+    }
   })
 
   @tab.store(:local, "progress", json.encode(Progress { recipe: @planet.recipe, fragments }))

@@ -26,6 +26,7 @@ pub data Scene {
   shores: List<List<Vector>>,
   layers: List<List<Size>>,
   selected: Size?,
+  is_pinned: List<Bool>,
   would_lock: Bool,
   dial: Dial?,
   hint: Hint?,
@@ -65,12 +66,12 @@ fn surface(pen: Pen, lens: Lens, planet: Planet, scene: Scene) {
 
   for i, group in groups {
     land.group(pen, group, scene.rim_of(scene.layers[i]), planet.clues)
-    if lens.projection == :globe { land.names(pen, group) }
+    if lens.projection == :globe { labels(pen, lens, planet, scene, i) }
   }
 
   // The map shows every name, even that of land which lies under other land.
   if lens.projection == :map {
-    for group in groups { land.names(pen, group) }
+    for i in 0..groups.size { labels(pen, lens, planet, scene, i) }
   }
 
   if scene.hint is some(Hint { fragment, neighbor, .. }) {
@@ -85,6 +86,25 @@ fn surface(pen: Pen, lens: Lens, planet: Planet, scene: Scene) {
 
   if lens.projection == :map { trim(pen, lens, scene.camera.room) }
   pen.restore()
+}
+
+// The names on one layer's land, and its pin.
+fn labels(pen: Pen, lens: Lens, planet: Planet, scene: Scene, layer: Size) {
+  bearer = scene.pin_bearer(lens, planet, layer)
+  for i in scene.layers[layer] {
+    land.label(pen, lens.carrying(scene.poses[i]), planet.fragments[i], has_pin: i == bearer)
+  }
+}
+
+// A pinned landmass has one pin. It's on a continent that's well in view and uncovered, if any is.
+fn Scene.pin_bearer(self, lens: Lens, planet: Planet, layer: Size) -> Size? {
+  above = @layers[layer + 1..].flat_map(group => group)
+  @layers[layer].filter(member => @is_pinned[member]).max_by(member => {
+    center = @poses[member].apply(planet.fragments[member].center)
+    depth = lens.spot(center).depth
+    is_covered = above.any(i => outline.encloses(@shores[i], @poses[i].inverse().apply(center)))
+    (depth > land.pins_show_above and not is_covered, min(depth, 0.5))
+  })
 }
 
 // Rubs out all that's outside the oval. The map has twice as much land to draw as the globe, and

@@ -1,5 +1,5 @@
 // Pins land and frees it, and tries to move it in every way that a player can.
-import test_tabs { css, wait }
+import test_tabs { becomes_true, css, wait }
 import ../player { Player, globe, start, start_on_map }
 import ../sphere/dial { Dial }
 import ../sphere/rotation { Rotation }
@@ -29,6 +29,23 @@ fn Player.sees_knobs(self, fragment: Size) -> Bool {
     color = @tab.color_at(globe(), spot.x - 9.5, spot.y)
     color.r > 240 and color.b > 220
   })
+}
+
+// The continents that have a red pin just above or below their names.
+fn Player.pins_drawn(self) -> List<Text> {
+  wait(400ms)
+  size = (@lens.radius * 0.052).clamp(12.0, 22.0)
+  List
+    .filled_by(8, i => Size(i))
+    .filter(i => @depth(i) > 0.0)
+    .filter(i => {
+      name = @lens.spot_for_word(@center(i), 0.5 * size * F64(@name(i).size), size)
+      [-1.3, 1.1].any(down => {
+        color = @tab.color_at(globe(), name.x, name.y + down * size)
+        color.r > 130 and color.g < 80 and (color.g - color.b).abs() < 14
+      })
+    })
+    .map(i => @name(i))
 }
 
 // Drags from a place by 40 pixels to the right, which has to roll the planet and move no land.
@@ -67,6 +84,7 @@ test "dragging pinned land rolls the map, until it's freed" {
   expect player.sees_knobs(yaros)
   tab.press("p")
   expect player.pinned_rows() == ["Yaros"] and not player.sees_knobs(yaros)
+  expect player.pins_drawn() == ["Yaros"]
   expect player.coaching() == "Yaros is pinned. Press Pin or P to free it."
 
   player.roll_map(player.place_at(0.27, 0.09), player.place_at(0.0, 0.0))
@@ -77,6 +95,7 @@ test "dragging pinned land rolls the map, until it's freed" {
 
   tab.press("p")
   expect player.pinned_rows() == [] and player.sees_knobs(yaros) and player.has_saved_poses()
+  expect player.pins_drawn() == []
   expect player.coaching().starts_with("Drag it to slide it")
   player.carry(yaros, player.place_at(0.0, -0.3))
   tab.pointer_up()
@@ -161,6 +180,7 @@ test "land locks to pinned land, and one press frees them both" {
   player.expect_roll_from(player.center(caldium))
   wait(1s)
   expect player.sees_all_of(wendis) and player.sees_all_of(caldium)
+  expect player.pins_drawn().size == 1
 
   tab.press("p")
   expect player.pinned_rows() == []
@@ -203,6 +223,7 @@ test "the land on top decides whether a drag slides it or rolls the planet" {
 
   player.load_poses(joined: pair, pinned: pair)
   player.visit_group(pair)
+  expect player.pins_drawn() == ["Caldium"]  // Soland covers Wendis.
   player.carry(soland, east(10.0).apply(player.center(soland)))
   player.tab.pointer_up()
   expect player.has_saved_poses(within: 1e-4) and player.selection() == ["Soland"]
@@ -222,6 +243,7 @@ test "P calls off a drag, and its pin shows in another tab and lasts until a new
   wait(1s)
   expect player.sees_island(yaros) and player.has_saved_poses()
   expect player.pinned_rows() == ["Yaros"] and other.pinned_rows() == ["Yaros"]
+  expect player.pins_drawn() == ["Yaros"] and other.pins_drawn() == ["Yaros"]
   tab.reload()
   expect player.pinned_rows() == ["Yaros"]
 
@@ -244,4 +266,57 @@ test "land that's pinned in one tab is put back in another that was dragging it"
   wait(1s)
   expect dragger.pinned_rows() == ["Yaros"] and dragger.sees_island(yaros)
   expect dragger.has_saved_poses()
+}
+
+test "each of eight pins shows on the map, even at its edge" {
+  set_time_limit(120s)
+  var player = start_on_map()
+  player.load_poses(pinned: List.filled_by(8, i => Size(i)))
+  expect player.pins_drawn() == player.planet.fragments.map(fragment => fragment.name)
+}
+
+test "a large landmass shows one pin, whichever end of it is in view" {
+  set_time_limit(120s)
+  var player = start()
+  names: List<Str> = ["Wendis", "Umbica", "Yaros", "Itheth", "Fennia", "Kestune", "Caldium"]
+  player.set_out(names.map(name => (name, 0.0)), joined: names, pinned: names)
+  player.visit_group(names.map(name => player.find(name)))
+  for (key, count) in [("left", 4), ("right", 8)] {
+    for _ in 0..count {
+      player.tab.press(key)
+      wait(2s)
+      player.lens.turn =
+        player.lens.turn.then(Rotation.about(up, if key == "left" { -0.35 } else { 0.35 }))
+      expect player.pins_drawn().size == 1
+    }
+  }
+}
+
+test "the pins go once the landmass is whole, and the film carries pinned land off" {
+  set_time_limit(5m)
+  var player = start_on_map()
+  (tab, wendis, soland) = (player.tab, player.find("Wendis"), player.find("Soland"))
+  rest = List.filled_by(8, i => Size(i)).filter(i => i != soland)
+  player.poses = List.filled_by(8, i => east(if i == soland { 4.0 } else { 0.0 }))
+  player.load_poses(joined: rest, pinned: [wendis])
+  expect player.pins_drawn().size == 1
+
+  // The tap that follows mustn't select land in the film.
+  player.visit(soland)
+  player.press_at(player.center(wendis))
+  tab.press("q")
+  expect player.coaching() == "The landmass is whole!"
+  tab.pointer_up()
+  tab.press("p")
+  expect tab.is_disabled("Pin")
+  expect player.pins_drawn() == [] and player.pinned_rows() == []
+  expect not player.saved().fragments.any(saved => saved.is_pinned)
+
+  tab.set_frame_rate(4)
+  expect becomes_true(30s, () => tab.is_visible("Today"))
+  wait(500ms)
+  player.lens.turn = Rotation.identity()
+  player.poses = player.planet.poses_at(1.0)
+  expect player.sees_all_of(wendis) and player.sees_island(soland) and player.pins_drawn() == []
+  expect not Player { ..player, poses: player.planet.poses_at(0.0) }.sees_all_of(wendis)
 }

@@ -69,6 +69,7 @@ fn current_scene() -> Scene {
     shores: easing.shores,
     layers: puzzle.game.layers(puzzle.selected),
     selected: puzzle.selected,
+    is_pinned: List.filled_by(puzzle.game.board.size(), i => puzzle.game.is_pinned(i)),
     would_lock: hand.would_lock,
     hint: puzzle.open_hint,
     grid: finale.grid,
