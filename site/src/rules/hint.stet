@@ -7,13 +7,24 @@ import ./seam { Seam }
 // Says that `fragment` belongs beside `neighbor`, and what shows it.
 pub data Hint { fragment: Size, neighbor: Size, evidence: Evidence }
 
-// The nearest join that the evidence supports, for the selected group or else for the smallest.
+// The nearest join that the evidence supports, for the group that's chosen to move.
 pub fn find(game: Game, selected: Size?) -> Hint? {
-  mover = selected else (try game.board.groups().min_by(group => group.size))[0]
+  mover = try choose_mover(game, selected)
   game.planet.seams.filter_map(seam => across(game, mover, seam)).min_by(hint => {
     (from, to) = hint.journey(game)
     from.angle_to(to)
   })
+}
+
+// The selected group or else the smallest. Pinned land is passed over, unless there's no other.
+fn choose_mover(game: Game, selected: Size?) -> Size? {
+  groups = game.board.groups()
+  free = groups.filter(group => not game.is_pinned(group[0]))
+  if selected is some(fragment) and (free.is_empty() or not game.is_pinned(fragment)) {
+    return fragment
+  }
+
+  (try (if free.is_empty() { groups } else { free }).min_by(group => group.size))[0]
 }
 
 // The hint that brings one fragment to another, unless they're joined or no evidence ties them.

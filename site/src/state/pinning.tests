@@ -320,3 +320,24 @@ test "the pins go once the landmass is whole, and the film carries pinned land o
   expect player.sees_all_of(wendis) and player.sees_island(soland) and player.pins_drawn() == []
   expect not Player { ..player, poses: player.planet.poses_at(0.0) }.sees_all_of(wendis)
 }
+
+test "a new hint passes over pinned land, unless all the land is pinned" {
+  set_time_limit(120s)
+  player = start()
+  (tab, wendis) = (player.tab, css(".landmasses button", text: "Wendis"))
+  tab.click(wendis)
+  for key in ["p", "h"] { tab.press(key) }
+  expect player.coaching()
+    == "Umbica and Kestune share the Slate Peaks. Fit Umbica into the gold outline."
+
+  for _ in 0..7 {
+    for key in ["p", "n"] { tab.press(key) }
+  }
+
+  expect player.pinned_rows().size == 8 and player.coaching().starts_with("Umbica and Kestune")
+  tab.click(wendis)
+  tab.press("h")
+  expect player.coaching()
+    == "Wendis and Yaros share the Chalk belt. Fit Wendis into the gold outline. Press Pin or P to free Wendis."
+  expect player.pinned_rows().size == 8 and player.saved().hints_taken == 2
+}
