@@ -36,6 +36,13 @@ pub table Rim | color: Str | width: F64 {
   fitting     | "#ffc53d"  | 9.0
 }
 
+// How opaque a name is. The halo fades further, since it hides more of a clue than the letters do,
+// and is laid twice where two letters meet.
+pub table Strength | letters: F64 | halo: F64 | pin: F64 {
+  full             | 1.0          | 1.0       | 1.0
+  faded            | 0.65         | 0.32      | 0.5
+}
+
 // Each layer is finished for the whole group before the next, so that no coast shows along a seam.
 pub fn group(pen: Pen, pieces: [Piece], rim: Rim, whole_clues: [Clue]) {
   for piece in pieces { stroke(pen, piece.shore, rim.color, rim.width) }
@@ -82,19 +89,22 @@ fn scenery(pen: Pen, lens: Lens, fragment: Fragment) {
   pen.restore()
 }
 
-pub fn label(pen: Pen, lens: Lens, fragment: Fragment, has_pin: Bool) {
+pub fn label(pen: Pen, lens: Lens, fragment: Fragment, strength: Strength, has_pin: Bool) {
   (depth, size) = (lens.spot(fragment.center).depth, (lens.radius * 0.052).clamp(12.0, 22.0))
   if depth <= pins_show_above { return }
   pen.save()
   pen.font = "italic 600 {size}px {serif}"
   spot = lens.spot_for_word(fragment.center, pen.measure_text(fragment.name).width + 4.0, size)
+  pen.global_alpha = strength.pin
   if has_pin { pin(pen, lens, spot, size) }
   if depth >= 0.4 {
-    pen.global_alpha = min((depth - 0.4) * 12.0, 1.0)
+    presence = min((depth - 0.4) * 12.0, 1.0)
+    pen.global_alpha = presence * strength.halo
     pen.set_line_dash(List<F64>())
     pen.line_width = 3.5
     pen.stroke_style = "rgb(246 240 214 / 0.85)"
     pen.stroke_text(fragment.name, spot.x, spot.y)
+    pen.global_alpha = presence * strength.letters
     pen.fill_style = "#2b2a20"
     pen.fill_text(fragment.name, spot.x, spot.y)
   }

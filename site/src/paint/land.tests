@@ -3,7 +3,7 @@ import test_tabs { TestColor, css, wait }
 import ../planet/clue { Mark }
 import ../planet/evidence { Evidence }
 import ../planet/planet { Recipe }
-import ../player { Player, start, start_on, start_on_map }
+import ../player { Player, globe, start, start_on, start_on_map }
 import ../sphere/outline { encloses }
 import ../sphere/rotation { Rotation }
 import ../sphere/vector { Vector, front, up }
@@ -220,5 +220,91 @@ test "the map shows the Beast bones on both Itheth and Fennia" {
     }))
 
     expect mostly_like(colors_on(player, fragment, inked), (ink + bed) / 2.0, [bed])
+  }
+}
+
+// The brightness of each pixel along a line through a fragment's name.
+fn across_name(player: Player, fragment: Size) -> List<Int> {
+  at = player.lens.spot_for_word(
+    player.center(fragment),
+    5.6 * F64(player.name(fragment).size) + 4.0,
+    12.0,
+  )
+  List.filled_by(
+    53,
+    i => brightness(player.tab.color_at(globe(), at.x + F64(i - 26) / 2.0, at.y + 1.0)),
+  )
+}
+
+// How many times a walk goes from a halo down into a letter that's plainly darker.
+fn strokes(walk: [Int]) -> Int {
+  var count = 0, lightest = 0
+  for seen in walk {
+    lightest = max(lightest, seen)
+    if seen < lightest - 150 {
+      count += 1
+      lightest = 0
+    }
+  }
+
+  count
+}
+
+// The canvas takes up a new pixel ratio only when it's next drawn, which this tap brings about.
+fn sharpen(player: Player) {
+  player.tab.resize(1280, 800, pixel_ratio: 2.0)
+  player.press_at(player.center(player.find("Yaros")))
+  player.tab.pointer_up()
+  wait(400ms)
+}
+
+test "while land is held, every name fades and can still be read, and then it's as it was" {
+  set_time_limit(5m)
+  player = if each(false, true) { start_on_map() } else { start() }
+  sharpen(player)
+  in_view = List.filled_by(8, i => Size(i)).filter(i => player.depth(i) > 0.5)
+  expect in_view.size == if player.lens.projection == :map { 8 } else { 3 }
+  before = in_view.map(i => across_name(player, i))
+
+  player.press_at(player.center(player.find("Yaros")))
+  wait(400ms)
+  for i, fragment in in_view {
+    (full, faded) = (before[i], across_name(player, fragment))
+    ink = full.find(darkest(full)) else panic("no pixels")
+    expect faded[ink] > full[ink] + 50 and strokes(faded) >= 3
+  }
+
+  player.tab.pointer_up()
+  wait(400ms)
+  expect in_view.map(i => across_name(player, i)) == before
+}
+
+test "Caldium's Basalt belt shows through its name on the map, while Yaros is held" {
+  set_time_limit(120s)
+  player = start_on_map()
+  sharpen(player)
+  caldium = player.find("Caldium")
+  belt = player.planet.clues.first_where(clue => clue.evidence == :basalt) else panic("no belt")
+  lens = player.lens.carrying(player.poses[caldium])
+  name = lens.spot_for_word(player.planet.fragments[caldium].center, 44.0, 12.0)
+  under_name = List
+    .filled_by(120, i => lens.place_at(name.x + F64(i % 40 - 20), name.y + F64(i / 40) * 2.0))
+    .filter(place => encloses(belt.outline, place))
+    .filter(place => belt.marks.all(mark => {
+      // The belt's symbols are pale too, and the map doesn't bend them.
+      (spot, symbol) = (lens.spot(place), lens.spot(mark.at))
+      (spot.x - symbol.x).hypot(spot.y - symbol.y) > mark.size * lens.radius * 1.1
+    }))
+    .map(place => player.poses[caldium].apply(place))
+
+  // Wherever the halo hid the belt, the color has to become more the belt's than the halo's.
+  hidden = under_name.filter(place => brightness(player.color_at(place)) > 550)
+  expect hidden.size > 10
+  player.press_at(player.center(player.find("Yaros")))
+  wait(400ms)
+  for place in hidden {
+    color = player.color_at(place)
+    seen = Vector { x: F64(color.r), y: F64(color.g), z: F64(color.b) }
+    expect (seen - rgb(Evidence.basalt.color)).length() < (seen - rgb("#f6f0d6")).length()
   }
 }

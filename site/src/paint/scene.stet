@@ -11,7 +11,7 @@ import ../sphere/rotation { Rotation }
 import ../sphere/vector { Vector }
 import ./atmosphere
 import ./breakup
-import ./land { Piece, Rim }
+import ./land { Piece, Rim, Strength }
 import ./ocean
 import ./overlays
 import ./paths { Pen }
@@ -27,6 +27,7 @@ pub data Scene {
   layers: List<List<Size>>,
   selected: Size?,
   is_pinned: List<Bool>,
+  is_holding: Bool,
   would_lock: Bool,
   dial: Dial?,
   hint: Hint?,
@@ -91,8 +92,15 @@ fn surface(pen: Pen, lens: Lens, planet: Planet, scene: Scene) {
 // The names on one layer's land, and its pin.
 fn labels(pen: Pen, lens: Lens, planet: Planet, scene: Scene, layer: Size) {
   bearer = scene.pin_bearer(lens, planet, layer)
+  strength: Strength = if scene.is_holding { :faded } else { :full }
   for i in scene.layers[layer] {
-    land.label(pen, lens.carrying(scene.poses[i]), planet.fragments[i], has_pin: i == bearer)
+    land.label(
+      pen,
+      lens.carrying(scene.poses[i]),
+      planet.fragments[i],
+      strength,
+      has_pin: i == bearer,
+    )
   }
 }
 

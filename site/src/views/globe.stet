@@ -70,6 +70,7 @@ fn current_scene() -> Scene {
     layers: puzzle.game.layers(puzzle.selected),
     selected: puzzle.selected,
     is_pinned: List.filled_by(puzzle.game.board.size(), i => puzzle.game.is_pinned(i)),
+    is_holding: hand.held is not none,
     would_lock: hand.would_lock,
     hint: puzzle.open_hint,
     grid: finale.grid,
