@@ -21,6 +21,8 @@ pub type Game {
 }
 
 pub fn Game.new(take planet: Planet) -> Game {
+  claim every fragment in 0..result.board.size() { not result.is_pinned(fragment) }
+
   board = Board(planet.poses_at(1.0))
   Game { shores: mended_shores(planet, board), planet, board }
 }
@@ -60,12 +62,25 @@ pub fn Game.middle_of_group(self, fragment: Size) -> Vector {
 }
 
 pub fn Game.is_pinned(self, fragment: Size) -> Bool {
+  claim if @board.is_whole() { not result }
+
   @pins.any(pin => @board.are_joined(pin, fragment)) and not @board.is_whole()
 }
 
 // Pins or frees the fragment's whole group.
 pub fn Game.set_pinned(edit self, fragment: Size, is_pinned: Bool) {
   require fragment < @board.size()
+  claim every other in 0..@board.size() {
+    @is_pinned(other)
+      == if @board.are_joined(fragment, other) {
+        is_pinned and not @board.is_whole()
+      } else {
+        (old self).is_pinned(other)
+      }
+  }
+
+  // It moves nothing and joins nothing.
+  claim identical(self, Game { ..old self, pins: @pins })
 
   @pins = @pins.filter(pin => not @board.are_joined(pin, fragment))
   if is_pinned { @pins.push(fragment) }
@@ -81,6 +96,12 @@ pub fn Game.place(edit self, fragment: Size, pose: Rotation) {
       @board.pose(other),
       if @board.are_joined(fragment, other) { pose } else { (old @board).pose(other) },
     )
+  }
+
+  // No pin comes out, and no pinned land moves.
+  claim every other in 0..@board.size() {
+    @is_pinned(other) == (old self).is_pinned(other)
+      and if @is_pinned(other) { identical(@board.pose(other), (old @board).pose(other)) }
   }
 
   @board.place(fragment, pose)
@@ -102,6 +123,24 @@ pub fn Game.settle(edit self, fragment: Size) -> List<Size> {
 
   // The gold glow tells the truth.
   claim (old self).would_lock(fragment) == any other in 0..@board.size() { result.has(other) }
+
+  // A landmass is pinned if any of its parts was, until it's whole.
+  claim every other in 0..@board.size() {
+    @is_pinned(other)
+      == (not @board.is_whole() and any part in 0..@board.size() {
+        @board.are_joined(part, other) and (old self).is_pinned(part)
+      })
+  }
+
+  // Pinned land gives way only to another landmass that the drop gains, and that outranks it.
+  claim every other in 0..@board.size() {
+    if (old self).is_pinned(other) and not identical(@board.pose(other), (old @board).pose(other)) {
+      result.has(other) and any rival in result {
+        not (old @board).are_joined(rival, other)
+          and dropping.leads_the_gains(old @board, @board, fragment, rival)
+      }
+    }
+  }
 
   before = @board.group_with(fragment)
   @lock_along(fragment, copy @planet.seams)

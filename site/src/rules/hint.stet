@@ -9,6 +9,10 @@ pub data Hint { fragment: Size, neighbor: Size, evidence: Evidence }
 
 // The nearest join that the evidence supports, for the group that's chosen to move.
 pub fn find(game: Game, selected: Size?) -> Hint? {
+  claim if result is some(hint) and game.is_pinned(hint.fragment) {
+    every fragment in 0..game.board.size() { game.is_pinned(fragment) }
+  }
+
   mover = try choose_mover(game, selected)
   game.planet.seams.filter_map(seam => across(game, mover, seam)).min_by(hint => {
     (from, to) = hint.journey(game)
@@ -18,7 +22,17 @@ pub fn find(game: Game, selected: Size?) -> Hint? {
 
 // The selected group or else the smallest. Pinned land is passed over, unless there's no other.
 fn choose_mover(game: Game, selected: Size?) -> Size? {
+  claim if result is some(mover) and game.is_pinned(mover) {
+    every fragment in 0..game.board.size() { game.is_pinned(fragment) }
+  }
+
   groups = game.board.groups()
+  prove every fragment in 0..game.board.size() {
+    any group in groups {
+      group.has(fragment) and game.board.are_joined(group[0], fragment)
+    }
+  }
+
   free = groups.filter(group => not game.is_pinned(group[0]))
   if selected is some(fragment) and (free.is_empty() or not game.is_pinned(fragment)) {
     return fragment
@@ -35,6 +49,8 @@ pub fn between(game: Game, fragment: Size, neighbor: Size) -> Hint? {
 }
 
 fn across(game: Game, mover: Size, seam: Seam) -> Hint? {
+  claim if result is some(hint) { game.board.are_joined(mover, hint.fragment) }
+
   is_first = game.board.are_joined(mover, seam.first)
   if is_first == game.board.are_joined(mover, seam.second) { return none }
   (fragment, neighbor) = if is_first {
