@@ -1,4 +1,5 @@
 // Pins land and frees it, and tries to move it in every way that a player can.
+import random
 import test_tabs { becomes_true, css, wait }
 import ../player { Player, globe, start, start_on_map }
 import ../sphere/dial { Dial }
@@ -340,4 +341,45 @@ test "a new hint passes over pinned land, unless all the land is pinned" {
   expect player.coaching()
     == "Wendis and Yaros share the Chalk belt. Fit Wendis into the gold outline. Press Pin or P to free Wendis."
   expect player.pinned_rows().size == 8 and player.saved().hints_taken == 2
+}
+
+test "whatever is done with the keys, the wheel and two fingers, pinned land stays where it is" {
+  set_time_limit(5m)
+  seed = each(1, 2)
+  var player = if seed == 1 { start() } else { start_on_map() }, rng = random.new(seed)
+  (tab, yaros) = (player.tab, player.find("Yaros"))
+  player.load_poses(pinned: [yaros])
+  home = player.saved().resume_on(player.planet).board.pose(yaros)
+  for _ in 0..10 {
+    tab.click(css(".landmasses button", showing: "Yaros"))
+    wait(1s)
+    var is_down = [false, false]
+    for _ in 0..12 {
+      hand = rng.below(2)
+      (x, y) =
+        (player.lens.x + F64(rng.below(200) - 100), player.lens.y + F64(rng.below(200) - 100))
+      match rng.below(6) {
+        0 | 1 => tab.press(["q", "e", "left", "up", "n", "h", "escape"][rng.below(7)])
+        2 => tab.scroll_by(globe(), 0.0, 100.0)
+        3 if is_down[hand] => {
+          tab.finger_up(finger: hand + 1)
+          is_down[hand] = false
+        }
+        _ if is_down[hand] => tab.finger_move(globe(), x, y, finger: hand + 1)
+        else => {
+          tab.finger_down(globe(), x, y, finger: hand + 1)
+          is_down[hand] = true
+        }
+      }
+    }
+
+    for hand in 0..2 {
+      if is_down[hand] { tab.finger_up(finger: hand + 1) }
+    }
+
+    game = player.saved().resume_on(player.planet)
+    expect game.is_pinned(yaros) and game.board.pose(yaros).angle_to(home) < 1e-9
+  }
+
+  expect not player.has_saved_poses()  // Other land did move.
 }
