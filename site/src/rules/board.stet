@@ -133,6 +133,8 @@ pub fn Board.drop(edit self, fragment: Size, seams: [Seam]) -> Bool {
   proof a_lock_crosses_no_fence(old self, old self, self, fragment, seams)
   loop {
     decreases count_apart(self, fragment, @size())
+
+    // The next lock requires this.
     invariant dropping.undoes_no_join(old self, self)
     invariant dropping.joins_all_that_fitted(old self, self, fragment, seams)
     invariant dropping.leaves_the_rest_alone(old self, self, fragment)

@@ -118,7 +118,7 @@ proof fn rounded_product_turns_twice(
   // Those two errors add up in each coordinate.
   errors_add_up(once.x, exact.x, twice.x)
   errors_add_up(once.y, exact.y, twice.y)
-  errors_add_up(once.z, exact.z, twice.z)
+  errors_add_up(once.z, exact.z, twice.z)  // The prover can do without one of the three.
 }
 
 proof fn turns_twice(both: Rotation, a: Rotation, b: Rotation, place: Vector) {
