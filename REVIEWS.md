@@ -65,3 +65,75 @@ another size is given.
   drag that's let go over the notebook. Keys after the focused button is disabled, and on the film's
   slider. The help in a low window, in dark mode.
 - Read and not run: two tabs, and damaged saves. Not tried: the sound, and any other browser.
+
+## 2027-01-08, a second review, of commit 8144033
+
+The code is the same as above, so that review's three bugs still stand. This one looked elsewhere,
+and saw four more, all in Chromium. None loses a saved game or makes a wrong join. Touch was
+emulated. The window is 1280 by 800 unless another size is given.
+
+### Bugs, worst first
+
+**1. On a phone's map, names cover each other, and can cover the pin.**
+
+- Input: at 375 by 667, on the map of Shattered 12, join all but Jorenna, with north at the top.
+  Press N and then P.
+- Right answer: a pin shows on the landmass. The ticket says "A small pin marks it, on the planet",
+  and README.md says of the unzoomed map that "each continent's name shows once".
+- What it did: Caldune's name lies over the pin, and only the needle shows. Merand's name lies over
+  Hespica's, which reads "spica". At 1280 by 800, the pin and all the names show.
+- On Shattered 1 to 60, each with all but its last continent joined, the pin's red was all but gone
+  on 12 and 44, and more than half gone on 8, 9, 13 and 35.
+- It needs no pin. As Shattered 1's film opens at that size, Novand, Umbeth, Hespia and Fennium all
+  lose letters to their neighbors. Classic 1's names are clear.
+
+**2. If the browser's graphics restart, the planet vanishes.**
+
+- Input: open Classic 1, and restart Chromium's GPU process, as a driver's reset would. This was done
+  by the DevTools command `Browser.crashGpuProcess`.
+- Right answer: the planet is drawn again once the browser gives the canvas back.
+- What it did: the canvas was empty, with no message, while the bar still said to drag the sea. At
+  375 by 667 it was still empty after 10 s, and after a tap that selected nothing. An arrow key brought
+  the planet back, but without its stars, air or shading. Those came back only with a zoom.
+
+**3. A tap on the globe as the film opens leaves the map askew for the whole film.**
+
+- Input: load a finished Classic 1 that was built upside down (every pose is w 0, x 0, y 0, z 1), on
+  the globe. Click the globe's middle 0.2 s after the film's slider appears, without moving the mouse.
+  A second later, press M.
+- Right answer: the equator is level, as it is without the click. README.md says "The map stays on
+  the ancient landmass's place, with north at the top, unless it's rolled", and nothing was rolled.
+- What it did: north was at the left, and the equator ran steeply across the map, right up to Today.
+
+**4. Land that's twisted about a resting finger doesn't turn, and then jumps.**
+
+- Input: on Classic 1, click Yaros in the notebook. Put one finger on it at (470, 376), and a second
+  at (570, 376). Move the first up by 80 pixels, and then move the second right by 1 pixel.
+- Right answer: the land turns as the line between the fingers turns, or else not at all. The last
+  pixel turns that line by less than 1°.
+- What it did: Yaros slid without turning, and then spun about 38° at that one pixel, and was saved
+  so. A real finger trembles, so the jumps may be smaller on a real screen.
+
+### For the owner to decide
+
+- **Slivers are commoner than README.md says.** It has a clue that only grazes a continent on "about
+  one planet in 75". It's 731 of the 29,997, or one in 41: 57 Gentle, 186 Classic and 488 Shattered,
+  which is one Shattered planet in 20.
+- **If the mouse button's release never reaches the page, land follows the bare pointer,** and the
+  next click drops it there. This was seen only by leaving the release out. A context menu that opens
+  during a drag might do it, but that couldn't be tried without a real window.
+
+### Tried, and found right
+
+- Two real tabs: one that was frozen during a join, one that came back by the Back button after a new
+  planet, and 40 rounds of keys in both at once, after each of which they showed the same pins.
+- Fourteen damaged, odd or older saves, and storage that's blocked. Each gave a game that played on.
+- The notes that are sent to the speaker for a join and for the last join, and none with sound off.
+- All 29,997 planets, by a native build. No worn coast crosses itself, and each name's place is on its
+  own land. At ten dates in the film, the deepest overlap is 5.6°, on Gentle 6629, as README.md allows.
+- What's pressed against what's drawn, at 97,000 pixels of 60 random half-joined games in both views.
+  Five lone pixels differed. The two that were looked at are on a coast.
+- 2,760 random steps of three fingers, the mouse, the wheel, keys, resizes and a second tab. There
+  was no panic, no join was undone, no pinned land moved without a join, and no drag stuck.
+- Other mouse buttons and the help during a drag, Caps Lock, Show all, and the last join by key.
+- Not tried: listening to the sound, a real phone, and any other browser.
