@@ -97,6 +97,13 @@ pub fn Player.switch_view(edit self) {
     Camera { room: room_in(@tab), projection: @lens.projection.other(), turn: @lens.turn }.lens()
 }
 
+// Changes the window, with the view unzoomed. The lens is right if the controls aren't in the way.
+pub fn Player.resize(edit self, width: Int, height: Int, pixel_ratio: F64 = 1.0) {
+  @tab.resize(width, height, pixel_ratio: pixel_ratio)
+  wait(400ms)
+  @lens = Camera { room: room_in(@tab), projection: @lens.projection, turn: @lens.turn }.lens()
+}
+
 // The pixel at a spot on the map, where each of these runs from -1 to 1 over the oval.
 pub fn Player.pixel(self, across: F64, up: F64) -> Spot { @lens.spot_of(Point { across, up }) }
 
@@ -107,6 +114,10 @@ pub fn Player.place_at(self, across: F64, up: F64) -> Vector {
 
 pub fn Player.saved(self) -> Progress {
   json.decode<Progress>(@tab.stored(:local, "progress") else panic("nothing is saved"))
+}
+
+pub fn Player.saved_pose(self, fragment: Size) -> Rotation {
+  @saved().resume_on(@planet).board.pose(fragment)
 }
 
 // Whether every continent is saved where the player believes it is, to within this angle.

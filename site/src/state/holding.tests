@@ -1,0 +1,79 @@
+// Land that's held moves only by what the player does, and never jumps.
+import test_tabs { css, wait }
+import ../player { Player, globe, start }
+import ../sphere/rotation { Rotation }
+import ../sphere/vector { up }
+
+with test_tabs
+
+const degree = 1.0.to_radians()
+
+type Pointer = finger | mouse
+
+fn Player.put_down(self, pointer: Pointer, x: F64, y: F64) {
+  if pointer == :finger { return @tab.finger_down(globe(), x, y) }
+  @tab.point_at(globe(), x, y)
+  @tab.pointer_down()
+}
+
+fn Player.move_to(self, pointer: Pointer, x: F64, y: F64) {
+  if pointer == :finger { @tab.finger_move(globe(), x, y) } else { @tab.point_at(globe(), x, y) }
+}
+
+fn Player.lift(self, pointer: Pointer) {
+  if pointer == :finger { @tab.finger_up() } else { @tab.pointer_up() }
+}
+
+// With Yaros selected the bar is short, and so it grows at the next press.
+fn tap_yaros_and_turn_phone(height: Int) -> Player {
+  var player = start()
+  player.resize(375, 667)
+  yaros = player.lens.spot(player.center(player.find("Yaros")))
+  player.put_down(:finger, yaros.x, yaros.y)
+  player.lift(:finger)
+  expect player.selection() == ["Yaros"]
+  player.resize(667, height)
+  player
+}
+
+test "after a phone is turned, a tap selects land and moves none" {
+  set_time_limit(120s)
+  (height, x, y, name) = each((331, 80.0, 150.0, "Soland"), (375, 250.0, 140.0, "Yaros"))
+  (player, pointer) = (tap_yaros_and_turn_phone(height), each(Pointer.finger, Pointer.mouse))
+  bar = player.tab.bounding_box(css(".controls"))
+  player.put_down(pointer, x, y)
+  wait(400ms)
+  expect player.tab.bounding_box(css(".controls")).height > bar.height
+  player.lift(pointer)
+  expect player.selection() == [name] and player.has_saved_poses()
+}
+
+test "if that finger slips by a pixel, the land moves less than a degree" {
+  set_time_limit(120s)
+  player = tap_yaros_and_turn_phone(331)
+  player.put_down(:finger, 80.0, 150.0)
+  wait(400ms)
+  player.move_to(:finger, 80.0, 151.0)
+  player.lift(:finger)
+  expect player.selection() == ["Soland"] and player.has_saved_poses(within: degree)
+}
+
+test "after a phone is turned, a tap doesn't lock land that nearly fits" {
+  set_time_limit(120s)
+  var player = start()
+  (wendis, caldium) = (player.find("Wendis"), player.find("Caldium"))
+  seam = player.planet.seams.first_where(seam => seam.first == wendis and seam.second == caldium)
+    else panic("they never touched")
+  player.resize(375, 667)
+  player.poses[wendis] = Rotation.identity()
+  player.poses[caldium] = Rotation.about(seam.middle.cross(up), 6.2 * degree)
+  player.load_poses()
+  player.visit(caldium)
+  player.resize(667, 331)
+  player.tab.set_frame_rate(20)
+  player.put_down(:finger, 163.0, 155.0)
+  wait(200ms)
+  player.lift(:finger)
+  expect player.tab.is_visible("0 of 7 joins")
+  expect player.selection() == ["Caldium"] and player.has_saved_poses()
+}
