@@ -1,6 +1,9 @@
 // Land that's held moves only by what the player does, and never jumps.
+import random
 import test_tabs { css, wait }
-import ../player { Player, globe, start }
+import ../player { Player, globe, start, start_on_map }
+import ../sphere/dial { Dial }
+import ../sphere/lens { Spot }
 import ../sphere/rotation { Rotation }
 import ../sphere/vector { up }
 
@@ -76,4 +79,55 @@ test "after a phone is turned, a tap doesn't lock land that nearly fits" {
   player.lift(:finger)
   expect player.tab.is_visible("0 of 7 joins")
   expect player.selection() == ["Caldium"] and player.has_saved_poses()
+}
+
+// Starts again, with Yaros selected and in the middle of the usual window.
+fn Player.face_yaros(edit self) -> Size {
+  yaros = @find("Yaros")
+  @poses = @planet.poses_at(1.0)
+  @resize(1280, 800)
+  @load_poses()
+  @visit(yaros)
+  yaros
+}
+
+// Where to press to take hold of a loose fragment that's selected.
+fn Player.handle_of(self, fragment: Size, is_knob: Bool) -> Spot {
+  knob = Dial.around(@planet.fragments[fragment].worn_coast()).ring(3)[0]
+  @lens.spot(if is_knob { @poses[fragment].apply(knob) } else { @center(fragment) })
+}
+
+test "whatever becomes of the window, land that's held stays put, and then goes on smoothly" {
+  set_time_limit(5m)
+  seed = each(1, 2)
+  var player = if seed == 1 { start() } else { start_on_map() }, rng = random.new(seed)
+  for round in 0..8 {
+    (is_knob, is_dragged, goes_on) = (round % 2 == 1, round % 4 >= 2, round >= 4)
+    (yaros, pointer) = (player.face_yaros(), Pointer.all[rng.below(2)])
+    from = player.handle_of(yaros, is_knob)
+    (x, y) = if is_dragged { (from.x - 25.0, from.y - 20.0) } else { (from.x, from.y) }
+    (start, end) = (player.lens.place_at(from.x, from.y), player.lens.place_at(x, y))
+    middle = player.middle(yaros)
+    player.poses[yaros] = player.poses[yaros].then(
+      if is_knob {
+        Rotation.about(middle, middle.turn_between(start, end))
+      } else {
+        Rotation.between(start, end)
+      }
+    )
+
+    player.put_down(pointer, from.x, from.y)
+    if is_dragged { player.move_to(pointer, x, y) }
+
+    // Some of these windows leave the pointer beyond the planet's edge.
+    for _ in 0..3 { player.resize(320 + rng.below(1200), 260 + rng.below(700)) }
+    if goes_on {
+      player.resize(1150 + rng.below(300), 700 + rng.below(200))
+      player.move_to(pointer, x + 1.0, y)
+    }
+
+    player.lift(pointer)
+    expect player.selection() == ["Yaros"]
+    expect player.has_saved_poses(within: if goes_on { 1.5 * degree } else { 0.05 * degree })
+  }
 }
