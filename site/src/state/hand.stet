@@ -1,6 +1,7 @@
 // Works out what the pointers on the globe are doing. A press on a knob or on land that isn't
 // pinned takes hold of it, and a press anywhere else rolls the globe.
 import extra/gestures
+import ../sphere/room { Room }
 import ../sphere/rotation { Rotation }
 import ../sphere/vector { Vector }
 import ./puzzle
@@ -187,6 +188,20 @@ pub fn swing(angle: F64) {
   Grip { handle, fragment, pointer, .. } = @grip else return
   if handle == :land {
     puzzle.shift(fragment, Rotation.about(place_under(pointer), angle))
+  }
+}
+
+// The planet shifts to suit the window and the bar, which is none of the hand's doing. So it also
+// rolls, to keep the same place under the pointer, and the land that's held has nothing to follow.
+pub fn make_room(room: Room) {
+  before = viewpoint.camera.lens()
+  viewpoint.resize(room)
+  if @grip is some(grip) and viewpoint.camera.lens() != before {
+    was_under = before.place_at(grip.pointer.x, grip.pointer.y)
+    viewpoint.turn_planet(Rotation.between(was_under, place_under(grip.pointer)))
+
+    // The edge may have come to the pointer, and mustn't carry the land off until that moves.
+    @grip = Grip { ..grip, has_moved: false }
   }
 }
 

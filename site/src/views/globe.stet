@@ -30,7 +30,7 @@ fn animate(canvas: HTMLCanvasElement) {
   var drawn: Scene? = none
   var last_frame = await Window.next_frame()
   loop {
-    viewpoint.resize(measure(canvas))
+    hand.make_room(measure(canvas))
     next = current_scene()
     if drawn != next { draw(canvas, next) }
     drawn = next
