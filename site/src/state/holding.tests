@@ -131,3 +131,26 @@ test "whatever becomes of the window, land that's held stays put, and then goes 
     expect player.has_saved_poses(within: if goes_on { 1.5 * degree } else { 0.05 * degree })
   }
 }
+
+test "land turns with the line between two fingers, when it's the first that moves" {
+  set_time_limit(120s)
+  var player = start()
+  (tab, yaros) = (player.tab, player.face_yaros())
+  (from, to) = (player.lens.place_at(470.0, 376.0), player.lens.place_at(470.0, 296.0))
+  slid = player.poses[yaros].then(Rotation.between(from, to))
+  var ends = List<Rotation>()
+  for has_last_pixel in [false, true] {
+    player.hear_poses()
+    tab.finger_down(globe(), 470.0, 376.0)
+    tab.finger_down(globe(), 570.0, 376.0, finger: 2)
+    tab.finger_move(globe(), 470.0, 296.0)
+    if has_last_pixel { tab.finger_move(globe(), 571.0, 376.0, finger: 2) }
+    tab.finger_up()
+    tab.finger_up(finger: 2)
+    ends.push(player.saved_pose(yaros))
+  }
+
+  expect ends[0].apply(player.poses[yaros].inverse().apply(from)).angle_to(to) < 1e-6
+  expect ends[0].angle_to(slid.then(Rotation.about(to, -38.66 * degree))) < 0.01 * degree
+  expect 0.0 < ends[0].angle_to(ends[1]) < degree
+}
