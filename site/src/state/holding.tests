@@ -1,5 +1,5 @@
 // Land that's held moves only by what the player does, and never jumps.
-import random
+import random { Rng }
 import test_tabs { css, wait }
 import ../player { Player, globe, start, start_on_map }
 import ../sphere/dial { Dial }
@@ -153,4 +153,81 @@ test "land turns with the line between two fingers, when it's the first that mov
   expect ends[0].apply(player.poses[yaros].inverse().apply(from)).angle_to(to) < 1e-6
   expect ends[0].angle_to(slid.then(Rotation.about(to, -38.66 * degree))) < 0.01 * degree
   expect 0.0 < ends[0].angle_to(ends[1]) < degree
+}
+
+// A finger's move is given in pixels from where it first came down.
+type Step = move(finger: Int, across: F64, down: F64) | touch(finger: Int) | zoom(key: Text)
+
+fn draw_step(edit rng: Rng) -> Step {
+  match rng.below(8) {
+    0 => :zoom(["+", "-"][rng.below(2)])
+    1 => :touch(2 + rng.below(2))
+    else => :move(1 + rng.below(3), F64(rng.below(81) - 40), F64(rng.below(81) - 40))
+  }
+}
+
+// Takes hold of Yaros with one finger, puts a second down, takes the steps, and says where that
+// leaves it. A touch puts a finger down or lifts it. Last, any `nudged` finger moves by one pixel.
+fn Player.play(self, is_knob: Bool, steps: [Step], nudged: Int?) -> Rotation {
+  yaros = @find("Yaros")
+  if @tab.is_enabled("Show all") { @tab.click("Show all") }
+  @hear_poses()
+  @press_at(@center(yaros))
+  @tab.pointer_up()
+  first = @handle_of(yaros, is_knob)
+  homes = [(first.x, first.y), (first.x + 180.0, first.y), (first.x, first.y + 180.0)]
+  var fingers: List<(F64, F64)?> = [none, none, none]
+  opening: List<Step> = [:touch(1), :touch(2)]
+  for step in opening + steps {
+    match step {
+      :zoom(key) => {
+        @tab.press(key)
+        wait(200ms)
+      }
+      :touch(finger) if fingers[finger - 1] is none => {
+        @tab.finger_down(globe(), homes[finger - 1].0, homes[finger - 1].1, finger: finger)
+        fingers[finger - 1] = homes[finger - 1]
+      }
+      :touch(finger) => {
+        @tab.finger_up(finger: finger)
+        fingers[finger - 1] = none
+      }
+      :move(finger, across, down) if fingers[finger - 1] is not none => {
+        (x, y) = (homes[finger - 1].0 + across, homes[finger - 1].1 + down)
+        @tab.finger_move(globe(), x, y, finger: finger)
+        fingers[finger - 1] = (x, y)
+      }
+      :move(..) => {}
+    }
+  }
+
+  if nudged is some(finger) and fingers[finger - 1] is some((x, y)) {
+    @tab.finger_move(globe(), x + 1.0, y, finger: finger)
+  }
+
+  for i, at in fingers {
+    if at is not none { @tab.finger_up(finger: i + 1) }
+  }
+
+  @saved_pose(yaros)
+}
+
+test "whatever three fingers and the zoom keys have done, one more pixel moves land only a little" {
+  set_time_limit(5m)
+  (seed, is_knob) = (each(1, 2), each(true, false))
+  var player = if seed == 1 { start() } else { start_on_map() }, rng = random.new(seed)
+  yaros = player.face_yaros()
+
+  // A zoom about the land's own middle would leave a knob's bearing as it was.
+  for key in ["escape", "left"] { player.tab.press(key) }
+  wait(2s)
+  player.lens.turn = player.lens.turn.then(Rotation.about(up, -0.35))
+  for last in [Step.zoom("+"), Step.move(1, -30.0, -30.0)] {
+    steps = List.filled_by(5, _ => draw_step(edit rng)) + [Step.move(1, 30.0, 30.0), last]
+    end = player.play(is_knob, steps, none)
+    expect end.angle_to(player.poses[yaros]) > degree
+    for finger in [1, 2] {
+      expect player.play(is_knob, steps, finger).angle_to(end) < 2.0 * degree
+    }
+  }
 }
