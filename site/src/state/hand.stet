@@ -12,7 +12,7 @@ const spin_per_wheel_pixel = 0.0015
 pub type Handle = land | knob
 
 // `anchor` is the ancient place that stays under the pointer, and `before` the pose to go back to
-// if the move is interrupted.
+// if the move is interrupted. `others` are the fingers that have come down since.
 data Grip {
   handle: Handle,
   fragment: Size,
@@ -20,10 +20,26 @@ data Grip {
   anchor: Vector,
   before: Rotation,
   has_moved: Bool = false,
+  others: List<PointerEvent> = [],
+}
+
+// The direction of the line from the first finger to the second, if there are just two.
+fn Grip.bearing(self) -> F64? {
+  [second] = @others else return none
+  (@pointer.y - second.y).atan2(second.x - @pointer.x)
+}
+
+// Notes where a pointer is.
+fn Grip.track(edit self, event: PointerEvent) {
+  if event.id == @pointer.id {
+    @pointer = event
+    @has_moved = true
+  } else {
+    @others = @others.filter(other => other.id != event.id) + [event]
+  }
 }
 
 var grip: Grip? = none
-var twist_bearing: F64? = none
 var pointers = gestures.Pointers.new()
 var flick = gestures.Flick.new()
 
@@ -62,9 +78,8 @@ pub fn press(event: PointerEvent) {
   @pointers.press(event)
   @flick = gestures.Flick.new()
   if not is_squaring_map() { viewpoint.set_course(:still) }
-  @twist_bearing = none
   @pressed_pinned = none
-  if @grip is some(grip) { twist(grip, event) } else if @pointers.count() == 1 { take_hold(event) }
+  if @grip is not none { steer(event) } else if @pointers.count() == 1 { take_hold(event) }
 }
 
 // The map's glide to the film's view isn't stopped by a tap, but only by a roll.
@@ -102,44 +117,41 @@ pub fn move(event: PointerEvent) {
   }
 
   motion = @pointers.move(event) else return
-  match @grip {
-    some(grip) if grip.pointer.id == event.id => @grip = Grip {
-      ..grip,
-      pointer: event,
-      has_moved: true,
+  if @grip is not none { return steer(event) }
+  if is_squaring_map() { viewpoint.set_course(:still) }
+  @flick.add(motion, event.time_stamp)
+  viewpoint.roll(viewpoint.camera.lens().roll_of(motion.x, motion.y, motion.dx, motion.dy))
+  viewpoint.zoom_by(motion.scale)
+}
+
+// Land turns by just what this one event changes, so no turn is saved up for a later one.
+fn steer(event: PointerEvent) {
+  before = @grip else return
+  var after = copy before
+  after.track(event)
+  @grip = after
+  match after.handle {
+    :land => {
+      follow_pointer()
+      if (before.bearing(), after.bearing()) is (some(from), some(to)) { swing(to - from) }
     }
-    some(grip) => twist(grip, event)
-    none => {
-      if is_squaring_map() { viewpoint.set_course(:still) }
-      @flick.add(motion, event.time_stamp)
-      viewpoint.roll(viewpoint.camera.lens().roll_of(motion.x, motion.y, motion.dx, motion.dy))
-      viewpoint.zoom_by(motion.scale)
+    :knob => {
+      (from, to) = (place_under(before.pointer), place_under(after.pointer))
+      middle = puzzle.game.middle_of_group(after.fragment)
+      puzzle.spin(after.fragment, middle.turn_between(from, to))
     }
   }
-
-  follow_pointer()
 }
 
 fn follow_pointer() {
-  Grip { handle, fragment, pointer, anchor, .. } = @grip else return
-  (from, to) = (puzzle.game.board.pose(fragment).apply(anchor), place_under(pointer))
-  match handle {
-    :land => puzzle.shift(fragment, Rotation.between(from, to))
-    :knob => puzzle.spin(fragment, puzzle.game.middle_of_group(fragment).turn_between(from, to))
-  }
-}
-
-// A second finger swings the land about the first.
-fn twist(grip: Grip, finger: PointerEvent) {
-  if @pointers.count() != 2 { return }
-  bearing = (grip.pointer.y - finger.y).atan2(finger.x - grip.pointer.x)
-  swing(bearing - (@twist_bearing else bearing))
-  @twist_bearing = bearing
+  Grip { fragment, pointer, anchor, .. } = @grip else return
+  from = puzzle.game.board.pose(fragment).apply(anchor)
+  puzzle.shift(fragment, Rotation.between(from, place_under(pointer)))
 }
 
 pub fn lift(event: PointerEvent) {
   is_tap = @pointers.lift(event)
-  @twist_bearing = none
+  if edit @grip is some(grip) { grip.others.retain(other => other.id != event.id) }
   if @grip is some(grip) {
     if grip.pointer.id != event.id { return }
     let_go()

@@ -152,7 +152,7 @@ test "land turns with the line between two fingers, when it's the first that mov
 
   expect ends[0].apply(player.poses[yaros].inverse().apply(from)).angle_to(to) < 1e-6
   expect ends[0].angle_to(slid.then(Rotation.about(to, -38.66 * degree))) < 0.01 * degree
-  expect 0.0 < ends[0].angle_to(ends[1]) < degree
+  expect 0.1 * degree < ends[0].angle_to(ends[1]) < degree
 }
 
 // A finger's move is given in pixels from where it first came down.
