@@ -5,7 +5,7 @@ import ./planet/coast { mended }
 import ./planet/planet { Fragment, Planet, Recipe }
 import ./rules/progress { Placed, Pose, Progress }
 import ./rules/seam { Seam }
-import ./sphere/camera { Camera, best_view }
+import ./sphere/camera { Camera, best_view, most_zoom }
 import ./sphere/dial { Dial }
 import ./sphere/lens { Lens, Spot }
 import ./sphere/oval { Point }
@@ -102,6 +102,12 @@ pub fn Player.resize(edit self, width: Int, height: Int, pixel_ratio: F64 = 1.0)
   @tab.resize(width, height, pixel_ratio: pixel_ratio)
   wait(400ms)
   @lens = Camera { room: room_in(@tab), projection: @lens.projection, turn: @lens.turn }.lens()
+}
+
+pub fn Player.zoom_in_fully(edit self) {
+  for _ in 0..4 { @tab.click("Zoom in") }
+  wait(400ms)
+  @lens.radius *= most_zoom
 }
 
 // The pixel at a spot on the map, where each of these runs from -1 to 1 over the oval.

@@ -2,7 +2,7 @@
 import test_tabs { TestColor, css, wait }
 import ../planet/clue { Mark }
 import ../planet/evidence { Evidence }
-import ../planet/planet { Recipe }
+import ../planet/planet { PlanetNumber, Recipe }
 import ../player { Player, globe, start, start_on, start_on_map }
 import ../sphere/outline { encloses }
 import ../sphere/rotation { Rotation }
@@ -135,6 +135,56 @@ test "so does each kind of evidence that the first planet lacks" {
   others: List<Evidence> = [:ochre, :jade, :ammonite, :fish, :tracks, :dragonfly]
   expect others.all(kind => named_for(player, kind).size >= 2)
   expect_every_clue(edit player)
+}
+
+// The color of a peak's shaded side.
+fn shaded(range: Evidence) -> Vector { rgb(range.color) * 0.62 + rgb(range.ink) * 0.38 }
+
+// Whether the mark shows as a peak of its own range, or as a symbol on its own color.
+fn is_recognizable(player: Player, fragment: Size, kind: Evidence, mark: Mark) -> Bool {
+  lens = player.lens.carrying(player.poses[fragment])
+  rivals = Evidence.all.filter(other => other != kind)
+  if kind.kind == :mountains {
+    side = [(1.5, -3.0), (3.0, -1.0), (4.0, 2.0), (4.0, 5.0), (6.5, 4.0)]
+    colors = colors_on(player, fragment, side.map(((x, y)) => place_in(lens, mark, x, y)))
+    ranges = rivals.filter(other => other.kind == :mountains).map(shaded)
+    return colors.count(color => looks_like(color, shaded(kind), ranges)) >= 4
+  }
+
+  square = List.filled_by(49, i => place_in(lens, mark, F64(i % 7 - 3) * 2.0, F64(i / 7 - 3) * 2.0))
+  (colors, beds) = (colors_on(player, fragment, square), rivals.map(other => rgb(other.color)))
+  bed = colors.count(color => looks_like(color, rgb(kind.color), beds))
+  ink = colors.count(color => looks_like(color, rgb(kind.ink), []))
+  bed >= 8 and ink >= 2 and (bed + ink) * 4 > colors.size * 3
+}
+
+// Zooms all the way in on a continent, and expects to recognize each clue that its row lists.
+fn expect_listed_clues(number: PlanetNumber, name: Str) -> List<Evidence> {
+  var player = start_on(Recipe { number, level: :shattered })
+  fragment = player.find(name)
+  player.visit(fragment)
+  player.zoom_in_fully()
+  listed = player.planet.clues.filter(clue => named_for(player, clue.evidence).has(name))
+  hidden = listed.filter(
+    clue => not clue.marks.any(mark => is_recognizable(player, fragment, clue.evidence, mark))
+  )
+  expect hidden.map(clue => clue.evidence) == []
+  listed.map(clue => clue.evidence)
+}
+
+test "a belt that lies under a fossil bed can be recognized, and so can the fossils" {
+  set_time_limit(120s)
+  expect expect_listed_clues(585, "Eskica") == [:ember, :chalk, :basalt, :dragonfly]
+}
+
+test "a belt that lies under a range can be recognized, and so can the range" {
+  set_time_limit(120s)
+  expect expect_listed_clues(1782, "Varica") == [:ember, :basalt, :ochre]
+}
+
+test "a range isn't listed for a continent that has only a speck of it" {
+  set_time_limit(120s)
+  expect expect_listed_clues(4259, "Zephora") == [:ochre, :dragonfly, :fish, :ammonite]
 }
 
 fn brightness(color: TestColor) -> Int { color.r + color.g + color.b }

@@ -21,6 +21,23 @@ test "no hint rests on a sliver, even one that lies across the middle of a seam"
   expect between(game, 0, 9)?.evidence != :basalt and between(game, 9, 0)?.evidence != :basalt
 }
 
+test "no hint names a range for a continent that has only a speck of it, and they still solve it" {
+  var game = Game(Planet(Recipe { number: 4259, level: :shattered }))
+  zephora = Size(10)
+  expect game.planet.fragments[zephora].name == "Zephora"
+  for other in 0..12 {
+    expect between(game, zephora, other)?.evidence != :ember
+    expect between(game, other, zephora)?.evidence != :ember
+  }
+
+  while find(game, zephora) is some(hint) {
+    game.place(hint.fragment, game.board.pose(hint.neighbor))
+    expect game.settle(hint.fragment).has(hint.neighbor)
+  }
+
+  expect game.board.is_whole()
+}
+
 test "the hints solve any planet without moving pinned land, until all of it is pinned" (
   recipe: Recipe,
   pins: u16,
