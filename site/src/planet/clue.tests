@@ -1,4 +1,5 @@
-import ./planet { Planet, Recipe }
+import ../sphere/rotation { Rotation }
+import ./planet { Planet, PlanetNumber, Recipe }
 
 fn is_marked(world: Planet, first: Size, second: Size, middle: Vector) -> Bool {
   world.clues.any(
@@ -57,4 +58,63 @@ test "a sliver doesn't count, but is still given to its fragment to draw" {
   shells = world.clues_on[zephara].first_where(part => part.evidence == :shell)
     else panic("the sliver is left out")
   expect shells.found_on.has(zephara) and not shells.marked_on.has(zephara)
+}
+
+// Places that are spread evenly over a mark.
+fn places_on(mark: Mark) -> List<Vector> {
+  List.filled_by(40, i => {
+    out = Rotation.about(mark.at.tangent(), 0.9 * mark.size * ((F64(i) + 0.5) / 40.0).sqrt())
+    out.then(Rotation.about(mark.at, F64(i) * 2.4)).apply(mark.at)
+  })
+}
+
+// A plain model of the painter, which lays every bed and then every mark. It says whether a place
+// on one of a clue's marks shows only that clue. A symbol is mere lines, so what's under it shows.
+fn is_own_paint(world: Planet, own: Size, place: Vector) -> Bool {
+  is_solid = world.clues[own].evidence.kind == :mountains
+  for i, other in world.clues {
+    is_on_mark = other.marks.any(mark => mark.at.angle_to(place) < mark.size * 1.17)
+    if i < own and not is_solid and is_on_mark { return false }
+    if i > own and (is_on_mark or (not is_solid and encloses(other.outline, place))) {
+      return false
+    }
+  }
+
+  true
+}
+
+// A symbol that the coast cuts is still known by its bed, but a scrap of a peak is nothing.
+fn can_be_found(world: Planet, own: Size, fragment: Size) -> Bool {
+  coast = world.fragments[fragment].worn_coast()
+  least = if world.clues[own].evidence.kind == :mountains { 17 } else { 9 }
+  world.clues[own].marks.filter(mark => encloses(coast, mark.at)).any(mark => {
+    on_land = places_on(mark).filter(place => encloses(coast, place))
+    own_paint = on_land.count(place => is_own_paint(world, own, place))
+    on_land.size >= least and own_paint * 10 >= on_land.size * 9
+  })
+}
+
+fn hidden_clues(recipe: Recipe) -> List<Text> {
+  world = Planet(recipe)
+  var hidden = List<Text>()
+  for i, whole in world.clues {
+    for fragment in whole.marked_on.filter(fragment => not can_be_found(world, i, fragment)) {
+      hidden.push("{whole.evidence.title} on {world.fragments[fragment].name}")
+    }
+  }
+
+  hidden
+}
+
+test "wherever a clue counts, one of its marks is nine tenths free of other clues' paint" (
+  recipe: Recipe,
+) {
+  set_time_limit(5m)
+  expect hidden_clues(recipe) == []
+}
+
+test "so it is on the first Shattered planets, whose clues cross most often" {
+  set_time_limit(5m)
+  numbers = List.filled_by(60, i => PlanetNumber(i + 1)) + [206, 585, 1751, 1782, 4259]
+  expect numbers.flat_map(number => hidden_clues(Recipe { number, level: :shattered })) == []
 }
