@@ -1,10 +1,10 @@
 // Draws belts and fossil beds. Each is drawn whole, by a pen that's clipped to the land that it's
 // on.
 import browser
-import ../planet/clue { Clue }
+import ../planet/clue { Clue, Mark, mark_reach }
 import ../planet/evidence { Evidence }
 import ../sphere/lens { Lens, Projection, Spot }
-import ./paths { Pen, fill, stroke, symbol }
+import ./paths { Pen, disc, fill, stroke, symbol }
 
 pub fn bed(pen: Pen, lens: Lens, clue: Clue) {
   area = paths.shape(lens, clue.outline)
@@ -22,14 +22,14 @@ pub fn bed(pen: Pen, lens: Lens, clue: Clue) {
   }
 }
 
-pub fn marks(pen: Pen, lens: Lens, clue: Clue) {
+pub fn marks(pen: Pen, lens: Lens, kind: Evidence, all: [Mark], is_raised: Bool = false) {
   // Nearer peaks stand in front of farther ones.
-  for mark in clue.marks.sorted_by(mark => lens.spot(mark.at).y) {
+  for mark in all.sorted_by(mark => lens.spot(mark.at).y) {
     spot = lens.spot(mark.at)
     if spot.depth < 0.05 { continue }
-    mark_at(pen, lens, clue.evidence, spot, mark.size)
+    mark_at(pen, lens, kind, spot, mark.size, is_raised)
     if lens.spot_beyond_edge(mark.at, mark.size) is some(rest) {
-      mark_at(pen, lens, clue.evidence, rest, mark.size)
+      mark_at(pen, lens, kind, rest, mark.size, is_raised)
     }
   }
 }
@@ -40,12 +40,14 @@ table symbol_weight(projection: Projection) -> F64 {
   :map   => 2.2
 }
 
-fn mark_at(pen: Pen, lens: Lens, kind: Evidence, spot: Spot, size: F64) {
+fn mark_at(pen: Pen, lens: Lens, kind: Evidence, spot: Spot, size: F64, is_raised: Bool) {
   pen.save()
   lay_on_ground(pen, lens, spot, size)
   if kind.kind == :mountains {
     peak(pen, kind)
   } else {
+    // A symbol that lies over other clues brings a patch of its own bed with it.
+    if is_raised { fill(pen, disc(0.0, 0.0, 10.0 * mark_reach), kind.color) }
     stroke(pen, symbol(evidence.mark(kind)), kind.ink, symbol_weight(lens.projection))
   }
 

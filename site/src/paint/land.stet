@@ -72,7 +72,11 @@ fn ground(pen: Pen, pieces: [Piece], evidence: [Clue]) {
   pen.save()
   pen.clip(land, :nonzero)
   for clue in evidence { clues.bed(pen, lens, clue) }
-  for clue in evidence { clues.marks(pen, lens, clue) }
+  for clue in evidence { clues.marks(pen, lens, clue.evidence, clue.marks) }
+  for clue in evidence {
+    clues.marks(pen, lens, clue.evidence, clue.raised, is_raised: true)
+  }
+
   pen.restore()
 }
 

@@ -14,14 +14,19 @@ import ./warp { Noise, Warp, wrap }
 const spacing = 0.018
 const widest_mark = 0.07
 
+// How far a peak or a symbol reaches from its place, as a share of its size.
+pub const mark_reach = 1.1
+
 // `marks` are the places of its peaks or symbols, and `found_on` the fragments that show any of it
-// today. A few of those show only a sliver, so the game goes by `marked_on`, where a mark stands.
+// today. A few of those show only a sliver, so the game goes by `marked_on`, where a mark can be
+// made out. The marks that are `raised` are drawn again, over all the other clues.
 pub data Clue {
   evidence: Evidence,
   outline: List<Vector>,
   marks: List<Mark>,
   found_on: List<Size>,
   marked_on: List<Size>,
+  raised: List<Mark> = [],
 }
 
 pub data Mark { at: Vector, size: F64 }
@@ -63,7 +68,7 @@ pub fn Clue.part_on(self, fragment: Fragment) -> Clue? {
   rim = thinned(fragment.coast.map(point => point.ancient), 6)
   marks = @marks.filter(mark => is_near(rim, mark.at))
   if marks.is_empty() and not @outline.any(place => is_near(rim, place)) { return none }
-  Clue { ..self, marks }
+  Clue { ..self, marks, raised: @raised.filter(mark => marks.has(mark)) }
 }
 
 fn is_near(rim: [Vector], place: Vector) -> Bool {

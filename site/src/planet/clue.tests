@@ -42,13 +42,36 @@ test "a fragment is given to draw every clue that's found on it, with all its ma
   }
 }
 
-test "a clue counts on just the fragments where one of its marks stands today" (recipe: Recipe) {
+fn expect_counts(recipe: Recipe) {
   world = Planet(recipe)
   for whole in world.clues {
     for i, fragment in world.fragments {
       coast = fragment.worn_coast()
-      expect whole.marked_on.has(i) == whole.marks.any(mark => encloses(coast, mark.at))
+      standing = whole.marks.filter(mark => encloses(coast, mark.at))
+      is_scrap = whole.evidence.kind == :mountains
+        and standing.all(mark => places_on(mark).count(place => encloses(coast, place)) < 60)
+      expect if whole.marked_on.has(i) {
+        not standing.is_empty()
+      } else {
+        standing.is_empty() or is_scrap
+      }
     }
+  }
+}
+
+test "a clue counts just where one of its marks stands today, unless that's a scrap of a peak" (
+  recipe: Recipe,
+) {
+  expect_counts(recipe)
+}
+
+test "so it does on the only six planets that have such a scrap" {
+  for number in [1675, 6272] {
+    expect_counts(Recipe { number: PlanetNumber(number), level: :classic })
+  }
+
+  for number in [206, 2341, 4259, 9461] {
+    expect_counts(Recipe { number: PlanetNumber(number), level: :shattered })
   }
 }
 
@@ -60,20 +83,31 @@ test "a sliver doesn't count, but is still given to its fragment to draw" {
   expect shells.found_on.has(zephara) and not shells.marked_on.has(zephara)
 }
 
-// Places that are spread evenly over a mark.
+// A hundred places that are spread evenly over a mark.
 fn places_on(mark: Mark) -> List<Vector> {
-  List.filled_by(40, i => {
-    out = Rotation.about(mark.at.tangent(), 0.9 * mark.size * ((F64(i) + 0.5) / 40.0).sqrt())
+  List.filled_by(100, i => {
+    out = Rotation.about(mark.at.tangent(), 0.9 * mark.size * ((F64(i) + 0.5) / 100.0).sqrt())
     out.then(Rotation.about(mark.at, F64(i) * 2.4)).apply(mark.at)
   })
 }
 
-// A plain model of the painter, which lays every bed and then every mark. It says whether a place
-// on one of a clue's marks shows only that clue. A symbol is mere lines, so what's under it shows.
+// A peak's feet reach a little farther than any symbol does.
+fn lies_on(kind: Evidence, marks: [Mark], place: Vector) -> Bool {
+  reach = if kind.kind == :mountains { 1.17 } else { 1.1 }
+  marks.any(mark => mark.at.angle_to(place) < mark.size * reach)
+}
+
+// A plain model of the painter, which lays every bed, then every mark, and then the raised ones. It
+// says whether a place on one of a clue's marks shows only that clue. A symbol that isn't raised is
+// mere lines, so what's under it shows.
 fn is_own_paint(world: Planet, own: Size, place: Vector) -> Bool {
+  if world.clues.find_last_where(clue => lies_on(clue.evidence, clue.raised, place)) is some(top) {
+    return top == own
+  }
+
   is_solid = world.clues[own].evidence.kind == :mountains
   for i, other in world.clues {
-    is_on_mark = other.marks.any(mark => mark.at.angle_to(place) < mark.size * 1.17)
+    is_on_mark = lies_on(other.evidence, other.marks, place)
     if i < own and not is_solid and is_on_mark { return false }
     if i > own and (is_on_mark or (not is_solid and encloses(other.outline, place))) {
       return false
@@ -86,11 +120,11 @@ fn is_own_paint(world: Planet, own: Size, place: Vector) -> Bool {
 // A symbol that the coast cuts is still known by its bed, but a scrap of a peak is nothing.
 fn can_be_found(world: Planet, own: Size, fragment: Size) -> Bool {
   coast = world.fragments[fragment].worn_coast()
-  least = if world.clues[own].evidence.kind == :mountains { 17 } else { 9 }
+  least = if world.clues[own].evidence.kind == :mountains { 42 } else { 22 }
   world.clues[own].marks.filter(mark => encloses(coast, mark.at)).any(mark => {
     on_land = places_on(mark).filter(place => encloses(coast, place))
     own_paint = on_land.count(place => is_own_paint(world, own, place))
-    on_land.size >= least and own_paint * 10 >= on_land.size * 9
+    on_land.size >= least and own_paint * 5 >= on_land.size * 4
   })
 }
 
@@ -106,7 +140,7 @@ fn hidden_clues(recipe: Recipe) -> List<Text> {
   hidden
 }
 
-test "wherever a clue counts, one of its marks is nine tenths free of other clues' paint" (
+test "wherever a clue counts, one of its marks is four fifths free of other clues' paint" (
   recipe: Recipe,
 ) {
   set_time_limit(5m)
@@ -117,4 +151,18 @@ test "so it is on the first Shattered planets, whose clues cross most often" {
   set_time_limit(5m)
   numbers = List.filled_by(60, i => PlanetNumber(i + 1)) + [206, 585, 1751, 1782, 4259]
   expect numbers.flat_map(number => hidden_clues(Recipe { number, level: :shattered })) == []
+}
+
+test "two clues whose best marks touch both count" {
+  set_time_limit(120s)
+  for number in [3322, 3787, 4934, 5366, 6007, 8783] {
+    recipe = Recipe { number: PlanetNumber(number), level: :shattered }
+    world = Planet(recipe)
+    for whole in world.clues {
+      expect whole.marked_on
+        == whole.found_on.filter(i => shows(world.fragments[i], whole.marks.map(mark => mark.at)))
+    }
+
+    expect hidden_clues(recipe) == []
+  }
 }

@@ -5,6 +5,7 @@ import ../rules/seam { Seam }
 import ../sphere/vector { Vector }
 import ./clue { Clue }
 import ./coast { CoastPoint }
+import ./crossing
 import ./drift { Drift }
 import ./mosaic { Cell }
 import ./names
@@ -68,8 +69,9 @@ fn attempt(edit rng: Rng, recipe: Recipe) -> Planet? {
     clues.push(try clue.lay(edit rng, route, cells, warp, fragments))
   }
 
-  clues_on = fragments.map(fragment => clues.filter_map(whole => whole.part_on(fragment)))
   drifts = try drift.plan(edit rng, fragments)
+  clues = crossing.untangled(clues, fragments)
+  clues_on = fragments.map(fragment => clues.filter_map(whole => whole.part_on(fragment)))
   seam_lines_on =
     List.filled_by(fragments.size, i => seam_line.on_coast(i, fragments[i].coast, clues_on[i]))
   Planet {
