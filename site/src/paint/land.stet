@@ -4,16 +4,15 @@ import ../planet/clue { Clue }
 import ../planet/planet { Fragment }
 import ../sphere/lens { Lens, Spot }
 import ./clues
+import ./labels
 import ./paths { Pen, fill, serif, stroke }
+import ./rect { Rect }
 
 const regained_land = "#d9cfa4"
 const lowland = "#adbf88"
 const upland_colors: List<Text> = ["#bdc792", "#ccce9d", "#dad5aa"]
 
 const pin_shape = "M-4.5-9H4.5V-6H3V-1.5L6 2V3.5H-6V2L-3-1.5V-6H-4.5ZM0 3.5V9"
-
-// A pin can be made out at less depth than a name, so nearer to the globe's horizon.
-pub const pins_show_above = 0.1
 
 // A fragment in this frame. Its lens carries its pose, and `shore` is the path of its coast.
 // Wide strokes follow `rough_shore`, which has fewer corners and is much quicker.
@@ -93,36 +92,29 @@ fn scenery(pen: Pen, lens: Lens, fragment: Fragment) {
   pen.restore()
 }
 
-pub fn label(pen: Pen, lens: Lens, fragment: Fragment, strength: Strength, has_pin: Bool) {
-  (depth, size) = (lens.spot(fragment.center).depth, (lens.radius * 0.052).clamp(12.0, 22.0))
-  if depth <= pins_show_above { return }
-  pen.save()
-  pen.font = "italic 600 {size}px {serif}"
-  spot = lens.spot_for_word(fragment.center, pen.measure_text(fragment.name).width + 4.0, size)
-  pen.global_alpha = strength.pin
-  if has_pin { pin(pen, lens, spot, size) }
-  if depth >= 0.4 {
-    presence = min((depth - 0.4) * 12.0, 1.0)
-    pen.global_alpha = presence * strength.halo
-    pen.set_line_dash(List<F64>())
-    pen.line_width = 3.5
-    pen.stroke_style = "rgb(246 240 214 / 0.85)"
-    pen.stroke_text(fragment.name, spot.x, spot.y)
-    pen.global_alpha = presence * strength.letters
-    pen.fill_style = "#2b2a20"
-    pen.fill_text(fragment.name, spot.x, spot.y)
-  }
+pub fn name_font(lens: Lens) -> Text { "italic 600 {labels.font_size(lens)}px {serif}" }
 
+pub fn name(pen: Pen, lens: Lens, fragment: Fragment, rect: Rect, strength: Strength) {
+  presence = labels.presence(lens.spot(fragment.center).depth)
+  pen.save()
+  pen.font = name_font(lens)
+  pen.global_alpha = presence * strength.halo
+  pen.set_line_dash(List<F64>())
+  pen.line_width = 3.5
+  pen.stroke_style = "rgb(246 240 214 / 0.85)"
+  pen.stroke_text(fragment.name, rect.x(), rect.y())
+  pen.global_alpha = presence * strength.letters
+  pen.fill_style = "#2b2a20"
+  pen.fill_text(fragment.name, rect.x(), rect.y())
   pen.restore()
 }
 
-// It stands above the name, or below where the planet's edge would cut it.
-fn pin(pen: Pen, lens: Lens, name: Spot, size: F64) {
-  has_room = lens.reach(name.x, name.y - 1.9 * size) < 1.0
-  shape = paths.symbol(pin_shape)
+pub fn pin(pen: Pen, lens: Lens, rect: Rect, strength: Strength) {
+  (shape, scale) = (paths.symbol(pin_shape), labels.font_size(lens) / 16.0)
   pen.save()
-  pen.translate(name.x, if has_room { name.y - 1.2 * size } else { name.y + 1.2 * size })
-  pen.scale(size / 16.0, size / 16.0)
+  pen.global_alpha = strength.pin
+  pen.translate(rect.x(), rect.y())
+  pen.scale(scale, scale)
   stroke(pen, shape, "#fffaf0", 4.5)
   fill(pen, shape, "#d6362b")
   stroke(pen, shape, "#2b2a20", 1.3)

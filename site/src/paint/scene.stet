@@ -11,6 +11,7 @@ import ../sphere/rotation { Rotation }
 import ../sphere/vector { Vector }
 import ./atmosphere
 import ./breakup
+import ./labels { Label, Labels }
 import ./land { Piece, Rim, Strength }
 import ./ocean
 import ./overlays
@@ -41,7 +42,11 @@ pub fn paint(pen: Pen, planet: Planet, scene: Scene) {
   pen.text_align = :center
   pen.text_baseline = :middle
 
-  surface(pen, lens, planet, scene)
+  pen.font = land.name_font(lens)
+  widths = planet.fragments.map(fragment => pen.measure_text(fragment.name).width)
+  arranged = labels.arrange(planet, scene, widths)
+
+  surface(pen, lens, planet, scene, arranged)
   atmosphere.lay_over(pen, scene.camera)
   if (scene.selected, scene.dial) is (some(selected), some(handles)) {
     overlays.spin_handles(pen, lens.carrying(scene.poses[selected]), handles)
@@ -50,7 +55,7 @@ pub fn paint(pen: Pen, planet: Planet, scene: Scene) {
   far_side(pen, scene)
 }
 
-fn surface(pen: Pen, lens: Lens, planet: Planet, scene: Scene) {
+fn surface(pen: Pen, lens: Lens, planet: Planet, scene: Scene, arranged: Labels) {
   groups = scene.layers.map(group => pieces(lens, planet, scene, group))
   pen.save()
   if lens.projection == :globe { pen.clip(paths.face(lens), :nonzero) }
@@ -67,12 +72,12 @@ fn surface(pen: Pen, lens: Lens, planet: Planet, scene: Scene) {
 
   for i, group in groups {
     land.group(pen, group, scene.rim_of(scene.layers[i]), planet.clues)
-    if lens.projection == :globe { labels(pen, lens, planet, scene, i) }
+    if lens.projection == :globe { label(pen, planet, scene, arranged, i) }
   }
 
   // The map shows every name, even that of land which lies under other land.
   if lens.projection == :map {
-    for i in 0..groups.size { labels(pen, lens, planet, scene, i) }
+    for i in 0..groups.size { label(pen, planet, scene, arranged, i) }
   }
 
   if scene.hint is some(Hint { fragment, neighbor, .. }) {
@@ -90,29 +95,26 @@ fn surface(pen: Pen, lens: Lens, planet: Planet, scene: Scene) {
 }
 
 // The names on one layer's land, and its pin.
-fn labels(pen: Pen, lens: Lens, planet: Planet, scene: Scene, layer: Size) {
-  bearer = scene.pin_bearer(lens, planet, layer)
-  strength: Strength = if scene.is_holding { :faded } else { :full }
-  for i in scene.layers[layer] {
-    land.label(
+fn label(pen: Pen, planet: Planet, scene: Scene, arranged: Labels, layer: Size) {
+  (lens, members) = (scene.camera.lens(), scene.layers[layer])
+  for pin in arranged.pins {
+    if members.has(pin.fragment) { land.pin(pen, lens, pin.rect, scene.strength()) }
+  }
+
+  for Label { fragment, rect } in arranged.names {
+    if not members.has(fragment) { continue }
+    land.name(
       pen,
-      lens.carrying(scene.poses[i]),
-      planet.fragments[i],
-      strength,
-      has_pin: i == bearer,
+      lens.carrying(scene.poses[fragment]),
+      planet.fragments[fragment],
+      rect,
+      scene.strength(),
     )
   }
 }
 
-// A pinned landmass has one pin. It's on a continent that's well in view and uncovered, if any is.
-fn Scene.pin_bearer(self, lens: Lens, planet: Planet, layer: Size) -> Size? {
-  above = @layers[layer + 1..].flat_map(group => group)
-  @layers[layer].filter(member => @is_pinned[member]).max_by(member => {
-    center = @poses[member].apply(planet.fragments[member].center)
-    depth = lens.spot(center).depth
-    is_covered = above.any(i => outline.encloses(@shores[i], @poses[i].inverse().apply(center)))
-    (depth > land.pins_show_above and not is_covered, min(depth, 0.5))
-  })
+fn Scene.strength(self) -> Strength {
+  if @is_holding { :faded } else { :full }
 }
 
 // Rubs out all that's outside the oval. The map has twice as much land to draw as the globe, and

@@ -1,0 +1,14 @@
+// A part of the canvas, in pixels.
+pub data Rect { left: F64, top: F64, right: F64, bottom: F64 }
+
+pub fn Rect.around(x: F64, y: F64, width: F64, height: F64) -> Rect {
+  Rect {
+    left: x - width / 2.0,
+    top: y - height / 2.0,
+    right: x + width / 2.0,
+    bottom: y + height / 2.0,
+  }
+}
+
+pub fn Rect.x(self) -> F64 { (@left + @right) / 2.0 }
+pub fn Rect.y(self) -> F64 { (@top + @bottom) / 2.0 }
