@@ -165,6 +165,10 @@ pub fn Player.visit(edit self, fragment: Size) {
 pub fn Player.visit_group(edit self, members: [Size]) {
   @tab.click(css(".landmasses button", showing: @name(members[0])))
   wait(2s)
+  @face_group(members)
+}
+
+pub fn Player.face_group(edit self, members: [Size]) {
   land = members.flat_map(member => mended(@planet.fragments[member].coast, members))
   @look_at(@poses[members[0]].apply(Dial.around(land).center))
 }

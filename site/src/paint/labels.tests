@@ -1,0 +1,138 @@
+import test_tabs { css, wait }
+import ../planet/planet { Recipe }
+import ../player { Player, globe, room_in, start_on }
+import ../rules/game { Game }
+import ../sphere/camera { Camera }
+import ../sphere/lens { Spot }
+import ../sphere/rotation { Rotation }
+
+// The widths of A to Z and of a to z in Times Bold Italic, in thousandths of the font's size.
+const capitals = [
+  667, 667, 667, 722, 667, 667, 722, 778, 389, 500, 667, 611, 889, 722, 722, 611, 722, 667, 556,
+  611, 722, 667, 889, 667, 611, 611,
+]
+
+const small_letters = [
+  500, 500, 444, 500, 444, 333, 500, 556, 278, 278, 500, 278, 778, 556, 500, 500, 500, 389, 389,
+  278, 556, 444, 667, 500, 444, 389,
+]
+
+fn width_of(name: Str, lens: Lens) -> F64 {
+  thousandths = name.bytes.sum(letter => if letter < 'a' {
+    capitals[letter - 'A']
+  } else {
+    small_letters[letter - 'a']
+  })
+
+  font_size(lens) * F64(thousandths) / 1000.0
+}
+
+fn scene_of(game: Game, camera: Camera) -> Scene {
+  Scene {
+    camera,
+    poses: game.board.all_poses(),
+    shores: game.shores,
+    layers: game.layers(none),
+    selected: none,
+    is_pinned: List.filled_by(game.board.size(), i => game.is_pinned(i)),
+    is_holding: false,
+    would_lock: false,
+    dial: none,
+    hint: none,
+    grid: Rotation.identity(),
+    film_time: none,
+  }
+}
+
+fn labels_of(planet: Planet, scene: Scene) -> Labels {
+  arrange(
+    planet,
+    scene,
+    planet.fragments.map(fragment => width_of(fragment.name, scene.camera.lens())),
+  )
+}
+
+fn are_apart(a: Rect, b: Rect) -> Bool {
+  max(a.left, b.left) >= min(a.right, b.right) or max(a.top, b.top) >= min(a.bottom, b.bottom)
+}
+
+// The names that lie over another name or a pin.
+fn overlapping(planet: Planet, arranged: Labels) -> List<Text> {
+  arranged.names
+    .filter(
+      name => (arranged.pins + arranged.names.filter(other => other != name)).any(
+        other => not are_apart(name.rect, other.rect)
+      )
+    )
+    .map(name => planet.fragments[name.fragment].name)
+}
+
+// Where the names and pins should be on the player's canvas.
+fn Player.labels(self) -> Labels {
+  wait(400ms)
+  unzoomed = Camera { room: room_in(@tab), projection: @lens.projection, turn: @lens.turn }
+  camera = Camera { ..unzoomed, zoom: @lens.radius / unzoomed.lens().radius }
+  labels_of(@planet, Scene { ..scene_of(@saved().resume_on(@planet), camera), poses: @poses })
+}
+
+fn Player.sees_label(self, name: Label) -> Bool {
+  @sees_word(Spot { x: name.rect.x(), y: name.rect.y(), depth: 1.0 })
+}
+
+// Whether the pin is red from its head to both ends of its base, and has its needle.
+fn Player.sees_whole_pin(self, pin: Label) -> Bool {
+  scale = font_size(@lens) / 16.0
+  colors = [(0.0, 7.0), (0.0, -7.5), (0.0, -3.5), (0.0, 1.0), (-3.0, 1.8), (3.0, 1.8)].map(
+    ((x, y)) => @tab.color_at(globe(), pin.rect.x() + x * scale, pin.rect.y() + y * scale)
+  )
+  colors[0].r < 150 and colors[1..].all(color => color.r > 130 and color.g < 80)
+}
+
+// Joins all but one continent in their ancient places, and returns those that it joined.
+fn Player.join_all_but(edit self, name: Str) -> List<Size> {
+  members = List.filled_by(@poses.size, i => Size(i)).filter(i => i != @find(name))
+  for member in members { @poses[member] = Rotation.identity() }
+  @load_poses(joined: members)
+  members
+}
+
+fn start_shattered_map(number: Int, width: Int, height: Int) -> Player {
+  var player = start_on(Recipe { number, level: :shattered })
+  player.resize(width, height, pixel_ratio: 2.0)  // So that a fine line fills a pixel.
+  player.switch_view()
+  player
+}
+
+test "on Shattered 12's map, the whole pin shows, and no name overlaps it or another"
+    with test_tabs {
+  set_time_limit(5m)
+  (width, height) = each((375, 667), (1280, 800))
+  var player = start_shattered_map(12, width, height)
+  members = player.join_all_but("Jorenna")
+  player.tab.press("n")
+  wait(2s)
+  player.face_group(members)
+  player.tab.press("p")
+  arranged = player.labels()
+  expect arranged.pins.size == 1 and player.sees_whole_pin(arranged.pins[0])
+  expect overlapping(player.planet, arranged) == []
+  expect arranged.names.all(name => player.sees_label(name))
+  expect arranged.names.size >= if width == 1280 { 12 } else { 10 }
+}
+
+test "as Shattered 1's film opens on the map, no name overlaps another" with test_tabs {
+  set_time_limit(5m)
+  (width, height) = each((375, 667), (1280, 800))
+  var player = start_shattered_map(1, width, height)
+  player.return_to_finished_game()
+  wait(2s)
+  player.tab.click("Pause")
+  wait(2s)
+  expect player.tab.is_visible("240 million years ago")
+  player.poses = player.planet.poses_at(0.0)
+  player.lens.turn = Rotation.identity()
+  arranged = player.labels()
+  expect overlapping(player.planet, arranged) == []
+  expect arranged.names.all(name => player.sees_label(name))
+  expect arranged.names.size >= if width == 1280 { 12 } else { 10 }
+}
