@@ -12,7 +12,18 @@ const names_show_above = 0.4
 // `rect` holds all of a name or a pin, with its halo.
 pub data Label { fragment: Size, rect: Rect }
 
+// No name lies over a pin or another name.
 pub type Labels { pub readonly pins: List<Label>, pub readonly names: List<Label> }
+  claim every name in @names {
+    every pin in @pins { is_beside(name.rect, pin.rect) }
+  }
+  claim every later in 0..@names.size {
+    every earlier in 0..later { is_beside(@names[earlier].rect, @names[later].rect) }
+  }
+
+spec fn is_beside(a: Rect, b: Rect) -> Bool {
+  a.right <= b.left or b.right <= a.left or a.bottom <= b.top or b.bottom <= a.top
+}
 
 pub fn font_size(lens: Lens) -> F64 { (lens.radius * 0.052).clamp(12.0, 22.0) }
 

@@ -1,10 +1,14 @@
+import random { Rng }
 import test_tabs { css, wait }
 import ../planet/planet { Recipe }
 import ../player { Player, globe, room_in, start_on }
 import ../rules/game { Game }
+import ../rules/progress { Placed, Pose, Progress }
 import ../sphere/camera { Camera }
 import ../sphere/lens { Spot }
+import ../sphere/room { Room }
 import ../sphere/rotation { Rotation }
+import ../sphere/vector { Vector, front }
 
 // The widths of A to Z and of a to z in Times Bold Italic, in thousandths of the font's size.
 const capitals = [
@@ -65,6 +69,78 @@ fn overlapping(planet: Planet, arranged: Labels) -> List<Text> {
       )
     )
     .map(name => planet.fragments[name.fragment].name)
+}
+
+fn draw_turn(edit rng: Rng, widest: F64) -> Rotation {
+  axis = Vector { x: rng.float() - 0.5, y: rng.float() - 0.5, z: rng.float() - 0.5 }
+  Rotation.about(axis, widest * rng.float())
+}
+
+// Some land is joined, some is scattered, some lies in a heap, and about a third has a pin in it.
+fn draw_game(edit rng: Rng, planet: Planet) -> Game {
+  joined = rng.below(11)
+  fragments = List.filled_by(planet.fragments.size, i => {
+    is_joined = rng.below(10) < joined
+    pose = if is_joined {
+      Rotation.identity()
+    } else {
+      widest = [0.5, 3.0][rng.below(2)]
+      Rotation.between(planet.fragments[i].center, front).then(draw_turn(edit rng, widest))
+    }
+
+    Placed {
+      pose: Pose { w: pose.w, x: pose.x, y: pose.y, z: pose.z },
+      group: if is_joined { -1 } else { i },
+      is_pinned: rng.below(3) == 0,
+    }
+  })
+
+  Progress { recipe: planet.recipe, fragments }.resume_on(planet)
+}
+
+fn draw_camera(edit rng: Rng) -> Camera {
+  (width, height) = [(375.0, 494.0), (327.0, 331.0), (940.0, 800.0), (800.0, 740.0)][rng.below(4)]
+  Camera {
+    room: Room { width, height, bar_height: 68.0, buttons_width: 152.0, buttons_height: 52.0 },
+    projection: if rng.below(2) == 0 { :globe } else { :map },
+    zoom: [1.0, 1.0 + 2.0 * rng.float(), 3.0][rng.below(3)],
+    turn: draw_turn(edit rng, 2.0),
+  }
+}
+
+test "no name overlaps another or a pin, and only a crowded one moves or is left out" (
+  recipe: Recipe,
+  seed: u16,
+) {
+  set_time_limit(5m)
+  var rng = random.new(seed)
+  planet = Planet(recipe)
+  game = draw_game(edit rng, planet)
+  for _ in 0..10 {
+    scene = scene_of(game, draw_camera(edit rng))
+    (lens, arranged) = (scene.camera.lens(), labels_of(planet, scene))
+    expect overlapping(planet, arranged) == []
+    for i, center in game.centers() {
+      (width, size) = (width_of(planet.fragments[i].name, lens) + 4.0, font_size(lens))
+      spot = lens.spot_for_word(center, width, size)
+      home = Rect.around(spot.x, spot.y, width, size + 3.0)
+      own = arranged.names.filter(name => name.fragment == i).map(name => name.rect)
+      others = arranged.pins + arranged.names.filter(name => name.fragment != i)
+      if spot.depth <= 0.4 {
+        expect own == []
+      } else if others.all(other => are_apart(other.rect, home)) {
+        expect own == [home]
+      } else if own is [moved] {
+        expect (moved.x() - spot.x).hypot(moved.y() - spot.y) < 1.3 * size
+        expect outline.encloses(
+          game.shores[i],
+          lens.carrying(scene.poses[i]).place_at(moved.x(), moved.y()),
+        )
+      } else {
+        expect own == []
+      }
+    }
+  }
 }
 
 // Where the names and pins should be on the player's canvas.
