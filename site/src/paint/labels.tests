@@ -212,3 +212,34 @@ test "as Shattered 1's film opens on the map, no name overlaps another" with tes
   expect arranged.names.all(name => player.sees_label(name))
   expect arranged.names.size >= if width == 1280 { 12 } else { 10 }
 }
+
+test "a name that a phone's map leaves out shows once it's in the middle at full zoom"
+    with test_tabs {
+  set_time_limit(5m)
+  var player = start_shattered_map(12, 375, 667)
+  members = player.join_all_but("Jorenna")
+  player.visit_group(members)
+  player.tab.press("p")
+  shown = player.labels().names.map(name => name.fragment)
+  left_out = members.filter(i => not shown.has(i))
+  expect left_out.map(i => player.name(i)) == ["Lumeth"]
+  player.roll_map(player.center(left_out[0]), player.place_at(0.0, 0.0))
+  player.zoom_in_fully()
+  expect player.sees_word(player.pixel(0.0, 0.0))
+}
+
+test "so does every name of any landmass, in both views" (recipe: Recipe, is_map: Bool) {
+  planet = Planet(recipe)
+  whole = Placed { pose: Pose { w: 1.0, x: 0.0, y: 0.0, z: 0.0 }, group: 0 }
+  game = Progress { recipe, fragments: List.filled(planet.fragments.size, whole) }.resume_on(planet)
+  for i, center in game.centers() {
+    camera = Camera {
+      room: Room { width: 375.0, height: 494.0 },
+      projection: if is_map { :map } else { :globe },
+      zoom: 3.0,
+      turn: Rotation.between(center, front),
+    }
+
+    expect labels_of(planet, scene_of(game, camera)).names.any(name => name.fragment == i)
+  }
+}

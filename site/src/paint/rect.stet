@@ -12,3 +12,11 @@ pub fn Rect.around(x: F64, y: F64, width: F64, height: F64) -> Rect {
 
 pub fn Rect.x(self) -> F64 { (@left + @right) / 2.0 }
 pub fn Rect.y(self) -> F64 { (@top + @bottom) / 2.0 }
+
+pub fn Rect.moved(self, across: F64, down: F64) -> Rect {
+  Rect { left: @left + across, top: @top + down, right: @right + across, bottom: @bottom + down }
+}
+
+pub fn Rect.misses(self, other: Rect) -> Bool {
+  @right <= other.left or other.right <= @left or @bottom <= other.top or other.bottom <= @top
+}
