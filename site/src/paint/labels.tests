@@ -1,14 +1,14 @@
 import random { Rng }
 import test_tabs { css, wait }
 import ../planet/planet { Recipe }
-import ../player { Player, globe, room_in, start_on }
+import ../player { Player, globe, room_in, start, start_on }
 import ../rules/game { Game }
 import ../rules/progress { Placed, Pose, Progress }
 import ../sphere/camera { Camera }
 import ../sphere/lens { Spot }
 import ../sphere/room { Room }
 import ../sphere/rotation { Rotation }
-import ../sphere/vector { Vector, front }
+import ../sphere/vector { Vector, front, right }
 
 // The widths of A to Z and of a to z in Times Bold Italic, in thousandths of the font's size.
 const capitals = [
@@ -242,4 +242,61 @@ test "so does every name of any landmass, in both views" (recipe: Recipe, is_map
 
     expect labels_of(planet, scene_of(game, camera)).names.any(name => name.fragment == i)
   }
+}
+
+// The title, the buttons and the bar.
+fn Player.controls(self) -> List<Rect> {
+  @tab.bounding_boxes(css(".stage h1, .zoom, .controls")).map(box => Rect {
+    left: box.x,
+    top: box.y,
+    right: box.x + box.width,
+    bottom: box.y + box.height,
+  })
+}
+
+fn is_in_plain_view(rect: Rect, room: Room, covers: [Rect]) -> Bool {
+  rect.left >= 0.0
+    and rect.top >= 0.0
+    and rect.right <= room.width
+    and rect.bottom <= room.height
+    and covers.all(cover => are_apart(cover, rect))
+}
+
+// Expects one pin, whole and by a name that's in plain view, and returns that name.
+fn Player.expect_one_pin(self, in_view: [Str]) -> Text {
+  (arranged, room, covers) = (@labels(), room_in(@tab), @controls())
+  plain = arranged.names.filter(name => is_in_plain_view(name.rect, room, covers))
+  expect in_view.all(
+    title => plain.any(name => @name(name.fragment) == title and @sees_label(name))
+  )
+  [pin] = arranged.pins else panic("there isn't just one pin")
+  expect is_in_plain_view(pin.rect, room, covers) and @sees_whole_pin(pin)
+  expect plain.any(
+    name => name.fragment == pin.fragment and not are_apart(name.rect, Rect {
+      ..pin.rect,
+      top: pin.rect.top - 1.0,
+      bottom: pin.rect.bottom + 1.0,
+    })
+  )
+  @name(pin.fragment)
+}
+
+test "zoomed in, pinned land shows its pin by a name that's in plain view" with test_tabs {
+  set_time_limit(5m)
+  var player = start()
+  player.resize(1280, 800, pixel_ratio: 2.0)
+  player.visit_group(player.join_all_but("Soland"))
+  player.tab.press("p")
+  player.zoom_in_fully()
+  expect player.expect_one_pin(["Fennia"]) == "Fennia"
+
+  player.switch_view()
+  player.lens.radius *= 3.0
+  for _ in 0..3 {
+    player.tab.press("up")
+    wait(2s)
+    player.lens.turn = player.lens.turn.then(Rotation.about(right, -0.35))
+  }
+
+  _ = player.expect_one_pin(["Kestune", "Umbica"])
 }
