@@ -300,3 +300,64 @@ test "zoomed in, pinned land shows its pin by a name that's in plain view" with 
 
   _ = player.expect_one_pin(["Kestune", "Umbica"])
 }
+
+// About where the page has its title, its buttons and its bar.
+fn controls_in(room: Room) -> List<Rect> {
+  [
+    Rect {
+      left: 16.0,
+      top: 20.0,
+      right: 160.0,
+      bottom: if room.width > 900.0 { 106.0 } else { 47.0 },
+    },
+    Rect { left: room.width - 152.0, top: 20.0, right: room.width - 12.0, bottom: 52.0 },
+    Rect.around(room.width / 2.0, room.height - 40.0, min(room.width - 16.0, 644.0), 56.0),
+  ]
+}
+
+// Whether the globe draws other land over the middle of a label.
+fn is_under_land(game: Game, lens: Lens, label: Label) -> Bool {
+  layers = game.layers(none)
+  own = layers.find_where(group => group.has(label.fragment)) else panic("it's in no layer")
+  lens.projection == :globe and layers[own + 1..].flat_map(group => group).any(i => {
+    outline.encloses(
+      game.shores[i],
+      lens.carrying(game.board.pose(i)).place_at(label.rect.x(), label.rect.y()),
+    )
+  })
+}
+
+test "a pinned landmass shows its one pin whenever one of its names is in plain view" (
+  recipe: Recipe,
+  seed: u16,
+) {
+  set_time_limit(5m)
+  var rng = random.new(seed)
+  planet = Planet(recipe)
+  game = draw_game(edit rng, planet)
+  for _ in 0..30 {
+    camera = draw_camera(edit rng)
+    (lens, arranged) = (camera.lens(), labels_of(planet, scene_of(game, camera)))
+    var covers = controls_in(camera.room)
+    if camera.far_side() is some(small) {
+      covers.push(
+        Rect.around(small.x, small.y + 10.0, 2.0 * small.radius, 2.0 * small.radius + 20.0)
+      )
+    }
+
+    for group in game.board.groups() {
+      pins = arranged.pins.filter(pin => group.has(pin.fragment))
+      expect pins.size <= if game.is_pinned(group[0]) { 1 } else { 0 }
+      is_due = game.is_pinned(group[0]) and arranged.names.any(name => {
+        group.has(name.fragment)
+          and is_in_plain_view(name.rect, camera.room, covers)
+          and not is_under_land(game, lens, name)
+      })
+
+      if not is_due { continue }
+      expect pins.size == 1
+      rivals = arranged.pins.filter(pin => pin != pins[0]).map(pin => pin.rect)
+      expect is_in_plain_view(pins[0].rect, camera.room, covers + rivals)
+    }
+  }
+}
