@@ -34,6 +34,7 @@ fn width_of(name: Str, lens: Lens) -> F64 {
 fn scene_of(game: Game, camera: Camera) -> Scene {
   Scene {
     camera,
+    controls: controls_in(camera.room),
     poses: game.board.all_poses(),
     shores: game.shores,
     layers: game.layers(none),
@@ -148,7 +149,8 @@ fn Player.labels(self) -> Labels {
   wait(400ms)
   unzoomed = Camera { room: room_in(@tab), projection: @lens.projection, turn: @lens.turn }
   camera = Camera { ..unzoomed, zoom: @lens.radius / unzoomed.lens().radius }
-  labels_of(@planet, Scene { ..scene_of(@saved().resume_on(@planet), camera), poses: @poses })
+  scene = scene_of(@saved().resume_on(@planet), camera)
+  labels_of(@planet, Scene { ..scene, poses: @poses, controls: @controls() })
 }
 
 fn Player.sees_label(self, name: Label) -> Bool {
@@ -327,11 +329,7 @@ fn is_under_land(game: Game, lens: Lens, label: Label) -> Bool {
   })
 }
 
-test "a pinned landmass shows its one pin whenever one of its names is in plain view" (
-  recipe: Recipe,
-  seed: u16,
-) {
-  set_time_limit(5m)
+fn expect_pins(recipe: Recipe, seed: u16) {
   var rng = random.new(seed)
   planet = Planet(recipe)
   game = draw_game(edit rng, planet)
@@ -355,9 +353,23 @@ test "a pinned landmass shows its one pin whenever one of its names is in plain 
       })
 
       if not is_due { continue }
-      expect pins.size == 1
-      rivals = arranged.pins.filter(pin => pin != pins[0]).map(pin => pin.rect)
+      expect pins.size == 1 and not pins[0].is_buried
+      order = arranged.pins.find(pins[0]) else panic("it's not listed")
+      rivals = arranged.pins[order + 1..].map(pin => pin.rect)
       expect is_in_plain_view(pins[0].rect, camera.room, covers + rivals)
     }
   }
+}
+
+test "a pinned landmass shows its one pin whenever one of its names is in plain view" (
+  recipe: Recipe,
+  seed: u16,
+) {
+  set_time_limit(5m)
+  expect_pins(recipe, seed)
+}
+
+test "so it does where the name only just has room, or another pin has none" {
+  expect_pins(Recipe { number: 750, level: :shattered }, 749)
+  expect_pins(Recipe { number: 2239, level: :shattered }, 2238)
 }

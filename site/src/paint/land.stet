@@ -13,6 +13,7 @@ const lowland = "#adbf88"
 const upland_colors: List<Text> = ["#bdc792", "#ccce9d", "#dad5aa"]
 
 const pin_shape = "M-4.5-9H4.5V-6H3V-1.5L6 2V3.5H-6V2L-3-1.5V-6H-4.5ZM0 3.5V9"
+const pin_height = 22.5  // With its halo.
 
 // A fragment in this frame. Its lens carries its pose, and `shore` is the path of its coast.
 // Wide strokes follow `rough_shore`, which has fewer corners and is much quicker.
@@ -109,8 +110,8 @@ pub fn name(pen: Pen, lens: Lens, fragment: Fragment, rect: Rect, strength: Stre
   pen.restore()
 }
 
-pub fn pin(pen: Pen, lens: Lens, rect: Rect, strength: Strength) {
-  (shape, scale) = (paths.symbol(pin_shape), labels.font_size(lens) / 16.0)
+pub fn pin(pen: Pen, rect: Rect, strength: Strength) {
+  (shape, scale) = (paths.symbol(pin_shape), (rect.bottom - rect.top) / pin_height)
   pen.save()
   pen.global_alpha = strength.pin
   pen.translate(rect.x(), rect.y())

@@ -20,3 +20,9 @@ pub fn Rect.moved(self, across: F64, down: F64) -> Rect {
 pub fn Rect.misses(self, other: Rect) -> Bool {
   @right <= other.left or other.right <= @left or @bottom <= other.top or other.bottom <= @top
 }
+
+pub fn Rect.shared_area(self, other: Rect) -> F64 {
+  if @misses(other) { return 0.0 }
+  (min(@right, other.right) - max(@left, other.left))
+    * (min(@bottom, other.bottom) - max(@top, other.top))
+}

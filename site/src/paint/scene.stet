@@ -16,6 +16,7 @@ import ./land { Piece, Rim, Strength }
 import ./ocean
 import ./overlays
 import ./paths { Pen }
+import ./rect { Rect }
 
 // By this time in the film, the cracks are wide enough to take over from the seams' lines.
 const cracks_show_at = 0.03
@@ -23,6 +24,7 @@ const cracks_show_at = 0.03
 // All that a frame shows, apart from the planet. One that's the same as the last needn't be drawn.
 pub data Scene {
   camera: Camera,
+  controls: List<Rect>,  // The words and buttons that float over the canvas.
   poses: List<Rotation>,
   shores: List<List<Vector>>,
   layers: List<List<Size>>,
@@ -50,6 +52,11 @@ pub fn paint(pen: Pen, planet: Planet, scene: Scene) {
   atmosphere.lay_over(pen, scene.camera)
   if (scene.selected, scene.dial) is (some(selected), some(handles)) {
     overlays.spin_handles(pen, lens.carrying(scene.poses[selected]), handles)
+  }
+
+  // Nothing on the planet hides a pin, unless its continent is buried.
+  for pin in arranged.pins {
+    if not pin.is_buried { land.pin(pen, pin.rect, scene.strength()) }
   }
 
   far_side(pen, scene)
@@ -94,14 +101,14 @@ fn surface(pen: Pen, lens: Lens, planet: Planet, scene: Scene, arranged: Labels)
   pen.restore()
 }
 
-// The names on one layer's land, and its pin.
+// The names on one layer's land, and its pin if other land is to cover that.
 fn label(pen: Pen, planet: Planet, scene: Scene, arranged: Labels, layer: Size) {
   (lens, members) = (scene.camera.lens(), scene.layers[layer])
   for pin in arranged.pins {
-    if members.has(pin.fragment) { land.pin(pen, lens, pin.rect, scene.strength()) }
+    if pin.is_buried and members.has(pin.fragment) { land.pin(pen, pin.rect, scene.strength()) }
   }
 
-  for Label { fragment, rect } in arranged.names {
+  for Label { fragment, rect, .. } in arranged.names {
     if not members.has(fragment) { continue }
     land.name(
       pen,
@@ -143,6 +150,13 @@ fn far_side(pen: Pen, scene: Scene) {
   pen.font = "italic 14px {paths.serif}"
   pen.fill_style = "#cfe0ea"
   pen.fill_text("far side", lens.x, lens.y + lens.radius + 12.0)
+}
+
+// What lies over the planet: the controls, and the small globe with its caption.
+pub fn Scene.covers(self) -> List<Rect> {
+  small = @camera.far_side() else return @controls
+  (width, caption) = (2.0 * small.radius, 20.0)
+  @controls + [Rect.around(small.x, small.y + caption / 2.0, width, width + caption)]
 }
 
 fn Scene.rim_of(self, group: [Size]) -> Rim {

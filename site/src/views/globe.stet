@@ -1,6 +1,7 @@
 // The canvas, and the loop that keeps it up to date.
 import browser
 import ../paint/paths { fitted_pen }
+import ../paint/rect { Rect }
 import ../paint/scene { Scene, paint }
 import ../sphere/room { Room }
 import ../state/easing
@@ -55,6 +56,24 @@ fn measure(canvas: HTMLCanvasElement) -> Room {
   }
 }
 
+fn rect_of(element: HTMLElement) -> Rect {
+  (left, top) = (F64(element.offset_left), F64(element.offset_top))
+  Rect {
+    left,
+    top,
+    right: left + F64(element.offset_width),
+    bottom: top + F64(element.offset_height),
+  }
+}
+
+fn measure_controls() -> List<Rect> {
+  [
+    rect_of(document.element("h1")),
+    rect_of(document.element("div.zoom")),
+    rect_of(document.element("footer.controls")),
+  ]
+}
+
 fn advance(seconds: F64) {
   viewpoint.advance(seconds)
   hand.advance(seconds)
@@ -65,6 +84,7 @@ fn advance(seconds: F64) {
 fn current_scene() -> Scene {
   Scene {
     camera: viewpoint.camera,
+    controls: measure_controls(),
     poses: easing.poses,
     shores: easing.shores,
     layers: puzzle.game.layers(puzzle.selected),
