@@ -43,15 +43,14 @@ fn rivals(clues: [Clue], own: Size) -> List<Size> {
 // A symbol that the coast cuts is still known by its bed, but less than half a peak is a speck.
 fn candidates(clues: [Clue], own: Size, fragment: Fragment) -> List<Mark> {
   coast = fragment.worn_coast()
-  clues[own].marks
-    .filter(mark => encloses(coast, mark.at))
-    .map(mark => (mark, share_on_land(mark, coast)))
-    .filter(((_, share)) => share >= 0.5 or clues[own].evidence.kind != :mountains)
-    .sorted_by(((mark, share)) => {
-      is_under_name = mark.at.angle_to(fragment.center) < name_reach
-      (share < 0.5, is_under_name, not is_clear(clues, own, mark), -share)
-    })
-    .map(((mark, _)) => mark)
+  ranked = clues[own].marks.filter(mark => encloses(coast, mark.at)).filter_map(mark => {
+    share = share_on_land(mark, coast)
+    if share < 0.5 and clues[own].evidence.kind == :mountains { return none }
+    is_under_name = mark.at.angle_to(fragment.center) < name_reach
+    some((mark, (share < 0.5, is_under_name, not is_clear(clues, own, mark), -share)))
+  })
+
+  ranked.sorted_by(((_, rank)) => rank).map(((mark, _)) => mark)
 }
 
 fn share_on_land(mark: Mark, coast: [Vector]) -> F64 {
