@@ -209,6 +209,17 @@ test "a larger landmass that's dropped on pinned land shifts to meet it" {
   expect player.pinned_rows() == ["Wendis, Itheth and Caldium"] and player.has_saved_poses()
 }
 
+test "a pin doesn't outrank size, or win a tie" {
+  set_time_limit(120s)
+  var player = start()
+  (itheth, caldium) = (player.find("Itheth"), player.find("Caldium"))
+  player.set_out([("Itheth", 8.0), ("Wendis", 0.0), ("Caldium", 4.0)], pinned: ["Itheth"])
+  player.visit(caldium)
+  player.tap(caldium)
+  for member in [itheth, caldium] { player.poses[member] = east(0.0) }
+  expect player.pinned_rows() == ["Wendis, Itheth and Caldium"] and player.has_saved_poses()
+}
+
 test "the land on top decides whether a drag slides it or rolls the planet" {
   set_time_limit(120s)
   var player = start()
