@@ -158,8 +158,9 @@ fn is_recognizable(player: Player, fragment: Size, kind: Evidence, mark: Mark) -
   bed >= 8 and ink >= 2 and (bed + ink) * 4 > colors.size * 3
 }
 
-// Zooms all the way in on a continent, and expects to recognize each clue that its row lists.
-fn expect_listed_clues(number: PlanetNumber, name: Str) -> List<Evidence> {
+// Zooms all the way in on a continent, and returns the clues in its row. Each has to be
+// recognizable.
+fn recognized_clues(number: PlanetNumber, name: Str) -> List<Evidence> {
   var player = start_on(Recipe { number, level: :shattered })
   fragment = player.find(name)
   player.visit(fragment)
@@ -174,17 +175,17 @@ fn expect_listed_clues(number: PlanetNumber, name: Str) -> List<Evidence> {
 
 test "a belt that lies under a fossil bed can be recognized, and so can the fossils" {
   set_time_limit(120s)
-  expect expect_listed_clues(585, "Eskica") == [:ember, :chalk, :basalt, :dragonfly]
+  expect recognized_clues(585, "Eskica") == [:ember, :chalk, :basalt, :dragonfly]
 }
 
 test "a belt that lies under a range can be recognized, and so can the range" {
   set_time_limit(120s)
-  expect expect_listed_clues(1782, "Varica") == [:ember, :basalt, :ochre]
+  expect recognized_clues(1782, "Varica") == [:ember, :basalt, :ochre]
 }
 
 test "a range isn't listed for a continent that has only a speck of it" {
   set_time_limit(120s)
-  expect expect_listed_clues(4259, "Zephora") == [:ochre, :dragonfly, :fish, :ammonite]
+  expect recognized_clues(4259, "Zephora") == [:ochre, :dragonfly, :fish, :ammonite]
 }
 
 fn brightness(color: TestColor) -> Int { color.r + color.g + color.b }
