@@ -161,7 +161,14 @@ pub fn Player.visit(edit self, fragment: Size) {
   @face(fragment)
 }
 
-// The same for some fragments that are joined.
+// Clicks Yaros in the notebook, and waits for the planet to stop.
+pub fn Player.face_yaros(edit self) -> Size {
+  yaros = @find("Yaros")
+  @visit(yaros)
+  yaros
+}
+
+// The same as `visit`, for some fragments that are joined.
 pub fn Player.visit_group(edit self, members: [Size]) {
   @tab.click(css(".landmasses button", showing: @name(members[0])))
   wait(2s)
@@ -218,11 +225,16 @@ pub fn Player.press_at(self, place: Vector) {
   @tab.pointer_down()
 }
 
-pub fn Player.tap_on_map(self, across: F64, up: F64) {
-  spot = @pixel(across, up)
-  @tab.point_at(globe(), spot.x, spot.y)
+// Clicks a pixel of the canvas.
+pub fn Player.click(self, x: F64, y: F64) {
+  @tab.point_at(globe(), x, y)
   @tab.pointer_down()
   @tab.pointer_up()
+}
+
+pub fn Player.tap_on_map(self, across: F64, up: F64) {
+  spot = @pixel(across, up)
+  @click(spot.x, spot.y)
 }
 
 pub fn Player.selection(self) -> List<Text> { @tab.texts(css("[aria-pressed=true] span")) }

@@ -303,6 +303,28 @@ test "zoomed in, pinned land shows its pin by a name that's in plain view" with 
   _ = player.expect_one_pin(["Kestune", "Umbica"])
 }
 
+test "a pin goes to another name when the bar covers its own" with test_tabs {
+  set_time_limit(5m)
+  var player = start()
+  player.resize(1280, 800, pixel_ratio: 2.0)
+  player.visit_group(player.join_all_but("Soland"))
+  player.tab.press("p")
+  player.zoom_in_fully()
+  player.switch_view()
+  player.lens.radius *= 3.0
+  player.expect_pin_above("Wendis")
+
+  player.roll_map(player.lens.place_at(280.0, 195.0), player.lens.place_at(400.0, 775.0))
+  (wendis, bar) = (player.lens.spot(player.center(player.find("Wendis"))), player.controls()[2])
+  expect bar.left < wendis.x < bar.right and bar.top < wendis.y < bar.bottom
+  player.expect_pin_above("Caldium")
+}
+
+fn Player.expect_pin_above(self, name: Str) {
+  expect @expect_one_pin([name]) == name
+  expect @labels().pins[0].rect.bottom < @lens.spot(@center(@find(name))).y
+}
+
 // About where the page has its title, its buttons and its bar.
 fn controls_in(room: Room) -> List<Rect> {
   [

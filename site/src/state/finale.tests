@@ -144,3 +144,25 @@ test "on the map the film stays on the landmass's place, with north at the top, 
   player.lens.turn = Rotation.about(right, 0.12)
   expect player.planet.seams.all(seam => player.sees_land(seam.middle))
 }
+
+test "a game without hints is told so, and the film's caption follows its date" {
+  set_time_limit(120s)
+  var player = start()
+  player.poses = List.filled(8, Rotation.identity())
+  player.load_poses(joined: List.filled_by(8, i => i))
+  wait(2s)
+  expect player.tab.is_visible("You needed no hints.")
+  for (million_years_ago, caption) in [
+    (239, "Rifts tear Joragaea apart."),
+    (193, "Rifts tear Joragaea apart."),
+    (192, "New oceans open."),
+    (109, "New oceans open."),
+    (108, "The sea wears the coasts down."),
+    (1, "The sea wears the coasts down."),
+    (0, "They lie where you found them."),
+  ] {
+    player.tab.type("Time since the breakup", "{240 - million_years_ago}")
+    date = if million_years_ago == 0 { "Today" } else { "{million_years_ago} million years ago" }
+    expect player.tab.texts(css(".date, .timeline [role=status]")) == [date, caption]
+  }
+}

@@ -1,10 +1,12 @@
-import test_tabs { wait }
+import test_tabs { TestColor, wait }
 import ../player { Player, globe, room_in, start, start_on_map }
 import ../paint/land { expect_seam_line }
 import ../rules/board { Board }
 import ../rules/seam { Seam }
 import ../sphere/camera { Camera }
 import ../sphere/dial { Dial }
+import ../sphere/lens { Lens }
+import ../sphere/outline { encloses }
 import ../sphere/vector { front, up }
 
 with test_tabs
@@ -215,6 +217,122 @@ test "leaving the window calls off a drag" {
   player.tab.pointer_up()
   wait(1s)
   expect untouched.sees_island(first) and player.tab.is_visible("0 of 7 joins")
+}
+
+// The class by which style.css chooses the cursor. The sea's has none.
+fn Player.cursor_at(self, x: F64, y: F64) -> Text {
+  @tab.point_at(globe(), x, y)
+  @tab.attribute(globe(), "class") else ""
+}
+
+test "the cursor shows what a press would take hold of, and pinned land has the sea's" {
+  set_time_limit(120s)
+  var player = start()
+  _ = player.face_yaros()
+  expect player.cursor_at(470.0, 376.0) == "over-land"
+  expect player.cursor_at(421.0, 178.0) == "over-knob"
+  expect player.cursor_at(300.0, 300.0) == ""
+  player.tab.press("p")
+  expect player.cursor_at(470.0, 376.0) == "" and player.cursor_at(421.0, 178.0) == ""
+}
+
+// The test's browser can right-click only the middle of the canvas, so the sea is rolled to there.
+test "a right click neither selects land nor lets go of it" {
+  set_time_limit(120s)
+  var player = start()
+  _ = player.face_yaros()
+  player.tab.press("escape")
+  player.tab.right_click(globe())
+  expect player.selection() == []
+  player.click(470.0, 400.0)
+  expect player.selection() == ["Yaros"]
+
+  player.tab.point_at(globe(), 300.0, 300.0)
+  player.tab.pointer_down()
+  player.tab.point_at(globe(), 500.0, 400.0)
+  wait(400ms)
+  player.tab.pointer_up()
+  player.tab.right_click(globe())
+  expect player.selection() == ["Yaros"]
+  player.click(470.0, 400.0)
+  expect player.selection() == []
+}
+
+// Whether a fragment's coast is drawn, dark or white, where it runs over another's land.
+fn Player.sees_coast_over(self, fragment: Size, other: Size) -> Bool {
+  (coast, below) = (@coast(fragment), @coast(other))
+  overland = List
+    .filled_by(coast.size - 2, i => i + 1)
+    .filter(i => encloses(below, coast[i]) and below.all(at => at.angle_to(coast[i]) > 0.02))
+  lined = overland.count(i => [-0.003, 0.003].any(aside => {
+    color = @color_at(Rotation.about(coast[i + 1] - coast[i - 1], aside).apply(coast[i]))
+    min(color.r, color.b) > 225 or max(color.r, color.g) < 125
+  }))
+
+  expect overland.size > 20
+  lined * 2 > overland.size
+}
+
+fn Player.coast(self, fragment: Size) -> List<Vector> {
+  @planet.fragments[fragment].worn_coast().map(place => @poses[fragment].apply(place))
+}
+
+test "of two loose continents the selected one is on top, both to see and to press" {
+  set_time_limit(120s)
+  var player = start()
+  caldium = player.find("Caldium")
+  player.poses[caldium] = player.poses[caldium].then(
+    Rotation.between(player.center(caldium), player.center(player.find("Yaros")))
+  )
+  player.load_poses()
+  yaros = player.face_yaros()
+  expect player.sees_coast_over(yaros, caldium) and not player.sees_coast_over(caldium, yaros)
+  player.click(470.0, 376.0)
+  expect player.selection() == ["Yaros"]
+
+  player.tab.press("escape")
+  wait(400ms)
+  expect player.sees_coast_over(caldium, yaros) and not player.sees_coast_over(yaros, caldium)
+  player.click(470.0, 376.0)
+  expect player.selection() == ["Caldium"]
+}
+
+// Colors from all over the globe.
+fn Player.picture(self) -> List<TestColor> {
+  List.filled_by(
+    60,
+    i => @tab.color_at(globe(), 245.0 + F64(i % 10) * 50.0, 250.0 + F64(i / 10) * 50.0),
+  )
+}
+
+test "the globe coasts after a flick and soon stops, but stays put if the finger rests first" {
+  set_time_limit(120s)
+  has_rested = each(false, true)
+  var player = start()
+  tab = player.tab
+  _ = player.face_yaros()
+  tab.press("escape")
+  tab.finger_down(globe(), 260.0, 420.0)
+  for step in 1..=5 {
+    wait(20ms)
+    tab.finger_move(globe(), 260.0 + 20.0 * F64(step), 420.0)
+  }
+
+  if has_rested { wait(500ms) }
+  tab.finger_up()
+  player.lens.turn = player.lens.turn.then(Rotation.about(up, 100.0 / player.lens.radius))
+  wait(2s)
+  stopped = player.picture()
+  coasted = List.filled_by(30, i => 0.05 * F64(i)).filter(angle => {
+    lens = Lens { ..player.lens, turn: player.lens.turn.then(Rotation.about(up, angle)) }
+    rolled = Player { ..player, lens }
+    rolled.sees_island(rolled.nearest_fragment())
+  })
+
+  expect if has_rested { coasted == [0.0] } else { not coasted.is_empty() and coasted[0] > 0.3 }
+
+  wait(1s)
+  expect player.picture() == stopped and tab.stored(:local, "progress") is none
 }
 
 test "on the map, a press takes land by any of its parts, and none outside the oval" {

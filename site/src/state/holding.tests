@@ -81,16 +81,6 @@ test "after a phone is turned, a tap doesn't lock land that nearly fits" {
   expect player.selection() == ["Caldium"] and player.has_saved_poses()
 }
 
-// Starts again, with Yaros selected and in the middle of the usual window.
-fn Player.face_yaros(edit self) -> Size {
-  yaros = @find("Yaros")
-  @poses = @planet.poses_at(1.0)
-  @resize(1280, 800)
-  @load_poses()
-  @visit(yaros)
-  yaros
-}
-
 // Where to press to take hold of a loose fragment that's selected.
 fn Player.handle_of(self, fragment: Size, is_knob: Bool) -> Spot {
   knob = Dial.around(@planet.fragments[fragment].worn_coast()).ring(3)[0]
@@ -103,6 +93,9 @@ test "whatever becomes of the window, land that's held stays put, and then goes 
   var player = if seed == 1 { start() } else { start_on_map() }, rng = random.new(seed)
   for round in 0..8 {
     (is_knob, is_dragged, goes_on) = (round % 2 == 1, round % 4 >= 2, round >= 4)
+    player.poses = player.planet.poses_at(1.0)
+    player.resize(1280, 800)
+    player.load_poses()
     (yaros, pointer) = (player.face_yaros(), Pointer.all[rng.below(2)])
     from = player.handle_of(yaros, is_knob)
     (x, y) = if is_dragged { (from.x - 25.0, from.y - 20.0) } else { (from.x, from.y) }
@@ -230,4 +223,18 @@ test "whatever three fingers and the zoom keys have done, one more pixel moves l
       expect player.play(is_knob, steps, finger).angle_to(end) < 2.0 * degree
     }
   }
+}
+
+test "Q and E turn held land about the place that's held, and the arrows leave it alone" {
+  set_time_limit(120s)
+  (keys, degrees) = each(("q", 7.4), ("e", -7.4), ("left up", 0.0))
+  var player = start()
+  yaros = player.face_yaros()
+  held = player.lens.place_at(570.0, 450.0)
+  player.put_down(:mouse, 570.0, 450.0)
+  for key in keys.words() { player.tab.press(key) }
+  wait(400ms)
+  player.lift(:mouse)
+  player.poses[yaros] = player.poses[yaros].then(Rotation.about(held, degrees * degree))
+  expect player.has_saved_poses(within: if degrees == 0.0 { 1e-9 } else { 0.06 * degree })
 }

@@ -394,3 +394,28 @@ test "whatever is done with the keys, the wheel and two fingers, pinned land sta
 
   expect not player.has_saved_poses()  // Other land did move.
 }
+
+test "freeing land is saved at once, and shows in another tab" {
+  set_time_limit(120s)
+  var player = start()
+  other = start()
+  _ = player.face_yaros()
+  player.tab.press("p")
+  expect player.pinned_rows() == ["Yaros"] and other.pinned_rows() == ["Yaros"]
+  player.tab.press("p")
+  expect player.pinned_rows() == [] and other.pinned_rows() == []
+  expect player.pins_drawn() == []
+  player.tab.reload()
+  expect player.pinned_rows() == [] and player.has_saved_poses()
+}
+
+test "a click on a knob keeps the selection, but where pinned land's knob would be it's on the sea" {
+  set_time_limit(120s)
+  var player = start()
+  _ = player.face_yaros()
+  player.click(421.0, 178.0)
+  expect player.selection() == ["Yaros"]
+  player.tab.press("p")
+  player.click(421.0, 178.0)
+  expect player.selection() == [] and player.pinned_rows() == ["Yaros"]
+}
