@@ -79,7 +79,7 @@ test "a continent is drawn with its own outline on each pole, and across the hor
       for _ in 0..rolls {
         player.tab.press("down")
         wait(1500ms)
-        player.lens.turn = player.lens.turn.then(Rotation.about(right, 0.35))
+        player.note_roll(right, 0.35)
       }
 
       // These places are on both sides of the coast, and clear of its line and of the rivers.

@@ -2,7 +2,9 @@
 import json
 import test_tabs { BrowserTab, TestColor, css, open_blank_tab, open_tab, wait }
 import ./planet/coast { mended }
+import ./planet/lookup { fragment_named }
 import ./planet/planet { Fragment, Planet, Recipe }
+import ./rules/game { Game }
 import ./rules/progress { Placed, Pose, Progress }
 import ./rules/seam { Seam }
 import ./sphere/camera { Camera, best_view, most_zoom }
@@ -122,33 +124,45 @@ pub fn Player.saved(self) -> Progress {
   json.decode<Progress>(@tab.stored(:local, "progress") else panic("nothing is saved"))
 }
 
-pub fn Player.saved_pose(self, fragment: Size) -> Rotation {
-  @saved().resume_on(@planet).board.pose(fragment)
-}
+pub fn Player.saved_game(self) -> Game { @saved().resume_on(@planet) }
+
+pub fn Player.saved_pose(self, fragment: Size) -> Rotation { @saved_game().board.pose(fragment) }
 
 // Whether every continent is saved where the player believes it is, to within this angle.
 pub fn Player.has_saved_poses(self, within: F64 = 1e-9) -> Bool {
-  board = @saved().resume_on(@planet).board
+  board = @saved_game().board
   List.filled_by(@poses.size, i => board.pose(i).angle_to(@poses[i])).all(gap => gap < within)
 }
 
+pub fn Player.fragments(self) -> List<Size> { List.filled_by(@poses.size, i => Size(i)) }
+pub fn Player.find(self, name: Str) -> Size { fragment_named(@planet, name) }
 pub fn Player.name(self, fragment: Size) -> Text { @planet.fragments[fragment].name }
 
 pub fn Player.center(self, fragment: Size) -> Vector {
   @poses[fragment].apply(@planet.fragments[fragment].center)
 }
 
-pub fn Player.find(self, name: Str) -> Size {
-  @planet.fragments.find_where(fragment => fragment.name == name)
-    else panic("no fragment has that name")
+// A loose fragment's coast, where it lies now.
+pub fn Player.coast(self, fragment: Size) -> List<Vector> {
+  @planet.fragments[fragment].worn_coast().map(place => @poses[fragment].apply(place))
+}
+
+// A loose fragment's ring, at its place on the ancient landmass.
+pub fn Player.dial(self, fragment: Size) -> Dial {
+  Dial.around(@planet.fragments[fragment].worn_coast())
 }
 
 // The place about which a loose fragment spins.
 pub fn Player.middle(self, fragment: Size) -> Vector {
-  @poses[fragment].apply(Dial.around(@planet.fragments[fragment].worn_coast()).center)
+  @poses[fragment].apply(@dial(fragment).center)
 }
 
-// These note that the page has rolled the globe round to a place, or to a loose fragment.
+// Notes that the page has rolled the planet about an axis of the screen.
+pub fn Player.note_roll(edit self, axis: Vector, angle: F64) {
+  @lens.turn = @lens.turn.then(Rotation.about(axis, angle))
+}
+
+// These note that the page has rolled the planet round to a place, or to a loose fragment.
 pub fn Player.look_at(edit self, place: Vector) {
   @lens.turn = @lens.turn.then(Rotation.between(@lens.turn.apply(place), front))
 }
@@ -184,7 +198,7 @@ pub fn Player.depth(self, fragment: Size) -> F64 { @lens.spot(@center(fragment))
 pub fn Player.coaching(self) -> Text { @tab.texts(css(".coach")).join("") }
 
 pub fn Player.nearest_fragment(self) -> Size {
-  List.filled_by(@poses.size, i => Size(i)).max_by(i => @depth(i)) else panic("no fragments")
+  @fragments().max_by(i => @depth(i)) else panic("no fragments")
 }
 
 // The seam whose two fragments are both best in view.
@@ -209,7 +223,7 @@ pub fn Player.open_sea(self) -> Vector {
 // A place a few pixels beyond the fragment's cape that's nearest the middle of the view.
 pub fn Player.just_off_shore(self, fragment: Size) -> Vector {
   eye = @lens.place_at(@lens.x, @lens.y)
-  coast = @planet.fragments[fragment].worn_coast().map(place => @poses[fragment].apply(place))
+  coast = @coast(fragment)
   cape = coast.max_by(place => place.dot(eye)) else panic("no coast")
   Rotation.about(cape.cross(eye), 0.008).apply(cape)
 }
@@ -225,10 +239,29 @@ pub fn Player.press_at(self, place: Vector) {
   @tab.pointer_down()
 }
 
-// Clicks a pixel of the canvas.
-pub fn Player.click(self, x: F64, y: F64) {
+pub type Pointer = finger | mouse
+
+pub fn Player.put_down(self, pointer: Pointer, x: F64, y: F64) {
+  if pointer == :finger { return @tab.finger_down(globe(), x, y) }
   @tab.point_at(globe(), x, y)
   @tab.pointer_down()
+}
+
+pub fn Player.move_to(self, pointer: Pointer, x: F64, y: F64) {
+  if pointer == :finger { @tab.finger_move(globe(), x, y) } else { @tab.point_at(globe(), x, y) }
+}
+
+pub fn Player.lift(self, pointer: Pointer) {
+  if pointer == :finger { @tab.finger_up() } else { @tab.pointer_up() }
+}
+
+pub fn Player.click(self, x: F64, y: F64) {
+  @put_down(:mouse, x, y)
+  @lift(:mouse)
+}
+
+pub fn Player.tap(self, fragment: Size) {
+  @press_at(@center(fragment))
   @tab.pointer_up()
 }
 
@@ -265,7 +298,7 @@ pub fn Player.carry(edit self, fragment: Size, to: Vector) {
 
 // Drags a knob of a loose fragment that's selected, and doesn't let go.
 pub fn Player.spin(edit self, fragment: Size, angle: F64) {
-  handles = Dial.around(@planet.fragments[fragment].worn_coast())
+  handles = @dial(fragment)
   pose = @poses[fragment]
   spun = Rotation.about(handles.center, angle).then(pose)
   knob = handles.ring(3)

@@ -44,7 +44,7 @@ fn Viewer.roll(edit self, presses: Int) {
     wait(2s)
   }
 
-  @player.lens.turn = @player.lens.turn.then(Rotation.about(up, 0.35 * F64(presses)))
+  @player.note_roll(up, 0.35 * F64(presses))
 }
 
 // Those of the places that are well in view, and have no land on them.
@@ -214,7 +214,7 @@ test "Shattered 1's film plays on the map, and the globe follows the drift whene
 
   viewer.set_date(0)
   for fragment in 0..12 { expect viewer.player.sees_name(fragment) }
-  traveled = List.filled_by(12, i => Size(i)).filter(i => viewer.way(i, 0.0, 1.0).size >= 64)
+  traveled = viewer.player.fragments().filter(i => viewer.way(i, 0.0, 1.0).size >= 64)
   expect traveled.size >= 6 and traveled.all(fragment => viewer.sees_track_of(fragment))
 
   viewer.set_date(240)

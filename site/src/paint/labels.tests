@@ -149,7 +149,7 @@ fn Player.labels(self) -> Labels {
   wait(400ms)
   unzoomed = Camera { room: room_in(@tab), projection: @lens.projection, turn: @lens.turn }
   camera = Camera { ..unzoomed, zoom: @lens.radius / unzoomed.lens().radius }
-  scene = scene_of(@saved().resume_on(@planet), camera)
+  scene = scene_of(@saved_game(), camera)
   labels_of(@planet, Scene { ..scene, poses: @poses, controls: @controls() })
 }
 
@@ -168,7 +168,7 @@ fn Player.sees_whole_pin(self, pin: Label) -> Bool {
 
 // Joins all but one continent in their ancient places, and returns those that it joined.
 fn Player.join_all_but(edit self, name: Str) -> List<Size> {
-  members = List.filled_by(@poses.size, i => Size(i)).filter(i => i != @find(name))
+  members = @fragments().filter(i => i != @find(name))
   for member in members { @poses[member] = Rotation.identity() }
   @load_poses(joined: members)
   members
@@ -297,7 +297,7 @@ test "zoomed in, pinned land shows its pin by a name that's in plain view" with 
   for _ in 0..3 {
     player.tab.press("up")
     wait(2s)
-    player.lens.turn = player.lens.turn.then(Rotation.about(right, -0.35))
+    player.note_roll(right, -0.35)
   }
 
   _ = player.expect_one_pin(["Kestune", "Umbica"])

@@ -2,6 +2,7 @@
 import test_tabs { TestColor, css, wait }
 import ../planet/clue { Mark }
 import ../planet/evidence { Evidence }
+import ../planet/lookup { clue_of }
 import ../planet/planet { PlanetNumber, Recipe }
 import ../player { Player, globe, start, start_on, start_on_map }
 import ../sphere/outline { encloses }
@@ -216,7 +217,7 @@ fn edge_facing(player: Player, fragment: Size, neighbor: Size) -> List<Vector> {
 // Looks at the seam between two fragments that are joined and in view, where one clue crosses it.
 pub fn expect_seam_line(player: Player, names: [Str], crossing: Evidence) {
   (first, second) = (player.find(names[0]), player.find(names[1]))
-  clue = player.planet.clues.first_where(clue => clue.evidence == crossing) else panic("no clue")
+  clue = clue_of(player.planet, crossing)
   (edge, coast) = (edge_facing(player, first, second), player.planet.fragments[first].worn_coast())
   coast_line = darkest(across_edge(player, first, coast, coast.size / 2))
   lens = player.lens.carrying(player.poses[first])
@@ -257,7 +258,7 @@ test "the map shows the Beast bones on both Itheth and Fennia" {
   player = start_on_map()
   player.tab.resize(1280, 800, pixel_ratio: 2.0)
   wait(400ms)
-  bones = player.planet.clues.first_where(clue => clue.evidence == :bone) else panic("no bed")
+  bones = clue_of(player.planet, :bone)
   (bed, ink, bare_land) =
     (rgb(Evidence.bone.color), rgb(Evidence.bone.ink), (upland_colors + [lowland]).map(rgb))
   for fragment in [player.find("Itheth"), player.find("Fennia")] {
@@ -304,8 +305,7 @@ fn strokes(walk: [Int]) -> Int {
 // The canvas takes up a new pixel ratio only when it's next drawn, which this tap brings about.
 fn sharpen(player: Player) {
   player.tab.resize(1280, 800, pixel_ratio: 2.0)
-  player.press_at(player.center(player.find("Yaros")))
-  player.tab.pointer_up()
+  player.tap(player.find("Yaros"))
   wait(400ms)
 }
 
@@ -313,7 +313,7 @@ test "while land is held, every name fades and can still be read, and then it's 
   set_time_limit(5m)
   player = if each(false, true) { start_on_map() } else { start() }
   sharpen(player)
-  in_view = List.filled_by(8, i => Size(i)).filter(i => player.depth(i) > 0.5)
+  in_view = player.fragments().filter(i => player.depth(i) > 0.5)
   expect in_view.size == if player.lens.projection == :map { 8 } else { 3 }
   before = in_view.map(i => across_name(player, i))
 
@@ -335,7 +335,7 @@ test "Caldium's Basalt belt shows through its name on the map, while Yaros is he
   player = start_on_map()
   sharpen(player)
   caldium = player.find("Caldium")
-  belt = player.planet.clues.first_where(clue => clue.evidence == :basalt) else panic("no belt")
+  belt = clue_of(player.planet, :basalt)
   lens = player.lens.carrying(player.poses[caldium])
   name = lens.spot_for_word(player.planet.fragments[caldium].center, 44.0, 12.0)
   under_name = List

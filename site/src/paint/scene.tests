@@ -97,7 +97,7 @@ test "the map shows the equator, and the ring and all three knobs of land on the
   player = start_on_map()
   player.tab.resize(1280, 800, pixel_ratio: 2.0)
   fennia = player.find("Fennia")
-  dial = Dial.around(player.planet.fragments[fennia].worn_coast())
+  dial = player.dial(fennia)
   ring = dial.ring(200).map(place => player.poses[fennia].apply(place))
   wait(400ms)
   bare = count_pale(player, ring)

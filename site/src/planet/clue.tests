@@ -1,4 +1,5 @@
 import ../sphere/rotation { Rotation }
+import ./lookup { fragment_named }
 import ./planet { Planet, PlanetNumber, Recipe }
 
 fn is_marked(world: Planet, first: Size, second: Size, middle: Vector) -> Bool {
@@ -77,7 +78,7 @@ test "so it does on the only six planets that have such a scrap" {
 
 test "a sliver doesn't count, but is still given to its fragment to draw" {
   world = Planet(Recipe { number: 32, level: :classic })
-  zephara = world.fragments.find_where(fragment => fragment.name == "Zephara") else panic("no land")
+  zephara = fragment_named(world, "Zephara")
   shells = world.clues_on[zephara].first_where(part => part.evidence == :shell)
     else panic("the sliver is left out")
   expect shells.found_on.has(zephara) and not shells.marked_on.has(zephara)

@@ -1,4 +1,5 @@
 import random
+import ../planet/lookup { seam_between }
 import ../planet/planet { Recipe }
 import ../sphere/samples { Turn }
 import ../sphere/vector { right, up }
@@ -29,8 +30,7 @@ const caldium: Size = 7
 
 // The ancient place, turned about the middle of the seam between Wendis and a neighbor.
 fn turned(game: Game, neighbor: Size, angle: F64) -> Rotation {
-  seam = game.planet.seams.first_where(seam => seam.first == wendis and seam.second == neighbor)
-    else panic("they never touched")
+  seam = seam_between(game.planet, wendis, neighbor)
   Rotation.about(seam.middle, angle)
 }
 

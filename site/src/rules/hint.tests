@@ -1,3 +1,4 @@
+import ../planet/lookup { clue_of, fragment_named, seam_between }
 import ../planet/planet { Planet, Recipe }
 
 test "following the hints solves any planet, whatever is selected" (recipe: Recipe, choice: u8?) {
@@ -14,17 +15,15 @@ test "following the hints solves any planet, whatever is selected" (recipe: Reci
 
 test "no hint rests on a sliver, even one that lies across the middle of a seam" {
   game = Game(Planet(Recipe { number: 10, level: :shattered }))
-  basalt = game.planet.clues.first_where(clue => clue.evidence == :basalt) else panic("no belt")
-  seam = game.planet.seams.first_where(seam => seam.first == 0 and seam.second == 9)
-    else panic("they never touched")
+  basalt = clue_of(game.planet, :basalt)
+  seam = seam_between(game.planet, 0, 9)
   expect basalt.found_on.has(0) and basalt.found_on.has(9) and encloses(basalt.outline, seam.middle)
   expect between(game, 0, 9)?.evidence != :basalt and between(game, 9, 0)?.evidence != :basalt
 }
 
 test "no hint names a range for a continent that has only a speck of it, and they still solve it" {
   var game = Game(Planet(Recipe { number: 4259, level: :shattered }))
-  zephora = Size(10)
-  expect game.planet.fragments[zephora].name == "Zephora"
+  zephora = fragment_named(game.planet, "Zephora")
   for other in 0..12 {
     expect between(game, zephora, other)?.evidence != :ember
     expect between(game, other, zephora)?.evidence != :ember

@@ -1,6 +1,6 @@
 // Places and rotations for tests to generate.
 import ./rotation { Rotation }
-import ./vector { Vector }
+import ./vector { Vector, up }
 
 pub type Latitude = Int where -90 <= it <= 90
 pub type Degrees = Int where -180 <= it <= 180
@@ -15,5 +15,7 @@ pub fn place(latitude: Int, longitude: Int) -> Vector {
 pub fn Place.vector(self) -> Vector { place(@latitude, @longitude) }
 
 pub fn Turn.rotation(self) -> Rotation { Rotation.about(@axis.vector(), F64(@angle).to_radians()) }
+
+pub fn east(degrees: F64) -> Rotation { Rotation.about(up, degrees.to_radians()) }
 
 pub fn is_at(found: Vector, expected: Vector) -> Bool { (found - expected).length() < 1e-8 }

@@ -1,6 +1,7 @@
 import test_tabs { wait }
 import ../player { Player, start, start_on_map }
 import ../rules/seam { Seam }
+import ../sphere/samples { east }
 import ../sphere/vector { right, up }
 
 with test_tabs
@@ -29,7 +30,7 @@ test "with nothing selected, the arrows roll the globe and nothing can be spun" 
   expect player.tab.is_disabled("Spin clockwise")
   for key in ["e", "e", "e", "left"] { player.tab.press(key) }
   wait(1s)
-  player.lens.turn = player.lens.turn.then(Rotation.about(up, -0.35))
+  player.note_roll(up, -0.35)
   expect player.sees_island(player.nearest_fragment())
 }
 
@@ -69,8 +70,7 @@ test "a hint names the evidence and outlines the place, until the join is made" 
   set_time_limit(120s)
   var player = start()
   (itheth, soland) = (player.find("Itheth"), player.find("Soland"))
-  player.press_at(player.center(itheth))
-  player.tab.pointer_up()
+  player.tap(itheth)
   player.tab.click("Hint")
   player.tab.click("Hint")
   expect (player.tab.stored(:local, "progress") else "").contains(`"hints_taken":1}`)
@@ -161,8 +161,6 @@ test "an arrow locks land as soon as it fits, and the pair then slides as one" {
 
 type Means = pointer | arrow | spin_key | spin_button
 
-fn east(degrees: F64) -> Rotation { Rotation.about(up, degrees.to_radians()) }
-
 test "the largest landmass stays still, whatever makes the join" {
   set_time_limit(5m)
   var player = start()
@@ -191,7 +189,7 @@ test "the largest landmass stays still, whatever makes the join" {
     }
 
     expect player.tab.is_visible("4 of 7 joins")
-    saved = player.saved().resume_on(player.planet).board
+    saved = player.saved_game().board
     expect (three + [itheth, caldium]).all(member => saved.pose(member) == east(0.0))
 
     wait(2s)
@@ -234,7 +232,7 @@ test "the arrows slide land the way that they point, on the half of the map that
   ] {
     from = player.lens.spot(player.middle(fennia))
     for _ in 0..3 { player.tab.press(key) }
-    player.poses = player.saved().resume_on(player.planet).board.all_poses()
+    player.poses = player.saved_game().board.all_poses()
     to = player.lens.spot(player.middle(fennia))
     expect (to.x - from.x) * across + (to.y - from.y) * down > 12.0
     expect ((to.x - from.x) * down - (to.y - from.y) * across).abs() < 1.0
@@ -256,7 +254,7 @@ test "a hint's outline and way show on the map, and it outlasts a switch without
   expect player.coaching() == advice and advice.ends_with("Fit Fennia into the gold outline.")
   expect player.saved() == saved and saved.hints_taken == 1
 
-  game = saved.resume_on(player.planet)
+  game = player.saved_game()
   (from, to) = (saved.open_hint(game) else panic("no hint")).journey(game)
   axis = from.axis_toward(to)
   player.look_at(Rotation.about(axis, min(from.angle_to(to) / 2.0, 0.56.asin())).apply(from))
@@ -274,7 +272,7 @@ test "on the map, the notebook brings land to the middle, and the arrows roll an
   player.visit(caldium)
   for key in ["escape", "right", "+", "+"] { player.tab.press(key) }
   wait(2s)
-  player.lens.turn = player.lens.turn.then(Rotation.about(up, 0.35))
+  player.note_roll(up, 0.35)
   player.lens.radius *= 1.25 * 1.25
   expect player.sees_island(caldium)
 }

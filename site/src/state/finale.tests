@@ -40,12 +40,11 @@ test "a landmass that's built on the north pole breaks up into today's continent
   expect tab.texts(css(".date")) == ["Today"]
   player.poses = player.planet.poses_at(1.0)
   player.lens.turn = Rotation.about(up, -2.2).then(player.lens.turn)
-  in_view = List.filled_by(8, i => Size(i)).filter(i => player.depth(i) > 0.5)
+  in_view = player.fragments().filter(i => player.depth(i) > 0.5)
   expect not in_view.is_empty() and in_view.all(i => player.sees_island(i))
 
   // Nothing can be picked up during the film, and the slider keeps its own keys.
-  player.press_at(player.center(in_view[0]))
-  tab.pointer_up()
+  player.tap(in_view[0])
   tab.press("n")
   expect tab.count(css(".landmasses [aria-pressed=true]")) == 0
   tab.type("Time since the breakup", "100")

@@ -1,12 +1,12 @@
 import test_tabs { TestColor, wait }
+import ../planet/lookup { seam_between }
 import ../player { Player, globe, room_in, start, start_on_map }
 import ../paint/land { expect_seam_line }
 import ../rules/board { Board }
 import ../rules/seam { Seam }
 import ../sphere/camera { Camera }
-import ../sphere/dial { Dial }
-import ../sphere/lens { Lens }
 import ../sphere/outline { encloses }
+import ../sphere/samples { east }
 import ../sphere/vector { front, up }
 
 with test_tabs
@@ -33,7 +33,7 @@ test "dragging the ocean rolls the globe, and the land goes with it" {
   wait(500ms)
   player.tab.pointer_up()
   expect not player.sees_island(player.nearest_seam().first)
-  player.lens.turn = player.lens.turn.then(Rotation.about(up, 0.25))
+  player.note_roll(up, 0.25)
   expect player.sees_island(player.nearest_seam().first)
 }
 
@@ -67,8 +67,7 @@ test "a knob spins the selected fragment where it is" {
   set_time_limit(120s)
   var player = start()
   fragment = player.nearest_seam().first
-  player.press_at(player.center(fragment))
-  player.tab.pointer_up()
+  player.tap(fragment)
   unspun = copy player
   player.spin(fragment, 1.2)
   player.tab.pointer_up()
@@ -116,14 +115,12 @@ test "the small globe shows the far side, and a tap on it turns the large one ro
   var player = start()
   small = Camera { room: room_in(player.tab), turn: player.lens.turn }.far_side()
     else panic("it's hidden")
-  player.lens.turn = player.lens.turn.then(Rotation.about(up, 3.1416))
+  player.note_roll(up, 3.1416)
   hidden = player.nearest_fragment()
   expect Player { ..player, lens: small }.sees_land(player.center(hidden))
   expect not Player { ..player, lens: small }.sees_land(player.open_sea())
 
-  player.tab.point_at(globe(), small.x, small.y)
-  player.tab.pointer_down()
-  player.tab.pointer_up()
+  player.click(small.x, small.y)
   wait(2s)
   expect player.sees_island(hidden)
 }
@@ -247,11 +244,10 @@ test "a right click neither selects land nor lets go of it" {
   player.click(470.0, 400.0)
   expect player.selection() == ["Yaros"]
 
-  player.tab.point_at(globe(), 300.0, 300.0)
-  player.tab.pointer_down()
-  player.tab.point_at(globe(), 500.0, 400.0)
+  player.put_down(:mouse, 300.0, 300.0)
+  player.move_to(:mouse, 500.0, 400.0)
   wait(400ms)
-  player.tab.pointer_up()
+  player.lift(:mouse)
   player.tab.right_click(globe())
   expect player.selection() == ["Yaros"]
   player.click(470.0, 400.0)
@@ -271,10 +267,6 @@ fn Player.sees_coast_over(self, fragment: Size, other: Size) -> Bool {
 
   expect overland.size > 20
   lined * 2 > overland.size
-}
-
-fn Player.coast(self, fragment: Size) -> List<Vector> {
-  @planet.fragments[fragment].worn_coast().map(place => @poses[fragment].apply(place))
 }
 
 test "of two loose continents the selected one is on top, both to see and to press" {
@@ -320,12 +312,12 @@ test "the globe coasts after a flick and soon stops, but stays put if the finger
 
   if has_rested { wait(500ms) }
   tab.finger_up()
-  player.lens.turn = player.lens.turn.then(Rotation.about(up, 100.0 / player.lens.radius))
+  player.note_roll(up, 100.0 / player.lens.radius)
   wait(2s)
   stopped = player.picture()
   coasted = List.filled_by(30, i => 0.05 * F64(i)).filter(angle => {
-    lens = Lens { ..player.lens, turn: player.lens.turn.then(Rotation.about(up, angle)) }
-    rolled = Player { ..player, lens }
+    var rolled = copy player
+    rolled.note_roll(up, angle)
     rolled.sees_island(rolled.nearest_fragment())
   })
 
@@ -377,7 +369,7 @@ test "Fennia is dragged from the map's edge to its middle, and is in the middle 
   player.point_at(to)
   player.tab.pointer_up()
   player.poses[fennia] = player.poses[fennia].then(Rotation.between(from, to))
-  saved = player.saved().resume_on(player.planet)
+  saved = player.saved_game()
   expect saved.joins_made() == 0
   for i, pose in player.poses { expect saved.board.pose(i).angle_to(pose) < 1e-4 }
   wait(400ms)
@@ -430,7 +422,7 @@ test "land that's held at the map's edge rolls the planet, and stays under the p
   expect player.sees_land(player.place_at(0.96, 0.1))
     and player.sees_land(player.place_at(-0.98, 0.0))
   player.tab.pointer_up()
-  expect player.saved().resume_on(player.planet).centers()[yaros].angle_to(edge).is_near(0.42, 0.1)
+  expect player.saved_game().centers()[yaros].angle_to(edge).is_near(0.42, 0.1)
 }
 
 test "the place that's held on the map stays under a still pointer through a zoom" {
@@ -443,7 +435,7 @@ test "the place that's held on the map stays under a still pointer through a zoo
   wait(400ms)
   player.tab.pointer_up()
   player.lens.radius *= 1.25
-  dropped = player.lens.spot(player.saved().resume_on(player.planet).centers()[wendis])
+  dropped = player.lens.spot(player.saved_game().centers()[wendis])
   expect (dropped.x - pressed.x).hypot(dropped.y - pressed.y) < 0.1
 }
 
@@ -454,8 +446,7 @@ test "a knob and a second finger spin land on the map" {
   player.tap_on_map(-0.86, -0.13)
   player.spin(fennia, 1.2)
   player.tab.pointer_up()
-  expect player.saved().resume_on(player.planet).board.pose(fennia).angle_to(player.poses[fennia])
-    < 1e-3
+  expect player.saved_pose(fennia).angle_to(player.poses[fennia]) < 1e-3
 
   at = player.lens.spot(player.center(fennia))
   player.tab.finger_down(globe(), at.x, at.y)
@@ -463,15 +454,14 @@ test "a knob and a second finger spin land on the map" {
   player.tab.finger_move(globe(), at.x, at.y - 60.0, finger: 2)
   player.tab.finger_up()
   twisted = player.poses[fennia].then(Rotation.about(player.center(fennia), 1.571))
-  expect player.saved().resume_on(player.planet).board.pose(fennia).angle_to(twisted) < 1e-3
+  expect player.saved_pose(fennia).angle_to(twisted) < 1e-3
 }
 
 test "on the map, land that's drawn beside a knob can be pressed" {
   set_time_limit(120s)
   var player = start_on_map()
   (yaros, fennia) = (player.find("Yaros"), player.find("Fennia"))
-  knob =
-    player.poses[yaros].apply(Dial.around(player.planet.fragments[yaros].worn_coast()).ring(3)[0])
+  knob = player.poses[yaros].apply(player.dial(yaros).ring(3)[0])
   player.carry(fennia, knob)
   player.tab.pointer_up()
   for (aside, expected) in [(10.0, "Yaros"), (16.0, "Fennia")] {
@@ -484,14 +474,11 @@ test "on the map, land that's drawn beside a knob can be pressed" {
   }
 }
 
-fn east(degrees: F64) -> Rotation { Rotation.about(up, degrees.to_radians()) }
-
 test "land glows and locks across the map's edge, and the globe then shows the seam" {
   set_time_limit(5m)
   var player = start_on_map()
   (wendis, caldium) = (player.find("Wendis"), player.find("Caldium"))
-  seam = player.planet.seams.first_where(seam => seam.first == wendis and seam.second == caldium)
-    else panic("they never touched")
+  seam = seam_between(player.planet, wendis, caldium)
   player.poses = List.filled(8, Rotation.between(front, seam.middle * -1.0))
   player.poses[wendis] = east(0.0)
   player.poses[caldium] = east(12.0)
@@ -507,15 +494,14 @@ test "land glows and locks across the map's edge, and the globe then shows the s
   player.carry(caldium, east(-8.0).apply(player.center(caldium)))
   expect player.coaching() == "That fits. Let go to lock it."
   wait(400ms)
-  coast =
-    player.planet.fragments[caldium].worn_coast().map(place => player.poses[caldium].apply(place))
+  coast = player.coast(caldium)
   cape =
     player.lens.spot(coast.max_by(place => player.lens.turn.apply(place).z) else panic("no coast"))
   rim = player.tab.color_at(globe(), cape.x + 2.5.copysign(player.lens.x - cape.x), cape.y)
   expect rim.r > rim.g > rim.b * 2  // This is gold.
   player.tab.pointer_up()
   expect player.coaching() == "Caldium is now locked to Wendis."
-  board = player.saved().resume_on(player.planet).board
+  board = player.saved_game().board
   expect board.pose(wendis) == east(0.0) and board.pose(caldium) == east(0.0)
 
   player.poses[caldium] = east(0.0)
@@ -541,7 +527,7 @@ test "the same drop joins the same land in both views, and leaves it in the same
       expect player.tab.is_visible(joins)
     }
 
-    boards.push(player.saved().resume_on(player.planet).board)
+    boards.push(player.saved_game().board)
     player.tab.press("escape")
     player.switch_view()
   }

@@ -1,8 +1,8 @@
 // Land that's held moves only by what the player does, and never jumps.
 import random { Rng }
 import test_tabs { css, wait }
-import ../player { Player, globe, start, start_on_map }
-import ../sphere/dial { Dial }
+import ../planet/lookup { seam_between }
+import ../player { Player, Pointer, globe, start, start_on_map }
 import ../sphere/lens { Spot }
 import ../sphere/rotation { Rotation }
 import ../sphere/vector { up }
@@ -10,22 +10,6 @@ import ../sphere/vector { up }
 with test_tabs
 
 const degree = 1.0.to_radians()
-
-type Pointer = finger | mouse
-
-fn Player.put_down(self, pointer: Pointer, x: F64, y: F64) {
-  if pointer == :finger { return @tab.finger_down(globe(), x, y) }
-  @tab.point_at(globe(), x, y)
-  @tab.pointer_down()
-}
-
-fn Player.move_to(self, pointer: Pointer, x: F64, y: F64) {
-  if pointer == :finger { @tab.finger_move(globe(), x, y) } else { @tab.point_at(globe(), x, y) }
-}
-
-fn Player.lift(self, pointer: Pointer) {
-  if pointer == :finger { @tab.finger_up() } else { @tab.pointer_up() }
-}
 
 // With Yaros selected the bar is short, and so it grows at the next press.
 fn tap_yaros_and_turn_phone(height: Int) -> Player {
@@ -65,8 +49,7 @@ test "after a phone is turned, a tap doesn't lock land that nearly fits" {
   set_time_limit(120s)
   var player = start()
   (wendis, caldium) = (player.find("Wendis"), player.find("Caldium"))
-  seam = player.planet.seams.first_where(seam => seam.first == wendis and seam.second == caldium)
-    else panic("they never touched")
+  seam = seam_between(player.planet, wendis, caldium)
   player.resize(375, 667)
   player.poses[wendis] = Rotation.identity()
   player.poses[caldium] = Rotation.about(seam.middle.cross(up), 6.2 * degree)
@@ -83,7 +66,7 @@ test "after a phone is turned, a tap doesn't lock land that nearly fits" {
 
 // Where to press to take hold of a loose fragment that's selected.
 fn Player.handle_of(self, fragment: Size, is_knob: Bool) -> Spot {
-  knob = Dial.around(@planet.fragments[fragment].worn_coast()).ring(3)[0]
+  knob = @dial(fragment).ring(3)[0]
   @lens.spot(if is_knob { @poses[fragment].apply(knob) } else { @center(fragment) })
 }
 
@@ -165,8 +148,7 @@ fn Player.play(self, is_knob: Bool, steps: [Step], nudged: Int?) -> Rotation {
   yaros = @find("Yaros")
   if @tab.is_enabled("Show all") { @tab.click("Show all") }
   @hear_poses()
-  @press_at(@center(yaros))
-  @tab.pointer_up()
+  @tap(yaros)
   first = @handle_of(yaros, is_knob)
   homes = [(first.x, first.y), (first.x + 180.0, first.y), (first.x, first.y + 180.0)]
   var fingers: List<(F64, F64)?> = [none, none, none]
@@ -214,7 +196,7 @@ test "whatever three fingers and the zoom keys have done, one more pixel moves l
   // A zoom about the land's own middle would leave a knob's bearing as it was.
   for key in ["escape", "left"] { player.tab.press(key) }
   wait(2s)
-  player.lens.turn = player.lens.turn.then(Rotation.about(up, -0.35))
+  player.note_roll(up, -0.35)
   for last in [Step.zoom("+"), Step.move(1, -30.0, -30.0)] {
     steps = List.filled_by(5, _ => draw_step(edit rng)) + [Step.move(1, 30.0, 30.0), last]
     end = player.play(is_knob, steps, none)

@@ -2,22 +2,15 @@
 import random
 import test_tabs { becomes_true, css, wait }
 import ../player { Player, globe, start, start_on_map }
-import ../sphere/dial { Dial }
 import ../sphere/rotation { Rotation }
+import ../sphere/samples { east }
 import ../sphere/vector { Vector, up }
 
 with test_tabs
 
-fn east(degrees: F64) -> Rotation { Rotation.about(up, degrees.to_radians()) }
-
-fn Player.tap(self, fragment: Size) {
-  @press_at(@center(fragment))
-  @tab.pointer_up()
-}
-
 // The knobs that a loose fragment would have, and that are in view.
 fn Player.knobs(self, fragment: Size) -> List<Vector> {
-  Dial.around(@planet.fragments[fragment].worn_coast())
+  @dial(fragment)
     .knobs_in_view(@lens.carrying(@poses[fragment]))
     .map(knob => @poses[fragment].apply(knob))
 }
@@ -36,8 +29,7 @@ fn Player.sees_knobs(self, fragment: Size) -> Bool {
 fn Player.pins_drawn(self) -> List<Text> {
   wait(400ms)
   size = (@lens.radius * 0.052).clamp(12.0, 22.0)
-  List
-    .filled_by(8, i => Size(i))
+  @fragments()
     .filter(i => @depth(i) > 0.0)
     .filter(i => {
       name = @lens.spot_for_word(@center(i), 0.5 * size * F64(@name(i).size), size)
@@ -117,7 +109,7 @@ test "no key, button, knob, wheel or pinch moves pinned land" {
   tab.press("left")
   wait(2s)
   expect not player.sees_island(yaros)
-  player.lens.turn = player.lens.turn.then(Rotation.about(up, -0.35))
+  player.note_roll(up, -0.35)
   expect player.sees_island(yaros) and player.has_saved_poses()
 
   player.expect_roll_from(player.knobs(yaros)[0])
@@ -283,7 +275,7 @@ test "land that's pinned in one tab is put back in another that was dragging it"
 test "each of eight pins shows on the map, even at its edge" {
   set_time_limit(120s)
   var player = start_on_map()
-  player.load_poses(pinned: List.filled_by(8, i => Size(i)))
+  player.load_poses(pinned: player.fragments())
   expect player.pins_drawn() == player.planet.fragments.map(fragment => fragment.name)
 }
 
@@ -297,8 +289,7 @@ test "a large landmass shows one pin, whichever end of it is in view" {
     for _ in 0..count {
       player.tab.press(key)
       wait(2s)
-      player.lens.turn =
-        player.lens.turn.then(Rotation.about(up, if key == "left" { -0.35 } else { 0.35 }))
+      player.note_roll(up, if key == "left" { -0.35 } else { 0.35 })
       expect player.pins_drawn().size == 1
     }
   }
@@ -308,7 +299,7 @@ test "the pins go once the landmass is whole, and the film carries pinned land o
   set_time_limit(5m)
   var player = start_on_map()
   (tab, wendis, soland) = (player.tab, player.find("Wendis"), player.find("Soland"))
-  rest = List.filled_by(8, i => Size(i)).filter(i => i != soland)
+  rest = player.fragments().filter(i => i != soland)
   player.poses = List.filled_by(8, i => east(if i == soland { 4.0 } else { 0.0 }))
   player.load_poses(joined: rest, pinned: [wendis])
   expect player.pins_drawn().size == 1
@@ -360,7 +351,7 @@ test "whatever is done with the keys, the wheel and two fingers, pinned land sta
   var player = if seed == 1 { start() } else { start_on_map() }, rng = random.new(seed)
   (tab, yaros) = (player.tab, player.find("Yaros"))
   player.load_poses(pinned: [yaros])
-  home = player.saved().resume_on(player.planet).board.pose(yaros)
+  home = player.saved_pose(yaros)
   for _ in 0..10 {
     tab.click(css(".landmasses button", showing: "Yaros"))
     wait(1s)
@@ -388,7 +379,7 @@ test "whatever is done with the keys, the wheel and two fingers, pinned land sta
       if is_down[hand] { tab.finger_up(finger: hand + 1) }
     }
 
-    game = player.saved().resume_on(player.planet)
+    game = player.saved_game()
     expect game.is_pinned(yaros) and game.board.pose(yaros).angle_to(home) < 1e-9
   }
 

@@ -85,8 +85,7 @@ test "a click in a tab that was left open doesn't undo the joins made in another
   player.tab.pointer_up()
   player.tab.close()
 
-  forgotten.press_at(forgotten.center(forgotten.find("Yaros")))
-  forgotten.tab.pointer_up()
+  forgotten.tap(forgotten.find("Yaros"))
   forgotten.tab.reload()
   expect forgotten.tab.is_visible("1 of 7 joins") and forgotten.tab.is_visible("Itheth and Soland")
 }

@@ -1,4 +1,5 @@
 import test_tabs { css, wait }
+import ../planet/lookup { clue_of }
 import ../planet/planet { Recipe }
 import ../player { start, start_on }
 import ../sphere/outline
@@ -40,7 +41,7 @@ test "a landmass is listed where its first continent was, whichever of them stay
 test "the trilobite bed is drawn in purple on both fragments that the notebook names" {
   set_time_limit(120s)
   player = start()
-  bed = player.planet.clues.first_where(clue => clue.evidence == :trilobite) else panic("no bed")
+  bed = clue_of(player.planet, :trilobite)
   for fragment in [player.find("Umbica"), player.find("Soland")] {
     center = player.planet.fragments[fragment].center
     tip = bed.outline.max_by(place => place.dot(center)) else panic("no outline")
@@ -53,7 +54,7 @@ test "the trilobite bed is drawn in purple on both fragments that the notebook n
 test "a landmass on the far side is brought round by its name" {
   set_time_limit(120s)
   var player = start()
-  fragment = List.filled_by(8, i => Size(i)).min_by(i => player.depth(i)) else panic("no fragments")
+  fragment = player.fragments().min_by(i => player.depth(i)) else panic("no fragments")
   player.visit(fragment)
   expect player.tab.texts(css("[aria-pressed=true] span")) == [player.name(fragment)]
   expect player.sees_island(fragment)
