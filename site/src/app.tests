@@ -1,5 +1,6 @@
 import test_tabs { BoundingBox, BrowserTab, css, wait }
 import ./player { globe, start, start_on_map }
+import ./rules/layout { posed }
 import ./sphere/outline { encloses }
 import ./sphere/rotation { Rotation }
 import ./sphere/vector { front, right, up }
@@ -70,9 +71,10 @@ test "a continent is drawn with its own outline on each pole, and across the hor
   fragment = player.planet.fragments[0]
   (coast, rivers) = (fragment.worn_coast(), fragment.terrain.rivers.flat_map(river => river))
   for pole in [up, up * -1.0] {
-    player.poses = List.filled(8, Rotation.between(front, pole * -1.0))
-    player.poses[0] = Rotation.between(fragment.center, pole)
-    player.load_poses()
+    player.set_out(
+      [posed(player.pose_at(0, pole), [0])],
+      rest: Rotation.between(front, pole * -1.0),
+    )
     player.visit(0)
     player.tab.press("escape")
     for rolls in [0, 4] {

@@ -5,7 +5,8 @@ import ./planet/coast { mended }
 import ./planet/lookup { fragment_named }
 import ./planet/planet { Fragment, Planet, Recipe }
 import ./rules/game { Game }
-import ./rules/progress { Placed, Pose, Progress }
+import ./rules/layout { Landmass, at, save_of }
+import ./rules/progress { Progress }
 import ./rules/seam { Seam }
 import ./sphere/camera { Camera, best_view, most_zoom }
 import ./sphere/dial { Dial }
@@ -53,43 +54,32 @@ pub fn Player.new(tab: BrowserTab, recipe: Recipe) -> Player {
   Player { tab, lens, poses: world.poses_at(1.0), planet: world }
 }
 
+// Loads a save with this land in it. The rest is loose, and lies at `rest` or else as it starts.
+pub fn Player.set_out(edit self, land: [Landmass], rest: Rotation? = none) {
+  @poses = @planet.poses_at(1.0).map(start => rest else start)
+  for landmass in land {
+    for member in landmass.members { @poses[member] = landmass.pose }
+  }
+
+  @store(save_of(@planet.recipe, land, @poses))
+  @tab.reload()
+  wait(400ms)
+  @lens.turn = best_view(@fragments().map(i => @center(i)))
+}
+
 // Loads a save in which the landmass was built halfway round the equator, with two hints.
 pub fn Player.return_to_finished_game(self) {
-  fragments =
-    List.filled(@poses.size, Placed { pose: Pose { w: 0.0, x: 0.0, y: 1.0, z: 0.0 }, group: 0 })
-  saved = Progress { recipe: @planet.recipe, fragments, hints_taken: 2 }
-  @tab.store(:local, "progress", json.encode(saved))
+  @store(Progress { ..save_of(@planet.recipe, [at(180, @fragments())], @poses), hints_taken: 2 })
   @tab.reload()
 }
 
-// Loads a save in which every fragment lies where the player believes it does. Those that are
-// `joined` make one landmass, and the rest are loose.
-pub fn Player.load_poses(edit self, joined: [Size] = [], pinned: [Size] = []) {
-  @store_poses(joined, pinned)
-  @tab.reload()
-  wait(400ms)
-  @lens.turn = best_view(List.filled_by(@poses.size, i => @center(i)))
-}
-
-// The same as if another tab had saved it, which leaves the view as it is.
+// Has another tab save all the land as loose, where the player believes it is. The view stays.
 pub fn Player.hear_poses(self) {
-  @store_poses([], [])
+  @store(save_of(@planet.recipe, [], @poses))
   wait(400ms)
 }
 
-fn Player.store_poses(self, joined: [Size], pinned: [Size]) {
-  fragments = List.filled_by(@poses.size, fragment => {
-    pose = @poses[fragment]
-    group = if joined.has(fragment) { joined[0] } else { fragment }
-    Placed {
-      pose: Pose { w: pose.w, x: pose.x, y: pose.y, z: pose.z },
-      group,
-      is_pinned: pinned.has(fragment),
-    }
-  })
-
-  @tab.store(:local, "progress", json.encode(Progress { recipe: @planet.recipe, fragments }))
-}
+pub fn Player.store(self, saved: Progress) { @tab.store(:local, "progress", json.encode(saved)) }
 
 // Presses M, with the view unzoomed.
 pub fn Player.switch_view(edit self) {
@@ -138,8 +128,15 @@ pub fn Player.fragments(self) -> List<Size> { List.filled_by(@poses.size, i => S
 pub fn Player.find(self, name: Str) -> Size { fragment_named(@planet, name) }
 pub fn Player.name(self, fragment: Size) -> Text { @planet.fragments[fragment].name }
 
+pub fn Player.all_but(self, name: Str) -> List<Size> { @fragments().filter(i => i != @find(name)) }
+
 pub fn Player.center(self, fragment: Size) -> Vector {
   @poses[fragment].apply(@planet.fragments[fragment].center)
+}
+
+// The pose that has a fragment's center at a place, by the shortest way from its ancient one.
+pub fn Player.pose_at(self, fragment: Size, place: Vector) -> Rotation {
+  Rotation.between(@planet.fragments[fragment].center, place)
 }
 
 // A loose fragment's coast, where it lies now.

@@ -2,6 +2,7 @@
 import test_tabs { TestColor, becomes_true, wait }
 import ../planet/planet { Level, Recipe }
 import ../player { Player, globe, start_on }
+import ../rules/layout { posed }
 import ../rules/seam { Seam }
 import ../sphere/outline { encloses }
 import ../sphere/rotation { Rotation }
@@ -194,8 +195,8 @@ test "Shattered 1's film plays on the map, and the globe follows the drift whene
   set_time_limit(5m)
   var player = start_on(Recipe { number: 1, level: :shattered })
   player.switch_view()
-  player.poses = List.filled(12, Rotation.about(right, 2.0))
-  player.load_poses(joined: List.filled_by(11, i => i))
+  site = Rotation.about(right, 2.0)
+  player.set_out([posed(site, player.fragments()[..11])], rest: site)
   player.visit(11)
   player.tab.press("q")
   expect player.coaching() == "The landmass is whole!"

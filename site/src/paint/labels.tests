@@ -2,8 +2,9 @@ import random { Rng }
 import test_tabs { css, wait }
 import ../planet/planet { Recipe }
 import ../player { Player, globe, room_in, start, start_on }
+import ../rules/layout { at, placed }
 import ../rules/game { Game }
-import ../rules/progress { Placed, Pose, Progress }
+import ../rules/progress { Progress }
 import ../sphere/camera { Camera }
 import ../sphere/lens { Spot }
 import ../sphere/room { Room }
@@ -89,11 +90,7 @@ fn draw_game(edit rng: Rng, planet: Planet) -> Game {
       Rotation.between(planet.fragments[i].center, front).then(draw_turn(edit rng, widest))
     }
 
-    Placed {
-      pose: Pose { w: pose.w, x: pose.x, y: pose.y, z: pose.z },
-      group: if is_joined { -1 } else { i },
-      is_pinned: rng.below(3) == 0,
-    }
+    placed(pose, if is_joined { -1 } else { i }, rng.below(3) == 0)
   })
 
   Progress { recipe: planet.recipe, fragments }.resume_on(planet)
@@ -166,14 +163,6 @@ fn Player.sees_whole_pin(self, pin: Label) -> Bool {
   colors[0].r < 150 and colors[1..].all(color => color.r > 130 and color.g < 80)
 }
 
-// Joins all but one continent in their ancient places, and returns those that it joined.
-fn Player.join_all_but(edit self, name: Str) -> List<Size> {
-  members = @fragments().filter(i => i != @find(name))
-  for member in members { @poses[member] = Rotation.identity() }
-  @load_poses(joined: members)
-  members
-}
-
 fn start_shattered_map(number: Int, width: Int, height: Int) -> Player {
   var player = start_on(Recipe { number, level: :shattered })
   player.resize(width, height, pixel_ratio: 2.0)  // So that a fine line fills a pixel.
@@ -186,7 +175,8 @@ test "on Shattered 12's map, the whole pin shows, and no name overlaps it or ano
   set_time_limit(5m)
   (width, height) = each((375, 667), (1280, 800))
   var player = start_shattered_map(12, width, height)
-  members = player.join_all_but("Jorenna")
+  members = player.all_but("Jorenna")
+  player.set_out([at(0, members)])
   player.tab.press("n")
   wait(2s)
   player.face_group(members)
@@ -219,7 +209,8 @@ test "a name that a phone's map leaves out shows once it's in the middle at full
     with test_tabs {
   set_time_limit(5m)
   var player = start_shattered_map(12, 375, 667)
-  members = player.join_all_but("Jorenna")
+  members = player.all_but("Jorenna")
+  player.set_out([at(0, members)])
   player.visit_group(members)
   player.tab.press("p")
   shown = player.labels().names.map(name => name.fragment)
@@ -232,7 +223,7 @@ test "a name that a phone's map leaves out shows once it's in the middle at full
 
 test "so does every name of any landmass, in both views" (recipe: Recipe, is_map: Bool) {
   planet = Planet(recipe)
-  whole = Placed { pose: Pose { w: 1.0, x: 0.0, y: 0.0, z: 0.0 }, group: 0 }
+  whole = placed(Rotation.identity(), 0, false)
   game = Progress { recipe, fragments: List.filled(planet.fragments.size, whole) }.resume_on(planet)
   for i, center in game.centers() {
     camera = Camera {
@@ -287,7 +278,9 @@ test "zoomed in, pinned land shows its pin by a name that's in plain view" with 
   set_time_limit(5m)
   var player = start()
   player.resize(1280, 800, pixel_ratio: 2.0)
-  player.visit_group(player.join_all_but("Soland"))
+  members = player.all_but("Soland")
+  player.set_out([at(0, members)])
+  player.visit_group(members)
   player.tab.press("p")
   player.zoom_in_fully()
   expect player.expect_one_pin(["Fennia"]) == "Fennia"
@@ -307,7 +300,9 @@ test "a pin goes to another name when the bar covers its own" with test_tabs {
   set_time_limit(5m)
   var player = start()
   player.resize(1280, 800, pixel_ratio: 2.0)
-  player.visit_group(player.join_all_but("Soland"))
+  members = player.all_but("Soland")
+  player.set_out([at(0, members)])
+  player.visit_group(members)
   player.tab.press("p")
   player.zoom_in_fully()
   player.switch_view()

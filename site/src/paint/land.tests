@@ -5,6 +5,7 @@ import ../planet/evidence { Evidence }
 import ../planet/lookup { clue_of }
 import ../planet/planet { PlanetNumber, Recipe }
 import ../player { Player, globe, start, start_on, start_on_map }
+import ../rules/layout { at }
 import ../sphere/outline { encloses }
 import ../sphere/rotation { Rotation }
 import ../sphere/vector { Vector, front, up }
@@ -243,9 +244,7 @@ test "a line that's fainter than a coast shows along a locked seam, and not acro
   var player = start()
   (name, clue) = each(("Caldium", Evidence.basalt), ("Wendis", Evidence.shell))
   pair = [player.find("Fennia"), player.find(name)]
-  player.poses = List.filled(8, Rotation.about(up, 3.0))
-  for member in pair { player.poses[member] = Rotation.identity() }
-  player.load_poses(joined: pair)
+  player.set_out([at(0, pair)], rest: Rotation.about(up, 3.0))
   player.tab.resize(1280, 800, pixel_ratio: 2.0)
   player.visit_group(pair)
   player.tab.press("escape")

@@ -2,6 +2,7 @@
 import math { pi }
 import test_tabs { wait }
 import ../player { Player, globe, room_in, start_on_map }
+import ../rules/layout { posed }
 import ../sphere/outline { encloses }
 import ../sphere/vector { front, right, up }
 
@@ -48,10 +49,9 @@ test "land is drawn just inside its coast, at the very top and bottom and across
   (coast, rivers) = (fragment.worn_coast(), fragment.terrain.rivers.flat_map(river => river))
 
   // The other land is stacked in the middle of the map, which holds the view still.
-  player.poses = List.filled_by(8, i => Rotation.between(player.planet.fragments[i].center, front))
-  player.load_poses()
+  player.set_out(player.fragments().map(i => posed(player.pose_at(i, front), [i])))
   view = player.lens.turn.inverse()
-  player.poses[yaros] = Rotation.between(fragment.center, view.apply(goal))
+  player.poses[yaros] = player.pose_at(yaros, view.apply(goal))
   player.hear_poses()
 
   carried = player.lens.carrying(player.poses[yaros])

@@ -2,7 +2,8 @@ import random
 import ../planet/lookup { seam_between }
 import ../planet/planet { Recipe }
 import ../sphere/samples { Turn }
-import ../sphere/vector { right, up }
+import ../sphere/vector { right }
+import ./layout { Landmass, at }
 
 fn sample() -> Game { Game(Planet(Recipe { number: 1, level: :classic })) }
 
@@ -54,15 +55,8 @@ test "when a drop closes two seams, one neighbor stays still and the other turns
   expect game.board.all_poses() == expected
 }
 
-// A landmass that lies as it once did, but carried this many degrees east.
-data Lying { members: List<Size>, east: Int, is_pinned: Bool = false }
-
-fn at(east: Int, members: [Size]) -> Lying { Lying { members, east } }
-fn pinned_at(east: Int, members: [Size]) -> Lying { Lying { members, east, is_pinned: true } }
-fn Lying.pose(self) -> Rotation { Rotation.about(up, F64(@east).to_radians()) }
-
 // Sets out some landmasses, with the other land loose and far away, and drops one more.
-fn expect_drop(dropped: Lying, among: [Lying], leaves: [Lying]) {
+fn expect_drop(dropped: Landmass, among: [Landmass], leaves: [Landmass]) {
   var game = sample()
   for fragment in 0..8 {
     game.place(fragment, Rotation.about(right, 1.0 + 0.5 * F64(fragment)))
@@ -70,7 +64,7 @@ fn expect_drop(dropped: Lying, among: [Lying], leaves: [Lying]) {
 
   for landmass in among + [dropped] {
     members = landmass.members
-    for member in members { game.place(member, landmass.pose()) }
+    for member in members { game.place(member, landmass.pose) }
     inner = game.planet.seams.filter(seam => members.has(seam.first) and members.has(seam.second))
     game.lock_along(members[0], inner)
     expect game.board.group_with(members[0]) == members
@@ -80,7 +74,7 @@ fn expect_drop(dropped: Lying, among: [Lying], leaves: [Lying]) {
   _ = game.settle(dropped.members[0])
   for landmass in leaves {
     expect game.board.group_with(landmass.members[0]) == landmass.members
-    expect game.board.pose(landmass.members[0]) == landmass.pose()
+    expect game.board.pose(landmass.members[0]) == landmass.pose
     expect landmass.members.all(member => game.is_pinned(member) == landmass.is_pinned)
   }
 }
@@ -148,23 +142,23 @@ test "sizes are those from before the drop, so two that were gained first don't 
 test "land that's dropped on pinned land shifts to meet it, and is then pinned" {
   expect_drop(
     at(4, [wendis, caldium]),
-    [pinned_at(0, [itheth])],
-    [pinned_at(0, [wendis, itheth, caldium])],
+    [at(0, [itheth]).pinned()],
+    [at(0, [wendis, itheth, caldium]).pinned()],
   )
   expect_drop(
     at(4, [caldium]),
-    [pinned_at(0, [wendis, yaros]), at(8, [itheth]), at(12, [kestune])],
-    [pinned_at(0, [wendis, yaros, itheth, caldium]), at(12, [kestune])],
+    [at(0, [wendis, yaros]).pinned(), at(8, [itheth]), at(12, [kestune])],
+    [at(0, [wendis, yaros, itheth, caldium]).pinned(), at(12, [kestune])],
   )
 }
 
 // This is README.md's open question.
 test "the largest landmass that a drop gains stays still, even if another is pinned" {
-  for largest in [at(0, [wendis, yaros]), pinned_at(0, [wendis, yaros]), at(0, [wendis])] {
+  for largest in [at(0, [wendis, yaros]), at(0, [wendis, yaros]).pinned(), at(0, [wendis])] {
     expect_drop(
       at(4, [caldium]),
-      [largest, pinned_at(8, [itheth])],
-      [pinned_at(0, largest.members + [itheth, caldium])],
+      [largest, at(8, [itheth]).pinned()],
+      [at(0, largest.members + [itheth, caldium]).pinned()],
     )
   }
 }
@@ -172,7 +166,7 @@ test "the largest landmass that a drop gains stays still, even if another is pin
 test "the pins go once the landmass is whole" {
   expect_drop(
     at(4, [itheth]),
-    [pinned_at(0, [wendis, umbica, yaros, fennia, kestune, caldium]), pinned_at(0, [soland])],
+    [at(0, [wendis, umbica, yaros, fennia, kestune, caldium]).pinned(), at(0, [soland]).pinned()],
     [at(0, [wendis, umbica, yaros, itheth, fennia, soland, kestune, caldium])],
   )
 }

@@ -1,5 +1,6 @@
 import test_tabs { wait }
 import ../player { Player, start, start_on_map }
+import ../rules/layout { at, posed }
 import ../rules/seam { Seam }
 import ../sphere/samples { east }
 import ../sphere/vector { right, up }
@@ -139,9 +140,8 @@ test "an arrow locks land as soon as it fits, and the pair then slides as one" {
   set_time_limit(120s)
   var player = start()
   Seam { first, second, .. } = player.nearest_seam()
-  player.poses[first] =
-    player.poses[second].then(Rotation.about(player.lens.turn.inverse().apply(right), -0.23))
-  player.load_poses()
+  above = player.poses[second].then(Rotation.about(player.lens.turn.inverse().apply(right), -0.23))
+  player.set_out([posed(above, [first])])
   player.visit(first)
   player.tab.press("down")
   expect player.tab.is_visible("0 of 7 joins")
@@ -167,15 +167,13 @@ test "the largest landmass stays still, whatever makes the join" {
   three = ["Wendis", "Yaros", "Kestune"].map(name => player.find(name))
   (itheth, caldium) = (player.find("Itheth"), player.find("Caldium"))
   for means in Means.all {
-    player.poses = List.filled(8, east(180.0))
-    for member in three { player.poses[member] = east(0.0) }
-    player.poses[itheth] = east(8.0)
-    player.poses[caldium] = east(if means == :arrow { 1.0 } else { 4.0 })
-    if means is :spin_key | :spin_button {
-      player.poses[caldium] = east(4.0).then(Rotation.about(player.middle(caldium), 0.13))
+    near = match means {
+      :pointer => east(4.0)
+      :arrow => east(1.0)
+      :spin_key | :spin_button => Rotation.about(player.dial(caldium).center, 0.13).then(east(4.0))
     }
 
-    player.load_poses(joined: three)
+    player.set_out([at(0, three), at(8, [itheth]), posed(near, [caldium])], rest: east(180.0))
     player.visit(caldium)
     expect player.tab.is_visible("2 of 7 joins")
     match means {

@@ -1,6 +1,7 @@
 import random
 import test_tabs { becomes_true, css, wait }
 import ../player { Player, start, start_on_map }
+import ../rules/layout { at }
 import ../sphere/vector { front }
 
 with test_tabs
@@ -147,8 +148,7 @@ test "on the map the film stays on the landmass's place, with north at the top, 
 test "a game without hints is told so, and the film's caption follows its date" {
   set_time_limit(120s)
   var player = start()
-  player.poses = List.filled(8, Rotation.identity())
-  player.load_poses(joined: List.filled_by(8, i => i))
+  player.set_out([at(0, player.fragments())])
   wait(2s)
   expect player.tab.is_visible("You needed no hints.")
   for (million_years_ago, caption) in [

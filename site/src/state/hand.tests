@@ -1,6 +1,7 @@
 import test_tabs { TestColor, wait }
 import ../planet/lookup { seam_between }
 import ../player { Player, globe, room_in, start, start_on_map }
+import ../rules/layout { at, posed }
 import ../paint/land { expect_seam_line }
 import ../rules/board { Board }
 import ../rules/seam { Seam }
@@ -172,13 +173,13 @@ test "a fragment that's let go between two neighbors locks to both" {
   (wendis, yaros, caldium) = (player.find("Wendis"), player.find("Yaros"), player.find("Caldium"))
   seams =
     player.planet.seams.filter(seam => seam.first == wendis and [yaros, caldium].has(seam.second))
-  for seam in seams {
-    player.poses[seam.second] =
-      Rotation.about(seam.middle, if seam.second == yaros { 0.17 } else { -0.17 })
-  }
+  neighbors = seams.map(seam => {
+    posed(Rotation.about(seam.middle, if seam.second == yaros { 0.17 } else { -0.17 }), [
+      seam.second,
+    ])
+  })
 
-  player.poses[wendis] = Rotation.identity()
-  player.load_poses()
+  player.set_out(neighbors + [at(0, [wendis])])
   player.visit(wendis)
   expect player.tab.is_visible("0 of 7 joins")
   player.press_at(player.center(wendis))
@@ -273,10 +274,8 @@ test "of two loose continents the selected one is on top, both to see and to pre
   set_time_limit(120s)
   var player = start()
   caldium = player.find("Caldium")
-  player.poses[caldium] = player.poses[caldium].then(
-    Rotation.between(player.center(caldium), player.center(player.find("Yaros")))
-  )
-  player.load_poses()
+  onto_yaros = Rotation.between(player.center(caldium), player.center(player.find("Yaros")))
+  player.set_out([posed(player.poses[caldium].then(onto_yaros), [caldium])])
   yaros = player.face_yaros()
   expect player.sees_coast_over(yaros, caldium) and not player.sees_coast_over(caldium, yaros)
   player.click(470.0, 376.0)
@@ -479,10 +478,8 @@ test "land glows and locks across the map's edge, and the globe then shows the s
   var player = start_on_map()
   (wendis, caldium) = (player.find("Wendis"), player.find("Caldium"))
   seam = seam_between(player.planet, wendis, caldium)
-  player.poses = List.filled(8, Rotation.between(front, seam.middle * -1.0))
-  player.poses[wendis] = east(0.0)
-  player.poses[caldium] = east(12.0)
-  player.load_poses()
+  far_off = Rotation.between(front, seam.middle * -1.0)
+  player.set_out([at(0, [wendis]), at(12, [caldium])], rest: far_off)
 
   // The strait between them is dragged to the edge.
   strait = east(6.0).apply(seam.middle)

@@ -3,6 +3,7 @@ import random { Rng }
 import test_tabs { css, wait }
 import ../planet/lookup { seam_between }
 import ../player { Player, Pointer, globe, start, start_on_map }
+import ../rules/layout { at, posed }
 import ../sphere/lens { Spot }
 import ../sphere/rotation { Rotation }
 import ../sphere/vector { up }
@@ -51,9 +52,8 @@ test "after a phone is turned, a tap doesn't lock land that nearly fits" {
   (wendis, caldium) = (player.find("Wendis"), player.find("Caldium"))
   seam = seam_between(player.planet, wendis, caldium)
   player.resize(375, 667)
-  player.poses[wendis] = Rotation.identity()
-  player.poses[caldium] = Rotation.about(seam.middle.cross(up), 6.2 * degree)
-  player.load_poses()
+  nearly = Rotation.about(seam.middle.cross(up), 6.2 * degree)
+  player.set_out([at(0, [wendis]), posed(nearly, [caldium])])
   player.visit(caldium)
   player.resize(667, 331)
   player.tab.set_frame_rate(20)
@@ -76,9 +76,8 @@ test "whatever becomes of the window, land that's held stays put, and then goes 
   var player = if seed == 1 { start() } else { start_on_map() }, rng = random.new(seed)
   for round in 0..8 {
     (is_knob, is_dragged, goes_on) = (round % 2 == 1, round % 4 >= 2, round >= 4)
-    player.poses = player.planet.poses_at(1.0)
     player.resize(1280, 800)
-    player.load_poses()
+    player.set_out([])
     (yaros, pointer) = (player.face_yaros(), Pointer.all[rng.below(2)])
     from = player.handle_of(yaros, is_knob)
     (x, y) = if is_dragged { (from.x - 25.0, from.y - 20.0) } else { (from.x, from.y) }

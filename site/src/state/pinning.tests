@@ -2,6 +2,7 @@
 import random
 import test_tabs { becomes_true, css, wait }
 import ../player { Player, globe, start, start_on_map }
+import ../rules/layout { at, posed }
 import ../sphere/rotation { Rotation }
 import ../sphere/samples { east }
 import ../sphere/vector { Vector, up }
@@ -56,13 +57,6 @@ fn Player.expect_roll_from(edit self, place: Vector) {
   }
 
   expect @has_saved_poses() and @selection() == selection
-}
-
-// Sets out some land as it lay in the ancient landmass, so many degrees east. The rest is far away.
-fn Player.set_out(edit self, land: [(Str, F64)], joined: [Str] = [], pinned: [Str] = []) {
-  @poses = List.filled(8, east(180.0))
-  for (name, degrees) in land { @poses[@find(name)] = east(degrees) }
-  @load_poses(joined: joined.map(name => @find(name)), pinned: pinned.map(name => @find(name)))
 }
 
 test "dragging pinned land rolls the map, until it's freed" {
@@ -138,7 +132,7 @@ test "a tap selects pinned land, and neither that nor its pin joins it to land t
   set_time_limit(120s)
   var player = start()
   (tab, wendis, caldium) = (player.tab, player.find("Wendis"), player.find("Caldium"))
-  player.set_out([("Wendis", 0.0), ("Caldium", 4.0)])
+  player.set_out([at(0, [wendis]), at(4, [caldium])], rest: east(180.0))
   player.visit(wendis)
   for _ in 0..3 { tab.press("p") }
   for _ in 0..2 {
@@ -162,7 +156,7 @@ test "land locks to pinned land, and one press frees them both" {
   set_time_limit(120s)
   var player = start()
   (tab, wendis, caldium) = (player.tab, player.find("Wendis"), player.find("Caldium"))
-  player.set_out([("Wendis", 0.0), ("Caldium", 12.0)], pinned: ["Wendis"])
+  player.set_out([at(0, [wendis]).pinned(), at(12, [caldium])], rest: east(180.0))
   player.visit(caldium)
   player.carry(caldium, east(-8.0).apply(player.center(caldium)))
   expect player.coaching() == "That fits. Let go to lock it."
@@ -189,11 +183,7 @@ test "a larger landmass that's dropped on pinned land shifts to meet it" {
   set_time_limit(120s)
   var player = start()
   pair = [player.find("Wendis"), player.find("Caldium")]
-  player.set_out(
-    [("Itheth", 0.0), ("Wendis", 12.0), ("Caldium", 12.0)],
-    joined: ["Wendis", "Caldium"],
-    pinned: ["Itheth"],
-  )
+  player.set_out([at(0, [player.find("Itheth")]).pinned(), at(12, pair)], rest: east(180.0))
   player.visit_group(pair)
   player.carry(pair[1], east(-8.0).apply(player.center(pair[1])))
   player.tab.pointer_up()
@@ -204,8 +194,8 @@ test "a larger landmass that's dropped on pinned land shifts to meet it" {
 test "a pin doesn't outrank size, or win a tie" {
   set_time_limit(120s)
   var player = start()
-  (itheth, caldium) = (player.find("Itheth"), player.find("Caldium"))
-  player.set_out([("Itheth", 8.0), ("Wendis", 0.0), ("Caldium", 4.0)], pinned: ["Itheth"])
+  (wendis, itheth, caldium) = (player.find("Wendis"), player.find("Itheth"), player.find("Caldium"))
+  player.set_out([at(8, [itheth]).pinned(), at(0, [wendis]), at(4, [caldium])], rest: east(180.0))
   player.visit(caldium)
   player.tap(caldium)
   for member in [itheth, caldium] { player.poses[member] = east(0.0) }
@@ -216,16 +206,14 @@ test "the land on top decides whether a drag slides it or rolls the planet" {
   set_time_limit(120s)
   var player = start()
   (soland, pair) = (player.find("Soland"), [player.find("Wendis"), player.find("Caldium")])
-  player.set_out([("Wendis", 0.0), ("Caldium", 0.0)])
-  player.poses[soland] =
-    Rotation.between(player.planet.fragments[soland].center, player.center(pair[0]))
-  player.load_poses(joined: pair, pinned: [soland])
+  on_top = posed(player.pose_at(soland, player.planet.fragments[pair[0]].center), [soland])
+  player.set_out([at(0, pair), on_top.pinned()], rest: east(180.0))
   player.visit_group(pair)
   player.expect_roll_from(player.center(soland))
   wait(400ms)
   expect player.sees_all_of(soland) and player.sees_all_of(pair[1])
 
-  player.load_poses(joined: pair, pinned: pair)
+  player.set_out([at(0, pair).pinned(), on_top], rest: east(180.0))
   player.visit_group(pair)
   expect player.pins_drawn() == ["Caldium"]  // Soland covers Wendis.
   player.carry(soland, east(10.0).apply(player.center(soland)))
@@ -275,16 +263,16 @@ test "land that's pinned in one tab is put back in another that was dragging it"
 test "each of eight pins shows on the map, even at its edge" {
   set_time_limit(120s)
   var player = start_on_map()
-  player.load_poses(pinned: player.fragments())
+  player.set_out(player.fragments().map(i => posed(player.poses[i], [i]).pinned()))
   expect player.pins_drawn() == player.planet.fragments.map(fragment => fragment.name)
 }
 
 test "a large landmass shows one pin, whichever end of it is in view" {
   set_time_limit(120s)
   var player = start()
-  names: List<Str> = ["Wendis", "Umbica", "Yaros", "Itheth", "Fennia", "Kestune", "Caldium"]
-  player.set_out(names.map(name => (name, 0.0)), joined: names, pinned: names)
-  player.visit_group(names.map(name => player.find(name)))
+  members = player.all_but("Soland")
+  player.set_out([at(0, members).pinned()], rest: east(180.0))
+  player.visit_group(members)
   for (key, count) in [("left", 4), ("right", 8)] {
     for _ in 0..count {
       player.tab.press(key)
@@ -299,9 +287,7 @@ test "the pins go once the landmass is whole, and the film carries pinned land o
   set_time_limit(5m)
   var player = start_on_map()
   (tab, wendis, soland) = (player.tab, player.find("Wendis"), player.find("Soland"))
-  rest = player.fragments().filter(i => i != soland)
-  player.poses = List.filled_by(8, i => east(if i == soland { 4.0 } else { 0.0 }))
-  player.load_poses(joined: rest, pinned: [wendis])
+  player.set_out([at(0, player.all_but("Soland")).pinned(), at(4, [soland])])
   expect player.pins_drawn().size == 1
 
   // The tap that follows mustn't select land in the film.
@@ -350,7 +336,7 @@ test "whatever is done with the keys, the wheel and two fingers, pinned land sta
   seed = each(1, 2)
   var player = if seed == 1 { start() } else { start_on_map() }, rng = random.new(seed)
   (tab, yaros) = (player.tab, player.find("Yaros"))
-  player.load_poses(pinned: [yaros])
+  player.set_out([posed(player.poses[yaros], [yaros]).pinned()])
   home = player.saved_pose(yaros)
   for _ in 0..10 {
     tab.click(css(".landmasses button", showing: "Yaros"))

@@ -3,6 +3,7 @@ import random { Rng }
 import test_tabs { css, wait }
 import ../planet/planet { Level }
 import ../player { Player, globe, start }
+import ../rules/layout { at }
 import ../rules/game { Game }
 
 with test_tabs
@@ -69,10 +70,10 @@ test "a tab that's showing the film follows another to a finished planet, and to
   player.return_to_finished_game()
   wait(2s)
   finished = Progress { ..player.saved(), recipe: Recipe { number: 2, level: :classic } }
-  player.tab.store(:local, "progress", json.encode(finished))
+  player.store(finished)
   wait(2s)
   expect player.tab.is_visible("This is {finished.resume().planet.landmass_name}.")
-  player.tab.store(:local, "progress", json.encode(Progress { recipe: player.planet.recipe }))
+  player.store(Progress { recipe: player.planet.recipe })
   wait(2s)
   expect player.tab.count(css(".timeline")) == 0 and player.sees_island(player.nearest_fragment())
 }
@@ -162,8 +163,7 @@ test "once the land is let go of, a reload changes nothing that the page says" {
   var player = start(), rng = random.new(1)
 
   // Half of the land already fits, so that random keys make joins.
-  for fragment in 0..4 { player.poses[fragment] = Rotation.identity() }
-  player.load_poses()
+  player.set_out(List.filled_by(4, fragment => at(0, [fragment])))
   for _ in 0..8 {
     for _ in 0..5 {
       player.tab.press(["n", "h", "q", "left", "right"][rng.below(5)])

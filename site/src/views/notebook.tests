@@ -2,6 +2,7 @@ import test_tabs { css, wait }
 import ../planet/lookup { clue_of }
 import ../planet/planet { Recipe }
 import ../player { start, start_on }
+import ../rules/layout { posed }
 import ../sphere/outline
 
 with test_tabs
@@ -29,8 +30,8 @@ test "the notebook follows a join" {
 test "a landmass is listed where its first continent was, whichever of them stayed still" {
   set_time_limit(120s)
   var player = start()
-  player.poses[player.find("Wendis")] = player.poses[player.find("Caldium")]
-  player.load_poses(joined: [player.find("Caldium"), player.find("Wendis")])
+  (wendis, caldium) = (player.find("Wendis"), player.find("Caldium"))
+  player.set_out([posed(player.poses[caldium], [caldium, wendis])])
   player.visit(player.find("Umbica"))
   player.bring(player.find("Umbica"), player.poses[player.find("Soland")])
   player.tab.pointer_up()
@@ -68,8 +69,7 @@ test "a sliver of a clue isn't listed, and the tick doesn't wait for it" {
     == ["Orrune", "Quilleth"]
   expect not tab.texts(css(".matched .title")).has("Lamp shells")
 
-  player.poses[quilleth] = player.poses[orrune]
-  player.load_poses()
+  player.set_out([posed(player.poses[orrune], [quilleth])])
   player.visit(quilleth)
   tab.press("q")
   expect player.coaching() == "Quilleth is now locked to Orrune."
