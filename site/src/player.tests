@@ -1,6 +1,8 @@
 // Plays the page as a person would. It finds where to point from its own copy of the planet.
 import json
 import test_tabs { BrowserTab, TestColor, css, open_blank_tab, open_tab, wait }
+import ./paint/lettering { usual_box }
+import ./paint/rect { Rect }
 import ./planet/coast { mended }
 import ./planet/lookup { fragment_named }
 import ./planet/planet { Fragment, Planet, Recipe }
@@ -16,7 +18,13 @@ import ./sphere/room { Room }
 import ./sphere/rotation { Rotation }
 import ./sphere/vector { Vector, front }
 
-pub data Player { tab: BrowserTab, planet: Planet, lens: Lens, poses: List<Rotation> }
+pub data Player {
+  tab: BrowserTab,
+  planet: Planet,
+  lens: Lens,
+  poses: List<Rotation>,
+  window: (Int, Int) = (1280, 800),
+}
 
 pub fn globe() -> Text { css("#globe") }
 
@@ -90,10 +98,23 @@ pub fn Player.switch_view(edit self) {
 }
 
 // Changes the window, with the view unzoomed. The lens is right if the controls aren't in the way.
-pub fn Player.resize(edit self, width: Int, height: Int, pixel_ratio: F64 = 1.0) {
-  @tab.resize(width, height, pixel_ratio: pixel_ratio)
+pub fn Player.resize(edit self, width: Int, height: Int) {
+  @window = (width, height)
+  @tab.resize(width, height)
   wait(400ms)
   @lens = Camera { room: room_in(@tab), projection: @lens.projection, turn: @lens.turn }.lens()
+}
+
+// Doubles the screen's pixels each way, so that a fine line fills one. The canvas takes that up
+// only when it's next drawn, so the window is made a pixel wider for a moment.
+pub fn Player.sharpen(self) {
+  (width, height) = @window
+  for extra in [1, 0] {
+    @tab.resize(width + extra, height, pixel_ratio: 2.0)
+    wait(200ms)
+  }
+
+  expect @tab.attribute(globe(), "width") == "{(2.0 * room_in(@tab).width).to_fixed(0)}"
 }
 
 pub fn Player.zoom_in_fully(edit self) {
@@ -365,8 +386,13 @@ pub fn Player.sees_word(self, at: Spot) -> Bool {
   strokes >= 3
 }
 
-// The name is at its fragment's center, or a little farther in if that's near the map's edge.
-pub fn Player.sees_name(self, fragment: Size) -> Bool {
-  width = 5.6 * F64(@name(fragment).size) + 4.0
-  @sees_word(@lens.spot_for_word(@center(fragment), width, 12.0))
+pub fn Player.sees_word_in(self, box: Rect) -> Bool {
+  @sees_word(Spot { x: box.x(), y: box.y(), depth: 1.0 })
 }
+
+// Where a fragment's name is, unless it's crowded.
+pub fn Player.name_box(self, fragment: Size) -> Rect {
+  usual_box(@name(fragment), @center(fragment), @lens)
+}
+
+pub fn Player.sees_name(self, fragment: Size) -> Bool { @sees_word_in(@name_box(fragment)) }

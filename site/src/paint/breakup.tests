@@ -16,7 +16,7 @@ data Viewer { player: Player, time: F64 = 0.0 }
 fn Viewer.new(level: Level, number: Int) -> Viewer {
   player = start_on(Recipe { number, level })
   player.return_to_finished_game()
-  player.tab.resize(1280, 800, pixel_ratio: 2.0)  // So that a fine line fills a pixel.
+  player.sharpen()
   player.tab.set_frame_rate(4)
   wait(4s)
   Viewer { player }
@@ -200,7 +200,7 @@ test "Shattered 1's film plays on the map, and the globe follows the drift whene
   player.visit(11)
   player.tab.press("q")
   expect player.coaching() == "The landmass is whole!"
-  player.tab.resize(1280, 800, pixel_ratio: 2.0)
+  player.sharpen()
   player.tab.set_frame_rate(4)
   wait(2s)
 

@@ -6,31 +6,10 @@ import ../rules/layout { at, placed }
 import ../rules/game { Game }
 import ../rules/progress { Progress }
 import ../sphere/camera { Camera }
-import ../sphere/lens { Spot }
 import ../sphere/room { Room }
 import ../sphere/rotation { Rotation }
 import ../sphere/vector { Vector, front, right }
-
-// The widths of A to Z and of a to z in Times Bold Italic, in thousandths of the font's size.
-const capitals = [
-  667, 667, 667, 722, 667, 667, 722, 778, 389, 500, 667, 611, 889, 722, 722, 611, 722, 667, 556,
-  611, 722, 667, 889, 667, 611, 611,
-]
-
-const small_letters = [
-  500, 500, 444, 500, 444, 333, 500, 556, 278, 278, 500, 278, 778, 556, 500, 500, 500, 389, 389,
-  278, 556, 444, 667, 500, 444, 389,
-]
-
-fn width_of(name: Str, lens: Lens) -> F64 {
-  thousandths = name.bytes.sum(letter => if letter < 'a' {
-    capitals[letter - 'A']
-  } else {
-    small_letters[letter - 'a']
-  })
-
-  font_size(lens) * F64(thousandths) / 1000.0
-}
+import ./lettering { letter_size, usual_box, width_of }
 
 fn scene_of(game: Game, camera: Camera) -> Scene {
   Scene {
@@ -119,17 +98,15 @@ test "no name overlaps another or a pin, and only a crowded one moves or is left
     (lens, arranged) = (scene.camera.lens(), labels_of(planet, scene))
     expect overlapping(planet, arranged) == []
     for i, center in game.centers() {
-      (width, size) = (width_of(planet.fragments[i].name, lens) + 4.0, font_size(lens))
-      spot = lens.spot_for_word(center, width, size)
-      home = Rect.around(spot.x, spot.y, width, size + 3.0)
+      home = usual_box(planet.fragments[i].name, center, lens)
       own = arranged.names.filter(name => name.fragment == i).map(name => name.rect)
       others = arranged.pins + arranged.names.filter(name => name.fragment != i)
-      if spot.depth <= 0.4 {
+      if lens.spot(center).depth <= 0.4 {
         expect own == []
       } else if others.all(other => are_apart(other.rect, home)) {
         expect own == [home]
       } else if own is [moved] {
-        expect (moved.x() - spot.x).hypot(moved.y() - spot.y) < 1.3 * size
+        expect (moved.x() - home.x()).hypot(moved.y() - home.y()) < 1.3 * letter_size(lens)
         expect outline.encloses(
           game.shores[i],
           lens.carrying(scene.poses[i]).place_at(moved.x(), moved.y()),
@@ -150,13 +127,9 @@ fn Player.labels(self) -> Labels {
   labels_of(@planet, Scene { ..scene, poses: @poses, controls: @controls() })
 }
 
-fn Player.sees_label(self, name: Label) -> Bool {
-  @sees_word(Spot { x: name.rect.x(), y: name.rect.y(), depth: 1.0 })
-}
-
 // Whether the pin is red from its head to both ends of its base, and has its needle.
 fn Player.sees_whole_pin(self, pin: Label) -> Bool {
-  scale = font_size(@lens) / 16.0
+  scale = letter_size(@lens) / 16.0
   colors = [(0.0, 7.0), (0.0, -7.5), (0.0, -3.5), (0.0, 1.0), (-3.0, 1.8), (3.0, 1.8)].map(
     ((x, y)) => @tab.color_at(globe(), pin.rect.x() + x * scale, pin.rect.y() + y * scale)
   )
@@ -165,7 +138,8 @@ fn Player.sees_whole_pin(self, pin: Label) -> Bool {
 
 fn start_shattered_map(number: Int, width: Int, height: Int) -> Player {
   var player = start_on(Recipe { number, level: :shattered })
-  player.resize(width, height, pixel_ratio: 2.0)  // So that a fine line fills a pixel.
+  player.resize(width, height)
+  player.sharpen()
   player.switch_view()
   player
 }
@@ -184,7 +158,7 @@ test "on Shattered 12's map, the whole pin shows, and no name overlaps it or ano
   arranged = player.labels()
   expect arranged.pins.size == 1 and player.sees_whole_pin(arranged.pins[0])
   expect overlapping(player.planet, arranged) == []
-  expect arranged.names.all(name => player.sees_label(name))
+  expect arranged.names.all(name => player.sees_word_in(name.rect))
   expect arranged.names.size >= if width == 1280 { 12 } else { 10 }
 }
 
@@ -201,7 +175,7 @@ test "as Shattered 1's film opens on the map, no name overlaps another" with tes
   player.lens.turn = Rotation.identity()
   arranged = player.labels()
   expect overlapping(player.planet, arranged) == []
-  expect arranged.names.all(name => player.sees_label(name))
+  expect arranged.names.all(name => player.sees_word_in(name.rect))
   expect arranged.names.size >= if width == 1280 { 12 } else { 10 }
 }
 
@@ -260,7 +234,7 @@ fn Player.expect_one_pin(self, in_view: [Str]) -> Text {
   (arranged, room, covers) = (@labels(), room_in(@tab), @controls())
   plain = arranged.names.filter(name => is_in_plain_view(name.rect, room, covers))
   expect in_view.all(
-    title => plain.any(name => @name(name.fragment) == title and @sees_label(name))
+    title => plain.any(name => @name(name.fragment) == title and @sees_word_in(name.rect))
   )
   [pin] = arranged.pins else panic("there isn't just one pin")
   expect is_in_plain_view(pin.rect, room, covers) and @sees_whole_pin(pin)
@@ -277,7 +251,7 @@ fn Player.expect_one_pin(self, in_view: [Str]) -> Text {
 test "zoomed in, pinned land shows its pin by a name that's in plain view" with test_tabs {
   set_time_limit(5m)
   var player = start()
-  player.resize(1280, 800, pixel_ratio: 2.0)
+  player.sharpen()
   members = player.all_but("Soland")
   player.set_out([at(0, members)])
   player.visit_group(members)
@@ -299,7 +273,7 @@ test "zoomed in, pinned land shows its pin by a name that's in plain view" with 
 test "a pin goes to another name when the bar covers its own" with test_tabs {
   set_time_limit(5m)
   var player = start()
-  player.resize(1280, 800, pixel_ratio: 2.0)
+  player.sharpen()
   members = player.all_but("Soland")
   player.set_out([at(0, members)])
   player.visit_group(members)

@@ -65,14 +65,14 @@ fn bare_places(lens: Lens, clue: Clue) -> List<Vector> {
 
 // The canvas's colors at those of the places that are inland, and clear of the fragment's name.
 fn colors_on(player: Player, fragment: Size, places: [Vector]) -> List<TestColor> {
-  (lens, land) = (player.lens.carrying(player.poses[fragment]), player.planet.fragments[fragment])
-  (coast, name) = (land.worn_coast(), lens.spot(land.center))
+  (lens, name) = (player.lens.carrying(player.poses[fragment]), player.name_box(fragment))
+  coast = player.planet.fragments[fragment].worn_coast()
   places
     .filter(place => encloses(coast, place) and coast.all(point => point.angle_to(place) > 0.008))
-    .filter(
-      place => (lens.spot(place).x - name.x).abs() > 5.0 * F64(land.name.size)
-        or (lens.spot(place).y - name.y).abs() > 12.0
-    )
+    .filter(place => {
+      spot = lens.spot(place)
+      not (name.left <= spot.x <= name.right and name.top <= spot.y <= name.bottom)
+    })
     .map(place => player.color_at(player.poses[fragment].apply(place)))
 }
 
@@ -111,7 +111,7 @@ fn named_for(player: Player, kind: Evidence) -> List<Text> {
 }
 
 fn expect_every_clue(edit player: Player) {
-  player.tab.resize(1280, 800, pixel_ratio: 2.0)  // So that a fine line fills a pixel.
+  player.sharpen()
   for fragment in 0..player.poses.size {
     player.visit(fragment)
     named = player.planet.clues.filter(
@@ -245,7 +245,7 @@ test "a line that's fainter than a coast shows along a locked seam, and not acro
   (name, clue) = each(("Caldium", Evidence.basalt), ("Wendis", Evidence.shell))
   pair = [player.find("Fennia"), player.find(name)]
   player.set_out([at(0, pair)], rest: Rotation.about(up, 3.0))
-  player.tab.resize(1280, 800, pixel_ratio: 2.0)
+  player.sharpen()
   player.visit_group(pair)
   player.tab.press("escape")
   wait(400ms)
@@ -255,8 +255,6 @@ test "a line that's fainter than a coast shows along a locked seam, and not acro
 test "the map shows the Beast bones on both Itheth and Fennia" {
   set_time_limit(5m)
   player = start_on_map()
-  player.tab.resize(1280, 800, pixel_ratio: 2.0)
-  wait(400ms)
   bones = clue_of(player.planet, :bone)
   (bed, ink, bare_land) =
     (rgb(Evidence.bone.color), rgb(Evidence.bone.ink), (upland_colors + [lowland]).map(rgb))
@@ -276,14 +274,10 @@ test "the map shows the Beast bones on both Itheth and Fennia" {
 
 // The brightness of each pixel along a line through a fragment's name.
 fn across_name(player: Player, fragment: Size) -> List<Int> {
-  at = player.lens.spot_for_word(
-    player.center(fragment),
-    5.6 * F64(player.name(fragment).size) + 4.0,
-    12.0,
-  )
+  name = player.name_box(fragment)
   List.filled_by(
     53,
-    i => brightness(player.tab.color_at(globe(), at.x + F64(i - 26) / 2.0, at.y + 1.0)),
+    i => brightness(player.tab.color_at(globe(), name.x() + F64(i - 26) / 2.0, name.y() + 1.0)),
   )
 }
 
@@ -301,17 +295,12 @@ fn strokes(walk: [Int]) -> Int {
   count
 }
 
-// The canvas takes up a new pixel ratio only when it's next drawn, which this tap brings about.
-fn sharpen(player: Player) {
-  player.tab.resize(1280, 800, pixel_ratio: 2.0)
-  player.tap(player.find("Yaros"))
-  wait(400ms)
-}
-
 test "while land is held, every name fades and can still be read, and then it's as it was" {
   set_time_limit(5m)
   player = if each(false, true) { start_on_map() } else { start() }
-  sharpen(player)
+  player.sharpen()
+  player.tap(player.find("Yaros"))
+  wait(400ms)
   in_view = player.fragments().filter(i => player.depth(i) > 0.5)
   expect in_view.size == if player.lens.projection == :map { 8 } else { 3 }
   before = in_view.map(i => across_name(player, i))
@@ -332,13 +321,15 @@ test "while land is held, every name fades and can still be read, and then it's 
 test "Caldium's Basalt belt shows through its name on the map, while Yaros is held" {
   set_time_limit(120s)
   player = start_on_map()
-  sharpen(player)
+  player.sharpen()
+  player.tap(player.find("Yaros"))
+  wait(400ms)
   caldium = player.find("Caldium")
   belt = clue_of(player.planet, :basalt)
   lens = player.lens.carrying(player.poses[caldium])
-  name = lens.spot_for_word(player.planet.fragments[caldium].center, 44.0, 12.0)
+  name = player.name_box(caldium)
   under_name = List
-    .filled_by(120, i => lens.place_at(name.x + F64(i % 40 - 20), name.y + F64(i / 40) * 2.0))
+    .filled_by(120, i => lens.place_at(name.x() + F64(i % 40 - 20), name.y() + F64(i / 40) * 2.0))
     .filter(place => encloses(belt.outline, place))
     .filter(place => belt.marks.all(mark => {
       // The belt's symbols are pale too, and the map doesn't bend them.

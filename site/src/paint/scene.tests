@@ -11,8 +11,6 @@ with test_tabs
 test "the map shows all eight names, each at its continent, and Caldium's on just one part" {
   set_time_limit(5m)
   player = start_on_map()
-  player.tab.resize(1280, 800, pixel_ratio: 2.0)
-  wait(400ms)
   for (name, across, rise) in [
     ("Yaros", 0.27, 0.09),
     ("Itheth", -0.22, 0.37),
@@ -95,7 +93,7 @@ fn count_pale(player: Player, places: [Vector]) -> Int {
 test "the map shows the equator, and the ring and all three knobs of land on the far side" {
   set_time_limit(120s)
   player = start_on_map()
-  player.tab.resize(1280, 800, pixel_ratio: 2.0)
+  player.sharpen()
   fennia = player.find("Fennia")
   dial = player.dial(fennia)
   ring = dial.ring(200).map(place => player.poses[fennia].apply(place))
@@ -117,7 +115,7 @@ test "the map shows the equator, and the ring and all three knobs of land on the
 test "the map shows the name of a continent that lies under another" {
   set_time_limit(120s)
   var player = start_on_map()
-  player.tab.resize(1280, 800, pixel_ratio: 2.0)
+  player.sharpen()
   (fennia, itheth) = (player.find("Fennia"), player.find("Itheth"))
   player.carry(fennia, Rotation.about(right, -0.12).apply(player.center(itheth)))
   wait(400ms)

@@ -503,7 +503,7 @@ test "land glows and locks across the map's edge, and the globe then shows the s
 
   player.poses[caldium] = east(0.0)
   player.switch_view()
-  player.tab.resize(1280, 800, pixel_ratio: 2.0)
+  player.sharpen()
   player.visit_group([wendis, caldium])
   player.tab.press("escape")
   wait(400ms)

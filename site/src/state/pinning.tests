@@ -1,6 +1,7 @@
 // Pins land and frees it, and tries to move it in every way that a player can.
 import random
 import test_tabs { becomes_true, css, wait }
+import ../paint/lettering { letter_size }
 import ../player { Player, globe, start, start_on_map }
 import ../rules/layout { at, posed }
 import ../sphere/rotation { Rotation }
@@ -29,13 +30,13 @@ fn Player.sees_knobs(self, fragment: Size) -> Bool {
 // The continents that have a red pin just above or below their names.
 fn Player.pins_drawn(self) -> List<Text> {
   wait(400ms)
-  size = (@lens.radius * 0.052).clamp(12.0, 22.0)
+  size = letter_size(@lens)
   @fragments()
     .filter(i => @depth(i) > 0.0)
     .filter(i => {
-      name = @lens.spot_for_word(@center(i), 0.5 * size * F64(@name(i).size), size)
+      name = @name_box(i)
       [-1.3, 1.1].any(down => {
-        color = @tab.color_at(globe(), name.x, name.y + down * size)
+        color = @tab.color_at(globe(), name.x(), name.y() + down * size)
         color.r > 130 and color.g < 80 and (color.g - color.b).abs() < 14
       })
     })
