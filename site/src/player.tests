@@ -396,3 +396,11 @@ pub fn Player.name_box(self, fragment: Size) -> Rect {
 }
 
 pub fn Player.sees_name(self, fragment: Size) -> Bool { @sees_word_in(@name_box(fragment)) }
+
+// Colors from all over the canvas.
+pub fn Player.picture(self) -> List<TestColor> {
+  List.filled_by(
+    200,
+    i => @tab.color_at(globe(), 45.0 + F64(i % 20) * 45.0, 180.0 + F64(i / 20) * 43.0),
+  )
+}

@@ -1,7 +1,7 @@
 // Reads the film's rifts and tracks back from the canvas.
 import test_tabs { TestColor, becomes_true, wait }
 import ../planet/planet { Level, Recipe }
-import ../player { Player, globe, start_on }
+import ../player { Player, start_on }
 import ../rules/layout { posed }
 import ../rules/seam { Seam }
 import ../sphere/outline { encloses }
@@ -183,14 +183,6 @@ test "the map shows the rifts too" {
   expect viewer.glows(yarara, aurium) and viewer.glows(aurium, yarara)
 }
 
-// Colors from all over the canvas.
-fn Viewer.picture(self) -> List<TestColor> {
-  List.filled_by(
-    200,
-    i => @player.tab.color_at(globe(), 45.0 + F64(i % 20) * 45.0, 180.0 + F64(i / 20) * 43.0),
-  )
-}
-
 test "Shattered 1's film plays on the map, and the globe follows the drift whenever it's shown" {
   set_time_limit(5m)
   var player = start_on(Recipe { number: 1, level: :shattered })
@@ -206,12 +198,12 @@ test "Shattered 1's film plays on the map, and the globe follows the drift whene
 
   var viewer = Viewer { player }
   viewer.set_date(120)
-  before = viewer.picture()
+  before = viewer.player.picture()
   viewer.player.switch_view()
   viewer.note_date(120)
   expect viewer.player.sees_all_of(viewer.player.nearest_fragment())
   viewer.player.switch_view()
-  expect viewer.player.tab.is_visible("120 million years ago") and viewer.picture() == before
+  expect viewer.player.tab.is_visible("120 million years ago") and viewer.player.picture() == before
 
   viewer.set_date(0)
   for fragment in 0..12 { expect viewer.player.sees_name(fragment) }

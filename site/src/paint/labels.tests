@@ -195,7 +195,10 @@ test "a name that a phone's map leaves out shows once it's in the middle at full
   expect player.sees_word(player.pixel(0.0, 0.0))
 }
 
-test "so does every name of any landmass, in both views" (recipe: Recipe, is_map: Bool) {
+test "every name of a whole landmass shows in the middle of a phone at full zoom, in both views" (
+  recipe: Recipe,
+  is_map: Bool,
+) {
   planet = Planet(recipe)
   whole = placed(Rotation.identity(), 0, false)
   game = Progress { recipe, fragments: List.filled(planet.fragments.size, whole) }.resume_on(planet)
@@ -360,7 +363,7 @@ test "a pinned landmass shows its one pin whenever one of its names is in plain 
   expect_pins(recipe, seed)
 }
 
-test "so it does where the name only just has room, or another pin has none" {
+test "a pin shows where its name only just has room, or where another pin has none" {
   expect_pins(Recipe { number: 750, level: :shattered }, 749)
   expect_pins(Recipe { number: 2239, level: :shattered }, 2238)
 }

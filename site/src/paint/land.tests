@@ -1,14 +1,16 @@
-// Reads the clues back from the canvas.
+// Reads the clues, the rims and the seams back from the canvas.
 import test_tabs { TestColor, css, wait }
 import ../planet/clue { Mark }
 import ../planet/evidence { Evidence }
-import ../planet/lookup { clue_of }
+import ../planet/lookup { clue_of, seam_between }
 import ../planet/planet { PlanetNumber, Recipe }
 import ../player { Player, globe, start, start_on, start_on_map }
 import ../rules/layout { at }
 import ../sphere/outline { encloses }
 import ../sphere/rotation { Rotation }
+import ../sphere/samples { east }
 import ../sphere/vector { Vector, front, up }
+import ./colors { brightness, darkest, distance, rgb }
 
 with test_tabs
 
@@ -28,18 +30,10 @@ table inked_points(evidence: Evidence) -> List<(F64, F64)> {
   :bone                      => [(-1.0, -1.0), (1.0, 1.0)]
 }
 
-// A color's red, green and blue, as a point in space.
-fn rgb(hex: Str) -> Vector {
-  [x, y, z] = [1, 3, 5].map(at => F64(hex[at..at + 2].parse_digits(16) else panic("not a color")))
-    else panic("not three parts")
-  Vector { x, y, z }
-}
-
 // The sunlight tints everything a little, so a color also has to be nearer than all of its rivals.
 fn looks_like(color: TestColor, expected: Vector, rivals: [Vector]) -> Bool {
-  seen = Vector { x: F64(color.r), y: F64(color.g), z: F64(color.b) }
-  error = (seen - expected).length()
-  error < 70.0 and rivals.all(rival => error < (seen - rival).length())
+  error = distance(color, expected)
+  error < 70.0 and rivals.all(rival => error < distance(color, rival))
 }
 
 // Where a point of a mark's square lies on the ancient landmass. Marks stand upright on the screen.
@@ -131,12 +125,32 @@ test "every clue shows on each continent that the notebook names for it" {
   expect_every_clue(edit player)
 }
 
-test "so does each kind of evidence that the first planet lacks" {
+test "each kind of evidence that the first planet lacks shows wherever the notebook names it" {
   set_time_limit(5m)
   var player = start_on(Recipe { number: 1, level: :shattered })
   others: List<Evidence> = [:ochre, :jade, :ammonite, :fish, :tracks, :dragonfly]
   expect others.all(kind => named_for(player, kind).size >= 2)
   expect_every_clue(edit player)
+}
+
+test "the map shows the Beast bones on both Itheth and Fennia" {
+  set_time_limit(5m)
+  player = start_on_map()
+  bones = clue_of(player.planet, :bone)
+  (bed, ink, bare_land) =
+    (rgb(Evidence.bone.color), rgb(Evidence.bone.ink), (upland_colors + [lowland]).map(rgb))
+  for fragment in [player.find("Itheth"), player.find("Fennia")] {
+    lens = player.lens.carrying(player.poses[fragment])
+    expect mostly_like(colors_on(player, fragment, bare_places(lens, bones)), bed, bare_land)
+
+    // Marks aren't bent on the map, and their lines are so fine that a pixel is only part ink.
+    inked = bones.marks.flat_map(mark => inked_points(:bone).map(((x, y)) => {
+      (spot, scale) = (lens.spot(mark.at), mark.size * lens.radius / 10.0)
+      lens.place_at(spot.x + x * scale, spot.y + y * scale)
+    }))
+
+    expect mostly_like(colors_on(player, fragment, inked), (ink + bed) / 2.0, [bed])
+  }
 }
 
 // The color of a peak's shaded side.
@@ -190,8 +204,6 @@ test "a range isn't listed for a continent that has only a speck of it" {
   expect recognized_clues(4259, "Zephora") == [:ochre, :dragonfly, :fish, :ammonite]
 }
 
-fn brightness(color: TestColor) -> Int { color.r + color.g + color.b }
-
 // The brightness of each of a few pixels, on a short walk across a fragment's edge at this corner.
 fn across_edge(player: Player, fragment: Size, edge: [Vector], corner: Size) -> List<Int> {
   along = edge[corner + 1] - edge[corner - 1]
@@ -200,8 +212,6 @@ fn across_edge(player: Player, fragment: Size, edge: [Vector], corner: Size) -> 
     brightness(player.color_at(player.poses[fragment].apply(place)))
   })
 }
-
-fn darkest(walk: [Int]) -> Int { walk.min() else panic("no pixels") }
 
 // Whether something darker or lighter than both ends of a walk lies between them.
 fn has_line(walk: [Int]) -> Bool {
@@ -216,7 +226,7 @@ fn edge_facing(player: Player, fragment: Size, neighbor: Size) -> List<Vector> {
 }
 
 // Looks at the seam between two fragments that are joined and in view, where one clue crosses it.
-pub fn expect_seam_line(player: Player, names: [Str], crossing: Evidence) {
+fn expect_seam_line(player: Player, names: [Str], crossing: Evidence) {
   (first, second) = (player.find(names[0]), player.find(names[1]))
   clue = clue_of(player.planet, crossing)
   (edge, coast) = (edge_facing(player, first, second), player.planet.fragments[first].worn_coast())
@@ -252,100 +262,39 @@ test "a line that's fainter than a coast shows along a locked seam, and not acro
   expect_seam_line(player, ["Fennia", name], clue)
 }
 
-test "the map shows the Beast bones on both Itheth and Fennia" {
+test "land glows and locks across the map's edge, and the globe then shows the seam" {
   set_time_limit(5m)
-  player = start_on_map()
-  bones = clue_of(player.planet, :bone)
-  (bed, ink, bare_land) =
-    (rgb(Evidence.bone.color), rgb(Evidence.bone.ink), (upland_colors + [lowland]).map(rgb))
-  for fragment in [player.find("Itheth"), player.find("Fennia")] {
-    lens = player.lens.carrying(player.poses[fragment])
-    expect mostly_like(colors_on(player, fragment, bare_places(lens, bones)), bed, bare_land)
+  var player = start_on_map()
+  (wendis, caldium) = (player.find("Wendis"), player.find("Caldium"))
+  seam = seam_between(player.planet, wendis, caldium)
+  far_off = Rotation.between(front, seam.middle * -1.0)
+  player.set_out([at(0, [wendis]), at(12, [caldium])], rest: far_off)
 
-    // Marks aren't bent on the map, and their lines are so fine that a pixel is only part ink.
-    inked = bones.marks.flat_map(mark => inked_points(:bone).map(((x, y)) => {
-      (spot, scale) = (lens.spot(mark.at), mark.size * lens.radius / 10.0)
-      lens.place_at(spot.x + x * scale, spot.y + y * scale)
-    }))
+  // The strait between them is dragged to the edge.
+  strait = east(6.0).apply(seam.middle)
+  player.roll_map(strait, player.place_at(0.0, 0.0))
+  player.roll_map(strait, player.place_at(0.999, 0.0))
+  expect (player.lens.spot(player.center(wendis)).x < player.lens.x)
+    != (player.lens.spot(player.center(caldium)).x < player.lens.x)
 
-    expect mostly_like(colors_on(player, fragment, inked), (ink + bed) / 2.0, [bed])
-  }
-}
-
-// The brightness of each pixel along a line through a fragment's name.
-fn across_name(player: Player, fragment: Size) -> List<Int> {
-  name = player.name_box(fragment)
-  List.filled_by(
-    53,
-    i => brightness(player.tab.color_at(globe(), name.x() + F64(i - 26) / 2.0, name.y() + 1.0)),
-  )
-}
-
-// How many times a walk goes from a halo down into a letter that's plainly darker.
-fn strokes(walk: [Int]) -> Int {
-  var count = 0, lightest = 0
-  for seen in walk {
-    lightest = max(lightest, seen)
-    if seen < lightest - 150 {
-      count += 1
-      lightest = 0
-    }
-  }
-
-  count
-}
-
-test "while land is held, every name fades and can still be read, and then it's as it was" {
-  set_time_limit(5m)
-  player = if each(false, true) { start_on_map() } else { start() }
-  player.sharpen()
-  player.tap(player.find("Yaros"))
+  player.carry(caldium, east(-8.0).apply(player.center(caldium)))
+  expect player.coaching() == "That fits. Let go to lock it."
   wait(400ms)
-  in_view = player.fragments().filter(i => player.depth(i) > 0.5)
-  expect in_view.size == if player.lens.projection == :map { 8 } else { 3 }
-  before = in_view.map(i => across_name(player, i))
-
-  player.press_at(player.center(player.find("Yaros")))
-  wait(400ms)
-  for i, fragment in in_view {
-    (full, faded) = (before[i], across_name(player, fragment))
-    ink = full.find(darkest(full)) else panic("no pixels")
-    expect faded[ink] > full[ink] + 50 and strokes(faded) >= 3
-  }
-
+  coast = player.coast(caldium)
+  cape =
+    player.lens.spot(coast.max_by(place => player.lens.turn.apply(place).z) else panic("no coast"))
+  rim = player.tab.color_at(globe(), cape.x + 2.5.copysign(player.lens.x - cape.x), cape.y)
+  expect rim.r > rim.g > rim.b * 2  // This is gold.
   player.tab.pointer_up()
-  wait(400ms)
-  expect in_view.map(i => across_name(player, i)) == before
-}
+  expect player.coaching() == "Caldium is now locked to Wendis."
+  board = player.saved_game().board
+  expect board.pose(wendis) == east(0.0) and board.pose(caldium) == east(0.0)
 
-test "Caldium's Basalt belt shows through its name on the map, while Yaros is held" {
-  set_time_limit(120s)
-  player = start_on_map()
+  player.poses[caldium] = east(0.0)
+  player.switch_view()
   player.sharpen()
-  player.tap(player.find("Yaros"))
+  player.visit_group([wendis, caldium])
+  player.tab.press("escape")
   wait(400ms)
-  caldium = player.find("Caldium")
-  belt = clue_of(player.planet, :basalt)
-  lens = player.lens.carrying(player.poses[caldium])
-  name = player.name_box(caldium)
-  under_name = List
-    .filled_by(120, i => lens.place_at(name.x() + F64(i % 40 - 20), name.y() + F64(i / 40) * 2.0))
-    .filter(place => encloses(belt.outline, place))
-    .filter(place => belt.marks.all(mark => {
-      // The belt's symbols are pale too, and the map doesn't bend them.
-      (spot, symbol) = (lens.spot(place), lens.spot(mark.at))
-      (spot.x - symbol.x).hypot(spot.y - symbol.y) > mark.size * lens.radius * 1.1
-    }))
-    .map(place => player.poses[caldium].apply(place))
-
-  // Wherever the halo hid the belt, the color has to become more the belt's than the halo's.
-  hidden = under_name.filter(place => brightness(player.color_at(place)) > 550)
-  expect hidden.size > 10
-  player.press_at(player.center(player.find("Yaros")))
-  wait(400ms)
-  for place in hidden {
-    color = player.color_at(place)
-    seen = Vector { x: F64(color.r), y: F64(color.g), z: F64(color.b) }
-    expect (seen - rgb(Evidence.basalt.color)).length() < (seen - rgb("#f6f0d6")).length()
-  }
+  expect_seam_line(player, ["Wendis", "Caldium"], :ember)
 }

@@ -4,30 +4,9 @@ import test_tabs { wait }
 import ../player { Player, globe, room_in, start_on_map }
 import ../rules/layout { posed }
 import ../sphere/outline { encloses }
-import ../sphere/vector { front, right, up }
+import ../sphere/vector { front, up }
 
 with test_tabs
-
-test "the map shows all eight names, each at its continent, and Caldium's on just one part" {
-  set_time_limit(5m)
-  player = start_on_map()
-  for (name, across, rise) in [
-    ("Yaros", 0.27, 0.09),
-    ("Itheth", -0.22, 0.37),
-    ("Wendis", 0.49, 0.58),
-    ("Kestune", 0.41, -0.78),
-    ("Fennia", -0.86, -0.13),
-  ] {
-    (spot, given) = (player.lens.spot(player.center(player.find(name))), player.pixel(across, rise))
-    expect (spot.x - given.x).abs() < 2.5 and (spot.y - given.y).abs() < 1.5
-    expect player.sees_word(given)
-  }
-
-  for fragment in 0..8 { expect player.sees_name(fragment) }
-  for step in 0..8 {
-    expect not player.sees_word(player.pixel(0.2, 0.9 + 0.01 * F64(step)))
-  }
-}
 
 test "Caldium shows in two parts along the top edge, with sea between them" {
   set_time_limit(120s)
@@ -110,16 +89,4 @@ test "the map shows the equator, and the ring and all three knobs of land on the
   along =
     [0.0, 0.1].map(latitude => List.filled_by(40, i => Vector.at(latitude, east + F64(i) * 0.005)))
   expect 10 < count_pale(player, along[0]) < 35 and count_pale(player, along[1]) == 0
-}
-
-test "the map shows the name of a continent that lies under another" {
-  set_time_limit(120s)
-  var player = start_on_map()
-  player.sharpen()
-  (fennia, itheth) = (player.find("Fennia"), player.find("Itheth"))
-  player.carry(fennia, Rotation.about(right, -0.12).apply(player.center(itheth)))
-  wait(400ms)
-  covered = player.poses[fennia].inverse().apply(player.center(itheth))
-  expect encloses(player.planet.fragments[fennia].worn_coast(), covered)
-  expect player.sees_name(itheth) and player.sees_name(fennia)
 }

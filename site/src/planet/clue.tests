@@ -66,7 +66,7 @@ test "a clue counts just where one of its marks stands today, unless that's a sc
   expect_counts(recipe)
 }
 
-test "so it does on the only six planets that have such a scrap" {
+test "on the six planets that have a scrap of a peak, every other mark on land makes its clue count" {
   for number in [1675, 6272] {
     expect_counts(Recipe { number: PlanetNumber(number), level: :classic })
   }
@@ -148,7 +148,7 @@ test "wherever a clue counts, one of its marks is four fifths free of other clue
   expect hidden_clues(recipe) == []
 }
 
-test "so it is on the first Shattered planets, whose clues cross most often" {
+test "no clue that counts is hidden on the first Shattered planets, whose clues overlap most often" {
   set_time_limit(5m)
   numbers = List.filled_by(60, i => PlanetNumber(i + 1)) + [206, 585, 1751, 1782, 4259]
   expect numbers.flat_map(number => hidden_clues(Recipe { number, level: :shattered })) == []

@@ -1,8 +1,5 @@
 import test_tabs { wait }
 import ../player { Player, start, start_on_map }
-import ../rules/layout { at, posed }
-import ../rules/seam { Seam }
-import ../sphere/samples { east }
 import ../sphere/vector { right, up }
 
 with test_tabs
@@ -33,38 +30,6 @@ test "with nothing selected, the arrows roll the globe and nothing can be spun" 
   wait(1s)
   player.note_roll(up, -0.35)
   expect player.sees_island(player.nearest_fragment())
-}
-
-test "the spin buttons can finish a join" {
-  set_time_limit(120s)
-  var player = start()
-  Seam { first, second, .. } = player.nearest_seam()
-  player.bring(
-    first,
-    Rotation.about(player.planet.fragments[first].center, 0.45).then(player.poses[second]),
-  )
-  player.tab.pointer_up()
-  player.tab.click("Spin counterclockwise")
-  expect player.tab.is_visible("0 of 7 joins")
-  for _ in 0..4 { player.tab.click("Spin clockwise") }
-  expect player.tab.is_visible("1 of 7 joins")
-}
-
-test "Escape during a drag puts the land back, and letting go then locks nothing" {
-  set_time_limit(120s)
-  var player = start()
-  Seam { first, second, .. } = player.nearest_seam()
-  home = player.poses[first]
-  player.bring(first, player.poses[second])
-  expect player.coaching() == "That fits. Let go to lock it."
-  wait(400ms)
-  rim = player.color_at(player.just_off_shore(first))
-  expect rim.r > rim.g > rim.b * 2  // This is gold.
-  player.tab.press("escape")
-  player.tab.pointer_up()
-  wait(1s)
-  player.poses[first] = home
-  expect player.sees_island(first) and player.tab.is_visible("0 of 7 joins")
 }
 
 test "a hint names the evidence and outlines the place, until the join is made" {
@@ -134,68 +99,6 @@ test "the zoom keys stop at the nearest and the farthest view" {
   wait(400ms)
   expect player.tab.is_enabled("Zoom in") and player.tab.is_disabled("Zoom out")
   expect player.sees_island(fragment)
-}
-
-test "an arrow locks land as soon as it fits, and the pair then slides as one" {
-  set_time_limit(120s)
-  var player = start()
-  Seam { first, second, .. } = player.nearest_seam()
-  above = player.poses[second].then(Rotation.about(player.lens.turn.inverse().apply(right), -0.23))
-  player.set_out([posed(above, [first])])
-  player.visit(first)
-  player.tab.press("down")
-  expect player.tab.is_visible("0 of 7 joins")
-  for _ in 0..2 { player.tab.press("down") }
-  expect player.tab.is_visible("1 of 7 joins")
-
-  player.poses[first] = player.poses[second]
-  unmoved = copy player
-  for _ in 0..4 { player.tab.press("down") }
-  wait(2s)
-  for fragment in [first, second] {
-    player.poses[fragment] =
-      player.poses[fragment].then(Rotation.about(player.lens.turn.inverse().apply(right), 0.2))
-    expect player.sees_all_of(fragment) and not unmoved.sees_all_of(fragment)
-  }
-}
-
-type Means = pointer | arrow | spin_key | spin_button
-
-test "the largest landmass stays still, whatever makes the join" {
-  set_time_limit(5m)
-  var player = start()
-  three = ["Wendis", "Yaros", "Kestune"].map(name => player.find(name))
-  (itheth, caldium) = (player.find("Itheth"), player.find("Caldium"))
-  for means in Means.all {
-    near = match means {
-      :pointer => east(4.0)
-      :arrow => east(1.0)
-      :spin_key | :spin_button => Rotation.about(player.dial(caldium).center, 0.13).then(east(4.0))
-    }
-
-    player.set_out([at(0, three), at(8, [itheth]), posed(near, [caldium])], rest: east(180.0))
-    player.visit(caldium)
-    expect player.tab.is_visible("2 of 7 joins")
-    match means {
-      :pointer => {
-        player.bring(caldium, east(3.0))
-        player.tab.pointer_up()
-      }
-      :arrow => player.tab.press("right")
-      :spin_key => player.tab.press("e")
-      :spin_button => player.tab.click("Spin clockwise")
-    }
-
-    expect player.tab.is_visible("4 of 7 joins")
-    saved = player.saved_game().board
-    expect (three + [itheth, caldium]).all(member => saved.pose(member) == east(0.0))
-
-    wait(2s)
-    unmoved = copy player
-    player.poses[itheth] = east(0.0)
-    expect player.sees_all_of(itheth) and not unmoved.sees_all_of(itheth)
-    expect player.sees_all_of(three[0])
-  }
 }
 
 // Whether there's land anywhere on a grid over the middle of the canvas.

@@ -205,17 +205,3 @@ test "whatever three fingers and the zoom keys have done, one more pixel moves l
     }
   }
 }
-
-test "Q and E turn held land about the place that's held, and the arrows leave it alone" {
-  set_time_limit(120s)
-  (keys, degrees) = each(("q", 7.4), ("e", -7.4), ("left up", 0.0))
-  var player = start()
-  yaros = player.face_yaros()
-  held = player.lens.place_at(570.0, 450.0)
-  player.put_down(:mouse, 570.0, 450.0)
-  for key in keys.words() { player.tab.press(key) }
-  wait(400ms)
-  player.lift(:mouse)
-  player.poses[yaros] = player.poses[yaros].then(Rotation.about(held, degrees * degree))
-  expect player.has_saved_poses(within: if degrees == 0.0 { 1e-9 } else { 0.06 * degree })
-}

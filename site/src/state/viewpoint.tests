@@ -1,5 +1,5 @@
-import test_tabs { BrowserTab, open_tab, wait }
-import ../player { Player, globe, start, start_on_map }
+import test_tabs { BrowserTab, wait }
+import ../player { globe, start, start_on_map }
 
 with test_tabs
 
