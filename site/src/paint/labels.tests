@@ -6,6 +6,7 @@ import ../rules/layout { at, placed }
 import ../rules/game { Game }
 import ../rules/progress { Progress }
 import ../sphere/camera { Camera }
+import ../sphere/lens { Lens }
 import ../sphere/room { Room }
 import ../sphere/rotation { Rotation }
 import ../sphere/vector { Vector, front, right }
@@ -107,7 +108,7 @@ test "no name overlaps another or a pin, and only a crowded one moves or is left
         expect own == [home]
       } else if own is [moved] {
         expect (moved.x() - home.x()).hypot(moved.y() - home.y()) < 1.3 * letter_size(lens)
-        expect outline.encloses(
+        expect encloses(
           game.shores[i],
           lens.carrying(scene.poses[i]).place_at(moved.x(), moved.y()),
         )
@@ -316,7 +317,7 @@ fn is_under_land(game: Game, lens: Lens, label: Label) -> Bool {
   layers = game.layers(none)
   own = layers.find_where(group => group.has(label.fragment)) else panic("it's in no layer")
   lens.projection == :globe and layers[own + 1..].flat_map(group => group).any(i => {
-    outline.encloses(
+    encloses(
       game.shores[i],
       lens.carrying(game.board.pose(i)).place_at(label.rect.x(), label.rect.y()),
     )
@@ -347,7 +348,7 @@ fn expect_pins(recipe: Recipe, seed: u16) {
       })
 
       if not is_due { continue }
-      expect pins.size == 1 and not pins[0].is_buried
+      expect pins.size == 1 and pins[0].level == :on_top
       order = arranged.pins.find(pins[0]) else panic("it's not listed")
       rivals = arranged.pins[order + 1..].map(pin => pin.rect)
       expect is_in_plain_view(pins[0].rect, camera.room, covers + rivals)

@@ -2,18 +2,13 @@
 import browser
 import ../planet/clue { Clue }
 import ../planet/planet { Fragment }
-import ../sphere/lens { Lens, Spot }
+import ../sphere/lens { Lens }
 import ./clues
-import ./labels
-import ./paths { Pen, fill, serif, stroke }
-import ./rect { Rect }
+import ./paths { Pen, fill, stroke }
 
 const regained_land = "#d9cfa4"
 const lowland = "#adbf88"
 const upland_colors: List<Text> = ["#bdc792", "#ccce9d", "#dad5aa"]
-
-const pin_shape = "M-4.5-9H4.5V-6H3V-1.5L6 2V3.5H-6V2L-3-1.5V-6H-4.5ZM0 3.5V9"
-const pin_height = 22.5  // With its halo.
 
 // A fragment in this frame. Its lens carries its pose, and `shore` is the path of its coast.
 // Wide strokes follow `rough_shore`, which has fewer corners and is much quicker.
@@ -34,13 +29,6 @@ pub table Rim | color: Str | width: F64 {
   plain       | "#24382f"  | 3.0
   selected    | "#fffaf0"  | 5.0
   fitting     | "#ffc53d"  | 9.0
-}
-
-// How opaque a name is. The halo fades further, since it hides more of a clue than the letters do,
-// and is laid twice where two letters meet.
-pub table Strength | letters: F64 | halo: F64 | pin: F64 {
-  full             | 1.0          | 1.0       | 1.0
-  faded            | 0.65         | 0.32      | 0.5
 }
 
 // Each layer is finished for the whole group before the next, so that no coast shows along a seam.
@@ -90,34 +78,5 @@ fn scenery(pen: Pen, lens: Lens, fragment: Fragment) {
   }
 
   for river in fragment.terrain.rivers { stroke(pen, paths.line(lens, river), "#4f93a8b0", 1.1) }
-  pen.restore()
-}
-
-pub fn name_font(lens: Lens) -> Text { "italic 600 {labels.font_size(lens)}px {serif}" }
-
-pub fn name(pen: Pen, lens: Lens, fragment: Fragment, rect: Rect, strength: Strength) {
-  presence = labels.presence(lens.spot(fragment.center).depth)
-  pen.save()
-  pen.font = name_font(lens)
-  pen.global_alpha = presence * strength.halo
-  pen.set_line_dash(List<F64>())
-  pen.line_width = 3.5
-  pen.stroke_style = "rgb(246 240 214 / 0.85)"
-  pen.stroke_text(fragment.name, rect.x(), rect.y())
-  pen.global_alpha = presence * strength.letters
-  pen.fill_style = "#2b2a20"
-  pen.fill_text(fragment.name, rect.x(), rect.y())
-  pen.restore()
-}
-
-pub fn pin(pen: Pen, rect: Rect, strength: Strength) {
-  (shape, scale) = (paths.symbol(pin_shape), (rect.bottom - rect.top) / pin_height)
-  pen.save()
-  pen.global_alpha = strength.pin
-  pen.translate(rect.x(), rect.y())
-  pen.scale(scale, scale)
-  stroke(pen, shape, "#fffaf0", 4.5)
-  fill(pen, shape, "#d6362b")
-  stroke(pen, shape, "#2b2a20", 1.3)
   pen.restore()
 }

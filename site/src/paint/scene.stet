@@ -11,8 +11,9 @@ import ../sphere/rotation { Rotation }
 import ../sphere/vector { Vector }
 import ./atmosphere
 import ./breakup
-import ./labels { Label, Labels }
-import ./land { Piece, Rim, Strength }
+import ./labels { Labels }
+import ./land { Piece, Rim }
+import ./name_tags
 import ./ocean
 import ./overlays
 import ./paths { Pen }
@@ -44,7 +45,7 @@ pub fn paint(pen: Pen, planet: Planet, scene: Scene) {
   pen.text_align = :center
   pen.text_baseline = :middle
 
-  pen.font = land.name_font(lens)
+  pen.font = name_tags.font(lens)
   widths = planet.fragments.map(fragment => pen.measure_text(fragment.name).width)
   arranged = labels.arrange(planet, scene, widths)
 
@@ -54,11 +55,7 @@ pub fn paint(pen: Pen, planet: Planet, scene: Scene) {
     overlays.spin_handles(pen, lens.carrying(scene.poses[selected]), handles)
   }
 
-  // Nothing on the planet hides a pin, unless its continent is buried.
-  for pin in arranged.pins {
-    if not pin.is_buried { land.pin(pen, pin.rect, scene.strength()) }
-  }
-
+  arranged.paint(pen, planet, scene, :on_top)
   far_side(pen, scene)
 }
 
@@ -79,12 +76,12 @@ fn surface(pen: Pen, lens: Lens, planet: Planet, scene: Scene, arranged: Labels)
 
   for i, group in groups {
     land.group(pen, group, scene.rim_of(scene.layers[i]), planet.clues)
-    if lens.projection == :globe { label(pen, planet, scene, arranged, i) }
+    if lens.projection == :globe { arranged.paint(pen, planet, scene, :on_layer(i)) }
   }
 
   // The map shows every name, even that of land which lies under other land.
   if lens.projection == :map {
-    for i in 0..groups.size { label(pen, planet, scene, arranged, i) }
+    for i in 0..groups.size { arranged.paint(pen, planet, scene, :on_layer(i)) }
   }
 
   if scene.hint is some(Hint { fragment, neighbor, .. }) {
@@ -99,29 +96,6 @@ fn surface(pen: Pen, lens: Lens, planet: Planet, scene: Scene, arranged: Labels)
 
   if lens.projection == :map { trim(pen, lens, scene.camera.room) }
   pen.restore()
-}
-
-// The names on one layer's land, and its pin if other land is to cover that.
-fn label(pen: Pen, planet: Planet, scene: Scene, arranged: Labels, layer: Size) {
-  (lens, members) = (scene.camera.lens(), scene.layers[layer])
-  for pin in arranged.pins {
-    if pin.is_buried and members.has(pin.fragment) { land.pin(pen, pin.rect, scene.strength()) }
-  }
-
-  for Label { fragment, rect, .. } in arranged.names {
-    if not members.has(fragment) { continue }
-    land.name(
-      pen,
-      lens.carrying(scene.poses[fragment]),
-      planet.fragments[fragment],
-      rect,
-      scene.strength(),
-    )
-  }
-}
-
-fn Scene.strength(self) -> Strength {
-  if @is_holding { :faded } else { :full }
 }
 
 // Rubs out all that's outside the oval. The map has twice as much land to draw as the globe, and
