@@ -45,6 +45,13 @@ fn face_landmass() {
   )
 }
 
+// Whether the map is gliding to the film's view, which a mere tap mustn't leave askew.
+pub fn is_squaring_map() -> Bool {
+  viewpoint.projection == :map
+    and puzzle.game.board.is_whole()
+    and viewpoint.camera.course is :gliding(_)
+}
+
 // The turn by which the globe's view of the film differs from the map's.
 fn globe_lead() -> Rotation {
   Rotation.about(up, @followed).then(Rotation.about(right, camera_tilt))

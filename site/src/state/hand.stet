@@ -1,5 +1,5 @@
-// Works out what the pointers on the globe are doing. A press on a knob or on land that isn't
-// pinned takes hold of it, and a press anywhere else rolls the globe.
+// Works out what the pointers on the canvas are doing. A press on a knob or on land that isn't
+// pinned takes hold of it, and a press anywhere else rolls the planet.
 import extra/gestures
 import ../sphere/room { Room }
 import ../sphere/rotation { Rotation }
@@ -12,14 +12,15 @@ const spin_per_wheel_pixel = 0.0015
 pub type Handle = land | knob
 
 // `anchor` is the ancient place that stays under the pointer, and `before` the pose to go back to
-// if the move is interrupted. `others` are the fingers that have come down since.
+// if the move is interrupted. `others` are the fingers that have come down since. The planet's edge
+// `can_pull` once the pointer has moved, but not if it's the edge that has come to the pointer.
 data Grip {
   handle: Handle,
   fragment: Size,
   pointer: PointerEvent,
   anchor: Vector,
   before: Rotation,
-  has_moved: Bool = false,
+  can_pull: Bool = false,
   others: List<PointerEvent> = [],
 }
 
@@ -33,21 +34,30 @@ fn Grip.bearing(self) -> F64? {
 fn Grip.track(edit self, event: PointerEvent) {
   if event.id == @pointer.id {
     @pointer = event
-    @has_moved = true
+    @can_pull = true
   } else {
     @others = @others.filter(other => other.id != event.id) + [event]
   }
 }
 
-var grip: Grip? = none
+// Forgets one of the other fingers.
+fn Grip.without(self, lifted: PointerEvent) -> Grip {
+  Grip { ..self, others: @others.filter(other => other.id != lifted.id) }
+}
+
+// What the latest press came down on. Pinned land can't be held, but a tap on it selects it.
+type Hold = empty | on_pinned(Size) | gripping(Grip)
+
+fn Hold.grip(self) -> Grip? {
+  if self is :gripping(grip) { grip } else { none }
+}
+
+var hold = Hold.empty
 var pointers = gestures.Pointers.new()
 var flick = gestures.Flick.new()
 
-// The pinned land that the last press came down on, which it selects if it turns out to be a tap.
-var pressed_pinned: Size? = none
-
 pub var hovered: Handle? = none
-pub live held = @grip?.fragment
+pub live held = @hold.grip()?.fragment
 pub live would_lock = @held is some(fragment) and puzzle.game.would_lock(fragment)
 
 fn place_under(event: PointerEvent) -> Vector { viewpoint.camera.lens().place_at(event.x, event.y) }
@@ -77,35 +87,18 @@ pub fn press(event: PointerEvent) {
   if event.button != 0 { return }
   @pointers.press(event)
   @flick = gestures.Flick.new()
-  if not is_squaring_map() { viewpoint.set_course(:still) }
-  @pressed_pinned = none
-  if @grip is not none { steer(event) } else if @pointers.count() == 1 { take_hold(event) }
+  viewpoint.interrupt(:press)
+  if @hold is :gripping(grip) { return steer(grip, event) }
+  @hold = if @pointers.count() == 1 { hold_under(event) } else { :empty }
+  if @hold is :gripping(grip) { puzzle.select(grip.fragment) }
 }
 
-// The map's glide to the film's view isn't stopped by a tap, but only by a roll.
-fn is_squaring_map() -> Bool {
-  viewpoint.projection == :map
-    and puzzle.game.board.is_whole()
-    and viewpoint.camera.course is :gliding(_)
-}
-
-fn take_hold(event: PointerEvent) {
-  (handle, fragment) = handle_under(event) else return
-  if puzzle.game.is_pinned(fragment) {
-    @pressed_pinned = fragment
-    return
-  }
-
+fn hold_under(event: PointerEvent) -> Hold {
+  (handle, fragment) = handle_under(event) else return :empty
+  if puzzle.game.is_pinned(fragment) { return :on_pinned(fragment) }
   before = puzzle.game.board.pose(fragment)
-  @grip = Grip {
-    handle,
-    fragment,
-    pointer: event,
-    anchor: before.inverse().apply(place_under(event)),
-    before,
-  }
-
-  puzzle.select(fragment)
+  anchor = before.inverse().apply(place_under(event))
+  :gripping(Grip { handle, fragment, pointer: event, anchor, before })
 }
 
 pub fn move(event: PointerEvent) {
@@ -117,22 +110,21 @@ pub fn move(event: PointerEvent) {
   }
 
   motion = @pointers.move(event) else return
-  if @grip is not none { return steer(event) }
-  if is_squaring_map() { viewpoint.set_course(:still) }
+  if @hold is :gripping(grip) { return steer(grip, event) }
+  viewpoint.interrupt(:roll)
   @flick.add(motion, event.time_stamp)
   viewpoint.roll(viewpoint.camera.lens().roll_of(motion.x, motion.y, motion.dx, motion.dy))
   viewpoint.zoom_by(motion.scale)
 }
 
 // Land turns by just what this one event changes, so no turn is saved up for a later one.
-fn steer(event: PointerEvent) {
-  before = @grip else return
+fn steer(before: Grip, event: PointerEvent) {
   var after = copy before
   after.track(event)
-  @grip = after
+  @hold = :gripping(after)
   match after.handle {
     :land => {
-      follow_pointer()
+      follow_pointer(after)
       if (before.bearing(), after.bearing()) is (some(from), some(to)) { swing(to - from) }
     }
     :knob => {
@@ -143,39 +135,55 @@ fn steer(event: PointerEvent) {
   }
 }
 
-fn follow_pointer() {
-  Grip { fragment, pointer, anchor, .. } = @grip else return
+fn follow_pointer(grip: Grip) {
+  Grip { fragment, pointer, anchor, .. } = grip
   from = puzzle.game.board.pose(fragment).apply(anchor)
   puzzle.shift(fragment, Rotation.between(from, place_under(pointer)))
 }
 
 pub fn lift(event: PointerEvent) {
   is_tap = @pointers.lift(event)
-  if edit @grip is some(grip) { grip.others.retain(other => other.id != event.id) }
-  if @grip is some(grip) {
-    if grip.pointer.id != event.id { return }
-    let_go()
-    puzzle.settle(grip.fragment)
-  } else if is_tap and is_on_far_side(event) {
+  match @hold {
+    :gripping(grip) if event.id == grip.pointer.id => drop(grip.fragment)
+    :gripping(grip) => @hold = :gripping(grip.without(event))
+    :on_pinned(fragment) if is_tap => tap(event, fragment)
+    :empty if is_tap => tap(event, none)
+    else => end_roll(event)
+  }
+}
+
+fn drop(fragment: Size) {
+  let_go()
+  puzzle.settle(fragment)
+}
+
+// A tap on the small globe turns the large one round. Any other selects pinned land, or nothing.
+fn tap(event: PointerEvent, pinned: Size?) {
+  if is_on_far_side(event) {
     viewpoint.set_course(:gliding(viewpoint.camera.lens().from_behind().turn))
-  } else if is_tap {
+  } else {
     // A key may have made the landmass whole since the press.
-    puzzle.select(if puzzle.game.board.is_whole() { none } else { @pressed_pinned })
-  } else if @pointers.count() == 0 and @flick.speed(event.time_stamp) is some((across, down)) {
+    puzzle.select(if puzzle.game.board.is_whole() { none } else { pinned })
+  }
+}
+
+// The planet coasts if the last pointer leaves it with a flick.
+fn end_roll(event: PointerEvent) {
+  if @pointers.count() == 0 and @flick.speed(event.time_stamp) is some((across, down)) {
     viewpoint.flick(event.x, event.y, across * 1000.0, down * 1000.0)
   }
 }
 
-// Any finger that's still down is forgotten too, so that it doesn't start to roll the globe.
+// Any finger that's still down is forgotten too, so that it doesn't start to roll the planet.
 fn let_go() {
-  @grip = none
+  @hold = :empty
   @pointers = gestures.Pointers.new()
   @flick = gestures.Flick.new()
 }
 
 // Puts back whatever is being moved.
 pub fn cancel() {
-  if @grip is some(grip) { puzzle.place(grip.fragment, grip.before) }
+  if @hold is :gripping(grip) { puzzle.place(grip.fragment, grip.before) }
   let_go()
 }
 
@@ -188,7 +196,7 @@ task cancel_on_leaving {
 }
 
 pub fn wheel(event: PointerEvent) {
-  if @grip is not none {
+  if @hold is :gripping(_) {
     swing(-event.dy * spin_per_wheel_pixel)
   } else {
     viewpoint.zoom_by(gestures.wheel(event, always_zooms: true).scale)
@@ -197,7 +205,7 @@ pub fn wheel(event: PointerEvent) {
 
 // Turns land that's being carried about the place by which it's held.
 pub fn swing(angle: F64) {
-  Grip { handle, fragment, pointer, .. } = @grip else return
+  Grip { handle, fragment, pointer, .. } = @hold.grip() else return
   if handle == :land {
     puzzle.shift(fragment, Rotation.about(place_under(pointer), angle))
   }
@@ -208,25 +216,24 @@ pub fn swing(angle: F64) {
 pub fn make_room(room: Room) {
   before = viewpoint.camera.lens()
   viewpoint.resize(room)
-  if @grip is some(grip) and viewpoint.camera.lens() != before {
+  if @hold is :gripping(grip) and viewpoint.camera.lens() != before {
     was_under = before.place_at(grip.pointer.x, grip.pointer.y)
     viewpoint.turn_planet(Rotation.between(was_under, place_under(grip.pointer)))
-
-    // The edge may have come to the pointer, and mustn't carry the land off until that moves.
-    @grip = Grip { ..grip, has_moved: false }
+    @hold = :gripping(Grip { ..grip, can_pull: false })
   }
 }
 
-// Land that's held at the edge rolls the globe under itself, so it can be carried to the far side.
+// Land that's held at the edge rolls the planet under itself, so it can be carried right round.
 pub fn advance(seconds: F64) {
-  Grip { handle, fragment, pointer, anchor, has_moved, .. } = @grip else return
+  grip = @hold.grip() else return
+  Grip { handle, fragment, pointer, anchor, can_pull, .. } = grip
   if handle != :land { return }
-  if has_moved and viewpoint.camera.pull_at(pointer.x, pointer.y) is some(pull) {
+  if can_pull and viewpoint.camera.pull_at(pointer.x, pointer.y) is some(pull) {
     viewpoint.roll(pull * seconds)
   }
 
   // A zoom changes what's under a still pointer too.
   if puzzle.game.board.pose(fragment).apply(anchor).angle_to(place_under(pointer)) > 1e-6 {
-    follow_pointer()
+    follow_pointer(grip)
   }
 }

@@ -5,6 +5,7 @@ import ../sphere/lens { Projection }
 import ../sphere/room { Room }
 import ../sphere/rotation { Rotation }
 import ../sphere/vector { Vector }
+import ./finale
 import ./puzzle
 
 // This is only read as the page opens, so a tab keeps its own view when another switches.
@@ -36,6 +37,15 @@ pub fn follow_slide(from: Vector, to: Vector, down: F64) { @camera.follow_slide(
 pub fn look_along(from: Vector, to: Vector) { @camera.look_along(from, to) }
 pub fn turn_planet(by: Rotation) { @camera.turn_planet(by) }
 pub fn set_course(course: Course) { @camera.course = course }
+
+// What a hand does to the planet: it comes down, and may then roll it.
+pub type Touch = press | roll
+
+// A hand stops the planet as it comes down, unless the film has it wait for a roll.
+pub fn interrupt(by: Touch) {
+  stopping: Touch = if finale.is_squaring_map() { :roll } else { :press }
+  if by == stopping { @camera.course = :still }
+}
 
 pub fn advance(seconds: F64) {
   if @camera.course != :still { @camera.advance(seconds) }
