@@ -2,7 +2,6 @@
 import json
 import test_tabs { BrowserTab, TestColor, css, open_blank_tab, open_tab, wait }
 import ./paint/lettering { usual_box }
-import ./paint/rect { Rect }
 import ./planet/coast { mended }
 import ./planet/lookup { fragment_named }
 import ./planet/planet { Fragment, Planet, Recipe }
@@ -14,6 +13,7 @@ import ./sphere/camera { Camera, best_view, most_zoom }
 import ./sphere/dial { Dial }
 import ./sphere/lens { Lens, Spot }
 import ./sphere/oval { Point }
+import ./sphere/rect { Rect }
 import ./sphere/room { Room }
 import ./sphere/rotation { Rotation }
 import ./sphere/vector { Vector, front }
@@ -51,7 +51,7 @@ pub fn start_on_map() -> Player {
 // The tests' usual window is so large that the controls make no difference.
 pub fn room_in(tab: BrowserTab) -> Room {
   box = tab.bounding_box(globe())
-  Room { width: box.width, height: box.height }
+  Room.bare(box.width, box.height)
 }
 
 // Takes over a tab that has just begun this planet.

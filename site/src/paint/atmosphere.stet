@@ -3,7 +3,8 @@
 import browser
 import random
 import ../sphere/camera { Camera }
-import ../sphere/lens { Projection }
+import ../sphere/lens { Lens, Projection }
+import ../sphere/rotation { Rotation }
 import ./paths { Pen, disc, stroke }
 
 // A star's position is a share of the sky's width and height.
@@ -11,16 +12,18 @@ data Star { x: F64, y: F64, brightness: F64 }
 
 const stars: List<Star> = scatter_stars()
 
-// `framing` is the camera that the sheet was painted for, without its turn.
-data Sheet { canvas: HTMLCanvasElement, framing: Camera }
+// All that the sheet depends on: the canvas's size, and the lens without its turn.
+data Framing { width: F64, height: F64, lens: Lens }
+data Sheet { canvas: HTMLCanvasElement, framing: Framing }
 
 var sheet: Sheet? = none
 
 pub fn lay_over(pen: Pen, view: Camera) {
-  framing = Camera { room: view.room, projection: view.projection, zoom: view.zoom }
+  unturned = Lens { ..view.lens(), turn: Rotation.identity() }
+  framing = Framing { width: view.room.width, height: view.room.height, lens: unturned }
   canvas = @sheet?.canvas else document.create_element("canvas")
   if @sheet?.framing != framing or canvas.width != pen.canvas.width {
-    repaint(paths.fitted_pen(canvas, view.room.width, view.room.height) else return, framing)
+    repaint(paths.fitted_pen(canvas, framing.width, framing.height) else return, framing)
     @sheet = Sheet { canvas, framing }
   }
 
@@ -30,11 +33,11 @@ pub fn lay_over(pen: Pen, view: Camera) {
   pen.restore()
 }
 
-fn repaint(pen: Pen, framing: Camera) {
+fn repaint(pen: Pen, framing: Framing) {
   sky(pen, framing)
 
   // The air and the light are painted round, and stretched to suit the map.
-  lens = framing.lens()
+  lens = framing.lens
   pen.save()
   pen.translate(lens.x, lens.y)
   pen.scale(lens.projection.aspect, 1)
@@ -49,12 +52,11 @@ fn scatter_stars() -> List<Star> {
   List.filled_by(220, _ => Star { x: rng.float(), y: rng.float(), brightness: rng.float().powi(3) })
 }
 
-fn sky(pen: Pen, framing: Camera) {
+fn sky(pen: Pen, framing: Framing) {
   for star in stars {
-    (x, y, size) =
-      (star.x * framing.room.width, star.y * framing.room.height, 1.0 + star.brightness)
+    (x, y, size) = (star.x * framing.width, star.y * framing.height, 1.0 + star.brightness)
     pen.fill_style = "rgb(214 228 255 / {0.22 + 0.7 * star.brightness})"
-    if framing.lens().reach(x, y) > 1.02 { pen.fill_rect(x, y, size, size) }
+    if framing.lens.reach(x, y) > 1.02 { pen.fill_rect(x, y, size, size) }
   }
 }
 

@@ -1,10 +1,10 @@
 // Arranges one frame's names and pins so that no name overlaps another or a pin, and paints them.
 import ../planet/planet { Planet }
 import ../sphere/outline { encloses }
+import ../sphere/rect { Rect }
 import ./name_tags { NameTag, is_on_planet, nudged, presence }
 import ./paths { Pen }
 import ./pins
-import ./rect { Rect }
 import ./scene { Scene }
 
 // When a label is painted. A name goes with its layer of land, and so does a pin whose continent is

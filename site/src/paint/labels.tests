@@ -15,7 +15,6 @@ import ./lettering { letter_size, usual_box, width_of }
 fn scene_of(game: Game, camera: Camera) -> Scene {
   Scene {
     camera,
-    controls: controls_in(camera.room),
     poses: game.board.all_poses(),
     shores: game.shores,
     layers: game.layers(none),
@@ -76,10 +75,26 @@ fn draw_game(edit rng: Rng, planet: Planet) -> Game {
   Progress { recipe: planet.recipe, fragments }.resume_on(planet)
 }
 
+// About where the page has its title, its buttons and its bar.
+fn usual_room(width: F64, height: F64) -> Room {
+  Room(
+    width,
+    height,
+    title: Rect {
+      left: 16.0,
+      top: 20.0,
+      right: 160.0,
+      bottom: if width > 900.0 { 106.0 } else { 47.0 },
+    },
+    buttons: Rect { left: width - 152.0, top: 20.0, right: width - 12.0, bottom: 52.0 },
+    bar: Rect.around(width / 2.0, height - 40.0, min(width - 16.0, 644.0), 56.0),
+  )
+}
+
 fn draw_camera(edit rng: Rng) -> Camera {
   (width, height) = [(375.0, 494.0), (327.0, 331.0), (940.0, 800.0), (800.0, 740.0)][rng.below(4)]
   Camera {
-    room: Room { width, height, bar_height: 68.0, buttons_width: 152.0, buttons_height: 52.0 },
+    room: usual_room(width, height),
     projection: if rng.below(2) == 0 { :globe } else { :map },
     zoom: [1.0, 1.0 + 2.0 * rng.float(), 3.0][rng.below(3)],
     turn: draw_turn(edit rng, 2.0),
@@ -119,13 +134,26 @@ test "no name overlaps another or a pin, and only a crowded one moves or is left
   }
 }
 
+// The canvas, with its controls where the browser has laid them out.
+fn Player.room(self) -> Room {
+  canvas = room_in(@tab)
+  [title, buttons, bar] = @tab.bounding_boxes(css(".stage h1, .zoom, .controls")).map(box => Rect {
+    left: box.x,
+    top: box.y,
+    right: box.x + box.width,
+    bottom: box.y + box.height,
+  }) else panic("there aren't just three controls")
+
+  Room(canvas.width, canvas.height, title, buttons, bar)
+}
+
 // Where the names and pins should be on the player's canvas.
 fn Player.labels(self) -> Labels {
   wait(400ms)
-  unzoomed = Camera { room: room_in(@tab), projection: @lens.projection, turn: @lens.turn }
+  unzoomed = Camera { room: @room(), projection: @lens.projection, turn: @lens.turn }
   camera = Camera { ..unzoomed, zoom: @lens.radius / unzoomed.lens().radius }
   scene = scene_of(@saved_game(), camera)
-  labels_of(@planet, Scene { ..scene, poses: @poses, controls: @controls() })
+  labels_of(@planet, Scene { ..scene, poses: @poses })
 }
 
 // Whether the pin is red from its head to both ends of its base, and has its needle.
@@ -205,7 +233,7 @@ test "every name of a whole landmass shows in the middle of a phone at full zoom
   game = Progress { recipe, fragments: List.filled(planet.fragments.size, whole) }.resume_on(planet)
   for i, center in game.centers() {
     camera = Camera {
-      room: Room { width: 375.0, height: 494.0 },
+      room: Room.bare(375.0, 494.0),
       projection: if is_map { :map } else { :globe },
       zoom: 3.0,
       turn: Rotation.between(center, front),
@@ -215,33 +243,24 @@ test "every name of a whole landmass shows in the middle of a phone at full zoom
   }
 }
 
-// The title, the buttons and the bar.
-fn Player.controls(self) -> List<Rect> {
-  @tab.bounding_boxes(css(".stage h1, .zoom, .controls")).map(box => Rect {
-    left: box.x,
-    top: box.y,
-    right: box.x + box.width,
-    bottom: box.y + box.height,
-  })
-}
-
-fn is_in_plain_view(rect: Rect, room: Room, covers: [Rect]) -> Bool {
+// Whether it's wholly on the canvas, and clear of the controls and of any other covers.
+fn is_in_plain_view(rect: Rect, room: Room, covers: [Rect] = []) -> Bool {
   rect.left >= 0.0
     and rect.top >= 0.0
     and rect.right <= room.width
     and rect.bottom <= room.height
-    and covers.all(cover => are_apart(cover, rect))
+    and (covers + [room.title, room.buttons, room.bar]).all(cover => are_apart(cover, rect))
 }
 
 // Expects one pin, whole and by a name that's in plain view, and returns that name.
 fn Player.expect_one_pin(self, in_view: [Str]) -> Text {
-  (arranged, room, covers) = (@labels(), room_in(@tab), @controls())
-  plain = arranged.names.filter(name => is_in_plain_view(name.rect, room, covers))
+  (arranged, room) = (@labels(), @room())
+  plain = arranged.names.filter(name => is_in_plain_view(name.rect, room))
   expect in_view.all(
     title => plain.any(name => @name(name.fragment) == title and @sees_word_in(name.rect))
   )
   [pin] = arranged.pins else panic("there isn't just one pin")
-  expect is_in_plain_view(pin.rect, room, covers) and @sees_whole_pin(pin)
+  expect is_in_plain_view(pin.rect, room) and @sees_whole_pin(pin)
   expect plain.any(
     name => name.fragment == pin.fragment and not are_apart(name.rect, Rect {
       ..pin.rect,
@@ -288,7 +307,7 @@ test "a pin goes to another name when the bar covers its own" with test_tabs {
   player.expect_pin_above("Wendis")
 
   player.roll_map(player.lens.place_at(280.0, 195.0), player.lens.place_at(400.0, 775.0))
-  (wendis, bar) = (player.lens.spot(player.center(player.find("Wendis"))), player.controls()[2])
+  (wendis, bar) = (player.lens.spot(player.center(player.find("Wendis"))), player.room().bar)
   expect bar.left < wendis.x < bar.right and bar.top < wendis.y < bar.bottom
   player.expect_pin_above("Caldium")
 }
@@ -296,20 +315,6 @@ test "a pin goes to another name when the bar covers its own" with test_tabs {
 fn Player.expect_pin_above(self, name: Str) {
   expect @expect_one_pin([name]) == name
   expect @labels().pins[0].rect.bottom < @lens.spot(@center(@find(name))).y
-}
-
-// About where the page has its title, its buttons and its bar.
-fn controls_in(room: Room) -> List<Rect> {
-  [
-    Rect {
-      left: 16.0,
-      top: 20.0,
-      right: 160.0,
-      bottom: if room.width > 900.0 { 106.0 } else { 47.0 },
-    },
-    Rect { left: room.width - 152.0, top: 20.0, right: room.width - 12.0, bottom: 52.0 },
-    Rect.around(room.width / 2.0, room.height - 40.0, min(room.width - 16.0, 644.0), 56.0),
-  ]
 }
 
 // Whether the globe draws other land over the middle of a label.
@@ -331,7 +336,7 @@ fn expect_pins(recipe: Recipe, seed: u16) {
   for _ in 0..30 {
     camera = draw_camera(edit rng)
     (lens, arranged) = (camera.lens(), labels_of(planet, scene_of(game, camera)))
-    var covers = controls_in(camera.room)
+    var covers = List<Rect>()
     if camera.far_side() is some(small) {
       covers.push(
         Rect.around(small.x, small.y + 10.0, 2.0 * small.radius, 2.0 * small.radius + 20.0)

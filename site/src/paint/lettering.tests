@@ -1,8 +1,8 @@
 // The tests' own idea of how large a name is, and of where it goes unless it's crowded. It uses
 // none of the code that it checks.
 import ../sphere/lens { Lens }
+import ../sphere/rect { Rect }
 import ../sphere/vector { Vector }
-import ./rect { Rect }
 
 // The widths of A to Z and of a to z in Times Bold Italic, in thousandths of the font's size.
 const capitals = [

@@ -3,9 +3,9 @@ import browser
 import ../planet/planet { Fragment, Planet }
 import ../sphere/lens { Lens }
 import ../sphere/outline { encloses }
+import ../sphere/rect { Rect }
 import ./labels { Strength }
 import ./paths { Pen, serif }
-import ./rect { Rect }
 import ./scene { Scene }
 
 // A pin can be made out at less depth than a name, so nearer to the globe's horizon.

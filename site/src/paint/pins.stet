@@ -2,11 +2,11 @@
 import browser
 import math
 import ../sphere/lens { Lens }
+import ../sphere/rect { Rect }
 import ../sphere/room { Room }
 import ./labels { Label, Level, Strength }
 import ./name_tags { NameTag, font_size, is_on_planet, nudged }
 import ./paths { Pen, fill, stroke }
-import ./rect { Rect }
 import ./scene { Scene }
 
 // An SVG path, and its size once it has its halo.

@@ -6,18 +6,19 @@ import ../sphere/camera { Camera }
 import ../sphere/dial { Dial }
 import ../sphere/lens { Lens }
 import ../sphere/outline
+import ../sphere/rect { Rect }
 import ../sphere/room { Room }
 import ../sphere/rotation { Rotation }
 import ../sphere/vector { Vector }
 import ./atmosphere
 import ./breakup
+import ./far_side
 import ./labels { Labels }
 import ./land { Piece, Rim }
 import ./name_tags
 import ./ocean
 import ./overlays
 import ./paths { Pen }
-import ./rect { Rect }
 
 // By this time in the film, the cracks are wide enough to take over from the seams' lines.
 const cracks_show_at = 0.03
@@ -25,7 +26,6 @@ const cracks_show_at = 0.03
 // All that a frame shows, apart from the planet. One that's the same as the last needn't be drawn.
 pub data Scene {
   camera: Camera,
-  controls: List<Rect>,  // The words and buttons that float over the canvas.
   poses: List<Rotation>,
   shores: List<List<Vector>>,
   layers: List<List<Size>>,
@@ -56,7 +56,7 @@ pub fn paint(pen: Pen, planet: Planet, scene: Scene) {
   }
 
   arranged.paint(pen, planet, scene, :on_top)
-  far_side(pen, scene)
+  far_side.draw(pen, scene)
 }
 
 fn surface(pen: Pen, lens: Lens, planet: Planet, scene: Scene, arranged: Labels) {
@@ -108,29 +108,14 @@ fn trim(pen: Pen, lens: Lens, room: Room) {
   pen.fill(outside, :evenodd)
 }
 
-fn far_side(pen: Pen, scene: Scene) {
-  lens = scene.camera.far_side() else return
-  face = paths.face(lens)
-  paths.fill(pen, face, "#123f5c")
-  pen.save()
-  pen.clip(face, :nonzero)
-  for i, shore in scene.shores {
-    (carried, rough) = (lens.carrying(scene.poses[i]), outline.thinned(shore, 4))
-    if carried.sees_any(rough) { paths.fill(pen, paths.shape(carried, rough), "#a9b88a") }
-  }
-
-  pen.restore()
-  paths.stroke(pen, face, "#6fa6c4", 1.5)
-  pen.font = "italic 14px {paths.serif}"
-  pen.fill_style = "#cfe0ea"
-  pen.fill_text("far side", lens.x, lens.y + lens.radius + 12.0)
-}
-
 // What lies over the planet: the controls, and the small globe with its caption.
 pub fn Scene.covers(self) -> List<Rect> {
-  small = @camera.far_side() else return @controls
-  (width, caption) = (2.0 * small.radius, 20.0)
-  @controls + [Rect.around(small.x, small.y + caption / 2.0, width, width + caption)]
+  Room { title, buttons, bar, .. } = @camera.room
+  if far_side.bounds(@camera) is some(small) {
+    [title, buttons, bar, small]
+  } else {
+    [title, buttons, bar]
+  }
 }
 
 fn Scene.rim_of(self, group: [Size]) -> Rim {

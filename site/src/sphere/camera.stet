@@ -15,7 +15,7 @@ pub const glide_rate = 4.5
 pub type Course = still | coasting(speed: Vector) | gliding(to: Rotation)
 
 pub data Camera {
-  room: Room = Room {},
+  room: Room = Room.bare(1.0, 1.0),
   projection: Projection = :globe,
   zoom: F64 = 1.0,
   turn: Rotation = Rotation.identity(),
@@ -41,7 +41,7 @@ pub fn Camera.switch(edit self) {
 pub fn Camera.far_side(self) -> Lens? {
   if @projection == :map { return none }
   radius = max(min(@room.width, @room.height) * 0.072, 1.0)
-  foot = @room.height - max(108.0, @room.bar_height + 4.0)
+  foot = @room.height - max(108.0, @room.tallest_bar + 4.0)
   Lens { x: radius + 16.0, y: foot - radius, radius, turn: @turn }.from_behind()
 }
 
@@ -109,7 +109,7 @@ pub fn Camera.follow_slide(edit self, from: Vector, to: Vector, down: F64) {
 fn Camera.is_near_side(self, place: Vector) -> Bool {
   lens = Lens { ..@lens(), turn: @final_turn() }
   spot = lens.spot(place)
-  headroom = min(lens.y, @room.height - @room.bar_height - lens.y)
+  headroom = min(lens.y, @room.height - @room.tallest_bar - lens.y)
   (lens.half_width() > lens.x and (spot.x - lens.x).abs() > 0.71 * lens.x)
     or (lens.half_height() > headroom and (spot.y - lens.y).abs() > 0.71 * headroom)
 }

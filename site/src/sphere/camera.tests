@@ -8,7 +8,7 @@ data Framing { width: Pixels, height: Pixels, zoom: ZoomPercent, turn: Turn }
 
 fn Framing.camera(self) -> Camera {
   Camera {
-    room: Room { width: F64(@width), height: F64(@height) },
+    room: Room.bare(F64(@width), F64(@height)),
     zoom: F64(@zoom) / 100.0,
     turn: @turn.rotation(),
   }
@@ -56,7 +56,7 @@ test "a look along a way shows its start, and leans toward its end" (
 }
 
 test "a look along the way to the opposite place leans too" {
-  var shown = Camera { room: Room { width: 200.0, height: 200.0 } }
+  var shown = Camera { room: Room.bare(200.0, 200.0) }
   shown.look_along(front, front * -1.0)
   expect is_on_canvas(shown, front) and final_spot(shown, front * -1.0).depth > -0.9
 }
@@ -170,7 +170,7 @@ test "a place that's kept in sight on the map is on the canvas" (framing: Framin
 }
 
 test "a map that has been zoomed in and out again doesn't follow land that's near its side" {
-  var shown = Camera { room: Room { width: 940.0, height: 800.0 }, projection: :map }
+  var shown = Camera { room: Room.bare(940.0, 800.0), projection: :map }
   for scale in [2.0, 0.5] { shown.zoom_by(scale.sqrt()) }
   shown.keep_in_sight(Vector.at(0.0, 2.8))
   expect shown.zoom > least_zoom and shown.course == :still
@@ -196,7 +196,7 @@ test "on the map, a look along a way shows its start, and the way doesn't cross 
 }
 
 test "land that slides down past the foot of the map is followed" {
-  var shown = Camera { room: Room { width: 200.0, height: 200.0 }, projection: :map }
+  var shown = Camera { room: Room.bare(200.0, 200.0), projection: :map }
   var place = Vector.at(0.0, 0.122)
   for _ in 0..60 {
     before = place

@@ -1,8 +1,8 @@
 // The canvas, and the loop that keeps it up to date.
 import browser
 import ../paint/paths { fitted_pen }
-import ../paint/rect { Rect }
 import ../paint/scene { Scene, paint }
+import ../sphere/rect { Rect }
 import ../sphere/room { Room }
 import ../state/easing
 import ../state/finale
@@ -45,15 +45,13 @@ fn animate(canvas: HTMLCanvasElement) {
 
 // The controls' sizes depend on their words and on the player's fonts, so they're measured.
 fn measure(canvas: HTMLCanvasElement) -> Room {
-  (width, height) = (F64(canvas.client_width), F64(canvas.client_height))
-  (bar, buttons) = (document.element("footer.controls"), document.element("div.zoom"))
-  Room {
-    width,
-    height,
-    bar_height: height - F64(bar.offset_top),
-    buttons_width: width - F64(buttons.offset_left),
-    buttons_height: F64(buttons.offset_top + buttons.offset_height),
-  }
+  Room(
+    F64(canvas.client_width),
+    F64(canvas.client_height),
+    title: rect_of(document.element("h1")),
+    buttons: rect_of(document.element("div.zoom")),
+    bar: rect_of(document.element("footer.controls")),
+  )
 }
 
 fn rect_of(element: HTMLElement) -> Rect {
@@ -66,14 +64,6 @@ fn rect_of(element: HTMLElement) -> Rect {
   }
 }
 
-fn measure_controls() -> List<Rect> {
-  [
-    rect_of(document.element("h1")),
-    rect_of(document.element("div.zoom")),
-    rect_of(document.element("footer.controls")),
-  ]
-}
-
 fn advance(seconds: F64) {
   viewpoint.advance(seconds)
   hand.advance(seconds)
@@ -84,7 +74,6 @@ fn advance(seconds: F64) {
 fn current_scene() -> Scene {
   Scene {
     camera: viewpoint.camera,
-    controls: measure_controls(),
     poses: easing.poses,
     shores: easing.shores,
     layers: puzzle.game.layers(puzzle.selected),
