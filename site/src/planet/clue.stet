@@ -17,16 +17,18 @@ const widest_mark = 0.07
 // How far a peak or a symbol reaches from its place, as a share of its size.
 pub const mark_reach = 1.1
 
-// `marks` are the places of its peaks or symbols, and `found_on` the fragments that show any of it
-// today. A few of those show only a sliver, so the game goes by `marked_on`, where a mark can be
-// made out. The marks that are `raised` are drawn again, over all the other clues.
+// A belt or a bed as it's laid down, with no regard to any other. `marks` are its peaks or symbols.
+pub data Deposit { evidence: Evidence, outline: List<Vector>, marks: List<Mark> }
+
+// A deposit whose overlaps with the others have been settled. It `counts_on` the fragments where it
+// can be recognized today, which leaves out any that shows only a sliver. The marks that are
+// `raised` are drawn again, over all the other clues.
 pub data Clue {
   evidence: Evidence,
   outline: List<Vector>,
   marks: List<Mark>,
-  found_on: List<Size>,
-  marked_on: List<Size>,
-  raised: List<Mark> = [],
+  counts_on: List<Size>,
+  raised: List<Mark>,
 }
 
 pub data Mark { at: Vector, size: F64 }
@@ -42,24 +44,27 @@ table half_width(kind: Kind) -> F64 {
 }
 
 // Returns none if the sea has taken all of it from one of the fragments on its route.
-pub fn lay(edit rng: Rng, route: Route, cells: [Cell], warp: Warp, fragments: [Fragment]) -> Clue? {
+pub fn lay(
+  edit rng: Rng,
+  route: Route,
+  cells: [Cell],
+  warp: Warp,
+  fragments: [Fragment],
+) -> Deposit? {
   kind = route.evidence.kind
   spine = plane.curve(waypoints(route, cells).map(point => warp.bend(point)), spacing)
   slices = ribs(spine, half_width(kind) * cells[0].width, Noise(edit rng, 0.1, 0.4))
   edge =
     slices.map(rib => rib.middle + rib.side) + slices.reversed().map(rib => rib.middle - rib.side)
-  outline = edge.map(wrap)
   marks = if kind == :mountains { peaks(edit rng, slices) } else { symbols(slices, kind) }
 
   for crossing in route.crossings {
     for side in [crossing.from, crossing.to] {
-      if not shows(fragments[side], marks.map(mark => mark.at)) { return none }
+      if not keeps_any(fragments[side], marks) { return none }
     }
   }
 
-  found_on = List.filled_by(fragments.size, i => Size(i)).filter(i => shows(fragments[i], outline))
-  marked_on = found_on.filter(i => shows(fragments[i], marks.map(mark => mark.at)))
-  Clue { evidence: route.evidence, outline, marks, found_on, marked_on }
+  Deposit { evidence: route.evidence, outline: edge.map(wrap), marks }
 }
 
 // The clue with only those marks that touch a fragment's ancient land, or none if it's all
@@ -75,9 +80,9 @@ fn is_near(rim: [Vector], place: Vector) -> Bool {
   rim.any(edge => edge.dot(place) > widest_mark.cos()) or encloses(rim, place)
 }
 
-fn shows(fragment: Fragment, places: [Vector]) -> Bool {
+fn keeps_any(fragment: Fragment, marks: [Mark]) -> Bool {
   coast = fragment.worn_coast()
-  places.any(place => encloses(coast, place))
+  marks.any(mark => encloses(coast, mark.at))
 }
 
 // Each end reaches well inland, but stops short of the fragment's name.

@@ -1,11 +1,11 @@
 import ../sphere/rotation { Rotation }
-import ./lookup { fragment_named }
+import ./lookup { fragment_named, fragments_showing }
 import ./planet { Planet, PlanetNumber, Recipe }
 
 fn is_marked(world: Planet, first: Size, second: Size, middle: Vector) -> Bool {
   world.clues.any(
-    clue => clue.marked_on.has(first)
-      and clue.marked_on.has(second)
+    clue => clue.counts_on.has(first)
+      and clue.counts_on.has(second)
       and encloses(clue.outline, middle)
   )
 }
@@ -24,7 +24,7 @@ test "evidence that survives on both sides of a seam ties every fragment to the 
   }
 
   expect reached.size == world.fragments.size
-  expect world.clues.all(clue => clue.marked_on.size >= 2)
+  expect world.clues.all(clue => clue.counts_on.size >= 2)
   expect Kind.all.all(kind => world.clues.any(clue => clue.evidence.kind == kind))
 }
 
@@ -33,11 +33,11 @@ test "a fragment is given to draw every clue that's found on it, with all its ma
 ) {
   world = Planet(recipe)
   for whole in world.clues {
-    for fragment in whole.found_on {
+    for fragment in fragments_showing(world, whole) {
       coast = world.fragments[fragment].worn_coast()
       part = world.clues_on[fragment].first_where(part => part.evidence == whole.evidence)
         else panic("the clue is left out")
-      expect part.outline == whole.outline and whole.outline.any(place => encloses(coast, place))
+      expect part.outline == whole.outline
       expect whole.marks.all(mark => part.marks.has(mark) or not encloses(coast, mark.at))
     }
   }
@@ -51,7 +51,7 @@ fn expect_counts(recipe: Recipe) {
       standing = whole.marks.filter(mark => encloses(coast, mark.at))
       is_scrap = whole.evidence.kind == :mountains
         and standing.all(mark => places_on(mark).count(place => encloses(coast, place)) < 60)
-      expect if whole.marked_on.has(i) {
+      expect if whole.counts_on.has(i) {
         not standing.is_empty()
       } else {
         standing.is_empty() or is_scrap
@@ -81,7 +81,7 @@ test "a sliver doesn't count, but is still given to its fragment to draw" {
   zephara = fragment_named(world, "Zephara")
   shells = world.clues_on[zephara].first_where(part => part.evidence == :shell)
     else panic("the sliver is left out")
-  expect shells.found_on.has(zephara) and not shells.marked_on.has(zephara)
+  expect fragments_showing(world, shells).has(zephara) and not shells.counts_on.has(zephara)
 }
 
 // A hundred places that are spread evenly over a mark.
@@ -133,7 +133,7 @@ fn hidden_clues(recipe: Recipe) -> List<Text> {
   world = Planet(recipe)
   var hidden = List<Text>()
   for i, whole in world.clues {
-    for fragment in whole.marked_on.filter(fragment => not can_be_found(world, i, fragment)) {
+    for fragment in whole.counts_on.filter(fragment => not can_be_found(world, i, fragment)) {
       hidden.push("{whole.evidence.title} on {world.fragments[fragment].name}")
     }
   }
@@ -160,8 +160,8 @@ test "two clues whose best marks touch both count" {
     recipe = Recipe { number: PlanetNumber(number), level: :shattered }
     world = Planet(recipe)
     for whole in world.clues {
-      expect whole.marked_on
-        == whole.found_on.filter(i => shows(world.fragments[i], whole.marks.map(mark => mark.at)))
+      expect whole.counts_on
+        == fragments_showing(world, whole).filter(i => keeps_any(world.fragments[i], whole.marks))
     }
 
     expect hidden_clues(recipe) == []

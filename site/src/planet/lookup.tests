@@ -1,5 +1,6 @@
-// Finds the parts of a planet that a test speaks of. Each panics if the planet has no such part.
+// Finds the parts of a planet that a test speaks of.
 import ../rules/seam { Seam }
+import ../sphere/outline { encloses }
 import ./clue { Clue }
 import ./evidence { Evidence }
 import ./planet { Planet }
@@ -17,4 +18,12 @@ pub fn seam_between(world: Planet, first: Size, second: Size) -> Seam {
 
 pub fn clue_of(world: Planet, evidence: Evidence) -> Clue {
   world.clues.first_where(clue => clue.evidence == evidence) else panic("it has no such clue")
+}
+
+// The fragments that show any of a clue's edge today, even where that's too little for it to count.
+pub fn fragments_showing(world: Planet, clue: Clue) -> List<Size> {
+  List.filled_by(world.fragments.size, i => Size(i)).filter(i => {
+    coast = world.fragments[i].worn_coast()
+    clue.outline.any(place => encloses(coast, place))
+  })
 }

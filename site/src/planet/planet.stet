@@ -3,12 +3,12 @@ import json { Json }
 import random { Rng }
 import ../rules/seam { Seam }
 import ../sphere/vector { Vector }
-import ./clue { Clue }
+import ./clue { Clue, Deposit }
 import ./coast { CoastPoint }
-import ./crossing
 import ./drift { Drift }
 import ./mosaic { Cell }
 import ./names
+import ./overlap
 import ./routes
 import ./seam_line { SeamLine }
 import ./terrain { Terrain }
@@ -64,13 +64,13 @@ fn attempt(edit rng: Rng, recipe: Recipe) -> Planet? {
     middle: warp.place(edge.middle()),
   })
 
-  var clues = List<Clue>()
+  var deposits = List<Deposit>()
   for route in try routes.plan(edit rng, cells, edges) {
-    clues.push(try clue.lay(edit rng, route, cells, warp, fragments))
+    deposits.push(try clue.lay(edit rng, route, cells, warp, fragments))
   }
 
   drifts = try drift.plan(edit rng, fragments)
-  clues = crossing.untangled(clues, fragments)
+  clues = overlap.settle(deposits, fragments)
   clues_on = fragments.map(fragment => clues.filter_map(whole => whole.part_on(fragment)))
   seam_lines_on =
     List.filled_by(fragments.size, i => seam_line.on_coast(i, fragments[i].coast, clues_on[i]))

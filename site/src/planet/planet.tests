@@ -1,6 +1,7 @@
 import crc { crc32 }
 import ../sphere/outline { encloses }
 import ../sphere/vector { right, up }
+import ./lookup { fragments_showing }
 
 fn side(planet: Planet, own: Size, other: Size) -> List<Vector> {
   planet.fragments[own].coast.filter(point => point.neighbor == other).map(point => point.ancient)
@@ -98,10 +99,11 @@ fn Checksums.add(edit self, planet: Planet) {
     add_places(edit @drift, [pose.apply(right), pose.apply(up)])
   }
 
+  showing = Map.of(planet.clues, whole => (whole.evidence, fragments_showing(planet, whole)))
   for laid in planet.clues + planet.clues_on.flat_map(parts => parts) {
     add_text(edit @evidence, laid.evidence.name)
     add_places(edit @evidence, laid.outline + laid.marks.map(mark => mark.at * mark.size))
-    for fragment in laid.found_on { add_text(edit @evidence, "{fragment}") }
+    for fragment in showing[laid.evidence] { add_text(edit @evidence, "{fragment}") }
   }
 }
 

@@ -158,13 +158,13 @@ pub fn Game.would_lock(self, fragment: Size) -> Bool {
 }
 
 pub fn Game.is_matched(self, clue: Clue) -> Bool {
-  clue.marked_on.all(fragment => @board.are_joined(fragment, clue.marked_on[0]))
+  clue.counts_on.all(fragment => @board.are_joined(fragment, clue.counts_on[0]))
 }
 
 // The evidence on a group that also lies somewhere else.
 pub fn Game.unmatched_on(self, group: [Size]) -> List<Evidence> {
   @planet.clues
-    .filter(clue => not @is_matched(clue) and group.any(member => clue.marked_on.has(member)))
+    .filter(clue => not @is_matched(clue) and group.any(member => clue.counts_on.has(member)))
     .map(clue => clue.evidence)
 }
 

@@ -60,8 +60,8 @@ fn across(game: Game, mover: Size, seam: Seam) -> Hint? {
   }
 
   clue = try game.planet.clues.first_where(clue => {
-    clue.marked_on.has(fragment)
-      and clue.marked_on.has(neighbor)
+    clue.counts_on.has(fragment)
+      and clue.counts_on.has(neighbor)
       and encloses(clue.outline, seam.middle)
   })
 

@@ -1,4 +1,4 @@
-import ../planet/lookup { clue_of, fragment_named, seam_between }
+import ../planet/lookup { clue_of, fragment_named, fragments_showing, seam_between }
 import ../planet/planet { Planet, Recipe }
 
 test "following the hints solves any planet, whatever is selected" (recipe: Recipe, choice: u8?) {
@@ -17,7 +17,8 @@ test "no hint rests on a sliver, even one that lies across the middle of a seam"
   game = Game(Planet(Recipe { number: 10, level: :shattered }))
   basalt = clue_of(game.planet, :basalt)
   seam = seam_between(game.planet, 0, 9)
-  expect basalt.found_on.has(0) and basalt.found_on.has(9) and encloses(basalt.outline, seam.middle)
+  showing = fragments_showing(game.planet, basalt)
+  expect showing.has(0) and showing.has(9) and encloses(basalt.outline, seam.middle)
   expect between(game, 0, 9)?.evidence != :basalt and between(game, 9, 0)?.evidence != :basalt
 }
 
