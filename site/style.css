@@ -19,7 +19,7 @@
   height: 100dvh;
 }
 
-/* The globe, and what floats over it. */
+/* The planet, and what floats over it. */
 
 .stage {
   position: relative;
@@ -222,7 +222,7 @@ dialog.paper summary { font-weight: 600 }
   .coach { font-size: 0.8rem }
 }
 
-/* On a tall screen, the notebook scrolls under the globe. */
+/* On a tall screen, the notebook scrolls under the planet. */
 @media (max-aspect-ratio: 1), (max-width: 40rem) {
   :root { --stage-height: min(74svh, 100vw + 11rem) }
   .game { display: block; height: auto; min-height: 100dvh; background: var(--paper) }

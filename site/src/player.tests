@@ -12,7 +12,7 @@ import ./rules/seam { Seam }
 import ./sphere/camera { Camera, best_view, most_zoom }
 import ./sphere/dial { Dial }
 import ./sphere/lens { Lens, Spot }
-import ./sphere/oval { Point }
+import ./sphere/oval { MapPoint }
 import ./sphere/rect { Rect }
 import ./sphere/room { Room }
 import ./sphere/rotation { Rotation }
@@ -124,7 +124,7 @@ pub fn Player.zoom_in_fully(edit self) {
 }
 
 // The pixel at a spot on the map, where each of these runs from -1 to 1 over the oval.
-pub fn Player.pixel(self, across: F64, up: F64) -> Spot { @lens.spot_of(Point { across, up }) }
+pub fn Player.pixel(self, across: F64, up: F64) -> Spot { @lens.spot_of(MapPoint { across, up }) }
 
 pub fn Player.place_at(self, across: F64, up: F64) -> Vector {
   spot = @pixel(across, up)

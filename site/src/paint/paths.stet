@@ -2,7 +2,7 @@
 import browser
 import math { tau }
 import ../sphere/lens { Lens }
-import ../sphere/oval { Point }
+import ../sphere/oval { MapPoint }
 import ../sphere/vector { Vector }
 
 pub type Pen = CanvasRenderingContext2D
@@ -61,7 +61,7 @@ pub fn shape(lens: Lens, places: [Vector]) -> Path2D {
   path
 }
 
-fn on_map(lens: Lens, parts: [List<Point>]) -> Path2D {
+fn on_map(lens: Lens, parts: [List<MapPoint>]) -> Path2D {
   path = Path2D()
   for part in parts {
     for i, point in part {

@@ -51,8 +51,8 @@ test "the first planet is the one that it has always been" {
 }
 
 // The first planets of each size, the last, and one whose fragments once collided. A few of them
-// take several attempts, so these pin what's thrown away too.
-const pinned_numbers: List<PlanetNumber> = [1, 2, 3, 4, 5, 6, 1799, 9999]
+// take several attempts, so these check what's thrown away too.
+const sample_numbers: List<PlanetNumber> = [1, 2, 3, 4, 5, 6, 1799, 9999]
 
 // A checksum of each part of some planets, so that a failure says which part has changed.
 data Checksums {
@@ -114,7 +114,7 @@ fn checksums_of(level: Level, numbers: [PlanetNumber]) -> Checksums {
   sums
 }
 
-fn checksums(level: Level) -> Checksums { checksums_of(level, pinned_numbers) }
+fn checksums(level: Level) -> Checksums { checksums_of(level, sample_numbers) }
 
 // Don't copy new sums in here, unless old saves are still given their old planets.
 test checksums {

@@ -152,7 +152,6 @@ test "land that's dropped on pinned land shifts to meet it, and is then pinned" 
   )
 }
 
-// This is README.md's open question.
 test "the largest landmass that a drop gains stays still, even if another is pinned" {
   for largest in [at(0, [wendis, yaros]), at(0, [wendis, yaros]).pinned(), at(0, [wendis])] {
     expect_drop(

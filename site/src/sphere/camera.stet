@@ -1,4 +1,4 @@
-// How the player is looking at the globe.
+// How the player is looking at the planet, as a globe or as a map.
 import math
 import ./lens { Lens, Projection }
 import ./oval
@@ -11,7 +11,7 @@ pub const most_zoom = 3.0
 
 pub const glide_rate = 4.5
 
-// What the globe does when it's left alone. It coasts by so much of a roll each second.
+// What the planet does when it's left alone. It coasts by so much of a roll each second.
 pub type Course = still | coasting(speed: Vector) | gliding(to: Rotation)
 
 pub data Camera {

@@ -1,7 +1,7 @@
 // Shows the planet on the screen: as a disc, the way it would look from far away, or as a map.
 import json { Json }
 import math { pi }
-import ./oval { Point }
+import ./oval { MapPoint }
 import ./rotation { Rotation }
 import ./vector { Vector, up }
 
@@ -28,12 +28,12 @@ pub data Spot { x: F64, y: F64, depth: F64 }
 pub fn Lens.half_height(self) -> F64 { @radius * @projection.height }
 pub fn Lens.half_width(self) -> F64 { @half_height() * @projection.aspect }
 
-pub fn Lens.spot_of(self, point: Point) -> Spot {
+pub fn Lens.spot_of(self, point: MapPoint) -> Spot {
   Spot { x: @x + point.across * @half_width(), y: @y - point.up * @half_height(), depth: 1.0 }
 }
 
-fn Lens.point_at(self, x: F64, y: F64) -> Point {
-  Point { across: (x - @x) / @half_width(), up: (@y - y) / @half_height() }
+fn Lens.point_at(self, x: F64, y: F64) -> MapPoint {
+  MapPoint { across: (x - @x) / @half_width(), up: (@y - y) / @half_height() }
 }
 
 pub fn Lens.seen(self, places: [Vector]) -> List<Vector> { places.map(place => @turn.apply(place)) }

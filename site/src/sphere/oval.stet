@@ -5,19 +5,19 @@ import ./rotation { is_on_globe }
 import ./vector { Vector }
 
 // Each runs from -1 to 1 over the oval, so the oval is a circle in these terms.
-pub data Point { across: F64, up: F64 }
+pub data MapPoint { across: F64, up: F64 }
 
 // How far it is from the middle, where 1 is the edge.
-pub fn Point.reach(self) -> F64 { (@across * @across + @up * @up).sqrt() }
+pub fn MapPoint.reach(self) -> F64 { (@across * @across + @up * @up).sqrt() }
 
 // The point, or the one on its way to the middle that has only this reach.
-pub fn Point.within(self, reach: F64) -> Point {
+pub fn MapPoint.within(self, reach: F64) -> MapPoint {
   if @reach() <= reach { return self }
-  Point { across: @across * reach / @reach(), up: @up * reach / @reach() }
+  MapPoint { across: @across * reach / @reach(), up: @up * reach / @reach() }
 }
 
 // Halving its longitude brings a place to the front half, which Lambert's projection then flattens.
-pub fn point_of(place: Vector) -> Point { flattened(halved(place)) }
+pub fn point_of(place: Vector) -> MapPoint { flattened(halved(place)) }
 
 // No place falls off the map.
 pub proof fn every_place_is_in_the_oval(place: Vector) {
@@ -57,20 +57,20 @@ fn halved(place: Vector) -> Vector {
   }
 }
 
-fn flattened(half: Vector) -> Point {
+fn flattened(half: Vector) -> MapPoint {
   scale = (1.0 + half.z).sqrt()
-  Point { across: half.x / scale, up: half.y / scale }
+  MapPoint { across: half.x / scale, up: half.y / scale }
 }
 
 // For a place that's within about this distance of the edge, its point just outside the other side.
-pub fn beyond_edge(place: Vector, distance: F64) -> Point? {
+pub fn beyond_edge(place: Vector, distance: F64) -> MapPoint? {
   half = halved(place)
   if place.z >= 0.0 or half.z > 2.0 * distance { return none }
   flattened(Vector { x: -half.x, y: half.y, z: -half.z })
 }
 
 // The place at a point, or on the edge for a point that's outside.
-pub fn place_at(point: Point) -> Vector {
+pub fn place_at(point: MapPoint) -> Vector {
   square = point.across * point.across + point.up * point.up
   scale = if square < 1.0 { (2.0 - square).sqrt() } else { 1.0 / square.sqrt() }
   (x, y, z) = (point.across * scale, point.up * scale, max(1.0 - square, 0.0))
@@ -87,7 +87,7 @@ pub fn axis_along(place: Vector, across: F64, up: F64, angle: F64) -> Vector {
   var point = point_of(place).within(0.999)
   from = place_at(point)
   loop {
-    point = Point { across: point.across + across * 0.0005, up: point.up + up * 0.0005 }
+    point = MapPoint { across: point.across + across * 0.0005, up: point.up + up * 0.0005 }
     to = place_at(point)
     if not (point.reach() < 1.0 and from.angle_to(to) < angle) { return from.axis_toward(to) }
   }
@@ -95,14 +95,14 @@ pub fn axis_along(place: Vector, across: F64, up: F64, angle: F64) -> Vector {
 
 // A line through some places, cut wherever it crosses the edge. There one part ends on one side of
 // the oval, and the next begins on the other.
-pub fn parts(places: [Vector]) -> List<List<Point>> {
-  var found: List<List<Point>> = [[point_of(places.first() else return [])]]
+pub fn parts(places: [Vector]) -> List<List<MapPoint>> {
+  var found: List<List<MapPoint>> = [[point_of(places.first() else return [])]]
   for i in 1..places.size { add_step(edit found, places[i - 1], places[i]) }
 
   found
 }
 
-fn add_step(edit found: List<List<Point>>, from: Vector, to: Vector) {
+fn add_step(edit found: List<List<MapPoint>>, from: Vector, to: Vector) {
   if is_bent(from, to) {
     middle = from.toward(to, 0.5)
     add_step(edit found, from, middle)
@@ -113,8 +113,8 @@ fn add_step(edit found: List<List<Point>>, from: Vector, to: Vector) {
     crossing = from.toward(to, from.x / (from.x - to.x))
     if crossing.z < 0.0 {
       across = if from.x < 0.0 { crossing.z } else { -crossing.z }
-      found[found.size - 1].push(Point { across, up: crossing.y })
-      found.push([Point { across: -across, up: crossing.y }])
+      found[found.size - 1].push(MapPoint { across, up: crossing.y })
+      found.push([MapPoint { across: -across, up: crossing.y }])
     }
   }
 
@@ -133,7 +133,7 @@ const detour = 1.25
 // An outline as one polygon, to be clipped to the oval. Between its parts it goes round the
 // outside, by the top or the bottom. Whichever of those it avoids is left unfilled, so it goes by
 // the one that the land is nearer to, which is the only one that the land could cover.
-pub fn polygon(outline: [Vector]) -> List<Point> {
+pub fn polygon(outline: [Vector]) -> List<MapPoint> {
   closed = parts(outline + [outline.first() else return []])
   if closed.size == 1 { return closed[0] }
   over = detour.copysign(math.sum_of(outline, place => place.y))
@@ -142,12 +142,12 @@ pub fn polygon(outline: [Vector]) -> List<Point> {
     (across, up) = (part[0].across * detour, part[0].up * detour)
     side = detour.copysign(across)
     corners.extend([
-      Point { across: -across, up },
-      Point { across: -side, up },
-      Point { across: -side, up: over },
-      Point { across: side, up: over },
-      Point { across: side, up },
-      Point { across, up },
+      MapPoint { across: -across, up },
+      MapPoint { across: -side, up },
+      MapPoint { across: -side, up: over },
+      MapPoint { across: side, up: over },
+      MapPoint { across: side, up },
+      MapPoint { across, up },
     ])
 
     corners.extend(part)

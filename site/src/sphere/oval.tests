@@ -7,13 +7,13 @@ import ./samples { Place, Turn }
 import ./vector { front, right, up }
 
 // The formula as the textbooks give it.
-fn hammer(place: Vector) -> Point {
+fn hammer(place: Vector) -> MapPoint {
   (latitude, half) = (place.latitude(), place.longitude() / 2.0)
   scale = (1.0 + latitude.cos() * half.cos()).sqrt()
-  Point { across: latitude.cos() * half.sin() / scale, up: latitude.sin() / scale }
+  MapPoint { across: latitude.cos() * half.sin() / scale, up: latitude.sin() / scale }
 }
 
-fn distance(a: Point, b: Point) -> F64 { (a.across - b.across).hypot(a.up - b.up) }
+fn distance(a: MapPoint, b: MapPoint) -> F64 { (a.across - b.across).hypot(a.up - b.up) }
 
 test "every place is in the oval, where Hammer put it, and is found there again" (
   at: Place,
@@ -32,7 +32,7 @@ test "no two points inside the oval show the same place, and those outside give 
   across: Hundredths,
   rise: Hundredths,
 ) {
-  point = Point { across: F64(across) / 100.0, up: F64(rise) / 100.0 }
+  point = MapPoint { across: F64(across) / 100.0, up: F64(rise) / 100.0 }
   place = place_at(point)
   expect place.length().is_near(1.0, 1e-12)
   if point.reach() < 0.9999 { expect distance(point_of(place), point) < 1e-7 }
@@ -40,7 +40,7 @@ test "no two points inside the oval show the same place, and those outside give 
 }
 
 // What a canvas does with a polygon, by the nonzero rule.
-fn fills(corners: [Point], point: Point) -> Bool {
+fn fills(corners: [MapPoint], point: MapPoint) -> Bool {
   var turns = 0
   for i, from in corners {
     to = corners[(i + 1) % corners.size]
@@ -140,7 +140,7 @@ test "a line right round the planet keeps close to its true course, and is never
   for part in parts(circle) {
     for i in 1..part.size {
       (from, to) = (part[i - 1], part[i])
-      middle = Point { across: (from.across + to.across) / 2.0, up: (from.up + to.up) / 2.0 }
+      middle = MapPoint { across: (from.across + to.across) / 2.0, up: (from.up + to.up) / 2.0 }
       truth = point_of(place_at(from).toward(place_at(to), 0.5))
       expect distance(from, to) < 0.11 and place_at(to).dot(axis).abs() < 1e-7
 

@@ -89,7 +89,7 @@ task follow_other_tabs {
   if puzzle.game.planet.recipe != recipe { viewpoint.reset() }
 }
 
-// Selects a fragment's group, and rolls the globe round to it.
+// Selects a fragment's group, and rolls the planet round to it.
 pub fn visit(fragment: Size) {
   if puzzle.game.board.is_whole() { return }
   hand.cancel()

@@ -1,4 +1,4 @@
-// The globe, and the words and controls that float over it.
+// The planet, and the words and controls that float over it.
 import icons { Icon }
 import extra/zoomable/buttons
 import ../rules/hint { Hint }
