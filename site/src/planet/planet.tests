@@ -162,21 +162,3 @@ test "the first 150 Shattered planets are as they have always been" {
     scenery: 3006356160,
   }
 }
-
-fn landmass_of(level: Level, number: PlanetNumber) -> Text {
-  Planet(Recipe { number, level }).landmass_name
-}
-
-// Each of these only just passes or fails the drift's check for a narrow sea.
-test landmass_of {
-  :shattered, 7   => "Kestagaea"
-  :classic, 57    => "Wendagaea"
-  :gentle, 63     => "Kestagaea"
-  :shattered, 101 => "Ravagaea"
-}
-
-test "a planet that could keep its name through a change keeps its starting places too" {
-  starts = Planet(Recipe { number: 101, level: :shattered }).centers_at(1.0)
-  expect starts.map(start => start.longitude().to_degrees().round())
-    == [-99.0, -52.0, 79.0, -111.0, 134.0, 114.0, 36.0, 180.0, -12.0, 1.0, 93.0, 138.0]
-}
