@@ -7,6 +7,23 @@ import ./sphere/vector { front, right, up }
 
 with test_tabs
 
+test "README.md's example makes a first join" {
+  set_time_limit(120s)
+  player = start()
+  tab = player.tab
+  expect tab.is_visible("Planet 1 Classic")
+  tab.click(css(".landmasses button", text: "Itheth"))
+  wait(2s)
+  tab.press("h")
+  expect player.coaching()
+    == "Itheth and Soland share the Ember Range. Fit Itheth into the gold outline."
+  for _ in 0..7 { tab.press("down") }
+  expect tab.texts(css(".tally")) == ["0 of 7 joins"]
+  tab.press("e")
+  expect player.coaching() == "Itheth is now locked to Soland."
+  expect tab.texts(css(".tally")) == ["1 of 7 joins"]
+}
+
 test "the globe is drawn in the middle of the sky" {
   set_time_limit(120s)
   tab = start().tab
