@@ -9,10 +9,10 @@ import ./scene { Scene }
 
 // When a label is painted. A name goes with its layer of land, and so does a pin whose continent is
 // buried. Nothing on the planet hides any other pin.
-pub type Level = on_layer(Size) | on_top
+pub type Tier = on_layer(Size) | on_top
 
 // A name or a pin. `rect` holds all of it, with its halo.
-pub data Label { fragment: Size, rect: Rect, level: Level }
+pub data Label { fragment: Size, rect: Rect, tier: Tier }
 
 // No name lies over a pin or another name.
 pub type Labels { pub readonly pins: List<Label>, pub readonly names: List<Label> }
@@ -49,7 +49,7 @@ pub fn arrange(planet: Planet, scene: Scene, widths: [F64]) -> Labels {
   var labels = Labels { pins: pins.stand_all(scene, top_down), names: [] }
   var crowded = List<NameTag>()
   for tag in by_precedence(top_down.flat_map(tags => tags), labels.pins) {
-    if not labels.add_name(name_at(tag, tag.rect)) and tag.cover != :buried { crowded.push(tag) }
+    if not labels.add_name(name_at(tag, tag.rect)) and tag.exposure != :buried { crowded.push(tag) }
   }
 
   for tag in crowded {
@@ -60,7 +60,7 @@ pub fn arrange(planet: Planet, scene: Scene, widths: [F64]) -> Labels {
 }
 
 fn name_at(tag: NameTag, rect: Rect) -> Label {
-  Label { fragment: tag.fragment, rect, level: :on_layer(tag.layer) }
+  Label { fragment: tag.fragment, rect, tier: :on_layer(tag.layer) }
 }
 
 // Why a name should give way to another. Each field counts only if those above it are tied.
@@ -69,7 +69,7 @@ data Deference is Ordered { is_buried: Bool, lacks_pin: Bool, faintness: F64 }
 // The legible names, in the order that they get their places. Those that tie keep their order.
 fn by_precedence(tags: [NameTag], standing: [Label]) -> List<NameTag> {
   tags.filter(tag => tag.is_legible()).sorted_by(tag => Deference {
-    is_buried: tag.cover == :buried,
+    is_buried: tag.exposure == :buried,
     lacks_pin: not standing.any(pin => pin.fragment == tag.fragment),
     faintness: -presence(tag.depth),
   })
@@ -92,15 +92,15 @@ pub table Strength | letters: F64 | halo: F64 | pin: F64 {
   faded            | 0.65         | 0.32      | 0.5
 }
 
-// Paints those of the labels that are at this level.
-pub fn Labels.paint(self, pen: Pen, planet: Planet, scene: Scene, level: Level) {
+// Paints those of the labels that are in this tier.
+pub fn Labels.paint(self, pen: Pen, planet: Planet, scene: Scene, tier: Tier) {
   (lens, strength) = (scene.camera.lens(), if scene.is_holding { Strength.faded } else { :full })
   for pin in @pins {
-    if pin.level == level { pins.draw(pen, pin.rect, strength) }
+    if pin.tier == tier { pins.draw(pen, pin.rect, strength) }
   }
 
   for name in @names {
-    if name.level != level { continue }
+    if name.tier != tier { continue }
     carried = lens.carrying(scene.poses[name.fragment])
     name_tags.draw(pen, carried, planet.fragments[name.fragment], name.rect, strength)
   }

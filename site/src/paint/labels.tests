@@ -353,7 +353,7 @@ fn expect_pins(recipe: Recipe, seed: u16) {
       })
 
       if not is_due { continue }
-      expect pins.size == 1 and pins[0].level == :on_top
+      expect pins.size == 1 and pins[0].tier == :on_top
       order = arranged.pins.find(pins[0]) else panic("it's not listed")
       rivals = arranged.pins[order + 1..].map(pin => pin.rect)
       expect is_in_plain_view(pins[0].rect, camera.room, covers + rivals)

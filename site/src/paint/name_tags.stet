@@ -21,10 +21,10 @@ const nudges: List<(F64, F64)> = List
 
 // Other land may lie over a continent's middle. On the globe that buries its name too, but the map
 // draws the names over all the land.
-pub type Cover = uncovered | overlaid | buried
+pub type Exposure = open | overlaid | buried
 
 // A name at its usual place. `rect` holds all of it, with its halo, and `layer` is its land's.
-pub data NameTag { fragment: Size, layer: Size, rect: Rect, depth: F64, cover: Cover }
+pub data NameTag { fragment: Size, layer: Size, rect: Rect, depth: F64, exposure: Exposure }
 
 pub fn NameTag.is_legible(self) -> Bool { @depth > names_show_above }
 
@@ -45,8 +45,8 @@ pub fn on_layer(planet: Planet, scene: Scene, widths: [F64], layer: Size) -> Lis
     spot = lens.spot_for_word(center, width, size)
     if spot.depth <= pins_show_above { return none }
     is_covered = above.any(i => encloses(scene.shores[i], scene.poses[i].inverse().apply(center)))
-    cover: Cover = if not is_covered {
-      :uncovered
+    exposure: Exposure = if not is_covered {
+      :open
     } else if lens.projection == :map {
       :overlaid
     } else {
@@ -54,7 +54,7 @@ pub fn on_layer(planet: Planet, scene: Scene, widths: [F64], layer: Size) -> Lis
     }
 
     rect = Rect.around(spot.x, spot.y, width, size + 3.0)
-    some(NameTag { fragment, layer, rect, depth: spot.depth, cover })
+    some(NameTag { fragment, layer, rect, depth: spot.depth, exposure })
   })
 }
 

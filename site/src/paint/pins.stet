@@ -4,7 +4,7 @@ import math
 import ../sphere/lens { Lens }
 import ../sphere/rect { Rect }
 import ../sphere/room { Room }
-import ./labels { Label, Level, Strength }
+import ./labels { Label, Strength, Tier }
 import ./name_tags { NameTag, font_size, is_on_planet, nudged }
 import ./paths { Pen, fill, stroke }
 import ./scene { Scene }
@@ -60,16 +60,16 @@ pub fn stand_all(scene: Scene, landmasses: [List<NameTag>]) -> List<Label> {
 // Every place by one name where a pin could stand.
 fn choices_by(tag: NameTag, scene: Scene, everyone: [NameTag], covers: [Rect]) -> List<Choice> {
   (lens, room) = (scene.camera.lens(), scene.camera.room)
-  is_buried = tag.cover == :buried
-  level: Level = if is_buried { :on_layer(tag.layer) } else { :on_top }
+  is_buried = tag.exposure == :buried
+  tier: Tier = if is_buried { :on_layer(tag.layer) } else { :on_top }
   is_name_obscured = not tag.is_legible() or hidden_area(tag.rect, room, covers) != 0.0
   stands(lens, tag.rect).map(((rect, stand)) => Choice {
-    pin: Label { fragment: tag.fragment, rect, level },
+    pin: Label { fragment: tag.fragment, rect, tier },
     drawbacks: Drawbacks {
       is_buried,
       hidden_area: hidden_area(rect, room, covers),
       is_name_obscured,
-      is_overlaid: tag.cover == :overlaid,
+      is_overlaid: tag.exposure == :overlaid,
       slant: -min(tag.depth, ample_depth),
       stand: Int(stand),
       is_off_planet: not is_on_planet(lens, rect),
